@@ -1,0 +1,173 @@
+// The front of the sweater, as a grid of stitches, and the way that a snag runs down it.
+
+pub const columns = 9
+pub const rows = 10
+
+// Row 0 is at the hem, and column 0 is on the left.
+pub type Row = Int where 0 <= it < rows
+pub type Column = Int where 0 <= it < columns
+pub data Spot { row: Row, column: Column }
+
+// A cable is two stitches side by side, which cross each other.
+pub type Stitch = blue | green | gold | red | plain | cable_left | cable_right
+
+// A snag leaves a knot where it lands, and a ladder of dropped stitches below that.
+pub type Cell = open | knit(Stitch) | dropped | knot
+
+// Says of each row and column whether a snag drops the stitch there.
+pub type Ladder = [[Bool; columns]; rows]
+
+pub data Fabric {
+  cells: [[Cell; columns]; rows] = [[Cell.open; columns]; rows],
+  lifelines: [Bool; rows] = [false; rows],
+}
+
+pub const all_spots: List<Spot> =
+  List.filled_by(rows * columns, i => Spot { row: i / columns, column: i % columns })
+
+pub fn Fabric.at(self, spot: Spot) -> Cell { @cells[spot.row][spot.column] }
+
+// The row on the needle, which is the lowest that isn't full.
+pub fn Fabric.working_row(self) -> Row? { Row.of(try @cells.find_where(row => row.has(:open))) }
+
+pub fn Fabric.finished_rows(self) -> Int { @working_row() else rows }
+
+// Where the next thing in a column goes, whether in this row or a later one.
+pub fn Fabric.top_of(self, column: Column) -> Spot? {
+  Spot { row: try @cells.find_where(row => row[column] == :open), column }
+}
+
+// The places left in the working row. Only these can take a stitch or a snag.
+pub fn Fabric.open_loops(self) -> List<Spot> {
+  row = @working_row() else return []
+  all_spots.filter(spot => spot.row == row and @at(spot) == :open)
+}
+
+// This defines "linked below". A stitch is linked below a snag if it hangs from the snag or from a
+// linked stitch, or is half of a cable whose other half does. No stitch on a lifeline is.
+pub spec fn is_linked(fabric: Fabric, snag: Spot, row: Int, column: Int) -> Bool {
+  decreases rows - row
+
+  if not (0 <= row < snag.row and 0 <= column < columns) or fabric.lifelines[row] { return false }
+  :knit(stitch) = fabric.cells[row][column] else return false
+  other_half = match stitch {
+    :cable_left => column + 1
+    :cable_right => column - 1
+    else => column
+  }
+
+  if row + 1 == snag.row { return snag.column == column or snag.column == other_half }
+  is_linked(fabric, snag, row + 1, column) or is_linked(fabric, snag, row + 1, other_half)
+}
+
+// The stitches that a snag would drop.
+pub fn Fabric.ladder(self, snag: Spot) -> Ladder {
+  claim every row in 0..rows {
+    every column in 0..columns { result[row][column] == is_linked(self, snag, row, column) }
+  }
+
+  var ladder = [[false; columns]; rows], running = [false; columns]
+  running[snag.column] = true
+  for row in reverse 0..snag.row {
+    invariant every c in 0..columns {
+      running[c] == if row == snag.row { c == snag.column } else { is_linked(self, snag, row, c) }
+    }
+
+    invariant every r in 0..rows {
+      every c in 0..columns { ladder[r][c] == (r >= row and is_linked(self, snag, r, c)) }
+    }
+
+    running = if @lifelines[row] { [false; columns] } else { run_into(@cells[row], running) }
+    ladder[row] = running
+  }
+
+  ladder
+}
+
+// Which of a row's stitches come loose, given the columns that are running above it.
+fn run_into(row: [Cell; columns], above: [Bool; columns]) -> [Bool; columns] {
+  claim every column in 0..columns { result[column] == comes_loose(row[column], column, above) }
+
+  var loose = [false; columns]
+  for column in 0..columns { loose[column] = comes_loose(row[column], column, above) }
+  loose
+}
+
+fn comes_loose(cell: Cell, column: Column, above: [Bool; columns]) -> Bool {
+  match cell {
+    :knit(:cable_left) if column + 1 < columns => above[column] or above[column + 1]
+    :knit(:cable_right) if column > 0 => above[column] or above[column - 1]
+    :knit(_) => above[column]
+    else => false
+  }
+}
+
+pub fn Fabric.snag(edit self, snag: Spot) {
+  // A snag removes exactly the stitches that are linked below it.
+  claim every row in 0..rows {
+    every column in 0..columns {
+      @cells[row][column]
+        == if row == snag.row and column == snag.column {
+          Cell.knot
+        } else if is_linked(old self, snag, row, column) {
+          Cell.dropped
+        } else {
+          old @cells[row][column]
+        }
+    }
+  }
+
+  // Whatever "linked" means, work that's on or under a lifeline is never harmed from above.
+  claim every line in 0..snag.row {
+    if @lifelines[line] {
+      every row in 0..=line {
+        every column in 0..columns { @cells[row][column] == old @cells[row][column] }
+      }
+    }
+  }
+
+  claim @lifelines == old @lifelines
+
+  prove every line in 0..snag.row {
+    every row in 0..=line {
+      if @lifelines[line] {
+        every c in 0..columns { not is_linked(self, snag, row, c) }
+      }
+    }
+  } by {
+    lifeline_holds(self, snag, line, row)
+  }
+
+  @drop_stitches(@ladder(snag))
+  @cells[snag.row][snag.column] = :knot
+}
+
+fn Fabric.drop_stitches(edit self, ladder: Ladder) {
+  claim every r in 0..rows {
+    every c in 0..columns {
+      @cells[r][c] == if ladder[r][c] { Cell.dropped } else { old @cells[r][c] }
+    }
+  }
+
+  claim @lifelines == old @lifelines
+
+  for i in 0..rows * columns {
+    invariant every r in 0..rows {
+      every c in 0..columns {
+        @cells[r][c]
+          == if r * columns + c < i and ladder[r][c] { Cell.dropped } else { old @cells[r][c] }
+      }
+    }
+
+    (row, column) = (i / columns, i % columns)
+    if ladder[row][column] { @cells[row][column] = :dropped }
+  }
+}
+
+proof fn lifeline_holds(fabric: Fabric, snag: Spot, line: Int, row: Int) {
+  require 0 <= row <= line < snag.row and fabric.lifelines[line]
+  claim every column in 0..columns { not is_linked(fabric, snag, row, column) }
+  decreases line - row
+
+  if row < line { lifeline_holds(fabric, snag, line, row + 1) }
+}
