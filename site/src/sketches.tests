@@ -1,6 +1,8 @@
 // Lets tests write a fabric as it looks, with its top row first. A row that ends in "-" has a
 // lifeline.
-import ./fabric { Cell, Fabric }
+import ./fabric { Cell, Fabric, all_spots }
+import ./motifs { Part }
+import ./sweater { Sweater }
 
 const legend: List<(Char, Cell)> = [
   ('.', :open), ('b', :knit(:blue)), ('g', :knit(:green)), ('y', :knit(:gold)), ('r', :knit(:red)),
@@ -20,6 +22,18 @@ pub fn fabric_of(lines: [Str]) -> Fabric {
   }
 
   fabric
+}
+
+// Knits the sketch's stitches one at a time, from the hem up.
+pub fn sweater_of(lines: [Str]) -> Sweater {
+  fabric = fabric_of(lines)
+  var sweater = Sweater()
+  for spot in all_spots {
+    if fabric.at(spot) is :knit(stitch) { sweater.knit([Part { spot, stitch }]) }
+    if fabric.lifelines[spot.row] { sweater.thread_lifeline(spot.row) }
+  }
+
+  sweater
 }
 
 // Leaves out the rows that haven't been started.

@@ -1,0 +1,44 @@
+import ./sketches { sweater_of }
+
+fn risks(sweater: Sweater) -> List<Int> { List.filled_by(9, column => sweater.risk(column)) }
+
+test "a motif scores from its last stitch until it loses any" {
+  expect sweater_of(["ro.......", "rrroooooo", "orooooooo"]).score() == 0
+  var sweater = sweater_of(["roroooooo", "rrroooooo", "orooooooo"])
+  expect sweater.score() == 25
+  sweater.snag(3)
+  expect sweater.score() == 25
+  sweater.snag(2)
+  expect sweater.score() == 0 and sweater.motifs.size == 1
+}
+
+test "two motifs can't share a stitch" {
+  expect sweater_of(["boboboooo", "obobooooo"]).score() == 6
+  expect sweater_of(["bobbobooo", "obooboooo"]).score() == 12
+}
+
+test "a column's risk adds up every motif that it passes through" {
+  sweater = sweater_of(["obobooooo", "ogboooooo", "gggoooooo"])
+  expect risks(sweater) == [10, 16, 16, 6, 0, 0, 0, 0, 0]
+}
+
+test "risk follows a cable into the next column" {
+  sweater = sweater_of(["oo<>ooooo", "og<>ooooo", "gggoooooo"])
+  expect risks(sweater) == [10, 10, 22, 22, 0, 0, 0, 0, 0]
+}
+
+test "a motif that straddles a lifeline is at risk only through its upper stitches" {
+  expect risks(sweater_of(["ogooooooo", "gggoooooo-"])) == [0, 10, 0, 0, 0, 0, 0, 0, 0]
+}
+
+test "a ruined motif can't be lost twice" {
+  var sweater = sweater_of(["ogooooooo", "gggoooooo"])
+  sweater.snag(0)
+  expect risks(sweater) == [0; 9]
+}
+
+test "a lifeline needs a finished row that has none" {
+  expect sweater_of(["oooo....."]).lifeline_row() is none
+  expect sweater_of(["oooo.....", "ooooooooo", "ooooooooo"]).lifeline_row() == 1
+  expect sweater_of(["oooo.....", "ooooooooo-", "ooooooooo"]).lifeline_row() is none
+}
