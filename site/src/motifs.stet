@@ -2,12 +2,12 @@
 import ./fabric { Fabric, Ladder, Spot, Stitch, Row, Column, all_spots }
 
 // A chart is written as it looks, with its top row first.
-pub table Pattern | title: Str | points: u8 | yarn: Stitch | chart: Str {
-  heart           | "Heart"    | 25         | :red         | "x.x xxx .x."
-  star            | "Star"     | 18         | :gold        | ".x. xxx .x."
-  rope            | "Rope"     | 12         | :plain       | "<> <>"
-  fir             | "Fir"      | 10         | :green       | ".x. xxx"
-  gull            | "Gull"     | 6          | :blue        | "x.x .x."
+pub table Pattern | title: Str | points: u8 | stitch: Stitch | chart: Str {
+  heart           | "Heart"    | 25         | :red           | "x.x xxx .x."
+  star            | "Star"     | 18         | :gold          | ".x. xxx .x."
+  rope            | "Rope"     | 12         | :plain         | "<> <>"
+  fir             | "Fir"      | 10         | :green         | ".x. xxx"
+  gull            | "Gull"     | 6          | :blue          | "x.x .x."
 }
 
 pub data Part { spot: Spot, stitch: Stitch }
@@ -25,7 +25,7 @@ pub fn Pattern.placed_at(self, corner: Spot) -> Motif? {
   for up, line in @chart.words().list().reversed() {
     for across, mark in line.bytes {
       stitch: Stitch = match mark {
-        'x' => @yarn
+        'x' => @stitch
         '<' => :cable_left
         '>' => :cable_right
         else => continue

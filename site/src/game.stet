@@ -1,0 +1,130 @@
+// The turns of a game: drawing from the bag, placing what's drawn, and threading lifelines.
+import ./bag { Token, handful }
+import ./fabric { Column, Fabric, Spot, all_spots }
+import ./motifs { Part, Pattern }
+import ./sweater { Sweater }
+
+pub const turns = 16
+
+// How many tokens can stay in the hand through a draw.
+pub const most_kept = 2
+
+pub type Move = draw | land_snag | knit(yarn: Pattern, column: Column) | lifeline
+
+// What one snag did.
+pub data Scar { spot: Spot, stitches: Int, points: Int }
+
+pub type Game {
+  pub readonly sweater: Sweater,
+  pub readonly bag: List<Token>,
+  pub readonly turns_left: Int = turns,
+  pub readonly hand: List<Pattern> = [],
+  // The rolls of the snags that have been drawn. They have to land before anything else happens.
+  pub readonly snags: List<u16> = [],
+  pub readonly scars: List<Scar> = [],
+}
+  // Nobody gets more yarn than the ball holds.
+  claim 0 <= @turns_left <= turns
+
+pub fn Game.new(take tokens: List<Token>) -> Game { Game { sweater: Sweater(), bag: tokens } }
+
+pub fn Game.is_over(self) -> Bool { @turns_left == 0 and @hand.is_empty() and @snags.is_empty() }
+
+pub fn Game.allows(self, move: Move) -> Bool {
+  if not @snags.is_empty() { return move == :land_snag }
+  match move {
+    :draw => @turns_left > 0 and @hand.size <= most_kept
+    :land_snag => false
+    :knit(yarn, column) =>
+      @hand.has(yarn) and not placement(@sweater.fabric, yarn, column).is_empty()
+    :lifeline => @turns_left > 0 and @sweater.lifeline_row() is not none
+  }
+}
+
+// Makes the move, if it's allowed.
+pub fn Game.play(edit self, move: Move) {
+  claim old @allows(move) or identical(self, old self)
+
+  // A lifeline costs the same turn as a draw, and brings no tokens.
+  claim @turns_left
+    == old @turns_left - (if old @allows(move) and move is :draw | :lifeline { 1 } else { 0 })
+  claim if move == :lifeline { @hand == old @hand and @bag == old @bag }
+
+  if not @allows(move) { return }
+  match move {
+    :draw => @draw()
+    :land_snag => @land_snag()
+    :knit(yarn, column) => @knit(yarn, column)
+    :lifeline => @thread_lifeline()
+  }
+}
+
+pub fn Game.after(self, move: Move) -> Game {
+  var next = copy self
+  next.play(move)
+  next
+}
+
+// Where the first of the drawn snags is going to land.
+pub fn Game.snag_target(self) -> Spot? {
+  roll = try @snags.first()
+  loops = @sweater.fabric.open_loops()
+  loops[Int(roll) % loops.size]
+}
+
+// The stitches that a token would make in a column, or none if that loop isn't open. A cable takes
+// the loop to its right too, or else the one to its left. With neither, it's one plain stitch.
+pub fn placement(fabric: Fabric, yarn: Pattern, column: Column) -> List<Part> {
+  loops = fabric.open_loops()
+  spot = loops.first_where(open => open.column == column) else return []
+  if yarn == :rope {
+    if loops.first_where(open => open.column == column + 1) is some(right) {
+      return cable(spot, right)
+    }
+
+    if loops.first_where(open => open.column == column - 1) is some(left) {
+      return cable(left, spot)
+    }
+  }
+
+  [Part { spot, stitch: yarn.stitch }]
+}
+
+fn cable(left: Spot, right: Spot) -> List<Part> {
+  [Part { spot: left, stitch: :cable_left }, Part { spot: right, stitch: :cable_right }]
+}
+
+fn Game.draw(edit self) {
+  require @turns_left > 0
+
+  @turns_left -= 1
+  for _ in 0..handful {
+    match @bag.pop() else panic("the bag has a handful for every turn") {
+      :yarn(yarn) => @hand.push(yarn)
+      :snag(roll) => @snags.push(roll)
+    }
+  }
+
+  @hand.sort_by(yarn => Int(yarn))
+}
+
+fn Game.land_snag(edit self) {
+  spot = @snag_target() else panic("no snag has been drawn")
+  ladder = @sweater.fabric.ladder(spot)
+  stitches = all_spots.count(each => ladder[each.row][each.column])
+  @scars.push(Scar { spot, stitches, points: @sweater.risk(spot.column) })
+  @sweater.snag(spot.column)
+  _ = @snags.remove(0)
+}
+
+fn Game.knit(edit self, yarn: Pattern, column: Column) {
+  @sweater.knit(placement(@sweater.fabric, yarn, column))
+  _ = @hand.remove(@hand.find(yarn) else panic("that yarn isn't in the hand"))
+}
+
+fn Game.thread_lifeline(edit self) {
+  require @turns_left > 0
+
+  @turns_left -= 1
+  @sweater.thread_lifeline(@sweater.lifeline_row() else panic("no row can take a lifeline"))
+}

@@ -1,0 +1,87 @@
+import random
+import ./sketches { fabric_of, sketch }
+
+// A game whose tokens come out in this order, and then are all firs.
+fn game_with(tokens: [Token]) -> Game {
+  Game((tokens + List.filled(80 - tokens.size, Token.yarn(:fir))).reversed())
+}
+
+fn knit_all(edit game: Game, yarn: Pattern, places: [Column]) {
+  for column in places { game.play(:knit(yarn, column)) }
+}
+
+test "a hand has to be down to two before the next draw" {
+  var game = game_with([]).after(:draw)
+  knit_all(edit game, :fir, [0, 1])
+  expect not game.allows(:draw)
+  knit_all(edit game, :fir, [2])
+  game.play(:draw)
+  expect game.hand.size == 7 and game.turns_left == 14
+}
+
+test "only yarn that's in the hand can be knitted, and only on an open loop" {
+  game = game_with([]).after(:draw).after(:knit(:fir, 3))
+  expect not game.allows(:knit(:fir, 3)) and not game.allows(:knit(:heart, 4))
+  expect game.allows(:knit(:fir, 4))
+}
+
+test "snags land first, on open loops, and spill into the next row" {
+  var game = game_with(List.filled(5, Token.yarn(:rope)) + [:snag(7), :snag(12)]).after(:draw)
+  knit_all(edit game, :rope, [0, 2, 5, 7])
+  game.play(:draw)
+  expect not game.allows(:knit(:rope, 4)) and not game.allows(:draw)
+  game.play(:land_snag)
+  expect not game.allows(:lifeline)
+  game.play(:land_snag)
+  expect sketch(game.sweater.fabric) == ["...*.....", "<>==*<><>"]
+  expect game.scars.map(scar => scar.stitches) == [0, 2]
+}
+
+test "a cable leans right, then left, and is a plain stitch on a lone loop" {
+  fabric = fabric_of([".o...oo.."])
+  expect placement(fabric, :rope, 3).map(part => part.spot.column) == [3, 4]
+  expect placement(fabric, :rope, 8).map(part => part.spot.column) == [7, 8]
+  expect placement(fabric, :rope, 0).map(part => part.stitch) == [:plain]
+}
+
+// Pulls on one stitch and follows the yarn, with none of the code that the game uses.
+fn pull(edit fabric: Fabric, row: Int, column: Int) {
+  if row < 0 or fabric.lifelines[row] { return }
+  :knit(stitch) = copy fabric.cells[row][column] else return
+  fabric.cells[row][column] = :dropped
+  pull(edit fabric, row - 1, column)
+  if stitch == :cable_left { pull(edit fabric, row, column + 1) }
+  if stitch == :cable_right { pull(edit fabric, row, column - 1) }
+}
+
+fn expect_snag_as_previewed(game: Game, spot: Spot) {
+  var expected = copy game.sweater.fabric
+  expect expected.at(spot) == :open
+  expected.cells[spot.row][spot.column] = :knot
+  pull(edit expected, spot.row - 1, spot.column)
+  snagged = game.after(:land_snag).sweater
+  expect snagged.fabric == expected
+  expect game.sweater.score() - snagged.score() == game.sweater.risk(spot.column)
+}
+
+test "any game ends, with each snag as previewed and five tokens unused for each lifeline" (
+  seed: u32,
+) {
+  var game = Game(bag.shuffled(seed)), rng = random.new(seed)
+  while not game.is_over() {
+    if game.snag_target() is some(spot) { expect_snag_as_previewed(game, spot) }
+    var moves: List<Move> = [:draw, :land_snag, :lifeline]
+    for yarn in game.hand {
+      moves.extend(List.filled_by(9, column => Move.knit(yarn, column)))
+    }
+
+    move = rng.choice(moves.filter(each => game.allows(each))) else panic("the game is stuck")
+    score = game.sweater.score()
+    game.play(move)
+    expect move == :land_snag or game.sweater.score() >= score
+  }
+
+  expect game.bag.size == 5 * game.sweater.fabric.lifelines.count(is_threaded => is_threaded)
+  knitted = game.sweater.motifs.sum(motif => Int(motif.pattern.points))
+  expect game.sweater.score() == knitted - game.scars.sum(scar => scar.points)
+}
