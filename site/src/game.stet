@@ -7,7 +7,7 @@ import ./sweater { Sweater }
 pub const turns = 16
 
 // How many tokens can stay in the hand through a draw.
-pub const most_kept = 2
+pub const most_kept = 3
 
 pub type Move = draw | land_snag | knit(yarn: Pattern, column: Column) | lifeline
 

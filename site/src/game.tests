@@ -1,4 +1,5 @@
 import random
+import ./knitter { play_bag }
 import ./sketches { fabric_of, sketch }
 
 // A game whose tokens come out in this order, and then are all firs.
@@ -10,13 +11,13 @@ fn knit_all(edit game: Game, yarn: Pattern, places: [Column]) {
   for column in places { game.play(:knit(yarn, column)) }
 }
 
-test "a hand has to be down to two before the next draw" {
+test "a hand has to be down to three before the next draw" {
   var game = game_with([]).after(:draw)
-  knit_all(edit game, :fir, [0, 1])
+  knit_all(edit game, :fir, [0])
   expect not game.allows(:draw)
   knit_all(edit game, :fir, [2])
   game.play(:draw)
-  expect game.hand.size == 7 and game.turns_left == 14
+  expect game.hand.size == 8 and game.turns_left == 14
 }
 
 test "only yarn that's in the hand can be knitted, and only on an open loop" {
@@ -84,4 +85,12 @@ test "any game ends, with each snag as previewed and five tokens unused for each
   expect game.bag.size == 5 * game.sweater.fabric.lifelines.count(is_threaded => is_threaded)
   knitted = game.sweater.motifs.sum(motif => Int(motif.pattern.points))
   expect game.sweater.score() == knitted - game.scars.sum(scar => scar.points)
+}
+
+test "a few lifelines beat both none and one on every row" {
+  set_time_limit(120s)
+  totals = [0, 50, 9999].map(
+    nerve => List.filled_by(20, seed => play_bag(seed, nerve).0.sweater.score()).sum()
+  )
+  expect totals[0] < totals[1] and totals[1] > totals[2]
 }

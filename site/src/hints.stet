@@ -1,0 +1,26 @@
+// Motifs that have been started and could still be finished. These guide the eye, and never score.
+import ./fabric { Fabric }
+import ./motifs { Motif, Part, all_motifs }
+import ./sweater { Sweater }
+
+pub fn progress(motif: Motif, fabric: Fabric) -> Int {
+  motif.parts.count(part => part.is_knitted(fabric))
+}
+
+fn can_finish(sweater: Sweater, motif: Motif) -> Bool {
+  motif.parts.all(part => part.is_knitted(sweater.fabric) or sweater.fabric.at(part.spot) == :open)
+    and sweater.has_room_for(motif)
+}
+
+pub fn started(sweater: Sweater) -> List<Motif> {
+  all_motifs.filter(motif => progress(motif, sweater.fabric) > 0 and can_finish(sweater, motif))
+}
+
+// The motif that these new stitches would bring nearest to being finished.
+pub fn best_use(sweater: Sweater, parts: [Part]) -> Motif? {
+  first = try parts.first()
+  uses = all_motifs.filter(motif => motif.parts.has(first) and can_finish(sweater, motif))
+
+  // A tie goes to the earliest, as it does when the motif is scored.
+  copy uses.min_by(motif => -progress(motif, sweater.fabric))
+}

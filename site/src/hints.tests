@@ -1,0 +1,25 @@
+import ./fabric { Spot }
+import ./game { placement }
+import ./motifs { Pattern }
+import ./sketches { sweater_of }
+
+test "a motif is under way until another stitch blocks it" {
+  expect started(sweater_of(["orooooooo"])).map(motif => motif.pattern) == [:heart]
+  expect started(sweater_of(["o........", "orooooooo"])).is_empty()
+  expect started(sweater_of(["roooooooo"])).is_empty()
+}
+
+test "a stitch is shown in the motif that's furthest along" {
+  sweater = sweater_of(["....gg..."])
+  hint = best_use(sweater, placement(sweater.fabric, :fir, 3))
+  expect hint == Pattern.fir.placed_at(Spot { row: 0, column: 3 })
+  expect best_use(sweater, placement(sweater.fabric, :heart, 0)) is none
+}
+
+test "if a stitch could finish two motifs, the hint is the one that scores" {
+  var sweater = sweater_of(["b...b....", "obobooooo"])
+  parts = placement(sweater.fabric, :gull, 2)
+  hint = best_use(sweater, parts) else panic("there's no hint")
+  sweater.knit(parts)
+  expect sweater.motifs == [hint]
+}

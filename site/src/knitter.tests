@@ -1,0 +1,57 @@
+// A passable player, for tests that need a real game.
+import ./bag
+import ./fabric { Spot }
+import ./game { Game, Move, placement }
+import ./hints
+import ./motifs { Motif, Pattern }
+
+// Plays a whole game, and threads a lifeline whenever that lowers the risks by `nerve` in all.
+pub fn play_bag(seed: Int, nerve: Int) -> (Game, List<Move>) {
+  var game = Game(bag.shuffled(seed)), moves = List<Move>()
+  while not game.is_over() {
+    move = choose(game, nerve)
+    game.play(move)
+    moves.push(move)
+  }
+
+  (game, moves)
+}
+
+fn choose(game: Game, nerve: Int) -> Move {
+  if game.allows(:land_snag) { return :land_snag }
+  started = hints.started(game.sweater)
+  var best = Move.draw, best_worth = if game.allows(:draw) { 0.3 } else { -1000.0 }
+  for yarn in game.hand {
+    for spot in game.sweater.fabric.open_loops() {
+      gain = worth(game, started, yarn, spot)
+      if gain > best_worth {
+        best = :knit(yarn, spot.column)
+        best_worth = gain
+      }
+    }
+  }
+
+  is_worried = best == :draw and total_risk(game) - total_risk(game.after(:lifeline)) >= nerve
+  if is_worried and game.allows(:lifeline) and bag.count_snags(game.bag) > 1 {
+    :lifeline
+  } else {
+    best
+  }
+}
+
+fn total_risk(game: Game) -> Int { List.filled_by(9, column => game.sweater.risk(column)).sum() }
+
+// What a stitch adds to one motif, less what it spoils in another.
+fn worth(game: Game, started: [Motif], yarn: Pattern, spot: Spot) -> F64 {
+  parts = placement(game.sweater.fabric, yarn, spot.column)
+  gain = hints.best_use(game.sweater, parts).map(motif => promise(game, motif, parts.size)) else 0.0
+  spoiled = started.filter(
+    motif => parts.any(part => motif.covers(part.spot) and not motif.parts.has(part))
+  )
+  gain - (spoiled.map(motif => promise(game, motif, 0)).max() else 0.0)
+}
+
+fn promise(game: Game, motif: Motif, added: Int) -> F64 {
+  share = F64(hints.progress(motif, game.sweater.fabric) + added) / F64(motif.parts.size)
+  F64(motif.pattern.points) * share * share
+}
