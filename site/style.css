@@ -1,5 +1,72 @@
 @import "stet/look";
 
-/* The build works out the page's colors from this one. `stet doc PAGE-PARTS.look` has the other settings, and the classes. */
-@palette { color: #2a5bd7 }
-body { background: #1f2b38; color: #f4ecdc }
+@palette { color: #f0c987; gray: cool }
+
+:root {
+  --font-heading: "Iowan Old Style", "Palatino Linotype", Palatino, Georgia, "Liberation Serif", serif;
+  --radius: 10px;
+  --table: #1f2b38;
+  --cream: #fffaee;
+  --oatmeal: #e2d5bc;
+  --ink: #161822;
+  --ember: #ff8040;
+  --mint: #28e2d0;
+  background: var(--table);
+}
+
+/* These match the dyes in src/picture/colors.stet. */
+.yarn-heart { --yarn: #d0303e }
+.yarn-star { --yarn: #f4ac18 }
+.yarn-rope { --yarn: #9e68c0 }
+.yarn-fir { --yarn: #2c8a54 }
+.yarn-gull { --yarn: #3a80d6 }
+
+button { touch-action: manipulation; -webkit-tap-highlight-color: transparent }
+
+.page {
+  --board-width: min(100%, max(640px, (100dvh - 190px) * 880 / 580));
+  display: grid;
+  grid-template: "masthead main tools" auto "patterns main figures" 1fr / 13.5rem minmax(0, 1200px) 13.5rem;
+  justify-content: center;
+  gap: 14px 10px;
+  min-height: 100dvh;
+  padding: 16px 20px;
+  overflow-x: clip;
+  color: var(--cream);
+  background:
+    repeating-linear-gradient(45deg, #ffffff04 0 2px, transparent 2px 5px),
+    radial-gradient(ellipse at 50% 40%, #2f4254, var(--table) 60%, #161f29);
+}
+
+.masthead { grid-area: masthead }
+.masthead h1 { font-size: 1.9rem; font-style: italic; line-height: 1.2; white-space: nowrap }
+
+main { grid-area: main; display: flex; flex-direction: column; align-items: center; justify-content: center; min-width: 0 }
+
+@media (max-width: 1240px) {
+  .page {
+    grid-template: "main masthead" auto "main tools" auto "main figures" auto "main patterns" 1fr / minmax(0, 1fr) 13.5rem;
+  }
+
+  main { justify-content: start }
+}
+
+@media (max-width: 1020px) {
+  .page { grid-template: "masthead tools" auto "main main" auto "patterns figures" 1fr / minmax(0, 1fr) minmax(0, 1fr) }
+}
+
+/* A phone crops the sleeves, so that each column is wide enough for a finger. */
+@media (max-width: 600px) {
+  .page {
+    --board-width: min(186vw, max(560px, (100svh - 270px) * 880 / 580));
+    grid-template: "masthead tools" auto "main main" auto "patterns patterns" auto "figures figures" 1fr / minmax(0, 1fr) auto;
+    gap: 8px;
+    padding: 8px 10px 20px;
+  }
+
+  .masthead h1 { font-size: 1.45rem; line-height: 1.6 }
+}
+
+@media (prefers-reduced-motion: reduce) {
+  * { animation: none !important; transition: none !important }
+}

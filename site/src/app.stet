@@ -1,8 +1,14 @@
 import ./board { Board }
+import ./tray { Tray }
 
 view Page() {
-  <main>
-    <h1>"Dropped Stitch"</h1>
-    <Board/>
-  </main>
+  <div class="page dark">
+    <header class="masthead">
+      <h1>"Dropped Stitch"</h1>
+    </header>
+    <main>
+      <Board/>
+      <Tray/>
+    </main>
+  </div>
 }

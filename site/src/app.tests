@@ -1,9 +1,47 @@
-import test_tabs { css, open_tab }
+import test_tabs { css, wait }
+import ./steps { advice, hand, knit, knit_four_turns, open_bag }
 
 with test_tabs
 
-test "the hem is there before anything is knitted" {
-  tab = open_tab("/")
-  expect tab.color_at(css("canvas"), 430.0, 545.0).a == 255
-  expect tab.color_at(css("canvas"), 430.0, 300.0).a < 255
+test "a draw fills the hand, which has to be knitted down to three before the next" {
+  tab = open_bag()
+  expect advice(tab) == "Draw from the bag to get stitches."
+  expect tab.texts(css("#draw small")) == ["38% snag chance"]
+  tab.double_click(css("#draw"))
+  expect hand(tab) == "purple green green green blue"
+  expect tab.is_disabled(css("#draw")) and tab.is_visible("Knit 2 more first")
+  knit(tab, "green", [1, 2])
+  expect advice(tab) == "Pick a column for the green stitch, or keep your hand and draw."
+  expect tab.texts(css("#draw small")) == ["40% snag chance"]
+  tab.click(css("#draw"))
+  expect hand(tab) == "red red red purple purple green green blue"
+}
+
+test "a second click on a column doesn't use another stitch" {
+  tab = open_bag()
+  tab.click(css("#draw"))
+  knit(tab, "green", [1, 1])
+  expect hand(tab) == "purple green green blue"
+}
+
+test "stitches can be taken back, as far as the last draw" {
+  tab = open_bag()
+  tab.click(css("#draw"))
+  knit(tab, "blue", [1])
+  knit(tab, "purple", [9])
+  tab.click("Undo stitch")
+  tab.click("Undo stitch")
+  expect hand(tab) == "purple green green green blue"
+  expect advice(tab) == "Pick a column for the blue stitch." and tab.is_disabled("Undo stitch")
+}
+
+test "nobody can dodge a snag once it's drawn" {
+  tab = open_bag()
+  knit_four_turns(tab)
+  tab.click(css("#draw"))
+  knit(tab, "red", [5])
+  expect hand(tab) == "red red gold gold purple green snag"
+  expect tab.is_disabled(css("#lifeline")) and tab.is_disabled("Undo stitch")
+  wait(3s)
+  expect hand(tab) == "red red gold gold purple green" and tab.is_disabled("Undo stitch")
 }

@@ -1,20 +1,50 @@
 // The canvas, and the controls that lie over it.
 import browser
-import ./picture/garment
-import ./picture/scene
+import ./fabric { Column, columns }
+import ./picture/picture { Picture, fresh_pen }
+import ./session
+
+live picture = Picture(session.game, session.record.seed)
+
+// How many of the screen's pixels there are across the canvas.
+var pixels = 880
 
 pub view Board() {
+  task paint {
+    restart on @picture, @pixels
+
+    _ = await Window.next_frame()
+    @picture.draw(fresh_pen(document.element("canvas#sweater"), @pixels) else return)
+  }
+
   <div class="board">
-    <canvas role="img" aria-label="A sweater" on.mount={paint(element)}></canvas>
+    <canvas
+      id="sweater"
+      role="img"
+      aria-label="The sweater"
+      on.mount={follow_size(element)}
+    ></canvas>
+    if not session.game.is_over() {
+      <div class="loops" role="group" aria-label="Columns">
+        for column in 0..columns { <Loop column={column}/> }
+      </div>
+    }
   </div>
 }
 
-fn paint(canvas: HTMLCanvasElement) {
-  canvas.width = scene.width
-  canvas.height = scene.height
-  pen = canvas.get_context("2d") else return
-  garment.draw_chalk(pen)
-  garment.draw_sleeves(pen, garment.trim_for(0))
-  garment.draw_hem(pen, garment.trim_for(0))
-  garment.draw_yoke(pen, garment.trim_for(0))
+view Loop(column: Column) {
+  live can_knit = session.yarn is some(yarn) and session.game.allows(:knit(yarn, column))
+
+  <button
+    class="plain"
+    class.ready={@can_knit}
+    aria-label="Knit in column {column + 1}"
+    on.click={session.knit(column)}
+  ></button>
+}
+
+fn follow_size(canvas: HTMLCanvasElement) {
+  ResizeObserver(_ => {
+    @pixels = (F64(canvas.client_width) * window.device_pixel_ratio).to_int_clamped(1, 2200)
+  }).observe(canvas)
 }

@@ -1,0 +1,15 @@
+// A game is kept as its bag and its moves. Replaying those can only reach a game that the rules
+// allow.
+import ./bag
+import ./game { Game, Move }
+
+pub data Record { seed: u32, moves: List<Move> = [] }
+
+pub fn Record.replay(self) -> Game {
+  var game = Game(bag.shuffled(@seed))
+  for move in @moves { game.play(move) }
+  game
+}
+
+// Only a stitch can be taken back, since taking back a draw would be a look into the bag.
+pub fn Record.ends_with_stitch(self) -> Bool { @moves.last() is some(:knit(_, _)) }

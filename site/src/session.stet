@@ -1,0 +1,56 @@
+// The game that's on the needles, and the moves that the page can make in it.
+import locale
+import router
+import ./fabric { Column }
+import ./game { Move }
+import ./record { Record }
+
+pub var record = Record { seed: linked_seed() else todays_seed() }
+pub live game = @record.replay()
+
+// The token that's knitted next. There's always one, unless the hand is empty.
+var chosen_slot = 0
+pub live slot = if @chosen_slot < @game.hand.size { @chosen_slot } else { 0 }
+pub live yarn = @game.hand.get(@slot)
+
+pub live can_undo = @record.ends_with_stitch() and not @game.is_over()
+
+pub fn todays_seed() -> u32 {
+  today = locale.local_date(Clock.now()) else return 0
+  u32(Int(today.year) * 10_000 + Int(today.month) * 100 + Int(today.day))
+}
+
+// The bag that the page's address names, as in "?bag=12".
+fn linked_seed() -> u32? { u32.of(try (try router.query("bag")).to_int()) }
+
+pub fn choose(slot: Int) { @chosen_slot = slot }
+
+pub fn play(move: Move) {
+  if @game.allows(move) { @record.moves.push(move) }
+}
+
+pub fn draw() {
+  play(:draw)
+  @chosen_slot = 0
+}
+
+pub fn knit(column: Column) {
+  knitted = @yarn else return
+  if not @game.allows(:knit(knitted, column)) { return }
+  play(:knit(knitted, column))
+  @chosen_slot = @game.hand.find(knitted) else 0
+}
+
+pub fn undo() {
+  if @can_undo and @record.moves.pop() is some(:knit(returned, _)) {
+    @chosen_slot = @game.hand.find(returned) else 0
+  }
+}
+
+task land_snags {
+  run while not @game.snags.is_empty()
+  restart on @record
+
+  await sleep(2s)
+  play(:land_snag)
+}

@@ -1,0 +1,63 @@
+// Steps that the page tests share. They all knit from one bag, whose first handfuls are
+//
+//     green green green cable blue | cable red red red green | gold red red blue blue |
+//     red red blue blue gold | gold green cable red SNAG
+import test_tabs { BrowserTab, css, open_tab, wait }
+
+pub fn open_bag() -> BrowserTab {
+  tab = open_tab("/?bag=573337")
+  tab.set_frame_rate(4)
+  tab
+}
+
+// Columns are counted from 1 here, as they are on the page.
+pub fn knit(tab: BrowserTab, color: Str, columns: [Int]) {
+  tab.click(css(".hand :nth-child(1 of [aria-label^={color}])"))
+  for column in columns { tab.click("Knit in column {column}") }
+}
+
+// Takes two turns, and finishes a fir and a rope.
+//
+//     .g.<>....
+//     ggg<>brrr
+pub fn knit_two_turns(tab: BrowserTab) {
+  tab.click(css("#draw"))
+  knit(tab, "green", [1, 2, 3])
+  knit(tab, "purple", [4])
+  knit(tab, "blue", [6])
+  tab.click(css("#draw"))
+  knit(tab, "red", [7, 8, 9])
+  knit(tab, "green", [2])
+  knit(tab, "purple", [4])
+}
+
+// Takes four turns, finishes a gull too, and keeps a red and a gold. The next draw snags column 5.
+//
+//     .b.b.....
+//     ygb<>brrr
+//     ggg<>brrr
+pub fn knit_four_turns(tab: BrowserTab) {
+  knit_two_turns(tab)
+  tab.click(css("#draw"))
+  knit(tab, "red", [7, 8])
+  knit(tab, "gold", [1])
+  knit(tab, "blue", [3, 6])
+  tab.click(css("#draw"))
+  knit(tab, "red", [9])
+  knit(tab, "blue", [2, 4])
+}
+
+pub fn draw_the_snag(tab: BrowserTab) {
+  tab.click(css("#draw"))
+  wait(6s)
+}
+
+pub fn hand(tab: BrowserTab) -> Text {
+  names = List.filled_by(
+    tab.count(css(".hand .token")),
+    i => tab.name_of(css(".hand > :nth-child({i + 1})")),
+  )
+  names.map(name => Text(name.cut(' ').0)).join(" ")
+}
+
+pub fn advice(tab: BrowserTab) -> Text { tab.texts(css(".advice")).join("") }

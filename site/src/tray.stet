@@ -1,0 +1,60 @@
+// The tokens in the hand, and the two things that a turn can be spent on.
+import icons { Icon }
+import ./bag
+import ./session
+import ./tokens { Ball, SnagBall }
+import ./words
+
+pub view Tray() {
+  <section class="tray" aria-label="Your turn">
+    <p class="advice" role="status">{words.advice(session.game, session.yarn)}</p>
+    <button
+      id="draw"
+      class="turn primary"
+      disabled={not session.game.allows(:draw)}
+      on.click={session.draw()}
+    >
+      <strong>"Draw {bag.handful}"</strong>
+      <small>{words.draw_odds(session.game)}</small>
+    </button>
+    <Hand/>
+    <button
+      id="lifeline"
+      class="turn"
+      disabled={not session.game.allows(:lifeline)}
+      on.click={session.play(:lifeline)}
+    >
+      <strong>"Lifeline"</strong>
+      <small>"Costs a turn"</small>
+    </button>
+    <button
+      class="undo icon ghost"
+      aria-label="Undo stitch"
+      disabled={not session.can_undo}
+      on.click={session.undo()}
+    >
+      <Icon name={icons.undo_2}/>
+    </button>
+  </section>
+}
+
+view Hand() {
+  <div class="hand" role="group" aria-label="Your hand">
+    for slot, yarn in session.game.hand key slot {
+      <button
+        class="plain token"
+        aria-label={words.yarn_name(yarn)}
+        aria-pressed={slot == session.slot}
+        on.click={session.choose(slot)}
+      >
+        <Ball yarn={yarn}/>
+      </button>
+    }
+    for i, _ in session.game.snags key i {
+      <span class="token drawn-snag" role="img" aria-label="snag"><SnagBall/></span>
+    }
+    if session.game.hand.is_empty() and session.game.snags.is_empty() {
+      <span class="muted">"Your hand is empty"</span>
+    }
+  </div>
+}
