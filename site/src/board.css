@@ -2,6 +2,6 @@
 .board { position: relative; flex: none; width: var(--board-width) }
 canvas { display: block; width: 100%; aspect-ratio: 880 / 580 }
 
-.loops { position: absolute; inset: 0 calc(100% * 224 / 880); display: flex }
-.loops button { flex: 1; min-width: 0; height: 100%; background: none; cursor: default }
-.loops button.ready { cursor: pointer }
+.loops { position: absolute; inset: 0 calc(100% * 224 / 880) auto; display: flex; aspect-ratio: 432 / 580 }
+.loop { flex: 1; min-width: 0; height: auto; background: none; cursor: default }
+.loop.ready { cursor: pointer }

@@ -1,7 +1,10 @@
 // The canvas, and the controls that lie over it.
 import browser
+import ./aim { AimButton }
 import ./fabric { Column, columns }
+import ./picture/guides
 import ./picture/picture { Picture, fresh_pen }
+import ./risks { Risks }
 import ./session
 
 live picture = Picture(session.game, session.record.seed)
@@ -11,10 +14,14 @@ var pixels = 880
 
 pub view Board() {
   task paint {
-    restart on @picture, @pixels
+    restart on @picture, @pixels, aim.current, session.yarn
 
     _ = await Window.next_frame()
-    @picture.draw(fresh_pen(document.element("canvas#sweater"), @pixels) else return)
+    pen = fresh_pen(document.element("canvas#sweater"), @pixels) else return
+    @picture.draw(pen)
+    if not session.game.is_over() {
+      guides.draw_preview(pen, session.game, aim.current, session.yarn)
+    }
   }
 
   <div class="board">
@@ -28,6 +35,7 @@ pub view Board() {
       <div class="loops" role="group" aria-label="Columns">
         for column in 0..columns { <Loop column={column}/> }
       </div>
+      <Risks/>
     }
   </div>
 }
@@ -35,12 +43,13 @@ pub view Board() {
 view Loop(column: Column) {
   live can_knit = session.yarn is some(yarn) and session.game.allows(:knit(yarn, column))
 
-  <button
-    class="plain"
+  <AimButton
+    aim={:stitch(column)}
+    class="plain loop"
     class.ready={@can_knit}
     aria-label="Knit in column {column + 1}"
     on.click={session.knit(column)}
-  ></button>
+  ></AimButton>
 }
 
 fn follow_size(canvas: HTMLCanvasElement) {

@@ -43,6 +43,10 @@ pub fn Fabric.open_loops(self) -> List<Spot> {
   all_spots.filter(spot => spot.row == row and @at(spot) == :open)
 }
 
+pub fn Fabric.has_open_loop(self, column: Column) -> Bool {
+  @open_loops().any(spot => spot.column == column)
+}
+
 // This defines "linked below". A stitch is linked below a snag if it hangs from the snag or from a
 // linked stitch, or is half of a cable whose other half does. No stitch on a lifeline is.
 pub spec fn is_linked(fabric: Fabric, snag: Spot, row: Int, column: Int) -> Bool {
@@ -82,6 +86,11 @@ pub fn Fabric.ladder(self, snag: Spot) -> Ladder {
   }
 
   ladder
+}
+
+pub fn Fabric.dropped_by(self, snag: Spot) -> List<Spot> {
+  ladder = @ladder(snag)
+  all_spots.filter(spot => ladder[spot.row][spot.column])
 }
 
 // Which of a row's stitches come loose, given the columns that are running above it.

@@ -110,8 +110,7 @@ fn Game.draw(edit self) {
 
 fn Game.land_snag(edit self) {
   spot = @snag_target() else panic("no snag has been drawn")
-  ladder = @sweater.fabric.ladder(spot)
-  stitches = all_spots.count(each => ladder[each.row][each.column])
+  stitches = @sweater.fabric.dropped_by(spot).size
   @scars.push(Scar { spot, stitches, points: @sweater.risk(spot.column) })
   @sweater.snag(spot.column)
   _ = @snags.remove(0)

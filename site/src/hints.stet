@@ -24,3 +24,20 @@ pub fn best_use(sweater: Sweater, parts: [Part]) -> Motif? {
   // A tie goes to the earliest, as it does when the motif is scored.
   copy uses.min_by(motif => -progress(motif, sweater.fabric))
 }
+
+// Started motifs that can all be finished together, preferring those that are furthest along.
+fn plans(sweater: Sweater) -> List<Motif> {
+  var kept = List<Motif>()
+  for motif in started(sweater).sorted_by(each => -progress(each, sweater.fabric)) {
+    if not kept.any(other => motif.overlaps(other)) { kept.push(motif) }
+  }
+
+  kept
+}
+
+// For each open loop, the stitch that a motif is waiting for there, or else a plain one.
+pub fn wanted(sweater: Sweater) -> List<Part> {
+  needs = plans(sweater).flat_map(motif => motif.parts)
+  sweater.fabric.open_loops()
+    .map(spot => needs.first_where(part => part.spot == spot) else Part { spot, stitch: :plain })
+}

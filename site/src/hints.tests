@@ -23,3 +23,9 @@ test "if a stitch could finish two motifs, the hint is the one that scores" {
   sweater.knit(parts)
   expect sweater.motifs == [hint]
 }
+
+test "a loop that two motifs want goes to the one that's further along" {
+  stitches = wanted(sweater_of(["b........", "oboooo<>o"])).map(part => part.stitch)
+  expect stitches == [:plain, :blue, :plain, :plain, :plain, :cable_left, :cable_right, :plain]
+  expect wanted(sweater_of(["....r....", "oborooooo"]))[2].stitch == :red
+}

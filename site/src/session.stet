@@ -1,6 +1,7 @@
 // The game that's on the needles, and the moves that the page can make in it.
 import locale
 import router
+import ./aim
 import ./fabric { Column }
 import ./game { Move }
 import ./record { Record }
@@ -25,13 +26,20 @@ fn linked_seed() -> u32? { u32.of(try (try router.query("bag")).to_int()) }
 
 pub fn choose(slot: Int) { @chosen_slot = slot }
 
-pub fn play(move: Move) {
+fn play(move: Move) {
   if @game.allows(move) { @record.moves.push(move) }
 }
 
 pub fn draw() {
   play(:draw)
-  @chosen_slot = 0
+  choose(0)
+}
+
+pub fn thread_lifeline() {
+  play(:lifeline)
+
+  // Its button is disabled now, so it won't hear the pointer or the focus leave.
+  aim.leave(:lifeline)
 }
 
 pub fn knit(column: Column) {

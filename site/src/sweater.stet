@@ -1,6 +1,6 @@
 // A fabric with the motifs that have been finished on it: what it scores, and what it stands to
 // lose.
-import ./fabric { Column, Fabric, Ladder, Row, Spot }
+import ./fabric { Column, Fabric, Ladder, Row, columns }
 import ./motifs { Motif, Part, all_motifs }
 
 // A motif that's been ruined stays in the list, so that the sweater can show what was lost.
@@ -22,6 +22,13 @@ pub fn Sweater.risk(self, column: Column) -> Int {
 
 fn loss(motif: Motif, fabric: Fabric, ladder: Ladder) -> Int {
   if motif.is_crossed_by(ladder) { motif.score(fabric) } else { 0 }
+}
+
+// The points that a snag in one column or another could still take.
+pub fn Sweater.exposed(self) -> Int {
+  tops = List.filled_by(columns, column => @fabric.top_of(column))
+  ladders = tops.filter_map(top => @fabric.ladder(try top))
+  @motifs.sum(motif => ladders.map(ladder => loss(motif, @fabric, ladder)).max() else 0)
 }
 
 pub fn Sweater.snag(edit self, column: Column) {

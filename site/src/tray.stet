@@ -1,5 +1,6 @@
 // The tokens in the hand, and the two things that a turn can be spent on.
 import icons { Icon }
+import ./aim { AimButton }
 import ./bag
 import ./session
 import ./tokens { Ball, SnagBall }
@@ -7,7 +8,7 @@ import ./words
 
 pub view Tray() {
   <section class="tray" aria-label="Your turn">
-    <p class="advice" role="status">{words.advice(session.game, session.yarn)}</p>
+    <p class="advice" role="status">{words.advice(session.game, session.yarn, aim.current)}</p>
     <button
       id="draw"
       class="turn primary"
@@ -18,15 +19,16 @@ pub view Tray() {
       <small>{words.draw_odds(session.game)}</small>
     </button>
     <Hand/>
-    <button
+    <AimButton
+      aim={:lifeline}
       id="lifeline"
       class="turn"
       disabled={not session.game.allows(:lifeline)}
-      on.click={session.play(:lifeline)}
+      on.click={session.thread_lifeline()}
     >
       <strong>"Lifeline"</strong>
-      <small>"Costs a turn"</small>
-    </button>
+      <small>{words.lifeline_worth(session.game)}</small>
+    </AimButton>
     <button
       class="undo icon ghost"
       aria-label="Undo stitch"

@@ -1,5 +1,7 @@
 // What the page says about a game.
+import ./aim { Aim }
 import ./bag
+import ./fabric { Column }
 import ./game { Game, most_kept }
 import ./motifs { Pattern }
 
@@ -11,9 +13,27 @@ pub table yarn_name(yarn: Pattern) -> Str {
   :gull  => "blue stitch"
 }
 
-// What to do next, given the token that's chosen.
-pub fn advice(game: Game, chosen: Pattern?) -> Text {
+// Explains what's being pointed at, or else says what to do next.
+pub fn advice(game: Game, chosen: Pattern?, aim: Aim) -> Text {
   if not game.snags.is_empty() { return "A snag! It could catch any open loop…" }
+  match aim {
+    :snag(column) => threat(game, column)
+    :lifeline if game.allows(:lifeline) => "Spend a turn, and its {bag.handful} tokens, to stop every ladder at row {game.sweater.fabric.finished_rows()}."
+    else => next_step(game, chosen)
+  }
+}
+
+fn threat(game: Game, column: Column) -> Text {
+  fabric = game.sweater.fabric
+  snag =
+    fabric.top_of(column) else return "Column {column + 1} is finished, so no snag can land there."
+  stitches = fabric.dropped_by(snag).size.with_noun("stitch", "stitches")
+  harm = "would drop {stitches} and cost {game.sweater.risk(column)} points."
+  if fabric.has_open_loop(column) { return "A snag in column {column + 1} {harm}" }
+  "No snag can land in column {column + 1} until the next row. As it stands, one {harm}"
+}
+
+fn next_step(game: Game, chosen: Pattern?) -> Text {
   yarn = chosen else {
     return if game.allows(:lifeline) {
       "Draw again, or spend the turn on a lifeline."
@@ -30,6 +50,13 @@ pub fn draw_odds(game: Game) -> Text {
   if game.turns_left == 0 { return "No turns left" }
   if game.hand.size > most_kept { return "Knit {game.hand.size - most_kept} more first" }
   "{percent(bag.snag_chance(game.bag))}% snag chance"
+}
+
+pub fn lifeline_worth(game: Game) -> Text {
+  if game.turns_left == 0 { return "No turns left" }
+  if not game.snags.is_empty() { return "Too late!" }
+  if not game.allows(:lifeline) { return "Finish a row first" }
+  "Secures {game.sweater.exposed() - game.after(:lifeline).sweater.exposed()} points"
 }
 
 // Rounding never makes a gamble look like a sure thing.

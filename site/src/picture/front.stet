@@ -109,6 +109,8 @@ pub fn draw_badges(pen: Pen, sweater: Sweater) {
 }
 
 fn middle_of(motif: Motif) -> (F64, F64) {
+  // The gap between a gull's wings may be an open loop, which mustn't be hidden.
+  if motif.pattern == :gull { return scene.center(motif.parts[0].spot) }
   centers = motif.parts.map(part => scene.center(part.spot))
   (centers.sum(it => it.0) / F64(centers.size), centers.sum(it => it.1) / F64(centers.size))
 }

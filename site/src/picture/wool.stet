@@ -20,6 +20,13 @@ pub fn placed(pen: Pen, x: F64, y: F64, draw: fn(), turn: F64 = 0.0, size: F64 =
   pen.restore()
 }
 
+pub fn faded(pen: Pen, opacity: F64, draw: fn()) {
+  pen.save()
+  pen.global_alpha = opacity
+  draw()
+  pen.restore()
+}
+
 // Strokes the current path, and leaves it there to be stroked again.
 pub fn stroke(pen: Pen, color: Str, width: F64, dashes: [F64] = []) {
   pen.stroke_style = color
@@ -71,11 +78,8 @@ pub fn stitch(pen: Pen, color: Color) {
 
 // A cable is centered between its two stitches.
 pub fn cable(pen: Pen, color: Color) {
-  for x in [-14.0, 14.0] {
-    strand(pen, color.darker(0.18), x * 1.5, 0.0, -0.8, length: 1.15, girth: 1.15)
-  }
-
-  for x in [-14.0, 14.0] { strand(pen, color, x, 0.0, 0.92, length: 1.4, girth: 0.95) }
+  for x in [-15.0, 15.0] { strand(pen, color.darker(0.25), x, 0.0, -0.85, length: 1.35) }
+  for x in [-13.0, 13.0] { strand(pen, color, x, 0.0, 0.72, length: 1.2, girth: 1.05) }
 }
 
 // A band of ribbing that hangs down from the origin, for a hem or a cuff.

@@ -1,0 +1,27 @@
+// The move that the player is pointing at and hasn't made, which the page previews.
+import ./fabric { Column }
+
+pub type Aim = nothing | stitch(Column) | snag(Column) | lifeline
+
+pub var current = Aim.nothing
+
+pub fn point(aim: Aim) { @current = aim }
+
+// The pointer and the focus both aim, so one of them leaving mustn't cancel the other.
+pub fn leave(aim: Aim) {
+  if @current == aim { @current = :nothing }
+}
+
+// A button that previews its move while it has the pointer or the focus.
+pub view AimButton(aim: Aim, children: view(), ...button) {
+  <button
+    on.pointerenter={point(aim)}
+    on.pointerleave={if not event.touch { leave(aim) }}
+    on.pointercancel={leave(aim)}
+    on.focus={point(aim)}
+    on.blur={leave(aim)}
+    ...
+  >
+    children()
+  </button>
+}

@@ -1,0 +1,44 @@
+import test_tabs { css }
+import ./steps { advice, draw_the_snag, hand, knit_four_turns, open_bag, painted, risks }
+
+with test_tabs
+
+test "each tag has its column's cost, and those that a snag can't land on are dimmed" {
+  tab = open_bag()
+  expect risks(tab) == "0 0 0 0 0 0 0 0 0"
+  knit_four_turns(tab)
+  expect risks(tab) == "−10 −16 −16 −18 −12 0 0 0 0"
+  expect tab.texts(css(".covered")) == ["−16", "−18"]
+  tab.hover("Column 4 risks 18 points")
+  expect advice(tab)
+    == "No snag can land in column 4 until the next row. As it stands, one would drop 5 stitches and cost 18 points."
+}
+
+test "a snag takes just the stitches that its preview darkened" {
+  tab = open_bag()
+  knit_four_turns(tab)
+  expect painted(tab, 2) == ["ogbppbrrr", "gggppooro"]
+  tab.hover("Column 5 risks 12 points")
+  expect advice(tab) == "A snag in column 5 would drop 4 stitches and cost 12 points."
+  expect painted(tab, 2) == ["ogb  brrr", "ggg  ooro"]
+  draw_the_snag(tab)
+
+  // The knot has blocked the second gull, so its blue has faded.
+  expect painted(tab, 2) == ["ogb  orrr", "ggg  ooro"]
+  expect risks(tab) == "−10 −16 −16 −6 0 0 0 0 0"
+}
+
+test "a lifeline lowers the risks as previewed, and holds against a snag" {
+  tab = open_bag()
+  expect tab.is_disabled(css("#lifeline")) and tab.is_visible("Finish a row first")
+  knit_four_turns(tab)
+  tab.hover(css("#lifeline"))
+  expect tab.is_visible("Secures 22 points") and tab.is_visible("With a lifeline")
+  expect advice(tab) == "Spend a turn, and its 5 tokens, to stop every ladder at row 2."
+  expect risks(tab) == "0 −6 0 −6 0 0 0 0 0"
+  tab.click(css("#lifeline"))
+  expect hand(tab) == "red gold" and tab.is_disabled(css("#lifeline"))
+  expect risks(tab) == "0 −6 0 −6 0 0 0 0 0" and tab.is_visible("A snag would cost")
+  draw_the_snag(tab)
+  expect painted(tab, 2) == ["ogbpporrr", "gggppooro"]
+}
