@@ -4,7 +4,9 @@
 
 :root {
   --font-heading: "Iowan Old Style", "Palatino Linotype", Palatino, Georgia, "Liberation Serif", serif;
+  --font-size: 15px;
   --radius: 10px;
+  --paper: #f4ecdc;
   --table: #1f2b38;
   --cream: #fffaee;
   --oatmeal: #e2d5bc;
@@ -21,12 +23,15 @@
 .yarn-fir { --yarn: #2c8a54 }
 .yarn-gull { --yarn: #3a80d6 }
 
+h1, h2, h3 { font-family: var(--font-heading) }
+:where(.page) :is(h1, h2, p) { margin: 0 }
 button { touch-action: manipulation; -webkit-tap-highlight-color: transparent }
 
 .page {
   --board-width: min(100%, max(640px, (100dvh - 190px) * 880 / 580));
   display: grid;
-  grid-template: "masthead main tools" auto "patterns main figures" 1fr / 13.5rem minmax(0, 1200px) 13.5rem;
+  grid-template: "masthead main tools" auto "patterns main score" auto "patterns main bag" 1fr
+    / 13.5rem minmax(0, 1200px) 13.5rem;
   justify-content: center;
   gap: 14px 10px;
   min-height: 100dvh;
@@ -41,25 +46,32 @@ button { touch-action: manipulation; -webkit-tap-highlight-color: transparent }
 .masthead { grid-area: masthead }
 .masthead h1 { font-size: 1.9rem; font-style: italic; line-height: 1.2; white-space: nowrap }
 
+.masthead p { margin-top: 4px; color: var(--oatmeal); line-height: 1.3 }
+
 main { grid-area: main; display: flex; flex-direction: column; align-items: center; justify-content: center; min-width: 0 }
 
 @media (max-width: 1240px) {
   .page {
-    grid-template: "main masthead" auto "main tools" auto "main figures" auto "main patterns" 1fr / minmax(0, 1fr) 13.5rem;
+    grid-template: "main masthead" auto "main tools" auto "main score" auto "main patterns" auto "main bag" 1fr
+      / minmax(0, 1fr) 13.5rem;
   }
 
   main { justify-content: start }
+  .masthead p { display: none }
 }
 
 @media (max-width: 1020px) {
-  .page { grid-template: "masthead tools" auto "main main" auto "patterns figures" 1fr / minmax(0, 1fr) minmax(0, 1fr) }
+  .page {
+    --board-width: min(100%, max(560px, (100svh - 380px) * 880 / 580));
+    grid-template: "masthead tools" auto "score score" auto "patterns patterns" auto "main main" auto "bag bag" 1fr
+      / minmax(0, 1fr) auto;
+  }
 }
 
 /* A phone crops the sleeves, so that each column is wide enough for a finger. */
 @media (max-width: 600px) {
   .page {
-    --board-width: min(186vw, max(560px, (100svh - 270px) * 880 / 580));
-    grid-template: "masthead tools" auto "main main" auto "patterns patterns" auto "figures figures" 1fr / minmax(0, 1fr) auto;
+    --board-width: min(186vw, max(560px, (100svh - 370px) * 880 / 580));
     gap: 8px;
     padding: 8px 10px 20px;
   }

@@ -1,7 +1,7 @@
 // A fabric with the motifs that have been finished on it: what it scores, and what it stands to
 // lose.
 import ./fabric { Column, Fabric, Ladder, Row, columns }
-import ./motifs { Motif, Part, all_motifs }
+import ./motifs { Motif, Part, Pattern, all_motifs }
 
 // A motif that's been ruined stays in the list, so that the sweater can show what was lost.
 pub type Sweater { pub readonly fabric: Fabric, pub readonly motifs: List<Motif> }
@@ -13,6 +13,10 @@ pub type Sweater { pub readonly fabric: Fabric, pub readonly motifs: List<Motif>
 pub fn Sweater.new() -> Sweater { Sweater { fabric: Fabric {}, motifs: [] } }
 
 pub fn Sweater.score(self) -> Int { @motifs.sum(motif => motif.score(@fabric)) }
+
+pub fn Sweater.count_whole(self, pattern: Pattern) -> Int {
+  @motifs.count(motif => motif.pattern == pattern and motif.is_whole(@fabric))
+}
 
 // The points that a snag would cost if it were the next thing in this column.
 pub fn Sweater.risk(self, column: Column) -> Int {

@@ -44,5 +44,5 @@
     margin-top: 10px;
   }
 
-  .advice { min-height: 3.6rem }
+  .advice { min-height: 2.6rem; font-size: 0.9rem }
 }

@@ -13,6 +13,14 @@ pub table yarn_name(yarn: Pattern) -> Str {
   :gull  => "blue stitch"
 }
 
+pub table shape(pattern: Pattern) -> Str {
+  :heart => "One red, then three above it, then two with a gap between"
+  :star  => "One gold, then three above it, then one in the middle"
+  :rope  => "One cable right above another"
+  :fir   => "Three green in a row, then one above the middle"
+  :gull  => "One blue, then two above it with a gap between"
+}
+
 // Explains what's being pointed at, or else says what to do next.
 pub fn advice(game: Game, chosen: Pattern?, aim: Aim) -> Text {
   if not game.snags.is_empty() { return "A snag! It could catch any open loop…" }

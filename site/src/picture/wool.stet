@@ -78,8 +78,9 @@ pub fn stitch(pen: Pen, color: Color) {
 
 // A cable is centered between its two stitches.
 pub fn cable(pen: Pen, color: Color) {
-  for x in [-15.0, 15.0] { strand(pen, color.darker(0.25), x, 0.0, -0.85, length: 1.35) }
-  for x in [-13.0, 13.0] { strand(pen, color, x, 0.0, 0.72, length: 1.2, girth: 1.05) }
+  for x in [-34.0, 34.0] { strand(pen, color.darker(0.3), x, 0.0, 0.0) }
+  strand(pen, color.darker(0.2), 0.0, 0.0, -1.0, length: 1.3, girth: 1.5)
+  strand(pen, color, 0.0, 0.0, 1.0, length: 1.6, girth: 1.6)
 }
 
 // A band of ribbing that hangs down from the origin, for a hem or a cuff.

@@ -1,0 +1,43 @@
+import test_tabs { css }
+import ./steps { draw_the_snag, knit, knit_four_turns, knit_two_turns, open_bag }
+
+with test_tabs
+
+test "the score and the pattern book count a motif only while it's whole" {
+  tab = open_bag()
+  knit_four_turns(tab)
+  expect tab.texts(css("#score")) == ["28"]
+  expect tab.texts(css(".patterns .yarn-rope")) == ["Rope 12 points ×1"]
+  draw_the_snag(tab)
+  expect tab.texts(css("#score")) == ["16"]
+  knit(tab, "red", [7, 9])
+  expect tab.texts(css("#score")) == ["41"]
+  expect tab.texts(css(".patterns li")) == [
+    "Heart 25 points ×1", "Star 18 points", "Rope 12 points", "Fir 10 points ×1",
+    "Gull 6 points ×1",
+  ]
+  tab.click("Undo stitch")
+  expect tab.texts(css("#score")) == ["16"]
+  expect tab.texts(css(".bag li")) == ["11", "13", "7", "10", "8", "6"]
+}
+
+test "a draw takes a turn and five tokens, and a lifeline takes just the turn" {
+  tab = open_bag()
+  expect tab.texts(css("#turns")) == ["16"]
+  expect tab.texts(css(".bag li")) == ["19", "16", "10", "15", "13", "7"]
+  knit_two_turns(tab)
+  tab.double_click(css("#lifeline"))
+  expect tab.texts(css("#turns")) == ["13"] and tab.count(css(".skein .spent")) == 3
+  expect tab.texts(css(".bag li")) == ["16", "16", "8", "11", "12", "7"]
+}
+
+test "a phone shows all that a turn needs without scrolling" {
+  tab = open_bag()
+  tab.resize(390, 780)
+  knit_four_turns(tab)
+  tab.click(css("#draw"))
+  expect not tab.overflows_horizontally(css("html"))
+  for box in tab.bounding_boxes(css(".score, .patterns li, .loop, .risks, .hand, .turn, .advice")) {
+    expect box.x >= 0.0 and box.x + box.width <= 390.0 and box.y + box.height <= 780.0
+  }
+}
