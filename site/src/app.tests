@@ -45,3 +45,15 @@ test "nobody can dodge a snag once it's drawn" {
   wait(3s)
   expect hand(tab) == "red red gold gold purple green" and tab.is_disabled("Undo stitch")
 }
+
+test "a snag wanders over the open loops, stops where it lands, and its damage is announced" {
+  tab = open_bag()
+  knit_four_turns(tab)
+  expect tab.texts(css(".advice b")) == ["Gull! That's 6 points."]
+  tab.click(css("#draw"))
+  always(() => tab.count(css(".threatened.covered")) == 0, () => wait(2200ms))
+  expect tab.name_of(css(".threatened")) == "Column 5 risks 12 points"
+  wait(1s)
+  expect tab.count(css(".threatened")) == 0
+  expect tab.texts(css(".advice b")) == ["Column 5 ran: 4 stitches and 12 points lost."]
+}

@@ -1,6 +1,6 @@
 // The canvas, and the controls that lie over it.
 import browser
-import ./aim { AimButton }
+import ./aim { Aim, AimButton }
 import ./fabric { Column, columns }
 import ./picture/guides
 import ./picture/picture { Picture, fresh_pen }
@@ -12,15 +12,39 @@ live picture = Picture(session.game, session.record.seed)
 // How many of the screen's pixels there are across the canvas.
 var pixels = 880
 
-pub view Board() {
-  task paint {
-    restart on @picture, @pixels, aim.current, session.yarn
+// These are the picture that was last painted, and how and when it came from the one before.
+var painted = @picture
+var motion = @picture.at_rest()
+var moved_at: F64? = none
 
-    _ = await Window.next_frame()
-    pen = fresh_pen(document.element("canvas#sweater"), @pixels) else return
-    @picture.draw(pen)
-    if not session.game.is_over() {
-      guides.draw_preview(pen, session.game, aim.current, session.yarn)
+// A snag that's looking for a loop takes over the preview.
+live preview = if session.wandering_snag is some(column) { Aim.snag(column) } else { aim.current }
+
+// Frame times are in milliseconds.
+fn advance_motion(now: F64) {
+  if @painted != @picture {
+    @motion = @painted.at_rest()
+    @painted = @picture
+    @moved_at = if session.prefers_stillness() { none } else { now }
+  }
+
+  if @moved_at is some(start) { @motion.seconds = (now - start) / 1000.0 }
+}
+
+pub view Board() {
+  // Nothing is painted while the picture is at rest.
+  task paint {
+    restart on @picture, @pixels, @preview, session.yarn
+
+    loop {
+      advance_motion(await Window.next_frame())
+      pen = fresh_pen(document.element("canvas#sweater"), @pixels) else return
+      @picture.draw(pen, @motion)
+      if not @picture.is_finished {
+        guides.draw_preview(pen, session.game, @preview, session.yarn)
+      }
+
+      if @motion.is_at_rest() { return }
     }
   }
 

@@ -29,6 +29,7 @@
 /* This is the string that a tag hangs by. */
 .tag::before { content: ""; position: absolute; inset: -10px auto 100% 50%; border-left: 1px solid #e2d5bc88 }
 .tag.costly { --tag: var(--ember) }
+.tag.threatened { z-index: 1; scale: 1.3; box-shadow: 0 0 14px var(--ember) }
 .weighing .tag:not(.costly) { --tag: var(--mint) }
 .tag.covered { border: 1px dashed #fff3; background: none; color: color-mix(in srgb, var(--tag) 70%, gray); font-weight: 400 }
 

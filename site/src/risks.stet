@@ -33,6 +33,7 @@ view Tag(column: Column) {
     aim={:snag(column)}
     class="plain tag"
     class.costly={@risk > 0}
+    class.threatened={session.wandering_snag == column}
     class.covered={not @is_open}
     aria-label="Column {column + 1} risks {@risk} points"
     on.click={aim.point(:snag(column))}

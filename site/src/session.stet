@@ -4,6 +4,7 @@ import router
 import ./aim
 import ./fabric { Column }
 import ./game { Move }
+import ./outcome { Outcome }
 import ./record { Record }
 
 pub var record = Record { seed: linked_seed() else todays_seed() }
@@ -13,6 +14,11 @@ pub live game = @record.replay()
 var chosen_slot = 0
 pub live slot = if @chosen_slot < @game.hand.size { @chosen_slot } else { 0 }
 pub live yarn = @game.hand.get(@slot)
+
+pub var last_outcome: Outcome? = none
+
+// The column that a drawn snag is passing over, on its way to where it lands.
+pub var wandering_snag: Column? = none
 
 pub live can_undo = @record.ends_with_stitch() and not @game.is_over()
 
@@ -27,7 +33,9 @@ fn linked_seed() -> u32? { u32.of(try (try router.query("bag")).to_int()) }
 pub fn choose(slot: Int) { @chosen_slot = slot }
 
 fn play(move: Move) {
-  if @game.allows(move) { @record.moves.push(move) }
+  if not @game.allows(move) { return }
+  @last_outcome = outcome.of(move, @game, @game.after(move))
+  @record.moves.push(move)
 }
 
 pub fn draw() {
@@ -52,13 +60,26 @@ pub fn knit(column: Column) {
 pub fn undo() {
   if @can_undo and @record.moves.pop() is some(:knit(returned, _)) {
     @chosen_slot = @game.hand.find(returned) else 0
+    @last_outcome = none
   }
 }
 
+pub fn prefers_stillness() -> Bool { Window.matches_media("(prefers-reduced-motion: reduce)") }
+
+// A snag hops along the open loops like a roulette ball, and slows to a stop on its own.
 task land_snags {
-  run while not @game.snags.is_empty()
   restart on @record
 
-  await sleep(2s)
+  @wandering_snag = none
+  target = @game.snag_target() else return
+  loops = @game.sweater.fabric.open_loops()
+  last = loops.find(target) else panic("a snag lands on an open loop")
+  await sleep(600ms)
+  hops = if prefers_stillness() { 0 } else { min(3 * (loops.size - 1), 9) }
+  for hops_left in reverse 0..=hops {
+    @wandering_snag = loops[(last - hops_left).floor_mod(loops.size)].column
+    await sleep(60ms + 400ms / (hops_left + 1))
+  }
+
   play(:land_snag)
 }

@@ -8,6 +8,8 @@
 }
 
 .advice { grid-area: advice; display: grid; place-items: center; min-height: 2.6rem; margin: 0; line-height: 1.25; text-align: center }
+.advice b { color: #f0c987 }
+.advice b.bad { color: var(--ember) }
 .undo { grid-area: undo }
 
 .turn { flex-direction: column; gap: 2px; height: 100%; padding: 0 6px; border-radius: 14px; line-height: 1.15 }

@@ -8,7 +8,14 @@ import ./words
 
 pub view Tray() {
   <section class="tray" aria-label="Your turn">
-    <p class="advice" role="status">{words.advice(session.game, session.yarn, aim.current)}</p>
+    <p class="advice" role="status">
+      <span>
+        if session.last_outcome is some(outcome) and aim.current is :nothing | :stitch(_) {
+          <b class.bad={outcome is :snagged(_)}>"{words.news(outcome)} "</b>
+        }
+        {words.advice(session.game, session.yarn, aim.current)}
+      </span>
+    </p>
     <button
       id="draw"
       class="turn primary"

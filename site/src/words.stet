@@ -4,6 +4,7 @@ import ./bag
 import ./fabric { Column }
 import ./game { Game, most_kept }
 import ./motifs { Pattern }
+import ./outcome { Outcome }
 
 pub table yarn_name(yarn: Pattern) -> Str {
   :heart => "red stitch"
@@ -19,6 +20,20 @@ pub table shape(pattern: Pattern) -> Str {
   :rope  => "One cable right above another"
   :fir   => "Three green in a row, then one above the middle"
   :gull  => "One blue, then two above it with a gap between"
+}
+
+pub fn news(outcome: Outcome) -> Text {
+  match outcome {
+    :drew | :knitted => ""
+    :finished(pattern) => "{pattern.title}! That's {pattern.points} points."
+    :threaded => "The lifeline is in."
+    :snagged(scar) if scar.stitches == 0 =>
+      "The snag caught column {scar.spot.column + 1}, and nothing ran."
+    :snagged(scar) => {
+      stitches = scar.stitches.with_noun("stitch", "stitches")
+      "Column {scar.spot.column + 1} ran: {stitches} and {scar.points} points lost."
+    }
+  }
 }
 
 // Explains what's being pointed at, or else says what to do next.

@@ -1,11 +1,12 @@
-// Draws the front of the sweater: its stitches, its scars, its lifelines and what its motifs score.
+// Draws the front of the sweater: its stitches, its scars and its lifelines.
 import browser
 import math { tau }
-import ../fabric { Cell, Spot, Stitch, all_spots }
+import ../fabric { Cell, Fabric, Spot, Stitch, all_spots }
 import ../hints
 import ../motifs { Motif }
 import ../sweater { Sweater }
-import ./colors { Color, cream, dye, ember, ink, mint, oatmeal }
+import ./colors { Color, dye, ember, ink, mint, oatmeal }
+import ./motion { Motion }
 import ./scene { stitch_width }
 import ./wool { Pen, placed }
 
@@ -27,16 +28,53 @@ fn shade(sweater: Sweater, started: [Motif], spot: Spot) -> Color {
 
 fn heather(stitch: Stitch, strength: F64) -> Color { oatmeal.mixed(dye(stitch), strength) }
 
-pub fn draw_cells(pen: Pen, sweater: Sweater, colors: [Color]) {
+pub fn draw_cells(pen: Pen, fabric: Fabric, colors: [Color], is_finished: Bool, motion: Motion) {
   for i, spot in all_spots {
-    (x, y) = scene.center(spot)
-    if sweater.fabric.at(spot) is :knit(_) { placed(pen, x, y, () => wool.backing(pen, colors[i])) }
+    is_filled = is_finished and fabric.at(spot) == :open and motion.cast_off(spot) == 1.0
+    if is_filled or fabric.at(spot) is :knit(_) {
+      at(pen, spot, () => wool.backing(pen, colors[i]))
+    }
   }
 
   for i, spot in all_spots {
-    (x, y) = scene.center(spot)
-    placed(pen, x, y, turn: unevenness(i), () => draw_cell(pen, sweater.fabric.at(spot), colors[i]))
+    (cell, size) = appearance(fabric, spot, is_finished, motion)
+    at(pen, spot, turn: unevenness(i), size: size, () => draw_cell(pen, cell, colors[i]))
   }
+
+  for i, spot in all_spots {
+    if fabric.at(spot) == :dropped { draw_falling(pen, spot, motion.shades_before[i], motion) }
+  }
+}
+
+fn at(pen: Pen, spot: Spot, draw: fn(), turn: F64 = 0.0, size: F64 = 1.0) {
+  (x, y) = scene.center(spot)
+  placed(pen, x, y, draw, turn: turn, size: size)
+}
+
+// What to draw at a spot, and how large. A new stitch starts loose and is pulled tight.
+fn appearance(fabric: Fabric, spot: Spot, is_finished: Bool, motion: Motion) -> (Cell, F64) {
+  cell = fabric.at(spot)
+  if cell == :open and is_finished { return (:knit(:plain), motion.cast_off(spot)) }
+  (
+    cell,
+    if motion.before.fabric.at(spot) == :open { 1.6 - 0.6 * motion.eased(0.0, 0.3) } else { 1.0 },
+  )
+}
+
+fn draw_falling(pen: Pen, spot: Spot, color: Color, motion: Motion) {
+  (cell, fallen) = (motion.before.fabric.at(spot), motion.unraveled(spot))
+  if cell == :dropped or fallen == 1.0 { return }
+  (x, y) = scene.center(spot)
+  drift = fallen * (if spot.row % 2 == 0 { 1.0 } else { -1.0 })
+  wool.faded(pen, 1.0 - fallen * fallen, () => {
+    placed(
+      pen,
+      x + drift * 30.0,
+      y + fallen * fallen * 130.0,
+      turn: drift * 1.6,
+      () => draw_cell(pen, cell, color),
+    )
+  })
 }
 
 // Hand knitting is never quite regular.
@@ -71,9 +109,17 @@ fn draw_knot(pen: Pen) {
   }
 }
 
-pub fn draw_lifelines(pen: Pen, sweater: Sweater) {
-  for row, is_threaded in sweater.fabric.lifelines {
-    if is_threaded { draw_lifeline(pen, row) }
+// A new lifeline is pulled through from the left.
+pub fn draw_lifelines(pen: Pen, fabric: Fabric, motion: Motion) {
+  for row, is_threaded in fabric.lifelines {
+    if not is_threaded { continue }
+    pulled = if motion.before.fabric.lifelines[row] { 1.0 } else { motion.progress(-0.2, 1.1) }
+    pen.save()
+    pen.begin_path()
+    pen.rect(0, 0, scene.width * pulled, scene.height)
+    pen.clip()
+    draw_lifeline(pen, row)
+    pen.restore()
   }
 }
 
@@ -98,42 +144,4 @@ pub fn draw_lifeline(pen: Pen, row: Int) {
     y + 32.0,
   )
   wool.thread(pen, mint, 3.5)
-}
-
-// Each motif wears a button that shows its points, and is crossed out if it's been ruined.
-pub fn draw_badges(pen: Pen, sweater: Sweater) {
-  for motif in sweater.motifs {
-    (x, y) = middle_of(motif)
-    placed(pen, x, y, () => draw_badge(pen, motif.pattern.points, motif.is_whole(sweater.fabric)))
-  }
-}
-
-fn middle_of(motif: Motif) -> (F64, F64) {
-  // The gap between a gull's wings may be an open loop, which mustn't be hidden.
-  if motif.pattern == :gull { return scene.center(motif.parts[0].spot) }
-  centers = motif.parts.map(part => scene.center(part.spot))
-  (centers.sum(it => it.0) / F64(centers.size), centers.sum(it => it.1) / F64(centers.size))
-}
-
-fn draw_badge(pen: Pen, points: Int, is_whole: Bool) {
-  pen.begin_path()
-  pen.arc(0, 0, 12.5, 0, tau)
-  pen.fill_style = (if is_whole { cream } else { ink }).css()
-  pen.fill()
-  wool.stroke(pen, (if is_whole { colors.wood.darker(0.35) } else { ember }).css(), 1.5)
-  pen.fill_style = (if is_whole { ink } else { cream }).css()
-  write(pen, "{points}", 14)
-  if not is_whole {
-    pen.begin_path()
-    pen.move_to(-10, 7)
-    pen.line_to(10, -7)
-    wool.stroke(pen, ember.css(), 1.5)
-  }
-}
-
-fn write(pen: Pen, text: Str, size: Int) {
-  pen.font = "700 {size}px system-ui, sans-serif"
-  pen.text_align = :center
-  pen.text_baseline = :middle
-  pen.fill_text(text, 0, 1)
 }

@@ -4,10 +4,12 @@ import ../game { Game }
 import ../hints
 import ../motifs { Part }
 import ../sweater { Sweater }
+import ./badges
 import ./colors { Color }
 import ./front
 import ./garment
 import ./guides
+import ./motion { Motion }
 import ./scene
 import ./wool { Pen }
 
@@ -47,14 +49,26 @@ pub fn fresh_pen(canvas: HTMLCanvasElement, pixels: Int) -> Pen? {
   pen
 }
 
-pub fn Picture.draw(self, pen: Pen) {
-  if not @is_finished { garment.draw_chalk(pen) }
+// A motion that starts from this picture, and has come to rest unless it's given a time.
+pub fn Picture.at_rest(self) -> Motion { Motion { before: @sweater, shades_before: @shades } }
+
+pub fn Picture.draw(self, pen: Pen, motion: Motion) {
+  yoke = if @is_finished { motion.progress(1.0, 0.6) } else { 0.0 }
+  if yoke < 1.0 { wool.faded(pen, 1.0 - yoke, () => garment.draw_chalk(pen)) }
   garment.draw_sleeves(pen, @trim)
-  if @loops.first() is some(first) { guides.draw_needle(pen, scene.row_y(first.spot.row)) }
-  for wanted in @loops { guides.draw_loop(pen, wanted) }
+  @draw_needle(pen, motion)
   garment.draw_hem(pen, @trim)
-  front.draw_cells(pen, @sweater, @shades)
-  if @is_finished { garment.draw_yoke(pen, @trim) }
-  front.draw_lifelines(pen, @sweater)
-  front.draw_badges(pen, @sweater)
+  if yoke > 0.0 { wool.faded(pen, yoke, () => garment.draw_yoke(pen, @trim)) }
+  front.draw_cells(pen, @sweater.fabric, @shades, @is_finished, motion)
+  front.draw_lifelines(pen, @sweater.fabric, motion)
+  badges.draw_badges(pen, @sweater)
+  badges.draw_changes(pen, @sweater, motion)
+}
+
+fn Picture.draw_needle(self, pen: Pen, motion: Motion) {
+  if @is_finished { return }
+  from = scene.row_y(motion.before.fabric.finished_rows())
+  to = scene.row_y(@sweater.fabric.finished_rows())
+  guides.draw_needle(pen, from + (to - from) * motion.eased(0.0, 0.35))
+  for wanted in @loops { guides.draw_loop(pen, wanted) }
 }

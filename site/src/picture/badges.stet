@@ -1,0 +1,74 @@
+// Draws what each motif scores.
+import browser
+import math { tau }
+import ../motifs { Motif }
+import ../sweater { Sweater }
+import ./colors { cream, ember, ink }
+import ./motion { Motion }
+import ./scene
+import ./wool { Pen, placed }
+
+// Each motif wears a button that shows its points, and is crossed out if it's been ruined.
+pub fn draw_badges(pen: Pen, sweater: Sweater) {
+  for motif in sweater.motifs {
+    (x, y) = middle_of(motif)
+    placed(pen, x, y, () => draw_badge(pen, motif.pattern.points, motif.is_whole(sweater.fabric)))
+  }
+}
+
+// Points that have just been won or lost float up from their motif.
+pub fn draw_changes(pen: Pen, sweater: Sweater, motion: Motion) {
+  for i, motif in sweater.motifs {
+    before = if i < motion.before.motifs.size { motif.score(motion.before.fabric) } else { 0 }
+    change = motif.score(sweater.fabric) - before
+    if change == 0 { continue }
+    (x, y) = middle_of(motif)
+    wool.faded(pen, 1.0 - motion.progress(1.1, 0.6), () => {
+      placed(
+        pen,
+        x,
+        y - 70.0 * motion.eased(0.0, 1.7),
+        size: motion.eased(0.0, 0.3),
+        () => draw_change(pen, change),
+      )
+    })
+  }
+}
+
+fn draw_change(pen: Pen, change: Int) {
+  pen.shadow_color = ink.css()
+  pen.shadow_blur = 6
+  pen.shadow_offset_y = 2
+  pen.fill_style = (if change > 0 { cream } else { ember }).css()
+  write(pen, if change > 0 { "+{change}" } else { "−{-change}" }, 42)
+}
+
+fn middle_of(motif: Motif) -> (F64, F64) {
+  // The gap between a gull's wings may be an open loop, which mustn't be hidden.
+  if motif.pattern == :gull { return scene.center(motif.parts[0].spot) }
+  centers = motif.parts.map(part => scene.center(part.spot))
+  (centers.sum(it => it.0) / F64(centers.size), centers.sum(it => it.1) / F64(centers.size))
+}
+
+fn draw_badge(pen: Pen, points: Int, is_whole: Bool) {
+  pen.begin_path()
+  pen.arc(0, 0, 12.5, 0, tau)
+  pen.fill_style = (if is_whole { cream } else { ink }).css()
+  pen.fill()
+  wool.stroke(pen, (if is_whole { colors.wood.darker(0.35) } else { ember }).css(), 1.5)
+  pen.fill_style = (if is_whole { ink } else { cream }).css()
+  write(pen, "{points}", 14)
+  if not is_whole {
+    pen.begin_path()
+    pen.move_to(-10, 7)
+    pen.line_to(10, -7)
+    wool.stroke(pen, ember.css(), 1.5)
+  }
+}
+
+fn write(pen: Pen, text: Str, size: Int) {
+  pen.font = "700 {size}px system-ui, sans-serif"
+  pen.text_align = :center
+  pen.text_baseline = :middle
+  pen.fill_text(text, 0, 1)
+}
