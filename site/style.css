@@ -48,6 +48,8 @@ button { touch-action: manipulation; -webkit-tap-highlight-color: transparent }
 
 .masthead p { margin-top: 4px; color: var(--oatmeal); line-height: 1.3 }
 
+.tools { grid-area: tools; display: flex; align-items: start; justify-content: end; gap: 4px }
+
 main { grid-area: main; display: flex; flex-direction: column; align-items: center; justify-content: center; min-width: 0 }
 
 @media (max-width: 1240px) {

@@ -1,4 +1,6 @@
+import widgets/dialog
 import ./board { Board }
+import ./casting_on { NewSweaterMenu }
 import ./panels
 import ./tray { Tray }
 
@@ -8,6 +10,7 @@ view Page() {
       <h1>"Dropped Stitch"</h1>
       <p>"Knit motifs for points. Hope the bag is kind."</p>
     </header>
+    <div class="tools"><NewSweaterMenu/></div>
     <panels.Score/>
     <main>
       <Board/>
@@ -15,5 +18,6 @@ view Page() {
     </main>
     <panels.PatternBook/>
     <panels.BagContents/>
+    <dialog.ConfirmDialog/>
   </div>
 }

@@ -1,9 +1,11 @@
 // A game is kept as its bag and its moves. Replaying those can only reach a game that the rules
 // allow.
+import json { Json }
 import ./bag
 import ./game { Game, Move }
 
 pub data Record { seed: u32, moves: List<Move> = [] }
+pub Record is Json
 
 pub fn Record.replay(self) -> Game {
   var game = Game(bag.shuffled(@seed))

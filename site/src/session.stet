@@ -1,13 +1,17 @@
 // The game that's on the needles, and the moves that the page can make in it.
 import locale
-import router
+import storage
 import ./aim
 import ./fabric { Column }
 import ./game { Move }
 import ./outcome { Outcome }
 import ./record { Record }
 
-pub var record = Record { seed: linked_seed() else todays_seed() }
+live saved =
+  storage.slot("dropped-stitch.game", Record { seed: 0 }, on.outside_change: follow_other_tab())
+
+// The page plays on its own copy, so that it still works in a browser that can't save.
+pub var record = @saved.found else Record { seed: todays_seed() }
 pub live game = @record.replay()
 
 // The token that's knitted next. There's always one, unless the hand is empty.
@@ -27,8 +31,17 @@ pub fn todays_seed() -> u32 {
   u32(Int(today.year) * 10_000 + Int(today.month) * 100 + Int(today.day))
 }
 
-// The bag that the page's address names, as in "?bag=12".
-fn linked_seed() -> u32? { u32.of(try (try router.query("bag")).to_int()) }
+pub fn start(seed: u32) {
+  replace_record(Record { seed })
+  @saved.set(@record)
+}
+
+fn follow_other_tab() { replace_record(@saved.found else return) }
+
+fn replace_record(take next: Record) {
+  @record = next
+  @last_outcome = none
+}
 
 pub fn choose(slot: Int) { @chosen_slot = slot }
 
@@ -36,6 +49,7 @@ fn play(move: Move) {
   if not @game.allows(move) { return }
   @last_outcome = outcome.of(move, @game, @game.after(move))
   @record.moves.push(move)
+  @saved.set(@record)
 }
 
 pub fn draw() {
@@ -61,6 +75,7 @@ pub fn undo() {
   if @can_undo and @record.moves.pop() is some(:knit(returned, _)) {
     @chosen_slot = @game.hand.find(returned) else 0
     @last_outcome = none
+    @saved.set(@record)
   }
 }
 

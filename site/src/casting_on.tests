@@ -1,0 +1,87 @@
+import test_tabs { css, open_blank_tab, open_tab, wait }
+import ./steps { hand, knit, knit_four_turns, open_bag }
+
+with test_tabs
+
+test "the first sweater is from today's bag, even if the link is broken" {
+  expect open_tab(each("/", "/?bag=wool", "/?bag=-4")).is_visible("No. 20270301")
+}
+
+test "unfinished work is only unraveled after a question" {
+  tab = open_bag()
+  tab.click(css("#draw"))
+  tab.click("New sweater")
+  tab.click("A fresh bag")
+  tab.click("Keep knitting")
+  expect tab.texts(css("#turns")) == ["15"]
+  tab.click("New sweater")
+  tab.click("This bag again")
+  tab.click("Unravel it")
+  expect tab.texts(css("#turns")) == ["16"] and tab.is_visible("No. 573337")
+}
+
+test "a link to another bag asks too, and just once" {
+  tab = open_bag()
+  tab.click(css("#draw"))
+  tab.visit("/?bag=12")
+  tab.click("Keep knitting")
+  tab.reload()
+  expect not tab.is_visible("Keep knitting") and tab.is_visible("No. 573337")
+  tab.visit("/?bag=12")
+  tab.click("Unravel it")
+  expect tab.is_visible("No. 12") and hand(tab) == ""
+}
+
+test "a reload keeps the game, and doesn't dodge a snag" {
+  set_time_limit(120s)
+  tab = open_bag()
+  knit_four_turns(tab)
+  tab.click(css("#draw"))
+  wait(1s)
+  tab.reload()
+  expect tab.texts(css("#score")) == ["28"]
+  wait(3s)
+  expect tab.texts(css("#score")) == ["16"]
+}
+
+test "starting over while a snag is in the air leaves nothing of it" {
+  set_time_limit(120s)
+  tab = open_bag()
+  knit_four_turns(tab)
+  tab.click(css("#draw"))
+  wait(1s)
+  tab.click("New sweater")
+  tab.click("Today's bag")
+  tab.click("Unravel it")
+  wait(3s)
+  expect tab.count(css(".threatened, .covered, .advice b")) == 0 and hand(tab) == ""
+}
+
+test "two tabs knit one sweater, and a snag that both see lands once" {
+  set_time_limit(120s)
+  first = open_bag()
+  knit_four_turns(first)
+  second = open_bag()
+  first.click(css("#draw"))
+  wait(3s)
+  knit(first, "red", [7])
+  knit(second, "red", [9])
+  for tab in [first, second] {
+    expect tab.texts(css("#score")) == ["41"] and hand(tab) == "gold gold purple green"
+  }
+}
+
+test "the game goes on if the browser can't save it" {
+  tab = open_bag()
+  tab.set_storage_full(true)
+  tab.click(css("#draw"))
+  knit(tab, "green", [1, 2])
+  expect hand(tab) == "purple green blue"
+}
+
+test "a damaged save gives a new game" {
+  tab = open_blank_tab()
+  tab.store(:local, "dropped-stitch.game", `{"seed":5,"moves":[{"knit":["fir",40]}]}`)
+  tab.visit("/")
+  expect tab.is_visible("No. 20270301") and tab.is_enabled(css("#draw"))
+}
