@@ -78,6 +78,8 @@ main { grid-area: main; display: flex; flex-direction: column; align-items: cent
     padding: 8px 10px 20px;
   }
 
+  .page.finished { --board-width: 104vw }
+  main { justify-content: center }
   .masthead h1 { font-size: 1.45rem; line-height: 1.6 }
 }
 

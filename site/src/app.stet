@@ -1,11 +1,14 @@
 import widgets/dialog
+import widgets/toasts
 import ./board { Board }
 import ./casting_on { NewSweaterMenu }
+import ./label { Label }
 import ./panels
+import ./session
 import ./tray { Tray }
 
 view Page() {
-  <div class="page dark">
+  <div class="page dark" class.finished={session.game.is_over()}>
     <header class="masthead">
       <h1>"Dropped Stitch"</h1>
       <p>"Knit motifs for points. Hope the bag is kind."</p>
@@ -14,10 +17,11 @@ view Page() {
     <panels.Score/>
     <main>
       <Board/>
-      <Tray/>
+      if session.game.is_over() { <Label/> } else { <Tray/> }
     </main>
     <panels.PatternBook/>
     <panels.BagContents/>
     <dialog.ConfirmDialog/>
+    <toasts.ToastList/>
   </div>
 }

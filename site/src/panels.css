@@ -91,9 +91,10 @@ dd { margin: 0; font: 700 3.2rem/1 var(--font-heading); font-variant-numeric: li
   .score .skein { display: none }
   dd { font-size: 1.6rem }
   .patterns { justify-self: center; width: min(100%, 30rem) }
-  .patterns li { flex-direction: row; justify-content: center; gap: 2px; padding: 3px 0 }
+  .patterns li { flex-direction: row; justify-content: center; gap: 4px; padding: 3px 0 }
   .patterns h2 { display: none }
-  .patterns p { width: min-content; font-size: 0.66rem; white-space: normal }
-  .patterns p::first-line { color: var(--ink); font-size: 0.95rem; font-weight: 700 }
+  .patterns p { color: var(--ink); font-size: 0.95rem; font-weight: 700 }
+  .patterns p span { display: none }
+  .count { top: -9px; padding: 0 5px; font-size: 0.7rem }
   svg { width: 30px }
 }

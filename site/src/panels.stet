@@ -16,7 +16,7 @@ pub view PatternBook() {
           <Chart pattern={pattern}/>
           <div>
             <h2>{pattern.title}</h2>
-            <p>"{pattern.points} points"</p>
+            <p>"{pattern.points}"<span>" points"</span></p>
           </div>
           if count > 0 { <b class="count">"×{count}"</b> }
         </li>

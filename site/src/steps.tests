@@ -1,11 +1,28 @@
-// Steps that the page tests share. They all knit from one bag, whose first handfuls are
+// Steps that the page tests share. Most knit from one bag, whose first handfuls are
 //
 //     green green green cable blue | cable red red red green | gold red red blue blue |
 //     red red blue blue gold | gold green cable red SNAG
-import test_tabs { BrowserTab, TestColor, css, open_tab, wait }
+import json
+import test_tabs { BrowserTab, TestColor, css, open_blank_tab, open_tab, wait }
+import ./knitter { play_bag }
+import ./record { Record }
 
 pub fn open_bag() -> BrowserTab {
   tab = open_tab("/?bag=573337")
+  tab.set_frame_rate(4)
+  tab
+}
+
+// Opens a game that the test knitter has played, all but its last few moves.
+pub fn open_played(seed: u32, moves_left: Int) -> BrowserTab {
+  (_, moves) = play_bag(seed, 70)
+  tab = open_blank_tab()
+  tab.store(:local, "dropped-stitch.game", json.encode(Record {
+    seed,
+    moves: moves[..moves.size - moves_left],
+  }))
+
+  tab.visit("/")
   tab.set_frame_rate(4)
   tab
 }
@@ -65,7 +82,7 @@ pub fn advice(tab: BrowserTab) -> Text { tab.texts(css(".advice")).join("") }
 pub fn risks(tab: BrowserTab) -> Text { tab.texts(css(".risks button")).join(" ") }
 
 // Reads the lowest rows back from the canvas, top row first. A letter is a strong color, "o" is a
-// pale one or the needle, and a space is dark, as a ladder is.
+// pale one or the needle, "*" is a knot's orange, and a space is dark, as a ladder is.
 pub fn painted(tab: BrowserTab, rows: Int) -> List<Text> {
   wait(4s)
   scale = tab.bounding_box(css("#sweater")).width / 880.0
@@ -84,7 +101,10 @@ pub fn painted(tab: BrowserTab, rows: Int) -> List<Text> {
 fn letter(color: TestColor) -> Text {
   (r, g, b) = (color.r, color.g, color.b)
   if color.a < 250 or max(r, max(g, b)) < 90 { return " " }
-  if r > g + 90 { return "r" }
+  if r > g + 90 {
+    return if g > b + 25 { "*" } else { "r" }
+  }
+
   if g > r + 35 and g > b { return "g" }
   if b > g + 30 {
     return if r > g { "p" } else { "b" }

@@ -82,6 +82,32 @@ pub fn lifeline_worth(game: Game) -> Text {
   "Secures {game.sweater.exposed() - game.after(:lifeline).sweater.exposed()} points"
 }
 
+table rank(score: Int) -> Str {
+  0..=39    => "The dog's blanket"
+  40..=69   => "Good for gardening"
+  70..=99   => "A weekend favorite"
+  100..=129 => "Sunday best"
+  130..=159 => "Best in show"
+  else      => "A family heirloom"
+}
+
+pub fn verdict(score: Int) -> Text { "{rank(score)}: {score} points" }
+
+pub fn tally(game: Game) -> Text {
+  knitted = game.sweater.motifs.sum(motif => Int(motif.pattern.points))
+  "{knitted} points knitted, and {game.scars.sum(scar => scar.points)} lost to snags"
+}
+
+pub fn contents(game: Game) -> Text {
+  motifs = Pattern.all.sum(pattern => game.sweater.count_whole(pattern))
+  lifelines = game.sweater.fabric.lifelines.count(is_threaded => is_threaded)
+  [
+    motifs.with_noun("whole motif", "whole motifs"),
+    game.scars.size.with_noun("scar", "scars"),
+    lifelines.with_noun("lifeline", "lifelines"),
+  ].join(" · ")
+}
+
 // Rounding never makes a gamble look like a sure thing.
 fn percent(chance: F64) -> Int {
   (low, high) = if 0.0 < chance < 1.0 { (1, 99) } else { (0, 100) }

@@ -56,14 +56,15 @@ fn draw_badge(pen: Pen, points: Int, is_whole: Bool) {
   pen.fill_style = (if is_whole { cream } else { ink }).css()
   pen.fill()
   wool.stroke(pen, (if is_whole { colors.wood.darker(0.35) } else { ember }).css(), 1.5)
-  pen.fill_style = (if is_whole { ink } else { cream }).css()
-  write(pen, "{points}", 14)
   if not is_whole {
     pen.begin_path()
-    pen.move_to(-10, 7)
-    pen.line_to(10, -7)
-    wool.stroke(pen, ember.css(), 1.5)
+    pen.move_to(-9, 9)
+    pen.line_to(9, -9)
+    wool.stroke(pen, ember.css(), 2.0)
   }
+
+  pen.fill_style = (if is_whole { ink } else { cream }).css()
+  write(pen, "{points}", 14)
 }
 
 fn write(pen: Pen, text: Str, size: Int) {

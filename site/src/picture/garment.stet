@@ -49,7 +49,7 @@ fn along_sleeve(pen: Pen, trim: Color, draw_stitch: fn(Color)) {
     pen.scale(0.982, 0.992)
   }
 
-  placed(pen, 72.0, -3.0, size: 1.1, () => wool.ribbing(pen, trim, 5))
+  placed(pen, 72.0, -6.0, size: 1.2, () => wool.ribbing(pen, trim, 5))
   pen.restore()
 }
 

@@ -63,12 +63,7 @@ pub fn strand(
 // The shadow behind a stitch, which keeps the table from showing through.
 pub fn backing(pen: Pen, color: Color) {
   pen.fill_style = color.darker(0.5).css()
-  pen.fill_rect(
-    1.0 - stitch_width / 2.0,
-    4.0 - stitch_height / 2.0,
-    stitch_width - 2.0,
-    stitch_height - 2.0,
-  )
+  pen.fill_rect(-stitch_width / 2.0, 4.0 - stitch_height / 2.0, stitch_width, stitch_height)
 }
 
 pub fn stitch(pen: Pen, color: Color) {
@@ -78,9 +73,9 @@ pub fn stitch(pen: Pen, color: Color) {
 
 // A cable is centered between its two stitches.
 pub fn cable(pen: Pen, color: Color) {
-  for x in [-34.0, 34.0] { strand(pen, color.darker(0.3), x, 0.0, 0.0) }
+  for x in [-34.0, 34.0] { strand(pen, color.darker(0.42), x, 0.0, 0.0) }
   strand(pen, color.darker(0.2), 0.0, 0.0, -1.0, length: 1.3, girth: 1.5)
-  strand(pen, color, 0.0, 0.0, 1.0, length: 1.6, girth: 1.6)
+  strand(pen, color.lighter(0.08), 0.0, 0.0, 1.0, length: 1.6, girth: 1.6)
 }
 
 // A band of ribbing that hangs down from the origin, for a hem or a cuff.

@@ -1,0 +1,52 @@
+// The test knitter makes this from bag 8.
+// A heart, a star, three ropes, two firs and a gull survive, and a rope at the left is ruined,
+// so its surviving cable has faded.
+//
+//     yy.y.y...
+//     rgbbrbr<>
+//     ggggrrrrr
+//     g*yrbrbyr
+//     *=bryby<>
+//     ==rgryyyg
+//     <>gggby<>-
+//     grr*b<><>
+//     <>r*y<>rr
+//     <>b=gy***
+import test_tabs { css, wait }
+import ./steps { open_played, painted }
+
+with test_tabs
+
+test "the last stitch casts off a sweater that shows every motif and every scar" {
+  set_time_limit(120s)
+  tab = open_played(8, 1)
+  expect not tab.is_visible("Knit another")
+  tab.click("Knit in column 9")
+  expect painted(tab, 10) == [
+    "ooooooooo", "ogoororoo", "gggorrroo", "o*oobrboo", "* ooobyoo",
+    "  ogoyyyo", "oogggoypp", "ooo*opppp", "ppo*oppoo", "ppo oo***",
+  ]
+  expect tab.texts(css(".care-label :is(h2, p)")) == [
+    "Sunday best: 105 points",
+    "117 points knitted, and 12 lost to snags",
+    "8 whole motifs · 7 scars · 1 lifeline",
+  ]
+  expect tab.is_visible("Knit another")
+  tab.click("Knit another")
+  expect tab.texts(css("#score, #turns")) == ["0", "16"]
+}
+
+test "a finished sweater can be saved as a picture, or sent as a dare" {
+  set_time_limit(120s)
+  tab = open_played(8, 0)
+  wait(3s)
+  tab.click("Save picture")
+
+  // The browser encodes the picture in real time, which the test's clock can't hurry.
+  while tab.downloads().is_empty() { wait(100ms) }
+  expect tab.downloads()[0].body[1..].starts_with("PNG")
+  expect tab.downloads().map(file => file.name) == ["dropped-stitch-8.png"]
+  tab.click("Dare a friend")
+  dare = tab.copied() else panic("nothing was copied")
+  expect dare.starts_with("I knitted 105 points") and dare.ends_with("/?bag=8")
+}
