@@ -24,7 +24,8 @@
 .yarn-gull { --yarn: #3a80d6 }
 
 h1, h2, h3 { font-family: var(--font-heading) }
-:where(.page) :is(h1, h2, p) { margin: 0 }
+:where(h1, h2, p):where(:not(dialog *)) { margin: 0 }
+dialog, .floating-panel { background: #243241; color: var(--cream) }
 button { touch-action: manipulation; -webkit-tap-highlight-color: transparent }
 
 .page {

@@ -1,7 +1,9 @@
 import widgets/dialog
 import widgets/toasts
+import widgets/tooltips
 import ./board { Board }
 import ./casting_on { NewSweaterMenu }
+import ./drawer { Drawer }
 import ./label { Label }
 import ./panels
 import ./session
@@ -13,7 +15,10 @@ view Page() {
       <h1>"Dropped Stitch"</h1>
       <p>"Knit motifs for points. Hope the bag is kind."</p>
     </header>
-    <div class="tools"><NewSweaterMenu/></div>
+    <div class="tools">
+      <Drawer/>
+      <NewSweaterMenu/>
+    </div>
     <panels.Score/>
     <main>
       <Board/>
@@ -23,5 +28,6 @@ view Page() {
     <panels.BagContents/>
     <dialog.ConfirmDialog/>
     <toasts.ToastList/>
+    <tooltips.Tooltips/>
   </div>
 }

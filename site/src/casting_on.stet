@@ -6,7 +6,7 @@ import widgets/menus
 import ./session
 
 pub view NewSweaterMenu() {
-  <menus.Menu aria-label="New sweater">
+  <menus.Menu class="ghost" aria-label="New sweater">
     view label() { <Icon name={icons.plus}/>"New" }
     <menus.MenuItem on.click={cast_on_at_random()}>"A fresh bag"</menus.MenuItem>
     <menus.MenuItem on.click={cast_on(session.todays_seed())}>"Today's bag"</menus.MenuItem>

@@ -15,3 +15,11 @@ pub fn Record.replay(self) -> Game {
 
 // Only a stitch can be taken back, since taking back a draw would be a look into the bag.
 pub fn Record.ends_with_stitch(self) -> Bool { @moves.last() is some(:knit(_, _)) }
+
+// Adds a game to a list that's in order of score, unless it's there already.
+pub fn keep_best(edit records: List<Record>, record: Record, limit: Size) {
+  if records.has(record) { return }
+  records.push(record)
+  records.sort_by(each => -each.replay().sweater.score())
+  records.truncate(min(limit, records.size))
+}

@@ -39,6 +39,7 @@ pub view Tray() {
     <button
       class="undo icon ghost"
       aria-label="Undo stitch"
+      data-tip="Undo stitch"
       disabled={not session.can_undo}
       on.click={session.undo()}
     >

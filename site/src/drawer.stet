@@ -1,0 +1,69 @@
+// The drawer, where the best finished sweaters are kept.
+import browser
+import icons { Icon }
+import json
+import storage
+import widgets/dialog
+import ./picture/picture { Picture, fresh_pen }
+import ./record { Record, keep_best }
+import ./session
+import ./words
+
+const capacity = 6
+
+live kept = storage.slot("dropped-stitch.drawer", List<Record>())
+
+task put_away {
+  restart on session.record
+
+  if not session.game.is_over() { return }
+  finished = session.record
+  @kept.change(it => keep_best(edit it, finished, capacity))
+}
+
+pub view Drawer() {
+  var is_open = false
+
+  <button
+    class="icon ghost"
+    aria-label="Your best sweaters"
+    data-tip="Your best sweaters"
+    on.click={@is_open = true}
+  >
+    <Icon name={icons.shirt}/>
+  </button>
+  if @is_open {
+    <dialog.Dialog class="drawer" aria-labelledby="drawer-title" on.close={@is_open = false}>
+      <h2 id="drawer-title">"The drawer"</h2>
+      <p>
+        if @kept.value.is_empty() {
+          "It's empty, until you finish a sweater."
+        } else {
+          "Your best {capacity} sweaters are kept here."
+        }
+      </p>
+      <ul>
+        for record in @kept.value key json.encode(record) { <Folded record={record}/> }
+      </ul>
+      <button on.click={@is_open = false}>"Close"</button>
+    </dialog.Dialog>
+  }
+}
+
+view Folded(record: Record) {
+  live game = record.replay()
+
+  <li>
+    <canvas
+      role="img"
+      aria-label={words.contents(@game)}
+      on.mount={paint(element, Picture(@game, record.seed))}
+    ></canvas>
+    <b>{words.verdict(@game.sweater.score())}</b>
+    <small>"Bag {record.seed}"</small>
+  </li>
+}
+
+fn paint(canvas: HTMLCanvasElement, picture: Picture) {
+  picture.draw(fresh_pen(canvas, 560) else return, picture.at_rest())
+}

@@ -1,0 +1,29 @@
+import test_tabs { css, wait }
+import ./knitter { play_bag }
+import ./steps { open_played }
+
+test "a full drawer gives up its worst sweater" {
+  // These score 77, 105, 83 and 89.
+  var records = List<Record>()
+  for seed in [u32(15), 8, 28, 20] {
+    keep_best(edit records, Record { seed, moves: play_bag(seed, 70).1 }, 3)
+  }
+
+  expect records.map(record => record.seed) == [8, 20, 28]
+}
+
+test "a sweater goes in the drawer when it's finished, and only once" with test_tabs {
+  tab = open_played(8, 1)
+  tab.click("Your best sweaters")
+  expect tab.is_visible("It's empty, until you finish a sweater.")
+  tab.click("Close")
+  tab.click("Knit in column 9")
+  tab.reload()
+  wait(3s)
+  tab.click("Knit another")
+  tab.click("Your best sweaters")
+  expect tab.texts(css(".drawer li")) == ["Sunday best: 105 points Bag 8"]
+  box = tab.bounding_box(css(".drawer canvas"))
+  heart = tab.color_at(css(".drawer canvas"), box.width * 0.485, box.height * 0.38)
+  expect heart.r > heart.g + 90
+}
