@@ -4,18 +4,21 @@ import widgets/tooltips
 import ./board { Board }
 import ./casting_on { NewSweaterMenu }
 import ./drawer { Drawer }
+import ./help { Help }
+import ./keys
 import ./label { Label }
 import ./panels
 import ./session
 import ./tray { Tray }
 
 view Page() {
-  <div class="page dark" class.finished={session.game.is_over()}>
+  <div class="page dark" class.finished={session.game.is_over()} on.keydown={keys.press(event)}>
     <header class="masthead">
       <h1>"Dropped Stitch"</h1>
       <p>"Knit motifs for points. Hope the bag is kind."</p>
     </header>
     <div class="tools">
+      <Help/>
       <Drawer/>
       <NewSweaterMenu/>
     </div>

@@ -1,5 +1,5 @@
 /* The proportions here are those of picture/scene.stet. */
-.board { position: relative; flex: none; width: var(--board-width) }
+.board { position: relative; flex: none; container-type: inline-size; width: var(--board-width) }
 :global(.finished) .board { transition: width 1s 0.5s }
 canvas { display: block; width: 100%; aspect-ratio: 880 / 580 }
 

@@ -2,10 +2,12 @@
 import browser
 import ./aim { Aim, AimButton }
 import ./fabric { Column, columns }
+import ./help { Primer }
 import ./picture/guides
 import ./picture/picture { Picture, fresh_pen }
 import ./risks { Risks }
 import ./session
+import ./words
 
 live picture = Picture(session.game, session.record.seed)
 
@@ -52,9 +54,10 @@ pub view Board() {
     <canvas
       id="sweater"
       role="img"
-      aria-label="The sweater"
+      aria-label={words.describe(session.game.sweater.fabric)}
       on.mount={follow_size(element)}
     ></canvas>
+    if session.game.sweater.fabric.finished_rows() == 0 { <Primer/> }
     if not session.game.is_over() {
       <div class="loops" role="group" aria-label="Columns">
         for column in 0..columns { <Loop column={column}/> }

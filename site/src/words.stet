@@ -1,7 +1,7 @@
 // What the page says about a game.
 import ./aim { Aim }
 import ./bag
-import ./fabric { Column }
+import ./fabric { Cell, Column, Fabric }
 import ./game { Game, most_kept }
 import ./motifs { Pattern }
 import ./outcome { Outcome }
@@ -20,6 +20,29 @@ pub table shape(pattern: Pattern) -> Str {
   :rope  => "One cable right above another"
   :fir   => "Three green in a row, then one above the middle"
   :gull  => "One blue, then two above it with a gap between"
+}
+
+// The picture in words, for a screen reader. It goes from the needle down.
+pub fn describe(fabric: Fabric) -> Text {
+  var text = "The sweater."
+  for row, cells in reverse fabric.cells {
+    if row <= fabric.finished_rows() { text += " Row {row + 1}: {cells.map(cell => Text(cell_name(cell))).join(", ")}." }
+  }
+
+  text
+}
+
+table cell_name(cell: Cell) -> Str {
+  :open => "open"
+  :dropped => "dropped"
+  :knot => "knot"
+  :knit(:red) => "red"
+  :knit(:gold) => "gold"
+  :knit(:green) => "green"
+  :knit(:blue) => "blue"
+  :knit(:plain) => "plain"
+  :knit(:cable_left) => "cable left"
+  :knit(:cable_right) => "cable right"
 }
 
 pub fn news(outcome: Outcome) -> Text {
