@@ -7,6 +7,7 @@ import ./drawer { Drawer }
 import ./help { Help }
 import ./keys
 import ./label { Label }
+import ./options { OptionsMenu }
 import ./panels
 import ./session
 import ./tray { Tray }
@@ -20,6 +21,7 @@ view Page() {
     <div class="tools">
       <Help/>
       <Drawer/>
+      <OptionsMenu/>
       <NewSweaterMenu/>
     </div>
     <panels.Score/>

@@ -3,13 +3,14 @@ import browser
 import ./aim { Aim, AimButton }
 import ./fabric { Column, columns }
 import ./help { Primer }
+import ./options
 import ./picture/guides
 import ./picture/picture { Picture, fresh_pen }
 import ./risks { Risks }
 import ./session
 import ./words
 
-live picture = Picture(session.game, session.record.seed)
+live picture = Picture(session.game, session.record.seed, has_symbols: options.has_symbols)
 
 // How many of the screen's pixels there are across the canvas.
 var pixels = 880

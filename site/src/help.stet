@@ -9,16 +9,29 @@ import ./keys
 // This is chalked on the empty chest of a new sweater.
 pub view Primer() {
   <div class="primer">
-    <p>"Draw yarn from the bag, and knit it into the "<b>"motifs"</b>" on the cards, a row at a time."</p>
-    <p>"Draw a "<b class="snag">"snag"</b>", and it catches an open loop and unravels what's below."</p>
-    <p>"A "<b class="lifeline">"lifeline"</b>" stops the run, but costs one of your {turns} turns."</p>
+    <p>
+      "Draw yarn from the bag, and knit it into the "
+      <b>"motifs"</b>
+      " on the cards, a row at a time."
+    </p>
+    <p>
+      "Draw a "<b class="snag">"snag"</b>", and it catches an open loop and unravels what's below."
+    </p>
+    <p>
+      "A "<b class="lifeline">"lifeline"</b>" stops the run, but costs one of your {turns} turns."
+    </p>
   </div>
 }
 
 pub view Help() {
   var is_open = false
 
-  <button class="icon ghost" aria-label="How to play" data-tip="How to play" on.click={@is_open = true}>
+  <button
+    class="icon ghost"
+    aria-label="How to play"
+    data-tip="How to play"
+    on.click={@is_open = true}
+  >
     <Icon name={icons.book_open}/>
   </button>
   if @is_open {
@@ -39,11 +52,17 @@ view Rules() {
         "You can keep up to {most_kept} for later. A colored loop is one that a motif is waiting for."
       </p>
       <h3>"Motifs"</h3>
-      <p>"A motif scores while all its stitches survive, whatever is in its gaps. Each stitch counts in one motif only, and those that can't count fade."</p>
+      <p>
+        "A motif scores while all its stitches survive, whatever is in its gaps. Each stitch counts in one motif only, and those that can't count fade."
+      </p>
       <h3>"Cables"</h3>
-      <p>"A cable takes two loops side by side, or makes a plain stitch on a lone one. A ladder that reaches a cable undoes it, and runs on down both columns."</p>
+      <p>
+        "A cable takes two loops side by side, or makes a plain stitch on a lone one. A ladder that reaches a cable undoes it, and runs on down both columns."
+      </p>
       <h3 class="lifeline">"Lifelines"</h3>
-      <p>"Spend a turn to thread the last finished row. That row and all below it are safe for good, but you'll draw {handful} fewer tokens."</p>
+      <p>
+        "Spend a turn to thread the last finished row. That row and all below it are safe for good, but you'll draw {handful} fewer tokens."
+      </p>
     </div>
     <div>
       <h3 class="snag">"Snags"</h3>

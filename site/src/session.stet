@@ -6,6 +6,7 @@ import ./fabric { Column }
 import ./game { Move }
 import ./outcome { Outcome }
 import ./record { Record }
+import ./sound
 
 live saved =
   storage.slot("dropped-stitch.game", Record { seed: 0 }, on.outside_change: follow_other_tab())
@@ -47,9 +48,11 @@ pub fn choose(slot: Int) { @chosen_slot = slot }
 
 fn play(move: Move) {
   if not @game.allows(move) { return }
-  @last_outcome = outcome.of(move, @game, @game.after(move))
+  happened = outcome.of(move, @game, @game.after(move))
+  @last_outcome = happened
   @record.moves.push(move)
   @saved.set(@record)
+  sound.announce(happened)
 }
 
 pub fn draw() {
@@ -93,6 +96,7 @@ task land_snags {
   hops = if prefers_stillness() { 0 } else { min(3 * (loops.size - 1), 9) }
   for hops_left in reverse 0..=hops {
     @wandering_snag = loops[(last - hops_left).floor_mod(loops.size)].column
+    sound.tick()
     await sleep(60ms + 400ms / (hops_left + 1))
   }
 

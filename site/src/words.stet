@@ -26,22 +26,24 @@ pub table shape(pattern: Pattern) -> Str {
 pub fn describe(fabric: Fabric) -> Text {
   var text = "The sweater."
   for row, cells in reverse fabric.cells {
-    if row <= fabric.finished_rows() { text += " Row {row + 1}: {cells.map(cell => Text(cell_name(cell))).join(", ")}." }
+    if row <= fabric.finished_rows() {
+      text += " Row {row + 1}: {cells.map(cell => Text(cell_name(cell))).join(", ")}."
+    }
   }
 
   text
 }
 
 table cell_name(cell: Cell) -> Str {
-  :open => "open"
-  :dropped => "dropped"
-  :knot => "knot"
-  :knit(:red) => "red"
-  :knit(:gold) => "gold"
-  :knit(:green) => "green"
-  :knit(:blue) => "blue"
-  :knit(:plain) => "plain"
-  :knit(:cable_left) => "cable left"
+  :open               => "open"
+  :dropped            => "dropped"
+  :knot               => "knot"
+  :knit(:red)         => "red"
+  :knit(:gold)        => "gold"
+  :knit(:green)       => "green"
+  :knit(:blue)        => "blue"
+  :knit(:plain)       => "plain"
+  :knit(:cable_left)  => "cable left"
   :knit(:cable_right) => "cable right"
 }
 

@@ -1,6 +1,7 @@
-// Draws what each motif scores.
+// Draws the marks that sit on the knitting: what each motif scores, and the colors' symbols.
 import browser
 import math { tau }
+import ../fabric { Cell, Fabric, all_spots }
 import ../motifs { Motif }
 import ../sweater { Sweater }
 import ./colors { cream, ember, ink }
@@ -65,6 +66,30 @@ fn draw_badge(pen: Pen, points: Int, is_whole: Bool) {
 
   pen.fill_style = (if is_whole { ink } else { cream }).css()
   write(pen, "{points}", 14)
+}
+
+// A knitter's chart gives each color a symbol, and so does this, for those who can't tell them
+// apart.
+pub fn draw_symbols(pen: Pen, fabric: Fabric) {
+  for spot in all_spots {
+    mark = symbol(fabric.at(spot)) else continue
+    (x, y) = scene.center(spot)
+    pen.begin_path()
+    pen.arc(x, y, 10, 0, tau)
+    pen.fill_style = ink.css(0.6)
+    pen.fill()
+    pen.fill_style = cream.css()
+    placed(pen, x, y - 1.0, () => write(pen, mark, 14))
+  }
+}
+
+// The mark after the heart keeps a phone from drawing it as an emoji.
+table symbol(cell: Cell) -> Str? {
+  :knit(:red)   => "♥\u{FE0E}"
+  :knit(:gold)  => "★"
+  :knit(:green) => "▲"
+  :knit(:blue)  => "v"
+  else          => none
 }
 
 fn write(pen: Pen, text: Str, size: Int) {

@@ -20,9 +20,10 @@ pub data Picture {
   loops: List<Part>,
   trim: Color,
   is_finished: Bool,
+  has_symbols: Bool,
 }
 
-pub fn Picture.new(game: Game, seed: Int) -> Picture {
+pub fn Picture.new(game: Game, seed: Int, has_symbols: Bool = false) -> Picture {
   is_finished = game.is_over()
   Picture {
     sweater: game.sweater,
@@ -30,6 +31,7 @@ pub fn Picture.new(game: Game, seed: Int) -> Picture {
     loops: if is_finished { [] } else { hints.wanted(game.sweater) },
     trim: garment.trim_for(seed),
     is_finished,
+    has_symbols,
   }
 }
 
@@ -61,6 +63,7 @@ pub fn Picture.draw(self, pen: Pen, motion: Motion) {
   if yoke > 0.0 { wool.faded(pen, yoke, () => garment.draw_yoke(pen, @trim)) }
   front.draw_cells(pen, @sweater.fabric, @shades, @is_finished, motion)
   front.draw_lifelines(pen, @sweater.fabric, motion)
+  if @has_symbols { badges.draw_symbols(pen, @sweater.fabric) }
   badges.draw_badges(pen, @sweater)
   badges.draw_changes(pen, @sweater, motion)
 }

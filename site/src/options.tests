@@ -1,0 +1,25 @@
+import test_tabs { BrowserTab, css, wait }
+import ./steps { knit, open_bag }
+
+with test_tabs
+
+fn first_stitch_is_marked(tab: BrowserTab) -> Bool {
+  wait(3s)
+  scale = tab.bounding_box(css("#sweater")).width / 880.0
+  tab.color_at(css("#sweater"), 248.0 * scale, 505.0 * scale).r > 200
+}
+
+test "the options take effect, and outlast a reload" {
+  tab = open_bag()
+  tab.click(css("#draw"))
+  knit(tab, "green", [1])
+  expect not first_stitch_is_marked(tab)
+  tab.click("Options")
+  expect tab.is_checked("Sound")
+  tab.click("Sound")
+  tab.click("Mark colors with symbols")
+  expect first_stitch_is_marked(tab)
+  tab.reload()
+  tab.click("Options")
+  expect tab.is_checked("Mark colors with symbols") and not tab.is_checked("Sound")
+}
