@@ -12,12 +12,16 @@ pub fn leave(aim: Aim) {
   if @current == aim { @current = :nothing }
 }
 
+// A tapped tag or a disabled button may never hear that it's been left, so a move ends its preview.
+pub fn move_on() {
+  if @current is :snag(_) | :lifeline { @current = :nothing }
+}
+
 // A button that previews its move while it has the pointer or the focus.
 pub view AimButton(aim: Aim, children: view(), ...button) {
   <button
     on.pointerenter={point(aim)}
-    on.pointerleave={if not event.touch { leave(aim) }}
-    on.pointercancel={leave(aim)}
+    on.pointerleave={leave(aim)}
     on.focus={point(aim)}
     on.blur={leave(aim)}
     ...

@@ -57,3 +57,10 @@ test "a snag wanders over the open loops, stops where it lands, and its damage i
   expect tab.count(css(".threatened")) == 0
   expect tab.texts(css(".advice b")) == ["Column 5 ran: 4 stitches and 12 points lost."]
 }
+
+test "clicking about at random breaks nothing" {
+  set_time_limit(180s)
+  tab = open_bag()
+  knit_four_turns(tab)
+  tab.run_random_steps(60)
+}

@@ -76,7 +76,10 @@ view Loop(column: Column) {
     class="plain loop"
     class.ready={@can_knit}
     aria-label="Knit in column {column + 1}"
-    on.click={session.knit(column)}
+    on.click={
+      session.knit(column)
+      if event.touch { aim.leave(:stitch(column)) }
+    }
   ></AimButton>
 }
 

@@ -42,3 +42,19 @@ test "a lifeline lowers the risks as previewed, and holds against a snag" {
   draw_the_snag(tab)
   expect painted(tab, 2) == ["ogbpporrr", "gggppooro"]
 }
+
+test "a finger's preview doesn't outstay the next thing that it does" {
+  tab = open_bag()
+  tab.tap("Column 1 risks 0 points")
+  expect advice(tab) == "A snag in column 1 would drop 0 stitches and cost 0 points."
+  tab.press("d")
+  expect advice(tab) == "Pick a column for the purple cable."
+  for key in "4 1 2 3 6 d 7 8 9".words() { tab.press(key) }
+
+  // A finger that slides off the lifeline has changed its mind.
+  tab.finger_down(css("#lifeline"), 20.0, 20.0)
+  expect tab.is_visible("With a lifeline")
+  tab.finger_move(css("#lifeline"), 20.0, 110.0)
+  tab.finger_up()
+  expect tab.is_visible("A snag would cost") and tab.texts(css("#turns")) == ["14"]
+}

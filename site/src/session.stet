@@ -44,7 +44,10 @@ fn replace_record(take next: Record) {
   @last_outcome = none
 }
 
-pub fn choose(slot: Int) { @chosen_slot = slot }
+pub fn choose(slot: Int) {
+  @chosen_slot = slot
+  aim.move_on()
+}
 
 fn play(move: Move) {
   if not @game.allows(move) { return }
@@ -52,6 +55,7 @@ fn play(move: Move) {
   @last_outcome = happened
   @record.moves.push(move)
   @saved.set(@record)
+  aim.move_on()
   sound.announce(happened)
 }
 
@@ -60,23 +64,18 @@ pub fn draw() {
   choose(0)
 }
 
-pub fn thread_lifeline() {
-  play(:lifeline)
-
-  // Its button is disabled now, so it won't hear the pointer or the focus leave.
-  aim.leave(:lifeline)
-}
+pub fn thread_lifeline() { play(:lifeline) }
 
 pub fn knit(column: Column) {
   knitted = @yarn else return
   if not @game.allows(:knit(knitted, column)) { return }
   play(:knit(knitted, column))
-  @chosen_slot = @game.hand.find(knitted) else 0
+  choose(@game.hand.find(knitted) else 0)
 }
 
 pub fn undo() {
   if @can_undo and @record.moves.pop() is some(:knit(returned, _)) {
-    @chosen_slot = @game.hand.find(returned) else 0
+    choose(@game.hand.find(returned) else 0)
     @last_outcome = none
     @saved.set(@record)
   }
