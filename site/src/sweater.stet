@@ -1,6 +1,6 @@
 // A fabric with the motifs that have been finished on it: what it scores, and what it stands to
 // lose.
-import ./fabric { Column, Fabric, Ladder, Row, columns }
+import ./fabric { Cell, Column, Fabric, Ladder, Row, columns, is_linked }
 import ./motifs { Motif, Part, Pattern, all_motifs }
 
 // A motif that's been ruined stays in the list, so that the sweater can show what was lost.
@@ -41,6 +41,20 @@ pub fn Sweater.snag(edit self, column: Column) {
 
   // A snag never earns points, and never takes more than there are.
   claim 0 <= @score() <= old @score()
+
+  // The cost comes from a real snag, which drops the linked stitches and no others.
+  claim if (old @fabric).top_of(column) is some(top) {
+    every row in 0..top.row {
+      every across in 0..columns {
+        @fabric.cells[row][across]
+          == if is_linked(old @fabric, top, row, across) {
+            Cell.dropped
+          } else {
+            old @fabric.cells[row][across]
+          }
+      }
+    }
+  }
 
   spot = @fabric.top_of(column) else return
   @fabric.snag(spot)
