@@ -20,7 +20,32 @@ const trims = [
 
 pub fn trim_for(seed: Int) -> Color { trims[seed.floor_mod(trims.size)] }
 
-pub fn draw_sleeves(pen: Pen, trim: Color) {
+// The sleeves and the hem are most of the strands in the picture, and they never change in a game.
+// So they're kept as an image, with the trim and the scale that it was painted for.
+data Surround { trim: Color, scale: F64, image: HTMLCanvasElement }
+
+var surround: Surround? = none
+
+pub fn draw_surround(pen: Pen, trim: Color) {
+  scale = pen.get_transform().a
+  image = surround_image(trim, scale)
+  placed(pen, 0.0, 0.0, size: 1.0 / scale, () => pen.draw_image(image, 0, 0))
+}
+
+fn surround_image(trim: Color, scale: F64) -> HTMLCanvasElement {
+  if @surround is some(kept) and kept.trim == trim and kept.scale == scale { return kept.image }
+  image = document.create_element("canvas")
+  image.width = (scene.width * scale).ceil()
+  image.height = (scene.height * scale).ceil()
+  pen = image.get_context("2d") else return image
+  pen.scale(scale, scale)
+  draw_sleeves(pen, trim)
+  draw_hem(pen, trim)
+  @surround = Surround { trim, scale, image }
+  image
+}
+
+fn draw_sleeves(pen: Pen, trim: Color) {
   for side in [1, -1] {
     placed(pen, middle, 0.0, () => {
       pen.scale(side, 1)
@@ -53,7 +78,7 @@ fn along_sleeve(pen: Pen, trim: Color, draw_stitch: fn(Color)) {
   pen.restore()
 }
 
-pub fn draw_hem(pen: Pen, trim: Color) {
+fn draw_hem(pen: Pen, trim: Color) {
   placed(pen, middle, bottom, () => wool.ribbing(pen, trim, columns * 2))
 }
 

@@ -57,9 +57,8 @@ pub fn Picture.at_rest(self) -> Motion { Motion { before: @sweater, shades_befor
 pub fn Picture.draw(self, pen: Pen, motion: Motion) {
   yoke = if @is_finished { motion.progress(1.0, 0.6) } else { 0.0 }
   if yoke < 1.0 { wool.faded(pen, 1.0 - yoke, () => garment.draw_chalk(pen)) }
-  garment.draw_sleeves(pen, @trim)
+  garment.draw_surround(pen, @trim)
   @draw_needle(pen, motion)
-  garment.draw_hem(pen, @trim)
   if yoke > 0.0 { wool.faded(pen, yoke, () => garment.draw_yoke(pen, @trim)) }
   front.draw_cells(pen, @sweater.fabric, @shades, @is_finished, motion)
   front.draw_lifelines(pen, @sweater.fabric, motion)
