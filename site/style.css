@@ -26,6 +26,7 @@
 h1, h2, h3 { font-family: var(--font-heading) }
 :where(h1, h2, p):where(:not(dialog *)) { margin: 0 }
 dialog, .floating-panel { background: #243241; color: var(--cream) }
+kbd:not(.shortcut) { background: var(--ink); color: var(--cream) }
 button { touch-action: manipulation; -webkit-tap-highlight-color: transparent }
 
 .page {
@@ -49,7 +50,8 @@ button { touch-action: manipulation; -webkit-tap-highlight-color: transparent }
 
 .masthead p { margin-top: 4px; color: var(--oatmeal); line-height: 1.3 }
 
-.tools { grid-area: tools; display: flex; align-items: start; justify-content: end; gap: 4px }
+.tools { grid-area: tools; display: flex; align-items: start; justify-content: space-evenly }
+.tools .ghost { padding-inline: 8px; color: var(--cream) }
 
 main { grid-area: main; display: flex; flex-direction: column; align-items: center; justify-content: center; min-width: 0 }
 

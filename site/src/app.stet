@@ -20,9 +20,9 @@ view Page() {
     </header>
     <div class="tools">
       <Help/>
+      <NewSweaterMenu/>
       <Drawer/>
       <OptionsMenu/>
-      <NewSweaterMenu/>
     </div>
     <panels.Score/>
     <main>

@@ -1,5 +1,4 @@
 // Starting a sweater, from the menu or from a link.
-import icons { Icon }
 import router
 import widgets/dialog
 import widgets/menus
@@ -7,7 +6,7 @@ import ./session
 
 pub view NewSweaterMenu() {
   <menus.Menu class="ghost" aria-label="New sweater">
-    view label() { <Icon name={icons.plus}/>"New" }
+    view label() { "New" }
     <menus.MenuItem on.click={cast_on_at_random()}>"A fresh bag"</menus.MenuItem>
     <menus.MenuItem on.click={cast_on(session.todays_seed())}>"Today's bag"</menus.MenuItem>
     <menus.MenuItem on.click={cast_on(session.record.seed)}>"This bag again"</menus.MenuItem>

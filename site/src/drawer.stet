@@ -45,7 +45,7 @@ pub view Drawer() {
       <ul>
         for record in @kept.value key json.encode(record) { <Folded record={record}/> }
       </ul>
-      <button on.click={@is_open = false}>"Close"</button>
+      <button class="primary" on.click={@is_open = false}>"Close"</button>
     </dialog.Dialog>
   }
 }

@@ -1,5 +1,4 @@
 // The rules, in short and in full.
-import icons { Icon }
 import widgets/dialog
 import widgets/shortcuts
 import ./bag { handful, snag_count }
@@ -26,14 +25,7 @@ pub view Primer() {
 pub view Help() {
   var is_open = false
 
-  <button
-    class="icon ghost"
-    aria-label="How to play"
-    data-tip="How to play"
-    on.click={@is_open = true}
-  >
-    <Icon name={icons.book_open}/>
-  </button>
+  <button class="ghost" on.click={@is_open = true}>"Rules"</button>
   if @is_open {
     <dialog.Dialog class="help" aria-labelledby="help-title" on.close={@is_open = false}>
       <h2 id="help-title" tabindex="-1" autofocus>"How to play"</h2>

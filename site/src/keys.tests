@@ -16,7 +16,7 @@ test "a fir can be knitted and guarded from the keyboard" {
 test "keys do nothing with an empty hand, while held down or behind the help" {
   tab = open_bag()
   for key in "left 1 u l".words() { tab.press(key) }
-  tab.click("How to play")
+  tab.click("Rules")
   tab.press("d")
   tab.click("Back to knitting")
   expect tab.texts(css("#turns")) == ["16"]

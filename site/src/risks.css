@@ -21,7 +21,7 @@
   border-radius: 12px 12px 4px 4px;
   background: var(--tag);
   color: var(--ink);
-  font-size: 0.9rem;
+  font-size: min(0.9rem, 2.15cqw);
   font-weight: 700;
   cursor: help;
 }
