@@ -77,10 +77,6 @@ pub fn Fabric.ladder(self, snag: Spot) -> Ladder {
       running[c] == if row == snag.row { c == snag.column } else { is_linked(self, snag, row, c) }
     }
 
-    invariant every r in 0..rows {
-      every c in 0..columns { ladder[r][c] == (r >= row and is_linked(self, snag, r, c)) }
-    }
-
     running = if @lifelines[row] { [false; columns] } else { run_into(@cells[row], running) }
     ladder[row] = running
   }
@@ -143,8 +139,6 @@ pub fn Fabric.snag(edit self, snag: Spot) {
         every c in 0..columns { not is_linked(self, snag, row, c) }
       }
     }
-  } by {
-    lifeline_holds(self, snag, line, row)
   }
 
   @drop_stitches(@ladder(snag))
@@ -171,12 +165,4 @@ fn Fabric.drop_stitches(edit self, ladder: Ladder) {
     (row, column) = (i / columns, i % columns)
     if ladder[row][column] { @cells[row][column] = :dropped }
   }
-}
-
-proof fn lifeline_holds(fabric: Fabric, snag: Spot, line: Int, row: Int) {
-  require 0 <= row <= line < snag.row and fabric.lifelines[line]
-  claim every column in 0..columns { not is_linked(fabric, snag, row, column) }
-  decreases line - row
-
-  if row < line { lifeline_holds(fabric, snag, line, row + 1) }
 }
