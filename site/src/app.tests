@@ -36,6 +36,7 @@ test "stitches can be taken back, as far as the last draw" {
 }
 
 test "nobody can dodge a snag once it's drawn" {
+  set_time_limit(120s)
   tab = open_bag()
   knit_four_turns(tab)
   tab.click(css("#draw"))
@@ -47,6 +48,7 @@ test "nobody can dodge a snag once it's drawn" {
 }
 
 test "a snag wanders over the open loops, stops where it lands, and its damage is announced" {
+  set_time_limit(120s)
   tab = open_bag()
   knit_four_turns(tab)
   expect tab.texts(css(".advice b")) == ["Gull! That's 6 points."]

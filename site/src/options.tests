@@ -1,12 +1,11 @@
 import test_tabs { BrowserTab, css, wait }
-import ./steps { knit, open_bag }
+import ./steps { color_in_scene, knit, open_bag }
 
 with test_tabs
 
 fn first_stitch_is_marked(tab: BrowserTab) -> Bool {
   wait(3s)
-  scale = tab.bounding_box(css("#sweater")).width / 880.0
-  tab.color_at(css("#sweater"), 248.0 * scale, 505.0 * scale).r > 200
+  color_in_scene(tab, 248.0, 505.0).r > 200
 }
 
 test "the options take effect, and outlast a reload" {

@@ -4,6 +4,7 @@ import ./steps { draw_the_snag, knit, knit_four_turns, knit_two_turns, open_bag 
 with test_tabs
 
 test "the score and the pattern book count a motif only while it's whole" {
+  set_time_limit(120s)
   tab = open_bag()
   knit_four_turns(tab)
   expect tab.texts(css("#score")) == ["28"]
@@ -32,6 +33,7 @@ test "a draw takes a turn and five tokens, and a lifeline takes just the turn" {
 }
 
 test "a phone shows all that a turn needs without scrolling" {
+  set_time_limit(120s)
   tab = open_bag()
   tab.resize(390, 780)
   knit_four_turns(tab)

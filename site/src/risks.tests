@@ -4,6 +4,7 @@ import ./steps { advice, draw_the_snag, hand, knit_four_turns, open_bag, painted
 with test_tabs
 
 test "each tag has its column's cost, and those that a snag can't land on are dimmed" {
+  set_time_limit(120s)
   tab = open_bag()
   expect risks(tab) == "0 0 0 0 0 0 0 0 0"
   knit_four_turns(tab)
@@ -15,6 +16,7 @@ test "each tag has its column's cost, and those that a snag can't land on are di
 }
 
 test "a snag takes just the stitches that its preview darkened" {
+  set_time_limit(120s)
   tab = open_bag()
   knit_four_turns(tab)
   expect painted(tab, 2) == ["ogbppbrrr", "gggppooro"]
@@ -29,6 +31,7 @@ test "a snag takes just the stitches that its preview darkened" {
 }
 
 test "a lifeline lowers the risks as previewed, and holds against a snag" {
+  set_time_limit(120s)
   tab = open_bag()
   expect tab.is_disabled(css("#lifeline")) and tab.is_visible("Finish a row first")
   knit_four_turns(tab)

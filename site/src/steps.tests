@@ -81,6 +81,12 @@ pub fn advice(tab: BrowserTab) -> Text { tab.texts(css(".advice")).join("") }
 
 pub fn risks(tab: BrowserTab) -> Text { tab.texts(css(".risks button")).join(" ") }
 
+// The point is in the units of picture/scene.stet.
+pub fn color_in_scene(tab: BrowserTab, x: F64, y: F64) -> TestColor {
+  scale = tab.bounding_box(css("#sweater")).width / 880.0
+  tab.color_at(css("#sweater"), x * scale, y * scale)
+}
+
 // Reads the lowest rows back from the canvas, top row first. A letter is a strong color, "o" is a
 // pale one or the needle, "*" is a knot's orange, and a space is dark, as a ladder is.
 pub fn painted(tab: BrowserTab, rows: Int) -> List<Text> {

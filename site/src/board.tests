@@ -1,0 +1,34 @@
+import test_tabs { TestColor, css, wait }
+import ./steps { color_in_scene, draw_the_snag, knit_four_turns, open_bag }
+
+with test_tabs
+
+fn is_reddish(color: TestColor) -> Bool { color.r > color.g + 40 }
+
+test "the canvas shows where a heart needs red, and the rest of it when one stitch is aimed" {
+  set_time_limit(120s)
+  tab = open_bag()
+  knit_four_turns(tab)
+  wait(3s)
+
+  // These are the tops of the loops in columns 6 to 9.
+  loops = [488.0, 536.0, 584.0, 632.0].map(x => is_reddish(color_in_scene(tab, x, 412.5)))
+  expect loops == [false, true, false, true]
+  expect not is_reddish(color_in_scene(tab, 617.0, 412.0))
+  tab.hover("Knit in column 7")
+  wait(1s)
+  expect is_reddish(color_in_scene(tab, 617.0, 412.0))
+}
+
+test "a ruined motif's button goes dark, and a lifeline is drawn through its own row" {
+  set_time_limit(120s)
+  tab = open_bag()
+  knit_four_turns(tab)
+  draw_the_snag(tab)
+  (fir, rope) = (color_in_scene(tab, 296.0, 485.0), color_in_scene(tab, 416.0, 475.0))
+  expect fir.g > 200 and rope.g < 80
+  tab.click(css("#lifeline"))
+  wait(3s)
+  rows = [494.5, 454.5, 414.5].map(y => color_in_scene(tab, 496.0, y))
+  expect rows.map(color => color.g > color.r + 60) == [false, true, false]
+}
