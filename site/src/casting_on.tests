@@ -71,11 +71,21 @@ test "two tabs knit one sweater, and a snag that both see lands once" {
   }
 }
 
+test "a tab that slept through another's moves catches up when it's shown" {
+  tab = open_bag()
+  tab.hide()
+  tab.store(:local, "dropped-stitch.game", `{"seed":573337,"moves":["draw"]}`, is_heard: false)
+  tab.show()
+  expect hand(tab) == "purple green green green blue"
+}
+
 test "the game goes on if the browser can't save it" {
   tab = open_bag()
   tab.set_storage_full(true)
   tab.click(css("#draw"))
   knit(tab, "green", [1, 2])
+  tab.hide()
+  tab.show()
   expect hand(tab) == "purple green blue"
 }
 

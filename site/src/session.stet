@@ -39,6 +39,14 @@ pub fn start(seed: u32) {
 
 fn follow_other_tab() { replace_record(@saved.found else return) }
 
+// A tab that was frozen has missed the others' saves, and its next move would overwrite them.
+task catch_up {
+  loop {
+    await Window.wait_for(["visibilitychange", "pageshow", "focus"])
+    @saved.read_again()
+  }
+}
+
 fn replace_record(take next: Record) {
   @record = next
   @last_outcome = none
