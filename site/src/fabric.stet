@@ -25,25 +25,61 @@ pub data Fabric {
 pub const all_spots: List<Spot> =
   List.filled_by(rows * columns, i => Spot { row: i / columns, column: i % columns })
 
+proof fn every_spot_is_listed() {
+  claim every spot: Spot { all_spots.has(spot) }
+
+  prove every spot: Spot { all_spots[spot.row * columns + spot.column] == spot }
+}
+
 pub fn Fabric.at(self, spot: Spot) -> Cell { @cells[spot.row][spot.column] }
 
+// Whether this row and all below it have no place left.
+pub spec fn is_finished(fabric: Fabric, row: Int) -> Bool {
+  every r in 0..rows {
+    every column in 0..columns { r > row or fabric.cells[r][column] != :open }
+  }
+}
+
+pub spec fn is_open_loop(fabric: Fabric, spot: Spot) -> Bool {
+  fabric.cells[spot.row][spot.column] == :open and is_finished(fabric, spot.row - 1)
+}
+
 // The row on the needle, which is the lowest that isn't full.
-pub fn Fabric.working_row(self) -> Row? { Row.of(try @cells.find_where(row => row.has(:open))) }
+pub fn Fabric.working_row(self) -> Row? {
+  claim match result {
+    some(row) => is_finished(self, row - 1) and not is_finished(self, row)
+    none => is_finished(self, rows - 1)
+  }
+
+  Row.of(try @cells.find_where(row => row.has(:open)))
+}
 
 pub fn Fabric.finished_rows(self) -> Int { @working_row() else rows }
 
 // Where the next thing in a column goes, whether in this row or a later one.
 pub fn Fabric.top_of(self, column: Column) -> Spot? {
+  claim match result {
+    some(top) => top.column == column
+      and @cells[top.row][column] == :open
+      and every row in 0..top.row { @cells[row][column] != :open }
+    none => every row in 0..rows { @cells[row][column] != :open }
+  }
+
   Spot { row: try @cells.find_where(row => row[column] == :open), column }
 }
 
 // The places left in the working row. Only these can take a stitch or a snag.
 pub fn Fabric.open_loops(self) -> List<Spot> {
+  claim every spot: Spot { result.has(spot) == is_open_loop(self, spot) }
+
+  proof every_spot_is_listed()
   row = @working_row() else return []
   all_spots.filter(spot => spot.row == row and @at(spot) == :open)
 }
 
 pub fn Fabric.has_open_loop(self, column: Column) -> Bool {
+  claim result == any spot: Spot { spot.column == column and is_open_loop(self, spot) }
+
   @open_loops().any(spot => spot.column == column)
 }
 
@@ -85,6 +121,11 @@ pub fn Fabric.ladder(self, snag: Spot) -> Ladder {
 }
 
 pub fn Fabric.dropped_by(self, snag: Spot) -> List<Spot> {
+  claim every spot: Spot {
+    result.has(spot) == is_linked(self, snag, spot.row, spot.column)
+  }
+
+  proof every_spot_is_listed()
   ladder = @ladder(snag)
   all_spots.filter(spot => ladder[spot.row][spot.column])
 }
