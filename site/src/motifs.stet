@@ -47,20 +47,28 @@ pub fn Part.is_knitted(self, fabric: Fabric) -> Bool { fabric.at(@spot) == :knit
 
 pub fn Motif.is_whole(self, fabric: Fabric) -> Bool { @parts.all(part => part.is_knitted(fabric)) }
 
-pub fn Motif.score(self, fabric: Fabric) -> Int {
-  // A motif scores only while all its stitches survive.
-  spec survives = every part in @parts {
+pub spec fn survives(motif: Motif, fabric: Fabric) -> Bool {
+  every part in motif.parts {
     fabric.cells[part.spot.row][part.spot.column] == :knit(part.stitch)
   }
+}
 
-  claim result == if survives { @pattern.points } else { 0 }
+pub fn Motif.score(self, fabric: Fabric) -> Int {
+  // A motif scores only while all its stitches survive.
+  claim result == if survives(self, fabric) { @pattern.points } else { 0 }
 
   if @is_whole(fabric) { @pattern.points } else { 0 }
 }
 
 pub fn Motif.covers(self, spot: Spot) -> Bool { @parts.any(part => part.spot == spot) }
 
-pub fn Motif.overlaps(self, other: Motif) -> Bool { @parts.any(part => other.covers(part.spot)) }
+pub fn Motif.overlaps(self, other: Motif) -> Bool {
+  claim result == any mine in @parts {
+    any theirs in other.parts { mine.spot == theirs.spot }
+  }
+
+  @parts.any(part => other.covers(part.spot))
+}
 
 pub fn Motif.is_crossed_by(self, ladder: Ladder) -> Bool {
   @parts.any(part => ladder[part.spot.row][part.spot.column])

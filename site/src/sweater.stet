@@ -1,7 +1,7 @@
 // A fabric with the motifs that have been finished on it: what it scores, and what it stands to
 // lose.
-import ./fabric { Cell, Column, Fabric, Ladder, Row, columns, is_linked }
-import ./motifs { Motif, Part, Pattern, all_motifs }
+import ./fabric { Cell, Column, Fabric, Ladder, Row, Spot, columns, is_linked }
+import ./motifs { Motif, Part, Pattern, all_motifs, survives }
 
 // A motif that's been ruined stays in the list, so that the sweater can show what was lost.
 pub type Sweater { pub readonly fabric: Fabric, pub readonly motifs: List<Motif> }
@@ -9,10 +9,23 @@ pub type Sweater { pub readonly fabric: Fabric, pub readonly motifs: List<Motif>
   claim every later in 0..@motifs.size {
     every earlier in 0..later { not @motifs[later].overlaps(@motifs[earlier]) }
   }
+  // Each is from the pattern book, and has no gap that a later stitch could mend.
+  claim every motif in @motifs {
+    all_motifs.has(motif) and every part in motif.parts { @fabric.at(part.spot) != :open }
+  }
 
 pub fn Sweater.new() -> Sweater { Sweater { fabric: Fabric {}, motifs: [] } }
 
-pub fn Sweater.score(self) -> Int { @motifs.sum(motif => motif.score(@fabric)) }
+pub fn Sweater.score(self) -> Int {
+  // The score is the points of the motifs that survive, and nothing else.
+  claim result
+    == @motifs.sum(motif => if survives(motif, @fabric) { Int(motif.pattern.points) } else { 0 })
+
+  @motifs.sum(motif => motif.score(@fabric))
+}
+
+// What these motifs would score if none were ruined.
+pub spec fn worth(motifs: [Motif]) -> Int { motifs.sum(motif => Int(motif.pattern.points)) }
 
 pub fn Sweater.count_whole(self, pattern: Pattern) -> Int {
   @motifs.count(motif => motif.pattern == pattern and motif.is_whole(@fabric))
@@ -61,6 +74,34 @@ pub fn Sweater.snag(edit self, column: Column) {
 }
 
 pub fn Sweater.knit(edit self, parts: [Part]) {
+  // Nothing is ever knitted over a stitch or a scar.
+  proved require every part in parts { @fabric.at(part.spot) == :open }
+  proved require every later in 0..parts.size {
+    every earlier in 0..later { parts[earlier].spot != parts[later].spot }
+  }
+
+  claim every part in parts { @fabric.at(part.spot) == :knit(part.stitch) }
+  claim every spot: Spot {
+    @fabric.at(spot) == (old @fabric).at(spot) or any part in parts { part.spot == spot }
+  }
+
+  claim @fabric.lifelines == old @fabric.lifelines
+
+  // No motif is forgotten, even a ruined one, and only a finished one is added.
+  claim @motifs.size >= old @motifs.size
+  claim every i, motif in @motifs {
+    if i < old @motifs.size {
+      motif == old @motifs[i]
+    } else {
+      all_motifs.has(motif) and survives(motif, @fabric)
+    }
+  }
+
+  // A stitch neither ruins a motif nor mends one, so it earns just the motifs that it finishes.
+  claim every motif in old @motifs { survives(motif, @fabric) == survives(motif, old @fabric) }
+  claim @score() - old @score() == worth(@motifs) - worth(old @motifs)
+  claim @score() >= old @score()
+
   // No finished motif is overlooked, unless one of its stitches is already in another.
   claim every motif in all_motifs {
     if motif.is_whole(@fabric) { @motifs.has(motif) or not @has_room_for(motif) }
@@ -70,7 +111,13 @@ pub fn Sweater.knit(edit self, parts: [Part]) {
     @fabric.cells[part.spot.row][part.spot.column] = :knit(part.stitch)
   }
 
+  prove every motif in @motifs { motif.score(@fabric) == motif.score(old @fabric) }
+  prove @motifs.sum(motif => motif.score(@fabric)) == old @score()
   for motif in all_motifs {
+    invariant @motifs.sum(each => each.score(@fabric)) - old @score()
+      == worth(@motifs) - worth(old @motifs)
+    invariant worth(@motifs) >= worth(old @motifs)
+
     if motif.is_whole(@fabric) and @has_room_for(motif) { @motifs.push(motif) }
   }
 }
