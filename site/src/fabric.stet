@@ -148,20 +148,24 @@ fn comes_loose(cell: Cell, column: Column, above: [Bool; columns]) -> Bool {
   }
 }
 
-pub fn Fabric.snag(edit self, snag: Spot) {
-  // A snag removes exactly the stitches that are linked below it.
-  claim every row in 0..rows {
+// A snag leaves a knot, removes exactly the stitches linked below it, and touches no other place.
+pub spec fn is_snagged(before: Fabric, snag: Spot, after: Fabric) -> Bool {
+  every row in 0..rows {
     every column in 0..columns {
-      @cells[row][column]
+      after.cells[row][column]
         == if row == snag.row and column == snag.column {
           Cell.knot
-        } else if is_linked(old self, snag, row, column) {
+        } else if is_linked(before, snag, row, column) {
           Cell.dropped
         } else {
-          old @cells[row][column]
+          before.cells[row][column]
         }
     }
   }
+}
+
+pub fn Fabric.snag(edit self, snag: Spot) {
+  claim is_snagged(old self, snag, self)
 
   // Whatever "linked" means, work that's on or under a lifeline is never harmed from above.
   claim every line in 0..snag.row {

@@ -1,8 +1,8 @@
 // The turns of a game: drawing from the bag, placing what's drawn, and threading lifelines.
 import ./bag { Token, handful }
-import ./fabric { Column, Fabric, Spot, all_spots }
+import ./fabric { Column, Fabric, Spot, is_open_loop, is_snagged }
 import ./motifs { Part, Pattern }
-import ./sweater { Sweater }
+import ./sweater { Sweater, worth }
 
 pub const turns = 16
 
@@ -25,6 +25,10 @@ pub type Game {
 }
   // Nobody gets more yarn than the ball holds.
   claim 0 <= @turns_left <= turns
+  // Every point that was knitted is either still scored, or put down to a scar.
+  claim worth(@sweater.motifs) == @sweater.score() + @scars.sum(scar => scar.points)
+  // Every scar is still on the sweater.
+  claim every scar in @scars { @sweater.fabric.at(scar.spot) == :knot }
 
 pub fn Game.new(take tokens: List<Token>) -> Game { Game { sweater: Sweater(), bag: tokens } }
 
@@ -50,6 +54,22 @@ pub fn Game.play(edit self, move: Move) {
     == old @turns_left - (if old @allows(move) and move is :draw | :lifeline { 1 } else { 0 })
   claim if move == :lifeline { @hand == old @hand and @bag == old @bag }
 
+  spec before = old @sweater
+
+  // A snag lands on an open loop, drops what's linked below it, and costs that column's risk.
+  claim if move == :land_snag and old @allows(move) {
+    (old self).snag_target() is some(spot)
+      and is_open_loop(before.fabric, spot)
+      and is_snagged(before.fabric, spot, @sweater.fabric)
+      and @sweater.score() == before.score() - before.risk(spot.column)
+  }
+
+  // No other move lowers the score, or touches a stitch or a scar.
+  claim move == :land_snag or @sweater.score() >= before.score()
+  claim move == :land_snag or every spot: Spot {
+    before.fabric.at(spot) == :open or @sweater.fabric.at(spot) == before.fabric.at(spot)
+  }
+
   if not @allows(move) { return }
   match move {
     :draw => @draw()
@@ -67,6 +87,9 @@ pub fn Game.after(self, move: Move) -> Game {
 
 // Where the first of the drawn snags is going to land.
 pub fn Game.snag_target(self) -> Spot? {
+  claim (result is none) == @snags.is_empty()
+  claim if result is some(spot) { is_open_loop(@sweater.fabric, spot) }
+
   roll = try @snags.first()
   loops = @sweater.fabric.open_loops()
   loops[Int(roll) % loops.size]

@@ -1,6 +1,6 @@
 // A fabric with the motifs that have been finished on it: what it scores, and what it stands to
 // lose.
-import ./fabric { Cell, Column, Fabric, Ladder, Row, Spot, columns, is_linked }
+import ./fabric { Column, Fabric, Ladder, Row, Spot, columns, is_snagged }
 import ./motifs { Motif, Part, Pattern, all_motifs, survives }
 
 // A motif that's been ruined stays in the list, so that the sweater can show what was lost.
@@ -57,17 +57,12 @@ pub fn Sweater.snag(edit self, column: Column) {
 
   // The cost comes from a real snag, which drops the linked stitches and no others.
   claim if (old @fabric).top_of(column) is some(top) {
-    every row in 0..top.row {
-      every across in 0..columns {
-        @fabric.cells[row][across]
-          == if is_linked(old @fabric, top, row, across) {
-            Cell.dropped
-          } else {
-            old @fabric.cells[row][across]
-          }
-      }
-    }
+    is_snagged(old @fabric, top, @fabric)
+  } else {
+    @fabric == old @fabric
   }
+
+  claim @motifs == old @motifs and @fabric.lifelines == old @fabric.lifelines
 
   spot = @fabric.top_of(column) else return
   @fabric.snag(spot)
