@@ -40,6 +40,10 @@ pub spec fn is_finished(fabric: Fabric, row: Int) -> Bool {
   }
 }
 
+pub spec fn is_last_finished(fabric: Fabric, row: Int) -> Bool {
+  is_finished(fabric, row) and (row == rows - 1 or not is_finished(fabric, row + 1))
+}
+
 pub spec fn is_open_loop(fabric: Fabric, spot: Spot) -> Bool {
   fabric.cells[spot.row][spot.column] == :open and is_finished(fabric, spot.row - 1)
 }

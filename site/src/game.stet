@@ -1,6 +1,8 @@
 // The turns of a game: drawing from the bag, placing what's drawn, and threading lifelines.
 import ./bag { Token, handful }
-import ./fabric { Column, Fabric, Spot, is_open_loop, is_snagged }
+import ./fabric {
+  Column, Fabric, Row, Spot, is_finished, is_last_finished, is_open_loop, is_snagged,
+}
 import ./motifs { Part, Pattern }
 import ./sweater { Sweater, worth }
 
@@ -27,6 +29,10 @@ pub type Game {
   claim 0 <= @turns_left <= turns
   // Every point that was knitted is either still scored, or put down to a scar.
   claim worth(@sweater.motifs) == @sweater.score() + @scars.sum(scar => scar.points)
+  // A lifeline is only ever in a finished row.
+  claim every row: Row {
+    if @sweater.fabric.lifelines[row] { is_finished(@sweater.fabric, row) }
+  }
   // Every scar is still on the sweater.
   claim every scar in @scars { @sweater.fabric.at(scar.spot) == :knot }
 
@@ -68,6 +74,26 @@ pub fn Game.play(edit self, move: Move) {
   claim move == :land_snag or @sweater.score() >= before.score()
   claim move == :land_snag or every spot: Spot {
     before.fabric.at(spot) == :open or @sweater.fabric.at(spot) == before.fabric.at(spot)
+  }
+
+  // A lifeline goes through the last finished row, and no move takes one out.
+  claim every row: Row {
+    @sweater.fabric.lifelines[row]
+      == (before.fabric.lifelines[row]
+        or (move == :lifeline and old @allows(move) and is_last_finished(before.fabric, row)))
+  }
+
+  claim if move is :draw | :lifeline {
+    @sweater.fabric.cells == before.fabric.cells and @sweater.motifs == before.motifs
+  }
+
+  // Whatever the move, work that's on or under a lifeline is safe for good.
+  claim every line: Row {
+    every spot: Spot {
+      if before.fabric.lifelines[line] and spot.row <= line {
+        @sweater.fabric.at(spot) == before.fabric.at(spot)
+      }
+    }
   }
 
   if not @allows(move) { return }

@@ -1,6 +1,8 @@
 // A fabric with the motifs that have been finished on it: what it scores, and what it stands to
 // lose.
-import ./fabric { Column, Fabric, Ladder, Row, Spot, columns, is_snagged }
+import ./fabric {
+  Column, Fabric, Ladder, Row, Spot, columns, is_last_finished, is_linked, is_snagged,
+}
 import ./motifs { Motif, Part, Pattern, all_motifs, survives }
 
 // A motif that's been ruined stays in the list, so that the sweater can show what was lost.
@@ -41,10 +43,49 @@ fn loss(motif: Motif, fabric: Fabric, ladder: Ladder) -> Int {
   if motif.is_crossed_by(ladder) { motif.score(fabric) } else { 0 }
 }
 
+// Whether a snag on top of some column would drop one of the motif's stitches.
+spec fn is_in_reach(motif: Motif, fabric: Fabric) -> Bool {
+  any column in 0..columns {
+    fabric.top_of(column) is some(top)
+      and any part in motif.parts { is_linked(fabric, top, part.spot.row, part.spot.column) }
+  }
+}
+
 // The points that a snag in one column or another could still take.
 pub fn Sweater.exposed(self) -> Int {
+  claim result
+    == @motifs.sum(motif => if is_in_reach(motif, @fabric) { motif.score(@fabric) } else { 0 })
+
   tops = List.filled_by(columns, column => @fabric.top_of(column))
   ladders = tops.filter_map(top => @fabric.ladder(try top))
+  prove every column in 0..columns {
+    tops[column] == @fabric.top_of(column)
+      and if @fabric.top_of(column) is some(top) { ladders.has(@fabric.ladder(top)) }
+  }
+
+  prove every ladder in ladders {
+    any column in 0..columns {
+      @fabric.top_of(column) is some(top) and ladder == @fabric.ladder(top)
+    }
+  }
+
+  prove every motif in @motifs {
+    if is_in_reach(motif, @fabric) {
+      any ladder in ladders { motif.is_crossed_by(ladder) }
+    }
+  }
+
+  prove every motif in @motifs {
+    every ladder in ladders {
+      if motif.is_crossed_by(ladder) { is_in_reach(motif, @fabric) }
+    }
+  }
+
+  prove every motif in @motifs {
+    (ladders.map(ladder => loss(motif, @fabric, ladder)).max() else 0)
+      == if is_in_reach(motif, @fabric) { motif.score(@fabric) } else { 0 }
+  }
+
   @motifs.sum(motif => ladders.map(ladder => loss(motif, @fabric, ladder)).max() else 0)
 }
 
@@ -123,6 +164,10 @@ pub fn Sweater.has_room_for(self, motif: Motif) -> Bool {
 
 // A lifeline goes through the last finished row, if there is one and it has none yet.
 pub fn Sweater.lifeline_row(self) -> Row? {
+  claim every row: Row {
+    (result == row) == (is_last_finished(@fabric, row) and not @fabric.lifelines[row])
+  }
+
   row = try Row.of(@fabric.finished_rows() - 1)
   if @fabric.lifelines[row] { none } else { row }
 }
