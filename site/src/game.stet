@@ -1,5 +1,5 @@
 // The turns of a game: drawing from the bag, placing what's drawn, and threading lifelines.
-import ./bag { Token, handful }
+import ./bag { Token, count_snags, handful }
 import ./fabric {
   Column, Fabric, Row, Spot, is_finished, is_last_finished, is_open_loop, is_snagged,
 }
@@ -41,6 +41,19 @@ pub fn Game.new(take tokens: List<Token>) -> Game { Game { sweater: Sweater(), b
 pub fn Game.is_over(self) -> Bool { @turns_left == 0 and @hand.is_empty() and @snags.is_empty() }
 
 pub fn Game.allows(self, move: Move) -> Bool {
+  spec fabric = @sweater.fabric
+  claim result == match move {
+    :land_snag => @snags.size > 0
+    :draw => @snags.size == 0 and @turns_left > 0 and @hand.size <= most_kept
+    :knit(yarn, column) => @snags.size == 0 and @hand.has(yarn) and fabric.has_open_loop(column)
+    :lifeline => @snags.size == 0
+      and @turns_left > 0
+      and any row: Row { is_last_finished(fabric, row) and not fabric.lifelines[row] }
+  }
+
+  // A finished sweater can't be changed.
+  claim not (result and @is_over())
+
   if not @snags.is_empty() { return move == :land_snag }
   match move {
     :draw => @turns_left > 0 and @hand.size <= most_kept
@@ -60,6 +73,11 @@ pub fn Game.play(edit self, move: Move) {
     == old @turns_left - (if old @allows(move) and move is :draw | :lifeline { 1 } else { 0 })
   claim if move == :lifeline { @hand == old @hand and @bag == old @bag }
 
+  // Only a draw touches the bag, and a snag that's been drawn can't go away without leaving a scar.
+  claim move == :draw or @bag == old @bag
+  claim count_snags(@bag) + @snags.size + @scars.size
+    == count_snags(old @bag) + old @snags.size + old @scars.size
+
   spec before = old @sweater
 
   // A snag lands on an open loop, drops what's linked below it, and costs that column's risk.
@@ -74,6 +92,17 @@ pub fn Game.play(edit self, move: Move) {
   claim move == :land_snag or @sweater.score() >= before.score()
   claim move == :land_snag or every spot: Spot {
     before.fabric.at(spot) == :open or @sweater.fabric.at(spot) == before.fabric.at(spot)
+  }
+
+  // Knitting spends one token, and makes that token's stitches and no others.
+  claim if move is :knit(yarn, column) and old @allows(move) {
+    parts = placement(before.fabric, yarn, column)
+    is_permutation(@hand + [yarn], old @hand)
+      and (every part in parts { @sweater.fabric.at(part.spot) == :knit(part.stitch) })
+      and every spot: Spot {
+        @sweater.fabric.at(spot) == before.fabric.at(spot)
+          or any part in parts { part.spot == spot }
+      }
   }
 
   // A lifeline goes through the last finished row, and no move takes one out.
@@ -124,6 +153,20 @@ pub fn Game.snag_target(self) -> Spot? {
 // The stitches that a token would make in a column, or none if that loop isn't open. A cable takes
 // the loop to its right too, or else the one to its left. With neither, it's one plain stitch.
 pub fn placement(fabric: Fabric, yarn: Pattern, column: Column) -> List<Part> {
+  claim result.is_empty() == not fabric.has_open_loop(column)
+  claim every part in result { is_open_loop(fabric, part.spot) }
+  claim match result {
+    [] => true
+    [only] => only.spot.column == column and only.stitch == yarn.stitch
+    [left, right] => yarn == :rope
+      and left.stitch == :cable_left
+      and right.stitch == :cable_right
+      and left.spot.row == right.spot.row
+      and left.spot.column + 1 == right.spot.column
+      and (left.spot.column == column or right.spot.column == column)
+    else => false
+  }
+
   loops = fabric.open_loops()
   spot = loops.first_where(open => open.column == column) else return []
   if yarn == :rope {
