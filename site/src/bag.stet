@@ -21,10 +21,30 @@ const rolls = 2520
 // A piece of yarn is known by the pattern that it makes. A snag's roll picks the loop it lands on.
 pub type Token = yarn(Pattern) | snag(roll: u16)
 
+// The most loops that a token can fill.
+pub spec fn width(token: Token) -> Int {
+  if token == :yarn(:rope) { 2 } else { 1 }
+}
+
 pub fn shuffled(seed: Int) -> List<Token> {
+  claim result.size == 80 and result.sum(width) == 90
+
   var rng = random.new(seed), tokens = List<Token>()
-  for yarn in Pattern.all { tokens.grow_by(supply(yarn), :yarn(yarn)) }
-  for _ in 0..snag_count { tokens.push(:snag(u16(rng.below(rolls)))) }
+  for done, yarn in Pattern.all {
+    invariant tokens.size == Pattern.all[..done].sum(supply)
+    invariant tokens.sum(width)
+      == Pattern.all[..done].sum(each => supply(each) * width(:yarn(each)))
+
+    tokens.grow_by(supply(yarn), :yarn(yarn))
+  }
+
+  for added in 0..snag_count {
+    invariant tokens.size == 73 + added
+    invariant tokens.sum(width) == 83 + added
+
+    tokens.push(:snag(u16(rng.below(rolls))))
+  }
+
   rng.shuffle(edit tokens)
   tokens
 }

@@ -48,6 +48,29 @@ pub spec fn is_open_loop(fabric: Fabric, spot: Spot) -> Bool {
   fabric.cells[spot.row][spot.column] == :open and is_finished(fabric, spot.row - 1)
 }
 
+// How many places have nothing in them yet.
+pub spec fn room(fabric: Fabric) -> Int {
+  all_spots.sum(spot => if fabric.at(spot) == :open { 1 } else { 0 })
+}
+
+pub proof fn filling_takes_room(before: Fabric, filled: Spot, after: Fabric) {
+  require before.at(filled) == :open
+  require every spot: Spot {
+    (after.at(spot) == :open) == (before.at(spot) == :open and spot != filled)
+  }
+
+  claim room(after) == room(before) - 1
+
+  prove every i, spot in all_spots { spot.row * columns + spot.column == i }
+
+  sum_differs_at(
+    all_spots,
+    filled.row * columns + filled.column,
+    spot => if before.at(spot) == :open { 1 } else { 0 },
+    spot => if after.at(spot) == :open { 1 } else { 0 },
+  )
+}
+
 // The row on the needle, which is the lowest that isn't full.
 pub fn Fabric.working_row(self) -> Row? {
   claim match result {
@@ -75,6 +98,7 @@ pub fn Fabric.top_of(self, column: Column) -> Spot? {
 // The places left in the working row. Only these can take a stitch or a snag.
 pub fn Fabric.open_loops(self) -> List<Spot> {
   claim every spot: Spot { result.has(spot) == is_open_loop(self, spot) }
+  claim if room(self) > 0 { result.size > 0 }
 
   proof every_spot_is_listed()
   row = @working_row() else return []

@@ -1,7 +1,8 @@
 // The turns of a game: drawing from the bag, placing what's drawn, and threading lifelines.
-import ./bag { Token, count_snags, handful }
+import ./bag { Token, count_snags, handful, width }
 import ./fabric {
-  Column, Fabric, Row, Spot, is_finished, is_last_finished, is_open_loop, is_snagged,
+  Column, Fabric, Row, Spot, is_finished, is_last_finished, is_open_loop, is_snagged, room, rows,
+  columns,
 }
 import ./motifs { Part, Pattern }
 import ./sweater { Sweater, worth }
@@ -27,6 +28,10 @@ pub type Game {
 }
   // Nobody gets more yarn than the ball holds.
   claim 0 <= @turns_left <= turns
+  // The bag has a handful for every turn, and all that's still to come fits on the sweater.
+  claim @bag.size >= handful * @turns_left
+  claim @bag.sum(width) + @hand.sum(yarn => width(:yarn(yarn))) + @snags.size
+    <= room(@sweater.fabric)
   // Every point that was knitted is either still scored, or put down to a scar.
   claim worth(@sweater.motifs) == @sweater.score() + @scars.sum(scar => scar.points)
   // A lifeline is only ever in a finished row.
@@ -36,7 +41,11 @@ pub type Game {
   // Every scar is still on the sweater.
   claim every scar in @scars { @sweater.fabric.at(scar.spot) == :knot }
 
-pub fn Game.new(take tokens: List<Token>) -> Game { Game { sweater: Sweater(), bag: tokens } }
+pub fn Game.new(take tokens: List<Token>) -> Game {
+  proved require tokens.size >= handful * turns and tokens.sum(width) <= rows * columns
+
+  Game { sweater: Sweater(), bag: tokens }
+}
 
 pub fn Game.is_over(self) -> Bool { @turns_left == 0 and @hand.is_empty() and @snags.is_empty() }
 
@@ -64,8 +73,22 @@ pub fn Game.allows(self, move: Move) -> Bool {
   }
 }
 
+pub proof fn is_never_stuck(game: Game) {
+  claim game.is_over() or any move: Move { game.allows(move) }
+
+  prove game.is_over() or game.allows(:land_snag) or game.allows(:draw) or game.hand.size > 0
+
+  if game.hand.size > 0 and game.snags.size == 0 {
+    loops = game.sweater.fabric.open_loops()
+    prove loops.size > 0
+    prove is_open_loop(game.sweater.fabric, loops[0])
+    prove game.allows(:knit(game.hand[0], loops[0].column))
+  }
+}
+
 // Makes the move, if it's allowed.
 pub fn Game.play(edit self, move: Move) {
+  claim never panics
   claim old @allows(move) or identical(self, old self)
 
   // A lifeline costs the same turn as a draw, and brings no tokens.

@@ -1,7 +1,8 @@
 // A fabric with the motifs that have been finished on it: what it scores, and what it stands to
 // lose.
 import ./fabric {
-  Column, Fabric, Ladder, Row, Spot, columns, is_last_finished, is_linked, is_snagged,
+  Column, Fabric, Ladder, Row, Spot, columns, is_last_finished, is_linked, is_snagged, room,
+  filling_takes_room,
 }
 import ./motifs { Motif, Part, Pattern, all_motifs, survives }
 
@@ -104,9 +105,11 @@ pub fn Sweater.snag(edit self, column: Column) {
   }
 
   claim @motifs == old @motifs and @fabric.lifelines == old @fabric.lifelines
+  claim room(@fabric) >= room(old @fabric) - 1
 
   spot = @fabric.top_of(column) else return
   @fabric.snag(spot)
+  proof filling_takes_room(old @fabric, spot, @fabric)
 }
 
 pub fn Sweater.knit(edit self, parts: [Part]) {
@@ -122,6 +125,7 @@ pub fn Sweater.knit(edit self, parts: [Part]) {
   }
 
   claim @fabric.lifelines == old @fabric.lifelines
+  claim room(@fabric) == room(old @fabric) - parts.size
 
   // No motif is forgotten, even a ruined one, and only a finished one is added.
   claim @motifs.size >= old @motifs.size
@@ -143,8 +147,13 @@ pub fn Sweater.knit(edit self, parts: [Part]) {
     if motif.is_whole(@fabric) { @motifs.has(motif) or not @has_room_for(motif) }
   }
 
-  for part in parts {
+  for done, part in parts {
+    invariant room(@fabric) == room(old @fabric) - done
+    invariant every i in done..parts.size { @fabric.at(parts[i].spot) == :open }
+
+    spec before = @fabric
     @fabric.cells[part.spot.row][part.spot.column] = :knit(part.stitch)
+    proof filling_takes_room(before, part.spot, @fabric)
   }
 
   prove every motif in @motifs { motif.score(@fabric) == motif.score(old @fabric) }
