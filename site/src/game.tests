@@ -1,5 +1,7 @@
 import random
 import ./knitter { play_bag }
+import ./model { Figure, Model, Place }
+import ./motifs { Motif }
 import ./sketches { fabric_of, sketch }
 
 // A game whose tokens come out in this order, and then are all firs.
@@ -45,32 +47,49 @@ test "a cable leans right, then left, and is a plain stitch on a lone loop" {
   expect placement(fabric, :rope, 0).map(part => part.stitch) == [:plain]
 }
 
-// Pulls on one stitch and follows the yarn, with none of the code that the game uses.
-fn pull(edit fabric: Fabric, row: Int, column: Int) {
-  if row < 0 or fabric.lifelines[row] { return }
-  :knit(stitch) = copy fabric.cells[row][column] else return
-  fabric.cells[row][column] = :dropped
-  pull(edit fabric, row - 1, column)
-  if stitch == :cable_left { pull(edit fabric, row, column + 1) }
-  if stitch == :cable_right { pull(edit fabric, row, column - 1) }
+// Makes a move in both, and expects the same sweater, score and previews.
+fn play_both(edit game: Game, edit model: Model, move: Move) {
+  before = copy game
+  game.play(move)
+  model.play(move)
+  sweater = game.sweater
+  expect sweater.fabric == model.fabric
+  expect sweater.motifs.map(figure_of) == model.figures
+  expect sweater.score() == model.score()
+  expect List.filled_by(9, column => sweater.risk(column)) == model.risks()
+  if game.allows(:lifeline) {
+    expect sweater.exposed() - game.after(:lifeline).sweater.exposed() == model.secured()
+  }
+
+  if before.snag_target() is some(spot) {
+    expect before.sweater.fabric.at(spot) == :open and sweater.fabric.at(spot) == :knot
+    expect before.sweater.score() - sweater.score() == before.sweater.risk(spot.column)
+    stitches = count_dropped(sweater.fabric) - count_dropped(before.sweater.fabric)
+    expect game.scars
+      == before.scars + [Scar { spot, stitches, points: before.sweater.score() - sweater.score() }]
+  }
 }
 
-fn expect_snag_as_previewed(game: Game, spot: Spot) {
-  var expected = copy game.sweater.fabric
-  expect expected.at(spot) == :open
-  expected.cells[spot.row][spot.column] = :knot
-  pull(edit expected, spot.row - 1, spot.column)
-  snagged = game.after(:land_snag).sweater
-  expect snagged.fabric == expected
-  expect game.sweater.score() - snagged.score() == game.sweater.risk(spot.column)
+fn figure_of(motif: Motif) -> Figure {
+  places = motif.parts.map(part => Place {
+    row: part.spot.row,
+    column: part.spot.column,
+    stitch: part.stitch,
+  })
+
+  Figure { pattern: motif.pattern, points: motif.pattern.points, places }
+}
+
+fn count_dropped(fabric: Fabric) -> Int {
+  fabric.cells.sum(row => row.count(cell => cell == :dropped))
 }
 
 test "any game ends, with each snag as previewed and five tokens unused for each lifeline" (
   seed: u32,
 ) {
   var game = Game(bag.shuffled(seed)), rng = random.new(seed)
+  var model = Model { bag: bag.shuffled(seed) }
   while not game.is_over() {
-    if game.snag_target() is some(spot) { expect_snag_as_previewed(game, spot) }
     var moves: List<Move> = [:draw, :land_snag, :lifeline]
     for yarn in game.hand {
       moves.extend(List.filled_by(9, column => Move.knit(yarn, column)))
@@ -78,13 +97,19 @@ test "any game ends, with each snag as previewed and five tokens unused for each
 
     move = rng.choice(moves.filter(each => game.allows(each))) else panic("the game is stuck")
     score = game.sweater.score()
-    game.play(move)
+    play_both(edit game, edit model, move)
     expect move == :land_snag or game.sweater.score() >= score
   }
 
   expect game.bag.size == 5 * game.sweater.fabric.lifelines.count(is_threaded => is_threaded)
   knitted = game.sweater.motifs.sum(motif => Int(motif.pattern.points))
   expect game.sweater.score() == knitted - game.scars.sum(scar => scar.points)
+}
+
+// Random moves seldom finish a motif, and the test knitter's often do.
+test "a well-played game agrees with the plain model at every move" (seed: u32, nerve: u8) {
+  var game = Game(bag.shuffled(seed)), model = Model { bag: bag.shuffled(seed) }
+  for move in play_bag(seed, nerve).1 { play_both(edit game, edit model, move) }
 }
 
 test "a few lifelines beat both none and one on every row" {
