@@ -1,5 +1,9 @@
-import test_tabs { css, wait }
-import ./steps { advice, hand, knit, knit_four_turns, open_bag }
+import test_tabs { BrowserTab, css, open_tab, wait }
+import ./bag
+import ./knitter { play_bag }
+import ./model { Model }
+import ./motifs { Pattern }
+import ./steps { advice, hand, knit, knit_four_turns, make, open_bag, risks }
 
 with test_tabs
 
@@ -58,6 +62,53 @@ test "a snag wanders over the open loops, stops where it lands, and its damage i
   wait(1s)
   expect tab.count(css(".threatened")) == 0
   expect tab.texts(css(".advice b")) == ["Column 5 ran: 4 stitches and 12 points lost."]
+}
+
+fn expect_figures(tab: BrowserTab, model: Model) {
+  expect tab.texts(css("#score")) == ["{model.score()}"]
+  expect risks(tab) == model.risks().map(risk => if risk == 0 { "0" } else { "−{risk}" }).join(" ")
+
+  // The tags that aren't dimmed are those of the open loops.
+  open_tags = model.loops().map(
+    column => ".tag:not(.covered)[aria-label='Column {column + 1} risks {model.risks()[column]} points']"
+  )
+  expect tab.count(css(open_tags.join(", "))) == open_tags.size
+  expect tab.count(css(".tag.covered")) == 9 - open_tags.size
+
+  counts = Pattern.all.map(
+    pattern => model.figures.count(figure => figure.pattern == pattern and model.is_whole(figure))
+  )
+  expect tab.texts(css(".patterns .count"))
+    == counts.filter(count => count > 0).map(count => "×{count}")
+}
+
+// Bag 0 gets two lifelines. Bag 20 fills the top row, and on the way has a motif that only column 1
+// threatens, and one that only column 9 does.
+test "the score, every tag and the lifeline's worth are right at every move of a game" {
+  set_time_limit(180s)
+  seed = each(0, 20)
+  tab = open_tab("/?bag={seed}")
+  tab.set_frame_rate(1)
+  tab.set_reduced_motion(true)
+  var model = Model { bag: bag.shuffled(seed) }, turns_left = 16
+  for move in play_bag(seed, 70).1 {
+    expect_figures(tab, model)
+    if turns_left > 0
+        and model.rolls.is_empty()
+        and model.needle() > 0
+        and not model.fabric.lifelines[model.needle() - 1] {
+      expect tab.texts(css("#lifeline:enabled small")) == ["Secures {model.secured()} points"]
+    } else {
+      expect tab.is_disabled(css("#lifeline"))
+    }
+
+    make(tab, move)
+    model.play(move)
+    if move is :draw | :lifeline { turns_left -= 1 }
+  }
+
+  expect tab.texts(css("#score, #turns")) == ["{model.score()}", "0"]
+  expect tab.is_visible("Knit another")
 }
 
 test "clicking about at random breaks nothing" {

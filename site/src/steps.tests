@@ -4,7 +4,9 @@
 //     red red blue blue gold | gold green cable red SNAG
 import json
 import test_tabs { BrowserTab, TestColor, css, open_blank_tab, open_tab, wait }
+import ./game { Move }
 import ./knitter { play_bag }
+import ./motifs { Pattern }
 import ./record { Record }
 
 pub fn open_bag() -> BrowserTab {
@@ -31,6 +33,25 @@ pub fn open_played(seed: u32, moves_left: Int) -> BrowserTab {
 pub fn knit(tab: BrowserTab, color: Str, columns: [Int]) {
   tab.click(css(".hand :nth-child(1 of [aria-label^={color}])"))
   for column in columns { tab.click("Knit in column {column}") }
+}
+
+// Makes a move as a player would. A snag lands by itself, a little over a second later if the tab
+// has reduced motion.
+pub fn make(tab: BrowserTab, move: Move) {
+  match move {
+    :draw => tab.click(css("#draw"))
+    :land_snag => wait(1100ms)
+    :knit(yarn, column) => knit(tab, color_of(yarn), [column + 1])
+    :lifeline => tab.click(css("#lifeline"))
+  }
+}
+
+table color_of(yarn: Pattern) -> Str {
+  :heart => "red"
+  :star  => "gold"
+  :rope  => "purple"
+  :fir   => "green"
+  :gull  => "blue"
 }
 
 // Takes two turns, and finishes a fir and a rope.
