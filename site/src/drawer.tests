@@ -1,6 +1,7 @@
 import test_tabs { css, wait }
 import ./knitter { play_bag }
-import ./steps { open_played }
+import ./steps { model_played, open_played }
+import ./viewing { expect_finished_on_canvas }
 
 test "a full drawer gives up its worst sweater" {
   // These score 77, 105, 83 and 89.
@@ -13,6 +14,7 @@ test "a full drawer gives up its worst sweater" {
 }
 
 test "a sweater goes in the drawer when it's finished, and only once" with test_tabs {
+  set_time_limit(120s)
   tab = open_played(8, 1)
   tab.click("Your best sweaters")
   expect tab.is_visible("It's empty, until you finish a sweater.")
@@ -26,4 +28,5 @@ test "a sweater goes in the drawer when it's finished, and only once" with test_
   box = tab.bounding_box(css(".drawer canvas"))
   heart = tab.color_at(css(".drawer canvas"), box.width * 0.485, box.height * 0.38)
   expect heart.r > heart.g + 90
+  expect_finished_on_canvas(tab, ".drawer canvas", model_played(8, 0))
 }

@@ -13,7 +13,8 @@
 //     <>r*y<>rr
 //     <>b=gy***
 import test_tabs { css, wait }
-import ./steps { open_played, painted }
+import ./steps { model_played, open_played, painted }
+import ./viewing { expect_finished_on_canvas }
 
 with test_tabs
 
@@ -34,6 +35,14 @@ test "the last stitch casts off a sweater that shows every motif and every scar"
   expect tab.is_visible("Knit another")
   tab.click("Knit another")
   expect tab.texts(css("#score, #turns")) == ["0", "16"]
+}
+
+test "a finished sweater has a button for every motif, whole or ruined" {
+  set_time_limit(120s)
+  seed = each(u32(1), 8, 20)
+  tab = open_played(seed, 0)
+  wait(3s)
+  expect_finished_on_canvas(tab, "#sweater", model_played(seed, 0))
 }
 
 test "a finished sweater can be saved as a picture, or sent as a dare" {

@@ -4,8 +4,10 @@
 //     red red blue blue gold | gold green cable red SNAG
 import json
 import test_tabs { BrowserTab, TestColor, css, open_blank_tab, open_tab, wait }
+import ./bag
 import ./game { Move }
 import ./knitter { play_bag }
+import ./model { Model }
 import ./motifs { Pattern }
 import ./record { Record }
 
@@ -27,6 +29,14 @@ pub fn open_played(seed: u32, moves_left: Int) -> BrowserTab {
   tab.visit("/")
   tab.set_frame_rate(4)
   tab
+}
+
+// The plain model of the game that `open_played` opens.
+pub fn model_played(seed: u32, moves_left: Int) -> Model {
+  (_, moves) = play_bag(seed, 70)
+  var model = Model { bag: bag.shuffled(seed) }
+  for move in moves[..moves.size - moves_left] { model.play(move) }
+  model
 }
 
 // Columns are counted from 1 here, as they are on the page.
@@ -125,13 +135,15 @@ pub fn painted(tab: BrowserTab, rows: Int) -> List<Text> {
     .reversed()
 }
 
-fn letter(color: TestColor) -> Text {
+pub fn letter(color: TestColor) -> Text {
   (r, g, b) = (color.r, color.g, color.b)
   if color.a < 250 or max(r, max(g, b)) < 90 { return " " }
   if r > g + 90 {
     return if g > b + 25 { "*" } else { "r" }
   }
 
+  // In a small picture, the pixel may be on the shine of a knot's thread.
+  if r == 255 and r > g + 80 { return "*" }
   if g > r + 35 and g > b { return "g" }
   if b > g + 30 {
     return if r > g { "p" } else { "b" }

@@ -1,0 +1,84 @@
+// Reads a picture of a sweater, wherever it's shown, and compares it with the plain model's. Points
+// are in the units of picture/scene.stet.
+import test_tabs { BrowserTab, TestColor, css }
+import ./model { Figure, Model, Place }
+import ./motifs { Pattern }
+import ./steps { letter }
+
+pub fn expect_finished_on_canvas(tab: BrowserTab, selector: Str, model: Model) {
+  scale = tab.bounding_box(css(selector)).width / 880.0
+  expect_finished(model, (x, y) => tab.color_at(css(selector), x * scale, y * scale))
+}
+
+// A finished sweater displays every motif, every scar and every lifeline.
+pub fn expect_finished(model: Model, color_at: fn(F64, F64) -> TestColor) {
+  for row in 0..10 {
+    for column in 0..9 {
+      seen = letter(color_at(233.0 + 48.0 * F64(column), 503.0 - 40.0 * F64(row)))
+      expect is_shown_as(seen, model, row, column)
+    }
+  }
+
+  threads = List.filled_by(10, row => is_mint(color_at(496.0, 494.5 - 40.0 * F64(row))))
+  expect threads == model.fabric.lifelines
+
+  buttons = model.figures.map(figure => {
+    (x, y) = top_of_button(figure)
+    button_of(color_at(x, y))
+  })
+
+  expect buttons
+    == model.figures.map(figure => if model.is_whole(figure) { Button.cream } else { :dark })
+}
+
+// Only motifs are in strong color. What's left of a ruined one is halfway between strong and pale.
+fn is_shown_as(seen: Str, model: Model, row: Int, column: Int) -> Bool {
+  match model.fabric.cells[row][column] {
+    :open => seen == "o"
+    :dropped => seen == " "
+    :knot => seen == "*"
+    :knit(stitch) => {
+      place = Place { row, column, stitch }
+      figure = model.figures.first_where(it => it.places.has(place)) else return seen == "o"
+      seen == strong_letter(figure.pattern) or (seen == "o" and not model.is_whole(figure))
+    }
+  }
+}
+
+table strong_letter(pattern: Pattern) -> Str {
+  :heart => "r"
+  :star  => "y"
+  :rope  => "p"
+  :fir   => "g"
+  :gull  => "b"
+}
+
+fn is_mint(color: TestColor) -> Bool {
+  color.g > color.r + 60 and color.b > color.r + 60 and color.g > color.b
+}
+
+// This is above the number, and inside the rim.
+fn top_of_button(figure: Figure) -> (F64, F64) {
+  (across, up) = button_offset(figure.pattern)
+  first = figure.places[0]
+  (248.0 + 48.0 * F64(first.column) + across, 495.0 - 40.0 * F64(first.row) - up)
+}
+
+// How far a motif's button is from its first stitch.
+table button_offset(pattern: Pattern) -> (F64, F64) {
+  :heart => (0.0, 46.7)
+  :star  => (0.0, 40.0)
+  :rope  => (24.0, 20.0)
+  :fir   => (48.0, 10.0)
+  :gull  => (0.0, 0.0)
+}
+
+type Button = cream | dark | missing
+
+fn button_of(color: TestColor) -> Button {
+  match (color.r, color.g, color.b, color.a) {
+    (255, 250, 238, 255) => :cream
+    (22, 24, 34, 255) => :dark
+    else => :missing
+  }
+}
