@@ -13,8 +13,9 @@
 //     <>r*y<>rr
 //     <>b=gy***
 import test_tabs { css, wait }
+import ./png_reader { Image }
 import ./steps { model_played, open_played, painted }
-import ./viewing { expect_finished_on_canvas }
+import ./viewing { expect_finished, expect_finished_on_canvas }
 
 with test_tabs
 
@@ -45,6 +46,12 @@ test "a finished sweater has a button for every motif, whole or ruined" {
   expect_finished_on_canvas(tab, "#sweater", model_played(seed, 0))
 }
 
+fn to_pixel(in_scene: F64) -> Int { (2.0 * (in_scene + 40.0)).to_int_clamped(0, 1920) }
+
+fn has_writing(image: Image, y: Int) -> Bool {
+  List.filled_by(image.width, x => image.at(x, y)).any(color => color.r > 150)
+}
+
 test "a finished sweater can be saved as a picture, or sent as a dare" {
   set_time_limit(120s)
   tab = open_played(8, 0)
@@ -55,6 +62,13 @@ test "a finished sweater can be saved as a picture, or sent as a dare" {
   while tab.downloads().is_empty() { wait(100ms) }
   expect tab.downloads()[0].body[1..].starts_with("PNG")
   expect tab.downloads().map(file => file.name) == ["dropped-stitch-8.png"]
+
+  // The sweater is painted at twice the scene's size, inside a margin and above two lines of text.
+  image = png_reader.decode(tab.downloads()[0].body)
+  expect (image.width, image.height) == (1920, 1500)
+  expect_finished(model_played(8, 0), (x, y) => image.at(to_pixel(x), to_pixel(y)))
+  expect [1270, 1335, 1385, 1408].map(y => has_writing(image, y)) == [false, true, false, true]
+
   tab.click("Dare a friend")
   dare = tab.copied() else panic("nothing was copied")
   expect dare.starts_with("I knitted 105 points") and dare.ends_with("/?bag=8")
