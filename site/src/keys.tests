@@ -1,5 +1,6 @@
-import test_tabs { css }
-import ./steps { hand, open_bag }
+import test_tabs { BrowserTab, css, wait }
+import ./knitter { play_bag }
+import ./steps { hand, knit_four_turns, make, open_bag, open_played }
 
 with test_tabs
 
@@ -24,4 +25,43 @@ test "keys do nothing with an empty hand, while held down or behind the help" {
   for key in "1 3".words() { tab.press(key) }
   tab.key_repeat("d")
   expect tab.texts(css("#turns")) == ["15"] and tab.is_enabled(css("#draw"))
+}
+
+// A key still works when its button is disabled or gone.
+fn expect_ignored(tab: BrowserTab, keys: Str) {
+  (screen, saved) = (tab.screen(), tab.stored(:local, "dropped-stitch.game"))
+  for key in keys.words() {
+    tab.press(key)
+    expect tab.screen() == screen and tab.stored(:local, "dropped-stitch.game") == saved
+  }
+}
+
+test "a stitch can be undone after the last turn, but not once it has ended the game" {
+  set_time_limit(120s)
+  tab = open_played(8, 1)
+  expect tab.texts(css("#turns")) == ["0"] and tab.count(css(".hand .token")) == 1
+  tab.press("u")
+  tab.reload()
+  expect tab.count(css(".hand .token")) == 2
+
+  (_, moves) = play_bag(8, 70)
+  for move in moves[moves.size - 2..] { make(tab, move) }
+  expect tab.is_visible("Sunday best: 105 points")
+  expect_ignored(tab, "u d l 3")
+  tab.reload()
+  expect_ignored(tab, "u")
+}
+
+test "a lifeline, a draw and a snag can't be undone" {
+  set_time_limit(120s)
+  tab = open_bag()
+  knit_four_turns(tab)
+  tab.press("l")
+  expect_ignored(tab, "u")
+  tab.press("d")
+  expect hand(tab).ends_with("snag")
+  expect_ignored(tab, "u")
+  wait(6s)
+  expect_ignored(tab, "u")
+  expect tab.texts(css("#turns")) == ["10"] and hand(tab) == "red red gold gold purple green"
 }
