@@ -1,6 +1,6 @@
 import random
 import ./knitter { play_bag }
-import ./model { Figure, Model, Place }
+import ./model { Figure, Model, Place, count_dropped }
 import ./motifs { Motif }
 import ./sketches { fabric_of, sketch }
 
@@ -78,10 +78,6 @@ fn figure_of(motif: Motif) -> Figure {
   })
 
   Figure { pattern: motif.pattern, points: motif.pattern.points, places }
-}
-
-fn count_dropped(fabric: Fabric) -> Int {
-  fabric.cells.sum(row => row.count(cell => cell == :dropped))
 }
 
 test "any game ends, with each snag as previewed and five tokens unused for each lifeline" (

@@ -147,3 +147,7 @@ pub fn Model.secured(self) -> Int {
 fn Model.can_lose(self, figure: Figure) -> Bool {
   @is_whole(figure) and List.filled_by(9, column => @snagged(column).is_whole(figure)).has(false)
 }
+
+pub fn count_dropped(fabric: Fabric) -> Int {
+  fabric.cells.sum(row => row.count(cell => cell == :dropped))
+}

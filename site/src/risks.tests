@@ -1,5 +1,9 @@
 import test_tabs { css }
-import ./steps { advice, draw_the_snag, hand, knit_four_turns, open_bag, painted, risks }
+import ./fabric { Fabric }
+import ./model { count_dropped }
+import ./steps {
+  advice, draw_the_snag, hand, knit_four_turns, model_played, open_bag, open_played, painted, risks,
+}
 
 with test_tabs
 
@@ -44,6 +48,32 @@ test "a lifeline lowers the risks as previewed, and holds against a snag" {
   expect risks(tab) == "0 −6 0 −6 0 0 0 0 0" and tab.is_visible("A snag would cost")
   draw_the_snag(tab)
   expect painted(tab, 2) == ["ogbpporrr", "gggppooro"]
+}
+
+// Where the dropped stitches are in the lowest rows, laid out as `painted` does.
+fn gaps(fabric: Fabric, rows: Int) -> List<List<Bool>> {
+  fabric.cells[..rows].map(row => row.map(cell => cell == :dropped)).reversed()
+}
+
+test "on a tall, scarred sweater, every tag previews its own ladder and cost" {
+  set_time_limit(120s)
+  (tab, model) = (open_played(20, 9), model_played(20, 9))
+  for column, risk in model.risks() {
+    tab.hover("Column {column + 1} risks {risk} points")
+    snagged = model.snagged(column).fabric
+    darkened = painted(tab, model.needle()).map(line => line.bytes.map(seen => seen == ' '))
+    expect darkened == gaps(snagged, model.needle())
+    stitches = count_dropped(snagged) - count_dropped(model.fabric)
+    expect advice(tab)
+      .ends_with("would drop {stitches.with_noun("stitch", "stitches")} and cost {risk} points.")
+  }
+}
+
+test "a column that has reached the top has nothing to lose" {
+  (tab, model) = (open_played(20, 1), model_played(20, 1))
+  expect model.needle() == 9 and not model.loops().has(4)
+  tab.hover("Column 5 risks 0 points")
+  expect advice(tab) == "Column 5 is finished, so no snag can land there."
 }
 
 test "a finger's preview doesn't outstay the next thing that it does" {
