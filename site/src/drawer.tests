@@ -30,3 +30,15 @@ test "a sweater goes in the drawer when it's finished, and only once" with test_
   expect heart.r > heart.g + 90
   expect_finished_on_canvas(tab, ".drawer canvas", model_played(8, 0))
 }
+
+test "the drawer shows the six best sweaters, best first" with test_tabs {
+  set_time_limit(120s)
+  tab = open_played(8, 1)
+  seeds: List<u32> = [1, 3, 6, 15, 20, 28]
+  records = seeds.map(seed => Record { seed, moves: play_bag(seed, 70).1 })
+  tab.store(:local, "dropped-stitch.drawer", json.encode(records))
+  tab.click("Knit in column 9")
+  tab.click("Your best sweaters")
+  best = (seeds + [8]).sorted_by(seed => -model_played(seed, 0).score())
+  expect tab.texts(css(".drawer small")) == best[..6].map(seed => "Bag {seed}")
+}

@@ -1,4 +1,4 @@
-import test_tabs { css }
+import test_tabs { BrowserTab, css }
 import ./steps { draw_the_snag, knit, knit_four_turns, knit_two_turns, open_bag }
 
 with test_tabs
@@ -20,6 +20,25 @@ test "the score and the pattern book count a motif only while it's whole" {
   tab.click("Undo stitch")
   expect tab.texts(css("#score")) == ["16"]
   expect tab.texts(css(".bag li")) == ["11", "13", "7", "10", "8", "6"]
+}
+
+// Reads a card's chart back, top row first. Its squares are 10 apart, and centered.
+fn chart(tab: BrowserTab, yarn: Str, xs: [Int], ys: [Int]) -> List<Text> {
+  ys.map(y => {
+    counts =
+      xs.map(x => tab.count(css(".patterns .yarn-{yarn} .used[transform='translate({x} {y})']")))
+    counts.map(count => Text(if count == 1 { "x" } else { "." })).join("")
+  })
+}
+
+test "each card shows the shape that scores, the right way up" {
+  tab = open_bag()
+  (two, three) = ([-5, 5], [-10, 0, 10])
+  expect chart(tab, "heart", three, three) == ["x.x", "xxx", ".x."]
+  expect chart(tab, "star", three, three) == [".x.", "xxx", ".x."]
+  expect chart(tab, "rope", two, two) == ["xx", "xx"]
+  expect chart(tab, "fir", three, two) == [".x.", "xxx"]
+  expect chart(tab, "gull", three, two) == ["x.x", ".x."]
 }
 
 test "a draw takes a turn and five tokens, and a lifeline takes just the turn" {
