@@ -1,8 +1,8 @@
 // The turns of a game: drawing from the bag, placing what's drawn, and threading lifelines.
 import ./bag { Token, count_snags, handful, width }
 import ./fabric {
-  Column, Fabric, Row, Spot, is_finished, is_last_finished, is_open_loop, is_snagged, room, rows,
-  columns,
+  Column, Fabric, Row, Spot, columns, is_finished, is_last_finished, is_open_loop, is_snagged, room,
+  rows,
 }
 import ./motifs { Part, Pattern }
 import ./sweater { Sweater, worth }
@@ -80,8 +80,6 @@ pub proof fn is_never_stuck(game: Game) {
 
   if game.hand.size > 0 and game.snags.size == 0 {
     loops = game.sweater.fabric.open_loops()
-    prove loops.size > 0
-    prove is_open_loop(game.sweater.fabric, loops[0])
     prove game.allows(:knit(game.hand[0], loops[0].column))
   }
 }

@@ -1,8 +1,8 @@
 // A fabric with the motifs that have been finished on it: what it scores, and what it stands to
 // lose.
 import ./fabric {
-  Column, Fabric, Ladder, Row, Spot, columns, is_last_finished, is_linked, is_snagged, room,
-  filling_takes_room,
+  Column, Fabric, Ladder, Row, Spot, columns, filling_takes_room, is_last_finished, is_linked,
+  is_snagged, room,
 }
 import ./motifs { Motif, Part, Pattern, all_motifs, survives }
 
@@ -59,6 +59,8 @@ pub fn Sweater.exposed(self) -> Int {
 
   tops = List.filled_by(columns, column => @fabric.top_of(column))
   ladders = tops.filter_map(top => @fabric.ladder(try top))
+
+  // `ladders` has each column's ladder and no other, so a motif is in reach just if one crosses it.
   prove every column in 0..columns {
     tops[column] == @fabric.top_of(column)
       and if @fabric.top_of(column) is some(top) { ladders.has(@fabric.ladder(top)) }
@@ -110,6 +112,12 @@ pub fn Sweater.snag(edit self, column: Column) {
   spot = @fabric.top_of(column) else return
   @fabric.snag(spot)
   proof filling_takes_room(old @fabric, spot, @fabric)
+
+  // The total falls by the risk because each motif's score falls by its loss.
+  prove every motif in @motifs {
+    motif.score(@fabric)
+      == motif.score(old @fabric) - loss(motif, old @fabric, (old @fabric).ladder(spot))
+  }
 }
 
 pub fn Sweater.knit(edit self, parts: [Part]) {
@@ -149,19 +157,15 @@ pub fn Sweater.knit(edit self, parts: [Part]) {
 
   for done, part in parts {
     invariant room(@fabric) == room(old @fabric) - done
-    invariant every i in done..parts.size { @fabric.at(parts[i].spot) == :open }
 
     spec before = @fabric
     @fabric.cells[part.spot.row][part.spot.column] = :knit(part.stitch)
     proof filling_takes_room(before, part.spot, @fabric)
   }
 
-  prove every motif in @motifs { motif.score(@fabric) == motif.score(old @fabric) }
-  prove @motifs.sum(motif => motif.score(@fabric)) == old @score()
   for motif in all_motifs {
     invariant @motifs.sum(each => each.score(@fabric)) - old @score()
       == worth(@motifs) - worth(old @motifs)
-    invariant worth(@motifs) >= worth(old @motifs)
 
     if motif.is_whole(@fabric) and @has_room_for(motif) { @motifs.push(motif) }
   }
