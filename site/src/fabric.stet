@@ -176,6 +176,17 @@ fn comes_loose(cell: Cell, column: Column, above: [Bool; columns]) -> Bool {
   }
 }
 
+pub spec fn has_whole_cables(fabric: Fabric) -> Bool {
+  every row in 0..rows {
+    fabric.cells[row][0] != :knit(:cable_right)
+      and fabric.cells[row][columns - 1] != :knit(:cable_left)
+      and every column in 1..columns {
+        (fabric.cells[row][column - 1] == :knit(:cable_left))
+          == (fabric.cells[row][column] == :knit(:cable_right))
+      }
+  }
+}
+
 // A snag leaves a knot, removes exactly the stitches linked below it, and touches no other place.
 pub spec fn is_snagged(before: Fabric, snag: Spot, after: Fabric) -> Bool {
   every row in 0..rows {
@@ -203,6 +214,9 @@ pub fn Fabric.snag(edit self, snag: Spot) {
       }
     }
   }
+
+  // And a cable that a ladder crosses comes out whole.
+  claim if (old self).at(snag) == :open and has_whole_cables(old self) { has_whole_cables(self) }
 
   claim @lifelines == old @lifelines
 

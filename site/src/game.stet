@@ -1,8 +1,8 @@
 // The turns of a game: drawing from the bag, placing what's drawn, and threading lifelines.
 import ./bag { Token, count_snags, handful, width }
 import ./fabric {
-  Column, Fabric, Row, Spot, columns, is_finished, is_last_finished, is_open_loop, is_snagged, room,
-  rows,
+  Column, Fabric, Row, Spot, columns, has_whole_cables, is_finished, is_last_finished, is_open_loop,
+  is_snagged, room, rows,
 }
 import ./motifs { Part, Pattern }
 import ./sweater { Sweater, worth }
@@ -38,6 +38,8 @@ pub type Game {
   claim every row: Row {
     if @sweater.fabric.lifelines[row] { is_finished(@sweater.fabric, row) }
   }
+  // No move ever leaves half a cable.
+  claim has_whole_cables(@sweater.fabric)
   // Every scar is still on the sweater.
   claim every scar in @scars { @sweater.fabric.at(scar.spot) == :knot }
 
@@ -114,6 +116,9 @@ pub fn Game.play(edit self, move: Move) {
   claim move == :land_snag or every spot: Spot {
     before.fabric.at(spot) == :open or @sweater.fabric.at(spot) == before.fabric.at(spot)
   }
+
+  // No move forgets a motif, even one that it ruins.
+  claim every i, motif in before.motifs { @sweater.motifs.get(i) == motif }
 
   // Knitting spends one token, and makes that token's stitches and no others.
   claim if move is :knit(yarn, column) and old @allows(move) {

@@ -1,8 +1,8 @@
 // A fabric with the motifs that have been finished on it: what it scores, and what it stands to
 // lose.
 import ./fabric {
-  Column, Fabric, Ladder, Row, Spot, columns, filling_takes_room, is_last_finished, is_linked,
-  is_snagged, room,
+  Column, Fabric, Ladder, Row, Spot, columns, filling_takes_room, is_finished, is_last_finished,
+  is_linked, is_snagged, room,
 }
 import ./motifs { Motif, Part, Pattern, all_motifs, survives }
 
@@ -134,6 +134,9 @@ pub fn Sweater.knit(edit self, parts: [Part]) {
 
   claim @fabric.lifelines == old @fabric.lifelines
   claim room(@fabric) == room(old @fabric) - parts.size
+  claim every row: Row {
+    if is_finished(old @fabric, row) { is_finished(@fabric, row) }
+  }
 
   // No motif is forgotten, even a ruined one, and only a finished one is added.
   claim @motifs.size >= old @motifs.size
