@@ -82,16 +82,16 @@ fn expect_figures(tab: BrowserTab, model: Model) {
     == counts.filter(count => count > 0).map(count => "×{count}")
 }
 
-// Bag 0 gets two lifelines. Bag 20 fills the top row, and on the way has a motif that only column 1
-// threatens, and one that only column 9 does.
+// Bag 0 gets two lifelines, and the others fill the top row. It's rare for a lifeline's worth to
+// depend on an edge, as it does on column 1 in bag 20, and on column 9 in bag 25.
 test "the score, every tag and the lifeline's worth are right at every move of a game" {
-  set_time_limit(180s)
-  seed = each(0, 20)
+  set_time_limit(360s)
+  (seed, nerve) = each((0, 70), (20, 70), (25, 100))
   tab = open_tab("/?bag={seed}")
   tab.set_frame_rate(1)
   tab.set_reduced_motion(true)
   var model = Model { bag: bag.shuffled(seed) }, turns_left = 16
-  for move in play_bag(seed, 70).1 {
+  for move in play_bag(seed, nerve).1 {
     expect_figures(tab, model)
     if turns_left > 0
         and model.rolls.is_empty()
