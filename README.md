@@ -38,28 +38,49 @@ so you can send a friend the same bag, and there's one for each day.
 
 ## What's proved
 
-- **A snag removes exactly the stitches linked below it, stopping at a lifeline.** "Linked" is defined
-  by `is_linked` in fabric.stet. Apart from that definition, it's proved that a snag above a lifeline
-  changes nothing on or under it.
-- **A motif scores only while all its stitches survive,** and then it scores in full. No stitch is
-  counted in two motifs, and no finished motif is overlooked unless it shares a stitch with one
-  that was counted. The motifs' shapes, and the list of places where they fit, are only tested.
-- **A column's risk is exactly what the score falls by when a snag lands there.** A snag never raises
-  the score or takes it below zero. Finding the top of a column, and choosing the column that a
-  drawn snag lands in, are only tested.
-- A lifeline takes a turn, as a draw does, and brings no tokens. There are never more than 16 turns, and
-  a move that's refused changes nothing. Which moves are refused is only tested.
+These hold for every bag and every move, as far as `Game.play`, which is how the page moves. No proof
+covers the page itself.
+
+- **A snag removes exactly the stitches linked below it, stopping at a lifeline.** It lands on an open
+  loop, and leaves a knot that stays. "Linked" is defined by `is_linked` in fabric.stet. Apart from that
+  definition, it's proved that no move changes anything on or under a lifeline, or leaves half a cable.
+  Which of the open loops a snag picks is only tested.
+- **A motif scores only while all its stitches survive.** The score is the points of the surviving
+  motifs. Only a finished motif is counted, none is forgotten, and knitting can't mend a ruined one.
+  No stitch counts in two, and knitting overlooks no finished motif unless it shares a stitch with one
+  that's counted. The motifs' shapes and points, where they fit, and which wins a tie are only tested.
+- **A column's risk is exactly what the score falls by when a snag lands there.** No other move lowers
+  the score. A snag never raises it or takes it below zero, and the scars account for every lost point.
+- A lifeline goes through the last finished row, and stays. It takes a turn, as a draw does, and brings
+  no tokens. The total of the points that some snag could reach is proved right. "Secures N points" is
+  the fall in that total, and taking the difference is only tested.
+- Knitting spends one token and fills only open loops, so it never covers a stitch or a scar. Which way
+  a cable leans, and when it's a plain stitch instead, are only tested.
+- A drawn snag has to land before anything else, and leaves a scar. Otherwise a draw is allowed just
+  when there's a turn left and at most three tokens in hand, a stitch when you hold its token and its
+  loop is open, and a lifeline when there's a turn left and the last finished row has none. A refused
+  move changes nothing, and a finished game refuses them all. Undoing isn't a move, and is only tested.
+- There are never more than 16 turns. The bag lasts for all of them and fits on the sweater, no move
+  panics, and a game that isn't over always has a move.
 
 ## What's only tested
 
-- Whole random games are played against a separate, plain model of unraveling. They always end, and
-  each snag costs what was previewed.
-- The bag's contents and odds, the hints, and the points that a lifeline secures.
-- All that the page shows. Page tests read back the score, the tags, the bag, the label and the canvas's
-  pixels, and compare them with answers worked out by hand. They also try reloads, two tabs,
+- Whole games, both random and well played, are compared at every move with a separate, plain model
+  (model.tests), which finds its own motifs, ladders and risks. They always end.
+- The bag's colors and odds, which yarn a draw brings, that snags favor no loop, and the hints.
+- Three whole games are played on the page. Before each move, the score, all nine tags, the lifeline's
+  worth and the cards' counts are compared with the model. So is each column's ladder, on a tall sweater.
+- **The finished sweater displays every motif and every scar.** A pixel is read from each stitch, scar,
+  lifeline and motif's button: on the canvas for three bags, and in the drawer and the saved picture for one.
+- Only a stitch can be undone, and not past a turn, a snag or the end of the game.
+- The rest of the page: the cards' charts, the bag, the label, the drawer's order, reloads, two tabs,
   full or damaged storage, the keyboard, touch and a phone's screen.
 
-No test checks how the sounds sound, the frames within an animation, or what's in the saved picture.
+A saved game is checked as it's loaded. One that can't be read gives a new game, and replaying skips
+any move that the rules refuse.
+
+No test checks the sounds, the frames within an animation, or what the lettering on a canvas says, such
+as the number on a motif's button or the saved picture's caption.
 
 ## The code
 
