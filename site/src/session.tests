@@ -1,5 +1,6 @@
-import test_tabs { css, wait }
-import ./steps { knit_four_turns, open_bag }
+import test_tabs { BrowserTab, css, wait }
+import ./knitter { play_bag }
+import ./steps { knit_four_turns, open_bag, open_saved }
 
 with test_tabs
 
@@ -15,4 +16,74 @@ test "a snag that lands in a tab that was frozen leaves another tab's game alone
   wait(4s)
   tab.show()
   expect tab.is_visible("No. 12") and tab.texts(css("#turns")) == ["15"]
+}
+
+// Every way in which a tab changes its game.
+type Change = draw | knit | undo | lifeline | land_snag | cast_on
+
+fn is_ready_for(change: Change, played: Record) -> Bool {
+  now = played.replay()
+  match change {
+    :draw => now.allows(:draw)
+    :knit => now.hand.any(held => now.allows(:knit(held, 0)))
+    :undo => played.ends_with_stitch()
+    :lifeline => now.allows(:lifeline)
+    :land_snag => now.allows(:land_snag)
+    :cast_on => now.is_over()
+  }
+}
+
+fn make_change(tab: BrowserTab, change: Change) {
+  match change {
+    :draw => tab.press("d")
+    :knit => tab.press("1")
+    :undo => tab.press("u")
+    :lifeline => tab.press("l")
+    :land_snag => wait(4s)
+    :cast_on => tab.click("Knit another")
+  }
+}
+
+// Opens a game, and makes the move after which this change can be made.
+fn open_ready_for(change: Change, can_save: Bool = true) -> BrowserTab {
+  (_, moves) = play_bag(8, 70)
+  var made = 0
+  while not is_ready_for(change, Record { seed: 8, moves: moves[..made + 1] }) { made += 1 }
+  tab = open_saved(Record { seed: 8, moves: moves[..made] })
+  tab.set_reduced_motion(true)
+  tab.set_storage_full(not can_save)
+  steps.make(tab, moves[made])
+  tab.set_storage_full(false)
+  tab
+}
+
+// A tab misses another's save if it's frozen, or if its own last save failed.
+test "no change is saved over a game that the tab hasn't seen" {
+  set_time_limit(240s)
+  (change, is_frozen) = (Change.all[each(0..Change.all.size)], each(true, false))
+  tab = open_ready_for(change, can_save: is_frozen)
+  tab.store(:local, "dropped-stitch.game", other_tabs_game, is_heard: not is_frozen)
+  make_change(tab, change)
+  expect tab.stored(:local, "dropped-stitch.game") == other_tabs_game
+}
+
+test "every change is saved if the last save failed, or has been erased or damaged" {
+  set_time_limit(240s)
+  change = Change.all[each(0..Change.all.size)]
+  (can_save, left) = each<(Bool, Text?)>((false, none), (true, none), (true, some("wool")))
+  tab = open_ready_for(change, can_save: can_save)
+  if can_save {
+    tab.store(:local, "dropped-stitch.game", left, is_heard: false)
+  }
+
+  before = progress(tab)
+  make_change(tab, change)
+  wait(4s)
+  after = progress(tab)
+  tab.reload()
+  expect after != before and progress(tab) == after
+}
+
+fn progress(tab: BrowserTab) -> List<Text> {
+  tab.texts(css("#turns, .bag")) + [tab.name_of(css("#sweater"))]
 }

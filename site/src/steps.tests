@@ -20,12 +20,12 @@ pub fn open_bag() -> BrowserTab {
 // Opens a game that the test knitter has played, all but its last few moves.
 pub fn open_played(seed: u32, moves_left: Int) -> BrowserTab {
   (_, moves) = play_bag(seed, 70)
-  tab = open_blank_tab()
-  tab.store(:local, "dropped-stitch.game", json.encode(Record {
-    seed,
-    moves: moves[..moves.size - moves_left],
-  }))
+  open_saved(Record { seed, moves: moves[..moves.size - moves_left] })
+}
 
+pub fn open_saved(record: Record) -> BrowserTab {
+  tab = open_blank_tab()
+  tab.store(:local, "dropped-stitch.game", json.encode(record))
   tab.visit("/")
   tab.set_frame_rate(4)
   tab
