@@ -33,23 +33,33 @@ pub fn todays_seed() -> u32 {
 }
 
 pub fn start(seed: u32) {
-  replace_record(Record { seed })
-  @saved.set(@record)
+  if change_record(Record { seed }) { @last_outcome = none }
 }
 
-fn follow_other_tab() { replace_record(@saved.found else return) }
+// Every change that this tab makes goes through here. If another tab has saved a game that this one
+// hasn't seen, it follows that game instead, and returns false.
+fn change_record(next: Record) -> Bool {
+  seen = copy @record
+  @saved.read_again()
+  if @saved.found is some(newest) and newest != seen { return false }
+  @record = next
 
-// A tab that was frozen has missed the others' saves, and its next move would overwrite them.
+  // A slot whose save has failed stops hearing other tabs. `set` would then erase their work.
+  @saved.change(it => it = copy next)
+  true
+}
+
+fn follow_other_tab() {
+  @record = @saved.found else return
+  @last_outcome = none
+}
+
+// A tab that was frozen has missed the others' saves.
 task catch_up {
   loop {
     await Window.wait_for(["visibilitychange", "pageshow", "focus"])
     @saved.read_again()
   }
-}
-
-fn replace_record(take next: Record) {
-  @record = next
-  @last_outcome = none
 }
 
 pub fn choose(slot: Int) {
@@ -60,9 +70,8 @@ pub fn choose(slot: Int) {
 fn play(move: Move) {
   if not @game.allows(move) { return }
   happened = outcome.of(move, @game, @game.after(move))
+  if not change_record(Record { ..@record, moves: @record.moves + [move] }) { return }
   @last_outcome = happened
-  @record.moves.push(move)
-  @saved.set(@record)
   aim.move_on()
   sound.announce(happened)
 }
@@ -82,10 +91,10 @@ pub fn knit(column: Column) {
 }
 
 pub fn undo() {
-  if @can_undo and @record.moves.pop() is some(:knit(returned, _)) {
+  var undone = copy @record
+  if @can_undo and undone.moves.pop() is some(:knit(returned, _)) and change_record(undone) {
     choose(@game.hand.find(returned) else 0)
     @last_outcome = none
-    @saved.set(@record)
   }
 }
 
