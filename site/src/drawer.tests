@@ -42,3 +42,16 @@ test "the drawer shows the six best sweaters, best first" with test_tabs {
   best = (seeds + [8]).sorted_by(seed => -model_played(seed, 0).score())
   expect tab.texts(css(".drawer small")) == best[..6].map(seed => "Bag {seed}")
 }
+
+test "a sweater that the drawer couldn't save is saved when the next is cast on" with test_tabs {
+  set_time_limit(120s)
+  tab = open_played(8, 1)
+  tab.set_storage_full(true)
+  tab.click("Knit in column 9")
+  tab.set_storage_full(false)
+  wait(3s)
+  tab.click("Knit another")
+  tab.reload()
+  tab.click("Your best sweaters")
+  expect tab.texts(css(".drawer small")) == ["Bag 8"]
+}
