@@ -55,3 +55,26 @@ test "a sweater that the drawer couldn't save is saved when the next is cast on"
   tab.click("Your best sweaters")
   expect tab.texts(css(".drawer small")) == ["Bag 8"]
 }
+
+// Storage has room again after the sweater is finished, after casting on, or after the next draw.
+test "once a save works, a reload finds all that the drawer showed" with test_tabs {
+  set_time_limit(240s)
+  (failures, earlier) = (each(1..=3), each(0..=1))
+  tab = open_played(8, 1)
+  records = List.filled(earlier, Record { seed: 20, moves: play_bag(20, 70).1 })
+  tab.store(:local, "dropped-stitch.drawer", json.encode(records))
+  tab.set_reduced_motion(true)
+  for step in 0..=failures {
+    tab.set_storage_full(step < failures)
+    match step {
+      0 => tab.press("9")
+      1 => for target in ["New sweater", "This bag again"] { tab.click(target) }
+      2 => tab.press("d")
+      else => wait(2s)  // This bag's first draw has a snag, which lands.
+    }
+  }
+
+  tab.reload()
+  tab.click("Your best sweaters")
+  expect tab.texts(css(".drawer small")) == [Text("Bag 8")] + records.map(it => "Bag {it.seed}")
+}
