@@ -16,9 +16,13 @@ live kept = storage.slot("dropped-stitch.drawer", List<Record>())
 task put_away {
   restart on session.record
 
-  if not session.game.is_over() { return }
-  finished = session.record
-  @kept.change(it => keep_best(edit it, finished, capacity))
+  if session.game.is_over() {
+    finished = session.record
+    @kept.change(it => keep_best(edit it, finished, capacity))
+  } else if @kept.has_failed {
+    // There may be room now. Any change also saves what the slot couldn't save before.
+    @kept.change(_ => {})
+  }
 }
 
 pub view Drawer() {
