@@ -1,6 +1,6 @@
 import test_tabs { css, wait }
 import ./knitter { play_bag }
-import ./steps { model_played, open_played }
+import ./steps { model_played, open_bag, open_played }
 import ./viewing { expect_finished_on_canvas }
 
 test "a full drawer gives up its worst sweater" {
@@ -77,4 +77,14 @@ test "once a save works, a reload finds all that the drawer showed" with test_ta
   tab.reload()
   tab.click("Your best sweaters")
   expect tab.texts(css(".drawer small")) == [Text("Bag 8")] + records.map(it => "Bag {it.seed}")
+}
+
+test "a tab that was frozen shows the sweaters that were finished meanwhile" with test_tabs {
+  tab = open_bag()
+  tab.hide()
+  records = [Record { seed: 8, moves: play_bag(8, 70).1 }]
+  tab.store(:local, "dropped-stitch.drawer", json.encode(records), is_heard: false)
+  tab.show()
+  tab.click("Your best sweaters")
+  expect tab.texts(css(".drawer small")) == ["Bag 8"]
 }

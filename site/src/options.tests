@@ -22,3 +22,13 @@ test "the options take effect, and outlast a reload" {
   tab.click("Options")
   expect tab.is_checked("Mark colors with symbols") and not tab.is_checked("Sound")
 }
+
+test "a tab that was frozen follows the options that were chosen meanwhile" {
+  tab = open_bag()
+  tab.hide()
+  tab.store(:local, "dropped-stitch.sound", "false", is_heard: false)
+  tab.store(:local, "dropped-stitch.symbols", "true", is_heard: false)
+  tab.show()
+  tab.click("Options")
+  expect tab.is_checked("Mark colors with symbols") and not tab.is_checked("Sound")
+}
