@@ -7,11 +7,19 @@ import widgets/dialog
 import ./picture/picture { Picture, fresh_pen }
 import ./record { Record, keep_best }
 import ./session
+import ./waking
 import ./words
 
 const capacity = 6
 
 live kept = storage.slot("dropped-stitch.drawer", List<Record>())
+
+task catch_up {
+  loop {
+    await waking.wait()
+    @kept.read_again()
+  }
+}
 
 task put_away {
   restart on session.record

@@ -1,12 +1,21 @@
 import icons { Icon }
 import storage
 import widgets/menus
+import ./waking
 
 live sound = storage.slot("dropped-stitch.sound", true)
 live symbols = storage.slot("dropped-stitch.symbols", false)
 
 pub live has_sound = @sound.value
 pub live has_symbols = @symbols.value
+
+task catch_up {
+  loop {
+    await waking.wait()
+    @sound.read_again()
+    @symbols.read_again()
+  }
+}
 
 pub view OptionsMenu() {
   <menus.Menu class="icon ghost" aria-label="Options">

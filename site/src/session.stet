@@ -7,6 +7,7 @@ import ./game { Move }
 import ./outcome { Outcome }
 import ./record { Record }
 import ./sound
+import ./waking
 
 live saved =
   storage.slot("dropped-stitch.game", Record { seed: 0 }, on.outside_change: follow_other_tab())
@@ -54,10 +55,9 @@ fn follow_other_tab() {
   @last_outcome = none
 }
 
-// A tab that was frozen has missed the others' saves.
 task catch_up {
   loop {
-    await Window.wait_for(["visibilitychange", "pageshow", "focus"])
+    await waking.wait()
     @saved.read_again()
   }
 }
