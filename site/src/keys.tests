@@ -1,6 +1,6 @@
 import test_tabs { BrowserTab, css, wait }
 import ./knitter { play_bag }
-import ./steps { hand, knit_four_turns, make, open_bag, open_played }
+import ./steps { advice, hand, knit_four_turns, make, open_bag, open_played }
 
 with test_tabs
 
@@ -64,4 +64,10 @@ test "a lifeline, a draw and a snag can't be undone" {
   wait(6s)
   expect_ignored(tab, "u")
   expect tab.texts(css("#turns")) == ["10"] and hand(tab) == "red red gold gold purple green"
+}
+
+test "a draw that's refused leaves the chosen token alone" {
+  tab = open_bag()
+  for key in "d left d".words() { tab.press(key) }
+  expect advice(tab) == "Pick a column for the blue stitch."
 }
