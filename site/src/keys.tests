@@ -1,4 +1,6 @@
-import test_tabs { BrowserTab, css, wait }
+import test_tabs { BrowserTab, css, open_tab, wait }
+import ./bag
+import ./game { Game }
 import ./knitter { play_bag }
 import ./steps { advice, hand, knit_four_turns, make, open_bag, open_played }
 
@@ -70,4 +72,31 @@ test "a draw that's refused leaves the chosen token alone" {
   tab = open_bag()
   for key in "d left d".words() { tab.press(key) }
   expect advice(tab) == "Pick a column for the blue stitch."
+}
+
+test "at each of a game's first moves, every key that's refused changes nothing" {
+  set_time_limit(240s)
+  tab = open_tab("/?bag=8")
+  tab.set_frame_rate(1)
+  tab.set_reduced_motion(true)
+  var played = Game(bag.shuffled(8)), can_undo = false
+  for move in play_bag(8, 70).1[..14] {
+    var refused = ""
+    if not played.allows(:draw) { refused += " d" }
+    if not played.allows(:lifeline) { refused += " l" }
+    if not can_undo { refused += " u" }
+    for column in 0..9 {
+      if not played.hand.any(yarn => played.allows(:knit(yarn, column))) {
+        refused += " {column + 1}"
+      }
+    }
+
+    // The choice of token and the preview have to stay too.
+    tab.press("left")
+    tab.click(css(".tag:last-child"))
+    expect_ignored(tab, refused)
+    make(tab, move)
+    played.play(move)
+    can_undo = move is :knit(_, _)
+  }
 }
