@@ -67,27 +67,26 @@ pub fn choose(slot: Int) {
   aim.move_on()
 }
 
-fn play(move: Move) {
-  if not @game.allows(move) { return }
+// Returns false if the move wasn't made.
+fn play(move: Move) -> ignorable Bool {
+  if not @game.allows(move) { return false }
   happened = outcome.of(move, @game, @game.after(move))
-  if not change_record(Record { ..@record, moves: @record.moves + [move] }) { return }
+  if not change_record(Record { ..@record, moves: @record.moves + [move] }) { return false }
   @last_outcome = happened
   aim.move_on()
   sound.announce(happened)
+  true
 }
 
 pub fn draw() {
-  play(:draw)
-  choose(0)
+  if play(:draw) { choose(0) }
 }
 
 pub fn thread_lifeline() { play(:lifeline) }
 
 pub fn knit(column: Column) {
   knitted = @yarn else return
-  if not @game.allows(:knit(knitted, column)) { return }
-  play(:knit(knitted, column))
-  choose(@game.hand.find(knitted) else 0)
+  if play(:knit(knitted, column)) { choose(@game.hand.find(knitted) else 0) }
 }
 
 pub fn undo() {
