@@ -1,5 +1,8 @@
+import json
 import test_tabs { css, wait }
-import ./steps { open_played, painted }
+import ./knitter { play_bag }
+import ./record { Record }
+import ./steps { advice, open_played, painted }
 
 with test_tabs
 
@@ -12,4 +15,22 @@ test "the last stitch of one sweater isn't previewed on the next" {
   tab.click(css("#draw"))
   wait(4s)
   expect painted(tab, 1) == ["ooo*ooooo"]
+}
+
+test "no preview outlasts its button" {
+  set_time_limit(240s)
+  target = css(each(".loop:first-child", ".loop:last-child", ".tag:last-child"))
+  tab = open_played(8, 1)
+  tab.set_reduced_motion(true)
+  if each(true, false) { tab.hover(target) } else { tab.focus(target) }
+
+  // Another tab finishes the sweater, which takes the buttons away, and then starts the next.
+  tab.store(:local, "dropped-stitch.game", json.encode(Record {
+    seed: 8,
+    moves: play_bag(8, 70).1,
+  }))
+
+  tab.hover(css("h1"))
+  tab.store(:local, "dropped-stitch.game", `{"seed":12,"moves":["draw"]}`)
+  expect painted(tab, 1) == ["ooooooooo"] and advice(tab) == "Pick a column for the red stitch."
 }
