@@ -19,6 +19,12 @@ pub fn move_on() {
 
 // A button that previews its move while it has the pointer or the focus.
 pub view AimButton(aim: Aim, children: view(), ...button) {
+  // A button that's removed doesn't hear the pointer or the focus leave.
+  task leave_when_removed {
+    on_exit(() => leave(aim))
+    await until false
+  }
+
   <button
     on.pointerenter={point(aim)}
     on.pointerleave={leave(aim)}
