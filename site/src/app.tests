@@ -28,6 +28,15 @@ test "a second click on a column doesn't use another stitch" {
   expect hand(tab) == "purple green green blue"
 }
 
+test "a double click on a row's last loop doesn't knit into the next row" {
+  tab = open_bag()
+  for key in "d 4 1 2 3 6 d 7 8".words() { tab.press(key) }
+  tab.double_click("Knit in column 9")
+  expect hand(tab) == "purple green"
+  tab.click("Knit in column 9")
+  expect hand(tab) == "green"
+}
+
 test "stitches can be taken back, as far as the last draw" {
   tab = open_bag()
   tab.click(css("#draw"))
