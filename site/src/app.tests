@@ -1,9 +1,11 @@
+import json
 import test_tabs { BrowserTab, css, open_tab, wait }
 import ./bag
 import ./knitter { play_bag }
 import ./model { Model }
 import ./motifs { Pattern }
-import ./steps { advice, hand, knit, knit_four_turns, make, open_bag, risks }
+import ./record { Record }
+import ./steps { advice, color_of, hand, knit, knit_four_turns, make, open_bag, risks }
 
 with test_tabs
 
@@ -35,6 +37,29 @@ test "a double click on a row's last loop doesn't knit into the next row" {
   expect hand(tab) == "purple green"
   tab.click("Knit in column 9")
   expect hand(tab) == "green"
+}
+
+test "a player who double-clicks everything makes each move once" {
+  set_time_limit(240s)
+  tab = open_tab("/?bag=8")
+  tab.set_frame_rate(1)
+  tab.set_reduced_motion(true)
+  var made = Record { seed: 8 }
+  for move in play_bag(8, 70).1 {
+    match move {
+      :draw => tab.double_click(css("#draw"))
+      :land_snag => make(tab, move)
+      :knit(yarn, column) => {
+        knit(tab, color_of(yarn), [])
+        tab.double_click("Knit in column {column + 1}")
+      }
+      :lifeline => tab.double_click(css("#lifeline"))
+    }
+
+    made.moves.push(move)
+    expect tab.stored(:local, "dropped-stitch.game") == json.encode(made)
+    if move == :lifeline { break }
+  }
 }
 
 test "stitches can be taken back, as far as the last draw" {

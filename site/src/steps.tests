@@ -56,7 +56,7 @@ pub fn make(tab: BrowserTab, move: Move) {
   }
 }
 
-table color_of(yarn: Pattern) -> Str {
+pub table color_of(yarn: Pattern) -> Str {
   :heart => "red"
   :star  => "gold"
   :rope  => "purple"
