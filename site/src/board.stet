@@ -77,7 +77,8 @@ view Loop(column: Column) {
     class.ready={@can_knit}
     aria-label="Knit in column {column + 1}"
     on.click={
-      session.knit(column)
+      // After a row's last stitch, the second click of a double click would find an open loop.
+      if event.click_count <= 1 { session.knit(column) }
       if event.touch { aim.leave(:stitch(column)) }
     }
   ></AimButton>
