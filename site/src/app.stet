@@ -10,7 +10,10 @@ import ./label { Label }
 import ./options { OptionsMenu }
 import ./panels
 import ./session
+import ./speaker { BrowserSpeaker, Speaker }
 import ./tray { Tray }
+
+with Speaker = BrowserSpeaker {}
 
 view Page() {
   <div class="page dark" class.finished={session.game.is_over()} on.keydown={keys.press(event)}>

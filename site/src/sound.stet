@@ -1,12 +1,9 @@
 // The game's sounds, which are all plucked notes of one pentatonic scale.
-import browser
 import ./options
 import ./outcome { Outcome }
+import ./speaker { Speaker }
 
 const scale = [261.63, 293.66, 329.63, 392.0, 440.0]
-
-// A browser allows sound only after a click or a key press, so this is made for the first note.
-var audio: AudioContext? = none
 
 pub fn announce(outcome: Outcome) {
   match outcome {
@@ -26,18 +23,8 @@ pub fn tick() { pluck([12], 0.0, 0.03) }
 // The gap between notes and the length of each are in seconds.
 fn pluck(notes: [Int], gap: F64, length: F64) {
   if not options.has_sound { return }
-  if @audio is none and window.supports("AudioContext") { @audio = AudioContext() }
-  context = @audio else return
   for i, note in notes {
-    start = context.current_time + F64(i) * gap
     pitch = scale[note.floor_mod(scale.size)] * 2.0.pow(F64(note.floor_div(scale.size)))
-    tone = OscillatorNode(context, frequency: pitch, type: :triangle)
-    volume = GainNode(context)
-    volume.gain.set_value_at_time(0.09, start)
-    volume.gain.exponential_ramp_to_value_at_time(0.001, start + length)
-    tone.connect(volume)
-    volume.connect(context.destination)
-    tone.start(start)
-    tone.stop(start + length)
+    Speaker.play(pitch, F64(i) * gap, length)
   }
 }
