@@ -22,6 +22,9 @@ pub fn tick() { pluck([12], 0.0, 0.03) }
 
 // The gap between notes and the length of each are in seconds.
 fn pluck(notes: [Int], gap: F64, length: F64) {
+  // No note is left waiting for the player's first click.
+  claim before Speaker.play(_, _, _) { Speaker.is_allowed returned true }
+
   if not options.has_sound { return }
   for i, note in notes {
     pitch = scale[note.floor_mod(scale.size)] * 2.0.pow(F64(note.floor_div(scale.size)))
