@@ -25,7 +25,7 @@ fn pluck(notes: [Int], gap: F64, length: F64) {
   // No note is left waiting for the player's first click.
   claim before Speaker.play(_, _, _) { Speaker.is_allowed returned true }
 
-  if not options.has_sound { return }
+  if not options.has_sound or not Speaker.is_allowed() { return }
   for i, note in notes {
     pitch = scale[note.floor_mod(scale.size)] * 2.0.pow(F64(note.floor_div(scale.size)))
     Speaker.play(pitch, F64(i) * gap, length)
