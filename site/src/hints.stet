@@ -9,7 +9,7 @@ pub fn progress(motif: Motif, fabric: Fabric) -> Int {
 
 fn can_finish(sweater: Sweater, motif: Motif) -> Bool {
   motif.parts.all(part => part.is_knitted(sweater.fabric) or sweater.fabric.at(part.spot) == :open)
-    and sweater.has_room_for(motif)
+    and motif.is_apart_from(sweater.motifs)
 }
 
 pub fn started(sweater: Sweater) -> List<Motif> {

@@ -45,7 +45,11 @@ pub fn Pattern.placed_at(self, corner: Spot) -> Motif? {
 
 pub fn Part.is_knitted(self, fabric: Fabric) -> Bool { fabric.at(@spot) == :knit(@stitch) }
 
-pub fn Motif.is_whole(self, fabric: Fabric) -> Bool { @parts.all(part => part.is_knitted(fabric)) }
+pub fn Motif.is_whole(self, fabric: Fabric) -> Bool {
+  claim result == survives(self, fabric)
+
+  @parts.all(part => part.is_knitted(fabric))
+}
 
 pub spec fn survives(motif: Motif, fabric: Fabric) -> Bool {
   every part in motif.parts {
@@ -68,6 +72,10 @@ pub fn Motif.overlaps(self, other: Motif) -> Bool {
   }
 
   @parts.any(part => other.covers(part.spot))
+}
+
+pub fn Motif.is_apart_from(self, others: [Motif]) -> Bool {
+  others.all(other => not @overlaps(other))
 }
 
 pub fn Motif.is_crossed_by(self, ladder: Ladder) -> Bool {

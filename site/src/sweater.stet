@@ -16,6 +16,12 @@ pub type Sweater { pub readonly fabric: Fabric, pub readonly motifs: List<Motif>
   claim every motif in @motifs {
     all_motifs.has(motif) and every part in motif.parts { @fabric.at(part.spot) != :open }
   }
+  // No whole motif is overlooked, unless one of its stitches is already in another.
+  claim every motif in all_motifs {
+    if survives(motif, @fabric) {
+      @motifs.has(motif) or any counted in @motifs { motif.overlaps(counted) }
+    }
+  }
 
 pub fn Sweater.new() -> Sweater { Sweater { fabric: Fabric {}, motifs: [] } }
 
@@ -153,11 +159,6 @@ pub fn Sweater.knit(edit self, parts: [Part]) {
   claim @score() - old @score() == worth(@motifs) - worth(old @motifs)
   claim @score() >= old @score()
 
-  // No finished motif is overlooked, unless one of its stitches is already in another.
-  claim every motif in all_motifs {
-    if motif.is_whole(@fabric) { @motifs.has(motif) or not @has_room_for(motif) }
-  }
-
   for done, part in parts {
     invariant room(@fabric) == room(old @fabric) - done
 
@@ -166,16 +167,16 @@ pub fn Sweater.knit(edit self, parts: [Part]) {
     proof filling_takes_room(before, part.spot, @fabric)
   }
 
-  for motif in all_motifs {
+  for done, motif in all_motifs {
+    invariant every seen in all_motifs[..done] {
+      if survives(seen, @fabric) { @motifs.has(seen) or not seen.is_apart_from(@motifs) }
+    }
+
     invariant @motifs.sum(each => each.score(@fabric)) - old @score()
       == worth(@motifs) - worth(old @motifs)
 
-    if motif.is_whole(@fabric) and @has_room_for(motif) { @motifs.push(motif) }
+    if motif.is_whole(@fabric) and motif.is_apart_from(@motifs) { @motifs.push(motif) }
   }
-}
-
-pub fn Sweater.has_room_for(self, motif: Motif) -> Bool {
-  @motifs.all(other => not motif.overlaps(other))
 }
 
 // A lifeline goes through the last finished row, if there is one and it has none yet.
