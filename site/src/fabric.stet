@@ -153,6 +153,8 @@ pub fn Fabric.dropped_by(self, snag: Spot) -> List<Spot> {
     result.has(spot) == is_linked(self, snag, spot.row, spot.column)
   }
 
+  claim result.size == all_spots.count(spot => is_linked(self, snag, spot.row, spot.column))
+
   proof every_spot_is_listed()
   ladder = @ladder(snag)
   all_spots.filter(spot => ladder[spot.row][spot.column])

@@ -1,8 +1,8 @@
 // The turns of a game: drawing from the bag, placing what's drawn, and threading lifelines.
 import ./bag { Token, count_snags, handful, width }
 import ./fabric {
-  Column, Fabric, Row, Spot, columns, has_whole_cables, is_finished, is_last_finished, is_open_loop,
-  is_snagged, room, rows,
+  Column, Fabric, Row, Spot, all_spots, columns, has_whole_cables, is_finished, is_last_finished,
+  is_linked, is_open_loop, is_snagged, room, rows,
 }
 import ./motifs { Part, Pattern }
 import ./sweater { Sweater, worth }
@@ -86,6 +86,10 @@ pub proof fn is_never_stuck(game: Game) {
   }
 }
 
+spec fn unknitted(game: Game, yarn: Pattern) -> Int {
+  game.bag.count(token => token == :yarn(yarn)) + game.hand.count(held => held == yarn)
+}
+
 // Makes the move, if it's allowed.
 pub fn Game.play(edit self, move: Move) {
   claim never panics
@@ -101,6 +105,12 @@ pub fn Game.play(edit self, move: Move) {
   claim count_snags(@bag) + @snags.size + @scars.size
     == count_snags(old @bag) + old @snags.size + old @scars.size
 
+  // A draw takes the next handful, and no yarn is lost or changed on its way to the hand.
+  claim if move == :draw and old @allows(move) {
+    @bag == old @bag[..old @bag.size - handful]
+      and every yarn: Pattern { unknitted(self, yarn) == unknitted(old self, yarn) }
+  }
+
   spec before = old @sweater
 
   // A snag lands on an open loop, drops what's linked below it, and costs that column's risk.
@@ -109,6 +119,17 @@ pub fn Game.play(edit self, move: Move) {
       and is_open_loop(before.fabric, spot)
       and is_snagged(before.fabric, spot, @sweater.fabric)
       and @sweater.score() == before.score() - before.risk(spot.column)
+  }
+
+  // It leaves the hand alone, and its scar, which the page announces, says just what it did.
+  claim if move == :land_snag and (old self).snag_target() is some(spot) {
+    @hand == old @hand
+      and @scars.size == old @scars.size + 1
+      and @scars.last() is some(scar)
+      and scar.spot == spot
+      and scar.stitches
+        == all_spots.count(each => is_linked(before.fabric, spot, each.row, each.column))
+      and scar.points == before.score() - @sweater.score()
   }
 
   // No other move lowers the score, or touches a stitch or a scar.
@@ -179,17 +200,21 @@ pub fn Game.snag_target(self) -> Spot? {
 // The stitches that a token would make in a column, or none if that loop isn't open. A cable takes
 // the loop to its right too, or else the one to its left. With neither, it's one plain stitch.
 pub fn placement(fabric: Fabric, yarn: Pattern, column: Column) -> List<Part> {
+  spec is_left_open = any spot: Spot { spot.column == column - 1 and is_open_loop(fabric, spot) }
+  spec is_right_open = any spot: Spot { spot.column == column + 1 and is_open_loop(fabric, spot) }
   claim result.is_empty() == not fabric.has_open_loop(column)
   claim every part in result { is_open_loop(fabric, part.spot) }
   claim match result {
     [] => true
-    [only] => only.spot.column == column and only.stitch == yarn.stitch
+    [only] => only.spot.column == column
+      and only.stitch == yarn.stitch
+      and not (yarn == :rope and (is_left_open or is_right_open))
     [left, right] => yarn == :rope
       and left.stitch == :cable_left
       and right.stitch == :cable_right
       and left.spot.row == right.spot.row
       and left.spot.column + 1 == right.spot.column
-      and (left.spot.column == column or right.spot.column == column)
+      and column == if is_right_open { left.spot.column } else { right.spot.column }
     else => false
   }
 
