@@ -64,6 +64,10 @@ fn play_both(edit game: Game, edit model: Model, move: Move) {
   if before.snag_target() is some(spot) {
     expect before.sweater.fabric.at(spot) == :open and sweater.fabric.at(spot) == :knot
     expect before.sweater.score() - sweater.score() == before.sweater.risk(spot.column)
+
+    // A draw's second snag never costs more than its tag said before the draw.
+    for column in 0..9 { expect sweater.risk(column) <= before.sweater.risk(column) }
+
     stitches = count_dropped(sweater.fabric) - count_dropped(before.sweater.fabric)
     expect game.scars
       == before.scars + [Scar { spot, stitches, points: before.sweater.score() - sweater.score() }]

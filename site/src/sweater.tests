@@ -37,6 +37,13 @@ test "a ruined motif can't be lost twice" {
   expect risks(sweater) == [0; 9]
 }
 
+test "what's left of a ruined motif can't score in another" {
+  var sweater = sweater_of([".g.......", "ggggooooo"])
+  sweater.snag(0)
+  sweater.knit([Part { spot: Spot { row: 1, column: 2 }, stitch: :green }])
+  expect all_motifs.count(motif => motif.is_whole(sweater.fabric)) == 1 and sweater.score() == 0
+}
+
 test "a lifeline needs a finished row that has none" {
   expect sweater_of(["oooo....."]).lifeline_row() is none
   expect sweater_of(["oooo.....", "ooooooooo", "ooooooooo"]).lifeline_row() == 1
