@@ -11,6 +11,27 @@ costs the yarn that you need for points. The finished sweater wears every motif 
 
 It's written in Stet. Stet's pages are experimental, and this one has been tried only in Chromium.
 
+## Questions for the owner
+
+The brief doesn't settle these, and each could surprise a player. Please answer them before a release.
+
+1. **Should saves outlast a browser that's killed?** Today it can lose the last minute, which may include
+   finishing a sweater. Saving in `area: :unsent` prevents that, but it changes the keys. Saved games would
+   have to be moved, and after a rollback the page wouldn't see newer ones.
+2. **Should the page ask before it discards a finished sweater?** Today one that isn't among the best six
+   goes without a word when you cast on, and so does one that's pushed out of the drawer.
+3. **Should a draw's later snag wait if an earlier one fills the row?** Today it lands in the next row at
+   once, so it can cost points in a column that you had covered, and whose tag was dimmed.
+4. **Should the lifeline say when the bag has no snags left?** Today it still offers "Secures N points",
+   though it could only waste a turn.
+5. **Should a ruined motif give up its surviving stitches?** Today a new motif that uses one scores nothing
+   and gets no button, though all its stitches survive.
+6. **Should a ladder run on below a cable's other half?** Today it does, so it can ruin a motif that's in
+   neither the snag's column nor the cable. It could take just the cable.
+7. **How much should be shown without color or sight?** Today the symbols aren't on the open loops, in the
+   drawer or in the saved picture. A screen reader hears every stitch and scar, but not where the lifelines
+   and motifs are, and it hears "open" for a finished sweater's plain filling.
+
 ## How to play
 
 You have 16 turns. Spend each on a **draw** of five tokens, or on a **lifeline** through the last
@@ -35,27 +56,32 @@ so you can send a friend the same bag, and there's one for each day.
   the sweater stands. If a draw has several snags, they land in turn, and the tags change after each.
 - A stitch can be undone until the next turn is spent or the game ends. Nothing else can.
 - The game ends when the turns and the hand are used up. What's left is filled with plain stitches.
+- A double click on a column knits one token.
+- Tabs share one game. A tab that has missed another's save drops its own move and follows that game. If
+  its own last save had failed, it plays on unsaved until it's reloaded.
 
 ## What's proved
 
 These hold for every bag and every move, as far as `Game.play`, which is how the page moves. No proof
-covers the page itself.
+covers what the page shows or saves.
 
 - **A snag removes exactly the stitches linked below it, stopping at a lifeline.** It lands on an open
   loop, and leaves a knot that stays. "Linked" is defined by `is_linked` in fabric.stet. Apart from that
   definition, it's proved that no move changes anything on or under a lifeline, or leaves half a cable.
-  Which of the open loops a snag picks is only tested.
+  It leaves the hand alone, and its scar has the right place, stitches and points. Which of the open loops
+  a snag picks is only tested.
 - **A motif scores only while all its stitches survive.** The score is the points of the surviving
   motifs. Only a finished motif is counted, none is forgotten, and knitting can't mend a ruined one.
-  No stitch counts in two, and knitting overlooks no finished motif unless it shares a stitch with one
+  No stitch counts in two, and no whole motif is ever overlooked unless it shares a stitch with one
   that's counted. The motifs' shapes and points, where they fit, and which wins a tie are only tested.
 - **A column's risk is exactly what the score falls by when a snag lands there.** No other move lowers
   the score. A snag never raises it or takes it below zero, and the scars account for every lost point.
 - A lifeline goes through the last finished row, and stays. It takes a turn, as a draw does, and brings
   no tokens. The total of the points that some snag could reach is proved right. "Secures N points" is
   the fall in that total, and taking the difference is only tested.
-- Knitting spends one token and fills only open loops, so it never covers a stitch or a scar. Which way
-  a cable leans, and when it's a plain stitch instead, are only tested.
+- Knitting spends one token and fills only open loops, so it never covers a stitch or a scar. A cable
+  takes the open loop to its right, or else to its left, and is a plain stitch only if it has neither.
+- A draw takes the bag's next five tokens. Their yarn joins what's in the hand, and none is lost.
 - A drawn snag has to land before anything else, and leaves a scar. Otherwise a draw is allowed just
   when there's a turn left and at most three tokens in hand, a stitch when you hold its token and its
   loop is open, and a lifeline when there's a turn left and the last finished row has none. A refused
@@ -67,19 +93,21 @@ covers the page itself.
 
 - Whole games, both random and well played, are compared at every move with a separate, plain model
   (model.tests), which finds its own motifs, ladders and risks. They always end.
-- The bag's colors and odds, which yarn a draw brings, that snags favor no loop, and the hints.
+- A snag raises no column's risk, so a draw's later snags never cost more than the tags said before it.
+- The bag's colors and odds, that snags favor no loop, and the hints.
 - Three whole games are played on the page. Before each move, the score, all nine tags, the lifeline's
   worth and the cards' counts are compared with the model. So is each column's ladder, on a tall sweater.
 - **The finished sweater displays every motif and every scar.** A pixel is read from each stitch, scar,
   lifeline and motif's button: on the canvas for three bags, and in the drawer and the saved picture for one.
 - Only a stitch can be undone, and not past a turn, a snag or the end of the game.
 - The rest of the page: the cards' charts, the bag, the label, the drawer's order, reloads, two tabs,
-  full or damaged storage, the keyboard, touch and a phone's screen.
+  frozen tabs, full or damaged storage, the keyboard, double clicks, touch and a phone's screen.
+- Nothing sounds if sound is off, or before the browser allows it. These tests use a fake speaker.
 
 A saved game is checked as it's loaded. One that can't be read gives a new game, and replaying skips
 any move that the rules refuse.
 
-No test checks the sounds, the frames within an animation, or what the lettering on a canvas says, such
+No test checks the tunes, the frames within an animation, or what the lettering on a canvas says, such
 as the number on a motif's button or the saved picture's caption.
 
 ## The code
@@ -89,9 +117,9 @@ It's all in site/src.
 | Part | Files |
 |-|-|
 | The rules, with no vars or views | fabric, motifs, sweater, bag, game, record, outcome, hints |
-| The state | session, aim, options |
+| The state | session, aim, options, waking |
 | The canvas | board, and picture/ |
-| The rest of the page | app, tray, tokens, risks, panels, label, drawer, casting_on, help, keys, words, sound |
+| The rest of the page | app, tray, tokens, risks, panels, label, drawer, casting_on, help, keys, words, sound, speaker |
 
 A game is saved as its bag's number and its moves, so a change to the bag or the rules changes saved
 sweaters too.
