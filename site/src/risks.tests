@@ -50,6 +50,18 @@ test "a lifeline lowers the risks as previewed, and holds against a snag" {
   expect painted(tab, 2) == ["ogbpporrr", "gggppooro"]
 }
 
+test "with no snags left, the lifeline says that it would protect nothing, and is still allowed" {
+  set_time_limit(120s)
+  tab = open_played(8, 31)
+  expect tab.texts(css("#turns, #lifeline small")) == ["4", "No snags left"]
+  expect risks(tab) == "0 0 0 −10 −6 −24 −24 −18 −18"
+  tab.hover(css("#lifeline"))
+  expect advice(tab) == "No snags are left in the bag, so a lifeline would protect nothing."
+  expect risks(tab) == "0 0 0 −10 −6 −24 −24 −18 −18" and tab.is_visible("A snag would cost")
+  tab.click(css("#lifeline"))
+  expect tab.texts(css("#turns, .advice b")) == ["3", "The lifeline is in."]
+}
+
 // Where the dropped stitches are in the lowest rows, laid out as `painted` does.
 fn gaps(fabric: Fabric, rows: Int) -> List<List<Bool>> {
   fabric.cells[..rows].map(row => row.map(cell => cell == :dropped)).reversed()
