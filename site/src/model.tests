@@ -135,6 +135,8 @@ pub fn Model.risks(self) -> List<Int> {
   List.filled_by(9, column => @score() - @snagged(column).score())
 }
 
+pub fn Model.has_snags_to_come(self) -> Bool { @bag.any(token => token is :snag(_)) }
+
 // The points that some snag could take now, and none could once a lifeline is in.
 pub fn Model.secured(self) -> Int {
   var threaded = copy self

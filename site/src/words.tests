@@ -1,0 +1,27 @@
+import ./knitter { play_bag }
+import ./model { Model }
+
+// Each position of a well-played game, with the plain model's.
+fn positions(seed: Int, nerve: Int) -> List<(Game, Model)> {
+  var game = Game(bag.shuffled(seed)), model = Model { bag: bag.shuffled(seed) }
+  var seen: List<(Game, Model)> = [(game, model)]
+  for move in play_bag(seed, nerve).1 {
+    game.play(move)
+    model.play(move)
+    seen.push((game, model))
+  }
+
+  seen
+}
+
+test "a lifeline is recommended just while a snag is still to come" (seed: u32, nerve: u8) {
+  for (game, model) in positions(seed, nerve) {
+    is_useful = game.allows(:lifeline) and model.has_snags_to_come()
+    is_useless = game.allows(:lifeline) and not is_useful
+    expect advice(game, none, :nothing).contains("lifeline") == is_useful
+    expect lifeline_worth(game).starts_with("Secures") == is_useful
+    expect (lifeline_worth(game) == "No snags left") == is_useless
+    expect advice(game, none, :lifeline).contains("stop every ladder") == is_useful
+    expect advice(game, none, :lifeline).contains("protect nothing") == is_useless
+  }
+}
