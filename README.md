@@ -54,6 +54,8 @@ so you can send a friend the same bag, and there's one for each day.
 - A cable on a lone loop is one plain stitch.
 - A column that's already covered in this row has a dimmed tag, which prices a snag on top of it as
   the sweater stands. If a draw has several snags, they land in turn, and the tags change after each.
+- With no snag in the bag, a lifeline is still allowed, but it says "No snags left" and the advice doesn't
+  suggest it. The tags keep their numbers, even while it's pointed at.
 - A stitch can be undone until the next turn is spent or the game ends. Nothing else can.
 - The game ends when the turns and the hand are used up. What's left is filled with plain stitches.
 - A double click on a column knits one token.
@@ -79,6 +81,8 @@ covers what the page shows or saves.
 - A lifeline goes through the last finished row, and stays. It takes a turn, as a draw does, and brings
   no tokens. The total of the points that some snag could reach is proved right. "Secures N points" is
   the fall in that total, and taking the difference is only tested.
+- Once a lifeline is judged to have no use, no later move can lower the score. That the page says
+  "No snags left" just then is only tested.
 - Knitting spends one token and fills only open loops, so it never covers a stitch or a scar. A cable
   takes the open loop to its right, or else to its left, and is a plain stitch only if it has neither.
 - A draw takes the bag's next five tokens. Their yarn joins what's in the hand, and none is lost.

@@ -86,6 +86,22 @@ pub proof fn is_never_stuck(game: Game) {
   }
 }
 
+// Whether a lifeline can be threaded, and there's still a snag for it to stop.
+pub fn Game.has_use_for_lifeline(self) -> Bool {
+  // A player who's told that it would protect nothing can't lose a point by going without.
+  claim if @allows(:lifeline) and not result { is_past_snags(self) }
+
+  @allows(:lifeline) and count_snags(@bag) > 0
+}
+
+spec fn is_past_snags(game: Game) -> Bool { count_snags(game.bag) == 0 and game.snags.is_empty() }
+
+pub proof fn is_safe_past_snags(game: Game, move: Move) {
+  require is_past_snags(game)
+  claim is_past_snags(game.after(move))
+  claim game.after(move).sweater.score() >= game.sweater.score()
+}
+
 spec fn unknitted(game: Game, yarn: Pattern) -> Int {
   game.bag.count(token => token == :yarn(yarn)) + game.hand.count(held => held == yarn)
 }

@@ -3,7 +3,7 @@ import ./aim { AimButton }
 import ./fabric { Column, columns }
 import ./session
 
-live is_weighing_lifeline = aim.current == :lifeline and session.game.allows(:lifeline)
+live is_weighing_lifeline = aim.current == :lifeline and session.game.has_use_for_lifeline()
 
 live sweater = if @is_weighing_lifeline {
   session.game.after(:lifeline).sweater

@@ -66,7 +66,9 @@ pub fn advice(game: Game, chosen: Pattern?, aim: Aim) -> Text {
   if not game.snags.is_empty() { return "A snag! It could catch any open loop…" }
   match aim {
     :snag(column) => threat(game, column)
-    :lifeline if game.allows(:lifeline) => "Spend a turn, and its {bag.handful} tokens, to stop every ladder at row {game.sweater.fabric.finished_rows()}."
+    :lifeline if game.has_use_for_lifeline() => "Spend a turn, and its {bag.handful} tokens, to stop every ladder at row {game.sweater.fabric.finished_rows()}."
+    :lifeline if game.allows(:lifeline) =>
+      "No snags are left in the bag, so a lifeline would protect nothing."
     else => next_step(game, chosen)
   }
 }
@@ -83,7 +85,7 @@ fn threat(game: Game, column: Column) -> Text {
 
 fn next_step(game: Game, chosen: Pattern?) -> Text {
   yarn = chosen else {
-    return if game.allows(:lifeline) {
+    return if game.has_use_for_lifeline() {
       "Draw again, or spend the turn on a lifeline."
     } else {
       "Draw from the bag to get stitches."
@@ -104,6 +106,7 @@ pub fn lifeline_worth(game: Game) -> Text {
   if game.turns_left == 0 { return "No turns left" }
   if not game.snags.is_empty() { return "Too late!" }
   if not game.allows(:lifeline) { return "Finish a row first" }
+  if not game.has_use_for_lifeline() { return "No snags left" }
   "Secures {game.sweater.exposed() - game.after(:lifeline).sweater.exposed()} points"
 }
 
