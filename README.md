@@ -11,27 +11,6 @@ costs the yarn that you need for points. The finished sweater wears every motif 
 
 It's written in Stet. Stet's pages are experimental, and this one has been tried only in Chromium.
 
-## Questions for the owner
-
-The brief doesn't settle these, and each could surprise a player. Please answer them before a release.
-
-1. **Should saves outlast a browser that's killed?** Today it can lose the last minute, which may include
-   finishing a sweater. Saving in `area: :unsent` prevents that, but it changes the keys. Saved games would
-   have to be moved, and after a rollback the page wouldn't see newer ones.
-2. **Should the page ask before it discards a finished sweater?** Today one that isn't among the best six
-   goes without a word when you cast on, and so does one that's pushed out of the drawer.
-3. **Should a draw's later snag wait if an earlier one fills the row?** Today it lands in the next row at
-   once, so it can cost points in a column that you had covered, and whose tag was dimmed.
-4. **Should the lifeline say when the bag has no snags left?** Today it still offers "Secures N points",
-   though it could only waste a turn.
-5. **Should a ruined motif give up its surviving stitches?** Today a new motif that uses one scores nothing
-   and gets no button, though all its stitches survive.
-6. **Should a ladder run on below a cable's other half?** Today it does, so it can ruin a motif that's in
-   neither the snag's column nor the cable. It could take just the cable.
-7. **How much should be shown without color or sight?** Today the symbols aren't on the open loops, in the
-   drawer or in the saved picture. A screen reader hears every stitch and scar, but not where the lifelines
-   and motifs are, and it hears "open" for a finished sweater's plain filling.
-
 ## How to play
 
 You have 16 turns. Spend each on a **draw** of five tokens, or on a **lifeline** through the last
@@ -45,12 +24,13 @@ The keys are D to draw, L for a lifeline, ← and → to pick a token, 1 to 9 to
 stitch. The browser keeps your game and your six best sweaters. A bag's number settles all its luck,
 so you can send a friend the same bag, and there's one for each day.
 
-## Where the brief was silent
+## Rules and limits that the brief leaves out
 
 - A cable links its two columns. A ladder that reaches either half undoes both, and runs on below both.
 - A lifeline saves its own row too. A ladder also ends at an older scar.
-- A stitch counts in one motif only, even after that motif is ruined. If it would finish two, the
-  lower and then the leftmost one scores.
+- A snag lands on a random open loop.
+- A stitch counts in one motif only. If it would finish two, the lower and then the leftmost one scores.
+- A ruined motif keeps its surviving stitches, so a new motif that uses one of them doesn't count.
 - A cable on a lone loop is one plain stitch.
 - A column that's already covered in this row has a dimmed tag, which prices a snag on top of it as
   the sweater stands. If a draw has several snags, they land in turn, and the tags change after each.
@@ -61,6 +41,7 @@ so you can send a friend the same bag, and there's one for each day.
 - A double click on a column knits one token.
 - Tabs share one game. A tab that has missed another's save drops its own move and follows that game. If
   its own last save had failed, it plays on unsaved until it's reloaded.
+- Saves are in the browser's local storage, so a browser that's killed may lose the last minute of play.
 
 ## What's proved
 

@@ -45,7 +45,8 @@ view Rules() {
       </p>
       <h3>"Motifs"</h3>
       <p>
-        "A motif scores while all its stitches survive, whatever is in its gaps. Each stitch counts in one motif only, and those that can't count fade."
+        "A motif scores while all its stitches survive, whatever is in its gaps. Each stitch counts in one motif only, and those that can't count fade. "
+        "A ruined motif keeps its surviving stitches, so no other can use them."
       </p>
       <h3>"Cables"</h3>
       <p>

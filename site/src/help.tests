@@ -1,0 +1,10 @@
+import test_tabs { css }
+import ./steps { open_bag }
+
+with test_tabs
+
+test "the rules say that a ruined motif keeps its stitches" {
+  tab = open_bag()
+  tab.click("Rules")
+  expect tab.has_text(css(".rules"), "fade. A ruined motif keeps its surviving stitches")
+}
