@@ -1,5 +1,5 @@
 import test_tabs { TestColor, css, wait }
-import ./steps { color_in_scene, draw_the_snag, knit_four_turns, open_bag }
+import ./steps { color_in_scene, draw_the_snag, knit_four_turns, open_bag, open_played }
 
 with test_tabs
 
@@ -31,4 +31,23 @@ test "a ruined motif's button goes dark, and a lifeline is drawn through its own
   wait(3s)
   rows = [494.5, 454.5, 414.5].map(y => color_in_scene(tab, 496.0, y))
   expect rows.map(color => color.g > color.r + 60) == [false, true, false]
+}
+
+test "a screen reader hears a finished sweater's lifeline, motifs and plain filling" {
+  set_time_limit(120s)
+  description = open_played(8, 0).name_of(css("#sweater"))
+  expect not description.contains("open")
+  expect description.contains("Row 10: gold, gold, plain, gold, plain, gold, plain, plain, plain.")
+  expect description.split_text(". ").list()[11..] == [
+    "Lifeline in row 4",
+    "Rope, whole: rows 1 to 2, columns 1 to 2, 12 points",
+    "Rope, whole: rows 2 to 3, columns 6 to 7, 12 points",
+    "Rope, whole: rows 3 to 4, columns 8 to 9, 12 points",
+    "Rope, ruined: rows 4 to 5, columns 1 to 2, 12 points lost",
+    "Fir, whole: rows 4 to 5, columns 3 to 5, 10 points",
+    "Star, whole: rows 4 to 6, columns 6 to 8, 18 points",
+    "Gull, whole: rows 6 to 7, columns 5 to 7, 6 points",
+    "Heart, whole: rows 7 to 9, columns 5 to 7, 25 points",
+    "Fir, whole: rows 8 to 9, columns 1 to 3, 10 points.",
+  ]
 }
