@@ -6,6 +6,7 @@ import ./model { Model }
 import ./motifs { Pattern }
 import ./record { Record }
 import ./steps { advice, color_of, hand, knit, knit_four_turns, make, open_bag, risks }
+import ./viewing { expect_described }
 
 with test_tabs
 
@@ -127,6 +128,7 @@ test "the score, every tag and the lifeline's worth are right at every move of a
   var model = Model { bag: bag.shuffled(seed) }, turns_left = 16
   for move in play_bag(seed, nerve).1 {
     expect_figures(tab, model)
+    expect_described(tab.name_of(css("#sweater")), model)
     if turns_left > 0
         and model.rolls.is_empty()
         and model.needle() > 0

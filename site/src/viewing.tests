@@ -1,6 +1,7 @@
-// Reads a picture of a sweater, wherever it's shown, and compares it with the plain model's. Points
-// are in the units of picture/scene.stet.
+// Reads a picture of a sweater and its description, wherever they're shown, and compares them with
+// the plain model's. Points are in the units of picture/scene.stet.
 import test_tabs { BrowserTab, TestColor, css }
+import ./fabric { Cell }
 import ./model { Figure, Model, Place }
 import ./motifs { Pattern }
 import ./steps { letter }
@@ -8,6 +9,7 @@ import ./steps { letter }
 pub fn expect_finished_on_canvas(tab: BrowserTab, selector: Str, model: Model) {
   scale = tab.bounding_box(css(selector)).width / 880.0
   expect_finished(model, (x, y) => tab.color_at(css(selector), x * scale, y * scale))
+  expect_described(tab.name_of(css(selector)), model, is_finished: true)
 }
 
 // A finished sweater displays every motif, every scar and every lifeline.
@@ -80,5 +82,39 @@ fn button_of(color: TestColor) -> Button {
     (255, 250, 238, 255) => :cream
     (22, 24, 34, 255) => :dark
     else => :missing
+  }
+}
+
+// A description has every stitch, scar, lifeline and motif that the picture has, and no others.
+pub fn expect_described(description: Str, model: Model, is_finished: Bool = false) {
+  var facts = List<Text>()
+  for row, cells in model.fabric.cells {
+    if is_finished or row <= model.needle() {
+      facts.push("Row {row + 1}: {cells.map(cell => spoken(cell, is_finished)).join(", ")}")
+    }
+
+    if model.fabric.lifelines[row] { facts.push("Lifeline in row {row + 1}") }
+  }
+
+  for figure in model.figures {
+    (state, loss) = if model.is_whole(figure) { ("whole", "") } else { ("ruined", " lost") }
+    rows = figure.places.map(place => place.row + 1).sorted()
+    columns = figure.places.map(place => place.column + 1).sorted()
+    last = figure.places.size - 1
+    place = "rows {rows[0]} to {rows[last]}, columns {columns[0]} to {columns[last]}"
+    facts.push("{figure.pattern.title}, {state}: {place}, {figure.points} points{loss}")
+  }
+
+  heard = description.cut_text("The sweater.").1 else ""
+  expect heard.split('.').list().filter(it => not it.is_blank()).map(it => Text(it.trim())).sorted()
+    == facts.sorted()
+}
+
+fn spoken(cell: Cell, is_finished: Bool) -> Text {
+  match cell {
+    :open => if is_finished { "plain" } else { "open" }
+    :dropped => "dropped"
+    :knot => "knot"
+    :knit(stitch) => stitch.name.replace("_", " ")
   }
 }

@@ -1,5 +1,6 @@
 import ./knitter { play_bag }
 import ./model { Model }
+import ./viewing { expect_described }
 
 // Each position of a well-played game, with the plain model's.
 fn positions(seed: Int, nerve: Int) -> List<(Game, Model)> {
@@ -23,5 +24,11 @@ test "a lifeline is recommended just while a snag is still to come" (seed: u32, 
     expect (lifeline_worth(game) == "No snags left") == is_useless
     expect advice(game, none, :lifeline).contains("stop every ladder") == is_useful
     expect advice(game, none, :lifeline).contains("protect nothing") == is_useless
+  }
+}
+
+test "a sweater's description has all that's on it, at every move" (seed: u32, nerve: u8) {
+  for (game, model) in positions(seed, nerve) {
+    expect_described(describe(game.sweater.fabric), model, is_finished: game.is_over())
   }
 }
