@@ -38,6 +38,8 @@ so you can send a friend the same bag, and there's one for each day.
   suggest it. The tags keep their numbers, even while it's pointed at.
 - A stitch can be undone until the next turn is spent or the game ends. Nothing else can.
 - The game ends when the turns and the hand are used up. What's left is filled with plain stitches.
+- A screen reader hears every stitch, scar, lifeline and counted motif, on the board and in the drawer. A
+  finished sweater's filling is "plain".
 - A double click on a column knits one token.
 - Tabs share one game. A tab that has missed another's save drops its own move and follows that game. If
   its own last save had failed, it plays on unsaved until it's reloaded.
@@ -84,6 +86,8 @@ covers what the page shows or saves.
   worth and the cards' counts are compared with the model. So is each column's ladder, on a tall sweater.
 - **The finished sweater displays every motif and every scar.** A pixel is read from each stitch, scar,
   lifeline and motif's button: on the canvas for three bags, and in the drawer and the saved picture for one.
+- A sweater's description has just the model's stitches, scars, lifelines and motifs, at every move of
+  generated games, and on each canvas whose finished sweater is read.
 - Only a stitch can be undone, and not past a turn, a snag or the end of the game.
 - The rest of the page: the cards' charts, the bag, the label, the drawer's order, reloads, two tabs,
   frozen tabs, full or damaged storage, the keyboard, double clicks, touch and a phone's screen.

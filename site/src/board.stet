@@ -55,7 +55,7 @@ pub view Board() {
     <canvas
       id="sweater"
       role="img"
-      aria-label={words.describe(session.game.sweater.fabric)}
+      aria-label={words.describe(session.game)}
       on.mount={follow_size(element)}
     ></canvas>
     if session.game.sweater.fabric.finished_rows() == 0 { <Primer/> }

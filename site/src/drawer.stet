@@ -68,7 +68,7 @@ view Folded(record: Record) {
   <li>
     <canvas
       role="img"
-      aria-label={words.contents(@game)}
+      aria-label="{words.contents(@game)}. {words.describe(@game)}"
       on.mount={paint(element, Picture(@game, record.seed))}
     ></canvas>
     <b>{words.verdict(@game.sweater.score())}</b>

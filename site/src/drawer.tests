@@ -28,7 +28,9 @@ test "a sweater goes in the drawer when it's finished, and only once" with test_
   box = tab.bounding_box(css(".drawer canvas"))
   heart = tab.color_at(css(".drawer canvas"), box.width * 0.485, box.height * 0.38)
   expect heart.r > heart.g + 90
-  expect_finished_on_canvas(tab, ".drawer canvas", model_played(8, 0))
+  var model = model_played(8, 1)
+  model.play(:knit(:star, 8))
+  expect_finished_on_canvas(tab, ".drawer canvas", model)
 }
 
 test "the drawer shows the six best sweaters, best first" with test_tabs {

@@ -11,7 +11,7 @@ test "a fir can be knitted and guarded from the keyboard" {
   for key in "d 4 1 2 3 6 d 7 8 9 left 2".words() { tab.press(key) }
   expect tab.texts(css("#score")) == ["10"] and hand(tab) == "purple"
   expect tab.name_of(css("#sweater"))
-    == "The sweater. Row 2: open, green, open, open, open, open, open, open, open. Row 1: green, green, green, cable left, cable right, blue, red, red, red."
+    == "The sweater. Row 2: open, green, open, open, open, open, open, open, open. Row 1: green, green, green, cable left, cable right, blue, red, red, red. Fir, whole: rows 1 to 2, columns 1 to 3, 10 points."
   for key in "u right 4 l".words() { tab.press(key) }
   expect tab.texts(css("#score, #turns")) == ["12", "13"] and hand(tab) == "green"
 }

@@ -3,7 +3,7 @@ import ./aim { Aim }
 import ./bag
 import ./fabric { Cell, Column, Fabric }
 import ./game { Game, most_kept }
-import ./motifs { Pattern }
+import ./motifs { Motif, Pattern }
 import ./outcome { Outcome }
 
 pub table yarn_name(yarn: Pattern) -> Str {
@@ -22,16 +22,40 @@ pub table shape(pattern: Pattern) -> Str {
   :gull  => "One blue, then two above it with a gap between"
 }
 
-// The picture in words, for a screen reader. It goes from the needle down.
-pub fn describe(fabric: Fabric) -> Text {
+// The picture in words, for a screen reader. The rows go from the needle down, and then the
+// lifelines and the motifs go from the hem up.
+pub fn describe(game: Game) -> Text {
+  fabric = game.sweater.fabric
   var text = "The sweater."
   for row, cells in reverse fabric.cells {
-    if row <= fabric.finished_rows() {
-      text += " Row {row + 1}: {cells.map(cell => Text(cell_name(cell))).join(", ")}."
-    }
+    if not game.is_over() and row > fabric.finished_rows() { continue }
+    drawn = cells.map(cell => if game.is_over() and cell == :open { :knit(:plain) } else { cell })
+    text += " Row {row + 1}: {drawn.map(cell => Text(cell_name(cell))).join(", ")}."
+  }
+
+  for row, is_threaded in fabric.lifelines {
+    if is_threaded { text += " Lifeline in row {row + 1}." }
+  }
+
+  for motif in game.sweater.motifs.sorted_by(each => corners(each).0) {
+    text += " {describe_motif(motif, fabric)}."
   }
 
   text
+}
+
+fn describe_motif(motif: Motif, fabric: Fabric) -> Text {
+  ((bottom, left), (top, right)) = corners(motif)
+  place = "rows {bottom + 1} to {top + 1}, columns {left + 1} to {right + 1}"
+  (state, loss) = if motif.is_whole(fabric) { ("whole", "") } else { ("ruined", " lost") }
+  "{motif.pattern.title}, {state}: {place}, {motif.pattern.points} points{loss}"
+}
+
+// The row and column of a motif's bottom left, and of its top right.
+fn corners(motif: Motif) -> ((Int, Int), (Int, Int)) {
+  rows = motif.parts.map(part => Int(part.spot.row)).sorted()
+  columns = motif.parts.map(part => Int(part.spot.column)).sorted()
+  ((rows[0], columns[0]), (rows[rows.size - 1], columns[columns.size - 1]))
 }
 
 table cell_name(cell: Cell) -> Str {

@@ -29,6 +29,6 @@ test "a lifeline is recommended just while a snag is still to come" (seed: u32, 
 
 test "a sweater's description has all that's on it, at every move" (seed: u32, nerve: u8) {
   for (game, model) in positions(seed, nerve) {
-    expect_described(describe(game.sweater.fabric), model, is_finished: game.is_over())
+    expect_described(describe(game), model, is_finished: game.is_over())
   }
 }
