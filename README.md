@@ -86,6 +86,8 @@ covers what the page shows or saves.
   worth and the cards' counts are compared with the model. So is each column's ladder, on a tall sweater.
 - **The finished sweater displays every motif and every scar.** A pixel is read from each stitch, scar,
   lifeline and motif's button: on the canvas for three bags, and in the drawer and the saved picture for one.
+- The lettering on a canvas: each button's points on the board, in the drawer and in the saved picture, the
+  caption, and the points that float up. It all goes through the port `Lettering`, which these tests fake.
 - A sweater's description has just the model's stitches, scars, lifelines and motifs, at every move of
   generated games, and on each canvas whose finished sweater is read.
 - Only a stitch can be undone, and not past a turn, a snag or the end of the game.
@@ -96,8 +98,7 @@ covers what the page shows or saves.
 A saved game is checked as it's loaded. One that can't be read gives a new game, and replaying skips
 any move that the rules refuse.
 
-No test checks the tunes, the frames within an animation, or what the lettering on a canvas says, such
-as the number on a motif's button or the saved picture's caption.
+No test checks the tunes, the frames within an animation, or the shapes of the letters on a canvas.
 
 ## The code
 

@@ -9,11 +9,13 @@ import ./keys
 import ./label { Label }
 import ./options { OptionsMenu }
 import ./panels
+import ./picture/lettering { BrowserLettering, Lettering }
 import ./session
 import ./speaker { BrowserSpeaker, Speaker }
 import ./tray { Tray }
 
 with Speaker = BrowserSpeaker {}
+with Lettering = BrowserLettering {}
 
 view Page() {
   <div class="page dark" class.finished={session.game.is_over()} on.keydown={keys.press(event)}>

@@ -25,8 +25,9 @@ pub fn expect_finished(model: Model, color_at: fn(F64, F64) -> TestColor) {
   expect threads == model.fabric.lifelines
 
   buttons = model.figures.map(figure => {
-    (x, y) = top_of_button(figure)
-    button_of(color_at(x, y))
+    // This is above the number, and inside the rim.
+    (x, y) = middle_of_button(figure)
+    button_of(color_at(x, y - 9.0))
   })
 
   expect buttons
@@ -59,11 +60,10 @@ fn is_mint(color: TestColor) -> Bool {
   color.g > color.r + 60 and color.b > color.r + 60 and color.g > color.b
 }
 
-// This is above the number, and inside the rim.
-fn top_of_button(figure: Figure) -> (F64, F64) {
+pub fn middle_of_button(figure: Figure) -> (F64, F64) {
   (across, up) = button_offset(figure.pattern)
   first = figure.places[0]
-  (248.0 + 48.0 * F64(first.column) + across, 495.0 - 40.0 * F64(first.row) - up)
+  (248.0 + 48.0 * F64(first.column) + across, 504.0 - 40.0 * F64(first.row) - up)
 }
 
 // How far a motif's button is from its first stitch.

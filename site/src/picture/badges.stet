@@ -5,6 +5,7 @@ import ../fabric { Cell, Fabric, all_spots }
 import ../motifs { Motif }
 import ../sweater { Sweater }
 import ./colors { cream, ember, ink }
+import ./lettering { Lettering }
 import ./motion { Motion }
 import ./scene
 import ./wool { Pen, placed }
@@ -13,7 +14,7 @@ import ./wool { Pen, placed }
 pub fn draw_badges(pen: Pen, sweater: Sweater) {
   for motif in sweater.motifs {
     (x, y) = middle_of(motif)
-    placed(pen, x, y, () => draw_badge(pen, motif.pattern.points, motif.is_whole(sweater.fabric)))
+    draw_badge(pen, x, y, motif.pattern.points, motif.is_whole(sweater.fabric))
   }
 }
 
@@ -41,7 +42,7 @@ fn draw_change(pen: Pen, change: Int) {
   pen.shadow_blur = 6
   pen.shadow_offset_y = 2
   pen.fill_style = (if change > 0 { cream } else { ember }).css()
-  write(pen, if change > 0 { "+{change}" } else { "−{-change}" }, 42)
+  write(pen, if change > 0 { "+{change}" } else { "−{-change}" }, 0.0, 0.0, 42)
 }
 
 fn middle_of(motif: Motif) -> (F64, F64) {
@@ -51,21 +52,21 @@ fn middle_of(motif: Motif) -> (F64, F64) {
   (centers.sum(it => it.0) / F64(centers.size), centers.sum(it => it.1) / F64(centers.size))
 }
 
-fn draw_badge(pen: Pen, points: Int, is_whole: Bool) {
+fn draw_badge(pen: Pen, x: F64, y: F64, points: Int, is_whole: Bool) {
   pen.begin_path()
-  pen.arc(0, 0, 12.5, 0, tau)
+  pen.arc(x, y, 12.5, 0, tau)
   pen.fill_style = (if is_whole { cream } else { ink }).css()
   pen.fill()
   wool.stroke(pen, (if is_whole { colors.wood.darker(0.35) } else { ember }).css(), 1.5)
   if not is_whole {
     pen.begin_path()
-    pen.move_to(-9, 9)
-    pen.line_to(9, -9)
+    pen.move_to(x - 9.0, y + 9.0)
+    pen.line_to(x + 9.0, y - 9.0)
     wool.stroke(pen, ember.css(), 2.0)
   }
 
   pen.fill_style = (if is_whole { ink } else { cream }).css()
-  write(pen, "{points}", 14)
+  write(pen, "{points}", x, y, 14)
 }
 
 // A knitter's chart gives each color a symbol, and so does this, for those who can't tell them
@@ -79,7 +80,7 @@ pub fn draw_symbols(pen: Pen, fabric: Fabric) {
     pen.fill_style = ink.css(0.6)
     pen.fill()
     pen.fill_style = cream.css()
-    placed(pen, x, y - 1.0, () => write(pen, mark, 14))
+    write(pen, mark, x, y - 1.0, 14)
   }
 }
 
@@ -92,9 +93,9 @@ table symbol(cell: Cell) -> Str? {
   else          => none
 }
 
-fn write(pen: Pen, text: Str, size: Int) {
+fn write(pen: Pen, text: Str, x: F64, y: F64, size: Int) {
   pen.font = "700 {size}px system-ui, sans-serif"
   pen.text_align = :center
   pen.text_baseline = :middle
-  pen.fill_text(text, 0, 1)
+  Lettering.write(pen, text, x, y + 1.0)
 }

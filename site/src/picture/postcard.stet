@@ -1,6 +1,7 @@
 // Paints a finished sweater with a caption, as a picture to keep.
 import browser
 import ./colors { cream, oatmeal }
+import ./lettering { Lettering }
 import ./picture { Picture }
 import ./scene
 import ./wool
@@ -21,9 +22,9 @@ pub fn paint(picture: Picture, title: Str, detail: Str) -> HTMLCanvasElement {
   pen.text_align = :center
   pen.fill_style = cream.css()
   pen.font = "italic 700 36px Georgia, serif"
-  pen.fill_text(title, width / 2.0, height - 76.0)
+  Lettering.write(pen, title, width / 2.0, height - 76.0)
   pen.fill_style = oatmeal.css()
   pen.font = "19px Georgia, serif"
-  pen.fill_text("Dropped Stitch · {detail}", width / 2.0, height - 42.0)
+  Lettering.write(pen, "Dropped Stitch · {detail}", width / 2.0, height - 42.0)
   canvas
 }

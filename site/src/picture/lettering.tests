@@ -1,0 +1,51 @@
+import test_tabs { wait }
+import ../reading { FakeLettering, written_at, written_by, written_everywhere }
+import ../steps { draw_the_snag, knit, knit_four_turns, model_played, open_bag, open_played }
+import ../viewing { middle_of_button }
+
+with test_tabs, Lettering = FakeLettering {}
+
+test "wherever a finished sweater is shown, each button has its motif's points" {
+  set_time_limit(120s)
+  seed = each(u32(8), 1, 20)
+  figures = model_played(seed, 0).figures
+  for written in written_everywhere(open_played(seed, 0)) {
+    buttons = figures.map(figure => {
+      (x, y) = middle_of_button(figure)
+      written_at(written, x, y)
+    })
+
+    expect buttons == figures.map(figure => "{figure.points}")
+  }
+}
+
+test "bag 8's saved picture has its nine buttons and its true score, and nothing else" {
+  set_time_limit(120s)
+  tab = open_played(8, 0)
+  wait(3s)
+  expect written_by(() => tab.click("Save picture")).map(it => it.text) == [
+    "12",
+    "12",
+    "12",
+    "12",
+    "10",
+    "18",
+    "6",
+    "10",
+    "25",
+    "Sunday best: 105 points",
+    "Dropped Stitch · 8 whole motifs · 7 scars · 1 lifeline",
+  ]
+}
+
+test "the points that float up are those that were just lost or won" {
+  set_time_limit(120s)
+  tab = open_bag()
+  knit_four_turns(tab)
+
+  // Until a reload, the move before's points are still written, though they've faded to nothing.
+  tab.reload()
+  expect written_at(written_by(() => draw_the_snag(tab)), 0.0, 0.0) == "−12"
+  tab.reload()
+  expect written_at(written_by(() => knit(tab, "red", [7, 9])), 0.0, 0.0) == "+25"
+}
