@@ -1,6 +1,8 @@
 import test_tabs { BrowserTab, css }
+import ../fabric { Cell }
+import ../model { Model }
 import ../reading { FakeLettering, Writing, written_at, written_by, written_everywhere }
-import ../steps { knit, open_bag, open_played }
+import ../steps { color_in_scene, knit, letter, model_played, open_bag, open_played }
 
 with test_tabs, Lettering = FakeLettering {}
 
@@ -37,4 +39,81 @@ test "a gold stitch bears a star on the board, in the drawer and in the saved pi
   if has_symbols { toggle_symbols(tab) }
   marks = written_everywhere(tab).map(written => mark_at(written, 10, 1))
   expect marks == if has_symbols { ["★", "★", "★"] } else { ["", "", ""] }
+}
+
+table mark_for_stitch(cell: Cell) -> Str {
+  :knit(:red)   => heart
+  :knit(:gold)  => "★"
+  :knit(:green) => "▲"
+  :knit(:blue)  => "v"
+  else          => ""
+}
+
+// A loop's color is read from the top of its yarn, as one of the letters that `painted` uses.
+table mark_for_loop(seen: Str) -> Str {
+  "r"  => heart
+  "y"  => "★"
+  "g"  => "▲"
+  "b"  => "v"
+  "p"  => "∞"
+  else => ""
+}
+
+fn all_places(mark: fn(Int, Int) -> Text) -> List<Text> {
+  List.filled_by(90, i => mark(i / 9, i % 9))
+}
+
+// A gull's or a star's button is in the same place as a symbol, so the digits are left out.
+fn all_marks(written: [Writing]) -> List<Text> {
+  symbols = written.filter(it => it.text.to_int() is none)
+  all_places((row, column) => mark_at(symbols, row + 1, column + 1))
+}
+
+fn stitch_marks(model: Model) -> List<Text> {
+  all_places((row, column) => mark_for_stitch(model.fabric.cells[row][column]))
+}
+
+test "all that has a color on the board has its symbol, and nothing else has one" {
+  set_time_limit(240s)
+  var loop_marks = Set<Text>()
+  for (seed, moves_left) in [(u32(8), 75), (8, 60), (8, 45), (20, 15)] {
+    (tab, model) = (open_played(seed, moves_left), model_played(seed, moves_left))
+    expect model.rolls.is_empty()
+    tab.store(:local, "dropped-stitch.symbols", "false")
+    expect all_marks(written_by(() => tab.reload())).all(mark => mark == "")
+
+    toggle_symbols(tab)
+    marks = all_marks(written_by(() => tab.reload()))
+    var expected = stitch_marks(model)
+    for column in model.loops() {
+      (x, y) = (248.0 + 48.0 * F64(column), 492.5 - 40.0 * F64(model.needle()))
+      mark = mark_for_loop(letter(color_in_scene(tab, x, y)))
+      expected[9 * model.needle() + column] = mark
+      loop_marks.add(mark)
+    }
+
+    expect marks == expected
+    tab.close()
+  }
+
+  expect loop_marks.size == 6
+}
+
+test "every picture of a finished sweater marks the same stitches" {
+  set_time_limit(120s)
+  seed = each(u32(1), 20)
+  tab = open_played(seed, 0)
+  toggle_symbols(tab)
+  for written in written_everywhere(tab) {
+    expect all_marks(written) == stitch_marks(model_played(seed, 0))
+  }
+}
+
+test "an open drawer follows the option when another tab changes it" {
+  set_time_limit(120s)
+  tab = open_played(8, 0)
+  tab.click("Knit another")
+  tab.click("Your best sweaters")
+  written = written_by(() => tab.store(:local, "dropped-stitch.symbols", "true"))
+  expect all_marks(written) == stitch_marks(model_played(8, 0))
 }
