@@ -40,6 +40,9 @@ so you can send a friend the same bag, and there's one for each day.
 - The game ends when the turns and the hand are used up. What's left is filled with plain stitches.
 - A screen reader hears every stitch, scar, lifeline and counted motif, on the board and in the drawer. A
   finished sweater's filling is "plain".
+- "Mark colors with symbols" puts ♥ on red, ★ on gold, ▲ on green and v on blue: on the stitches, on the
+  open loops that wait for them, in the drawer and in the saved picture. A cable's loops have ∞, and a
+  knitted cable has no mark.
 - A double click on a column knits one token.
 - Tabs share one game. A tab that has missed another's save drops its own move and follows that game. If
   its own last save had failed, it plays on unsaved until it's reloaded.
@@ -87,7 +90,8 @@ covers what the page shows or saves.
 - **The finished sweater displays every motif and every scar.** A pixel is read from each stitch, scar,
   lifeline and motif's button: on the canvas for three bags, and in the drawer and the saved picture for one.
 - The lettering on a canvas: each button's points on the board, in the drawer and in the saved picture, the
-  caption, and the points that float up. It all goes through the port `Lettering`, which these tests fake.
+  caption, the colors' symbols and the points that float up. It all goes through the port `Lettering`,
+  which these tests fake. With the real one, they only see that something is written.
 - A sweater's description has just the model's stitches, scars, lifelines and motifs, at every move of
   generated games, and on each canvas whose finished sweater is read.
 - Only a stitch can be undone, and not past a turn, a snag or the end of the game.

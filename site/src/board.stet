@@ -10,7 +10,7 @@ import ./risks { Risks }
 import ./session
 import ./words
 
-live picture = Picture(session.game, session.record.seed, has_symbols: options.has_symbols)
+live picture = Picture(session.game, session.record.seed, options.has_symbols)
 
 // How many of the screen's pixels there are across the canvas.
 var pixels = 880

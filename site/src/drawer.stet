@@ -4,6 +4,7 @@ import icons { Icon }
 import json
 import storage
 import widgets/dialog
+import ./options
 import ./picture/picture { Picture, fresh_pen }
 import ./record { Record, keep_best }
 import ./session
@@ -67,9 +68,10 @@ view Folded(record: Record) {
 
   <li>
     <canvas
+      key={options.has_symbols}
       role="img"
       aria-label="{words.contents(@game)}. {words.describe(@game)}"
-      on.mount={paint(element, Picture(@game, record.seed))}
+      on.mount={paint(element, Picture(@game, record.seed, options.has_symbols))}
     ></canvas>
     <b>{words.verdict(@game.sweater.score())}</b>
     <small>"Bag {record.seed}"</small>

@@ -3,6 +3,7 @@ import browser
 import icons { Icon }
 import widgets/toasts
 import ./casting_on
+import ./options
 import ./picture/picture { Picture }
 import ./picture/postcard
 import ./session
@@ -28,7 +29,7 @@ pub view Label() {
 fn save_picture() {
   seed = session.record.seed
   canvas = postcard.paint(
-    Picture(session.game, seed),
+    Picture(session.game, seed, options.has_symbols),
     words.verdict(session.game.sweater.score()),
     words.contents(session.game),
   )

@@ -1,8 +1,8 @@
 // Draws the marks that sit on the knitting: what each motif scores, and the colors' symbols.
 import browser
 import math { tau }
-import ../fabric { Cell, Fabric, all_spots }
-import ../motifs { Motif }
+import ../fabric { Fabric, Spot, Stitch, all_spots }
+import ../motifs { Motif, Part }
 import ../sweater { Sweater }
 import ./colors { cream, ember, ink }
 import ./lettering { Lettering }
@@ -71,26 +71,36 @@ fn draw_badge(pen: Pen, x: F64, y: F64, points: Int, is_whole: Bool) {
 
 // A knitter's chart gives each color a symbol, and so does this, for those who can't tell them
 // apart.
-pub fn draw_symbols(pen: Pen, fabric: Fabric) {
+pub fn draw_symbols(pen: Pen, fabric: Fabric, loops: [Part]) {
   for spot in all_spots {
-    mark = symbol(fabric.at(spot)) else continue
-    (x, y) = scene.center(spot)
-    pen.begin_path()
-    pen.arc(x, y, 10, 0, tau)
-    pen.fill_style = ink.css(0.6)
-    pen.fill()
-    pen.fill_style = cream.css()
-    write(pen, mark, x, y - 1.0, 14)
+    // A cable that's been knitted is known by its shape.
+    if fabric.at(spot) is :knit(stitch) and stitch is not :cable_left | :cable_right {
+      draw_symbol(pen, spot, stitch)
+    }
   }
+
+  for wanted in loops { draw_symbol(pen, wanted.spot, wanted.stitch) }
+}
+
+fn draw_symbol(pen: Pen, spot: Spot, stitch: Stitch) {
+  mark = symbol(stitch) else return
+  (x, y) = scene.center(spot)
+  pen.begin_path()
+  pen.arc(x, y, 10, 0, tau)
+  pen.fill_style = ink.css(0.6)
+  pen.fill()
+  pen.fill_style = cream.css()
+  write(pen, mark, x, y - 1.0, 14)
 }
 
 // The mark after the heart keeps a phone from drawing it as an emoji.
-table symbol(cell: Cell) -> Str? {
-  :knit(:red)   => "♥\u{FE0E}"
-  :knit(:gold)  => "★"
-  :knit(:green) => "▲"
-  :knit(:blue)  => "v"
-  else          => none
+table symbol(stitch: Stitch) -> Str? {
+  :red                        => "♥\u{FE0E}"
+  :gold                       => "★"
+  :green                      => "▲"
+  :blue                       => "v"
+  :cable_left or :cable_right => "∞"
+  :plain                      => none
 }
 
 fn write(pen: Pen, text: Str, x: F64, y: F64, size: Int) {

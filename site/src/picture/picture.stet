@@ -23,7 +23,7 @@ pub data Picture {
   has_symbols: Bool,
 }
 
-pub fn Picture.new(game: Game, seed: Int, has_symbols: Bool = false) -> Picture {
+pub fn Picture.new(game: Game, seed: Int, has_symbols: Bool) -> Picture {
   is_finished = game.is_over()
   Picture {
     sweater: game.sweater,
@@ -62,7 +62,7 @@ pub fn Picture.draw(self, pen: Pen, motion: Motion) {
   if yoke > 0.0 { wool.faded(pen, yoke, () => garment.draw_yoke(pen, @trim)) }
   front.draw_cells(pen, @sweater.fabric, @shades, @is_finished, motion)
   front.draw_lifelines(pen, @sweater.fabric, motion)
-  if @has_symbols { badges.draw_symbols(pen, @sweater.fabric) }
+  if @has_symbols { badges.draw_symbols(pen, @sweater.fabric, @loops) }
   badges.draw_badges(pen, @sweater)
   badges.draw_changes(pen, @sweater, motion)
 }
