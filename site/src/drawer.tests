@@ -1,6 +1,6 @@
-import test_tabs { css, wait }
+import test_tabs { BrowserTab, css, wait }
 import ./knitter { play_bag }
-import ./steps { model_played, open_bag, open_played }
+import ./steps { make, model_played, open_bag, open_played }
 import ./viewing { expect_finished_on_canvas }
 
 test "a full drawer gives up its worst sweater" {
@@ -89,4 +89,30 @@ test "a tab that was frozen shows the sweaters that were finished meanwhile" wit
   tab.show()
   tab.click("Your best sweaters")
   expect tab.texts(css(".drawer small")) == ["Bag 8"]
+}
+
+const is_kept = "Kept in your drawer."
+const is_outdone = "Not among your best six. Save its picture to keep it."
+const is_unsaved = "This browser couldn't keep it. Save its picture."
+
+fn finished(seeds: [u32]) -> List<Record> {
+  seeds.map(seed => Record { seed, moves: play_bag(seed, 70).1 })
+}
+
+fn make_last_move(tab: BrowserTab, seed: u32) {
+  make(tab, play_bag(seed, 70).1.last() else panic("a game has moves"))
+}
+
+fn fate_on_label(tab: BrowserTab) -> Text { tab.texts(css(".care-label .fate")).join("") }
+
+test "the label says whether the sweater was kept" with test_tabs {
+  set_time_limit(120s)
+  (better, is_full, line) =
+    each<(Int, Bool, Str)>((0, false, is_kept), (6, false, is_outdone), (0, true, is_unsaved))
+  tab = open_played(7, 1)
+  tab.store(:local, "dropped-stitch.drawer", json.encode(finished([0, 1, 2, 3, 4, 5])[..better]))
+  tab.set_storage_full(is_full)
+  make_last_move(tab, 7)
+  wait(3s)
+  expect tab.is_visible("The dog's blanket: 28 points") and fate_on_label(tab) == line
 }
