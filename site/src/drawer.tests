@@ -116,3 +116,94 @@ test "the label says whether the sweater was kept" with test_tabs {
   wait(3s)
   expect tab.is_visible("The dog's blanket: 28 points") and fate_on_label(tab) == line
 }
+
+// What's in storage is what a reload would find.
+fn expect_honest_label(tab: BrowserTab, record: Record, line: Str) {
+  expect fate_on_label(tab) == line
+  saved = tab.stored(:local, "dropped-stitch.drawer") else ""
+  expect saved.contains(json.encode(record)) == (line == is_kept)
+}
+
+// Bag 4 scores 65.
+const better_bags: List<u32> = [0, 1, 2, 3, 5, 8]
+const worse_bags: List<u32> = [6, 7, 12, 22, 26, 27]
+
+type Contents = five_better | six_better | six_worse | a_tie_for_sixth | damaged
+
+fn drawer_of(contents: Contents, record: Record) -> Text {
+  // A move after the end is refused, so this is another record with the same score.
+  twin = Record { ..record, moves: record.moves + [:draw] }
+  match contents {
+    :five_better => json.encode(finished(better_bags[..5]))
+    :six_better => json.encode(finished(better_bags))
+    :six_worse => json.encode(finished(worse_bags))
+    :a_tie_for_sixth => json.encode(finished(better_bags[..5]) + [twin])
+    :damaged => "wool"
+  }
+}
+
+test "whatever the drawer holds, the label says kept just if it's saved there" with test_tabs {
+  set_time_limit(240s)
+  (contents, is_full) = (Contents.all[each(0..Contents.all.size)], each(false, true))
+  (tab, record) = (open_played(4, 1), finished([4])[0])
+  tab.store(:local, "dropped-stitch.drawer", drawer_of(contents, record))
+  tab.set_storage_full(is_full)
+  line = match contents {
+    :six_better | :a_tie_for_sixth => is_outdone
+    else => if is_full { is_unsaved } else { is_kept }
+  }
+
+  // A screen reader would announce a wrong line, however briefly it showed.
+  always(() => fate_on_label(tab) == "" or fate_on_label(tab) == line, () => make_last_move(tab, 4))
+  wait(3s)
+  expect_honest_label(tab, record, line)
+}
+
+type Later = pushed_out | pushed_out_while_frozen | erased | reloaded_with_full_storage
+
+test "the label stays true when the drawer changes afterward" with test_tabs {
+  set_time_limit(240s)
+  (tab, record) = (open_played(4, 0), finished([4])[0])
+  wait(3s)
+  expect_honest_label(tab, record, is_kept)
+  line = match Later.all[each(0..Later.all.size)] {
+    :pushed_out => {
+      tab.store(:local, "dropped-stitch.drawer", drawer_of(:six_better, record))
+      is_outdone
+    }
+    :pushed_out_while_frozen => {
+      tab.hide()
+      tab.store(:local, "dropped-stitch.drawer", drawer_of(:six_better, record), is_heard: false)
+      tab.show()
+      is_outdone
+    }
+    :erased => {
+      tab.store(:local, "dropped-stitch.drawer", none)
+      is_unsaved
+    }
+    :reloaded_with_full_storage => {
+      tab.set_storage_full(true)
+      tab.reload()
+      is_kept
+    }
+  }
+
+  wait(3s)
+  expect_honest_label(tab, record, line)
+}
+
+test "a sweater that couldn't be saved isn't called kept until it is" with test_tabs {
+  set_time_limit(120s)
+  (tab, record) = (open_played(4, 1), finished([4])[0])
+  tab.set_storage_full(true)
+  make_last_move(tab, 4)
+  tab.set_storage_full(false)
+  tab.hide()
+  tab.show()
+  wait(3s)
+  expect_honest_label(tab, record, is_unsaved)
+  tab.reload()
+  make_last_move(tab, 4)
+  wait(3s)
+  expect_honest_label(tab, record, is_kept)
+}
