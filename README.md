@@ -43,6 +43,9 @@ so you can send a friend the same bag, and there's one for each day.
 - "Mark colors with symbols" puts ♥ on red, ★ on gold, ▲ on green and v on blue: on the stitches, on the
   open loops that wait for them, in the drawer and in the saved picture. A cable's loops have ∞, and a
   knitted cable has no mark.
+- A finished sweater's label says whether it's kept in the drawer, isn't among the best six, or couldn't be
+  saved. It says "Kept" only if a reload would find it there. A tie for sixth goes to the older sweater.
+  Casting on doesn't ask about a finished sweater, and one that's pushed out of the drawer gets no notice.
 - A double click on a column knits one token.
 - Tabs share one game. A tab that has missed another's save drops its own move and follows that game. If
   its own last save had failed, it plays on unsaved until it's reloaded.
@@ -94,6 +97,8 @@ covers what the page shows or saves.
   which these tests fake. With the real one, they only see that something is written.
 - A sweater's description has just the model's stitches, scars, lifelines and motifs, at every move of
   generated games, and on each canvas whose finished sweater is read.
+- The label says "Kept" just when the sweater is in storage, whether the drawer is full, damaged, erased,
+  changed by another tab or unable to save.
 - Only a stitch can be undone, and not past a turn, a snag or the end of the game.
 - The rest of the page: the cards' charts, the bag, the label, the drawer's order, reloads, two tabs,
   frozen tabs, full or damaged storage, the keyboard, double clicks, touch and a phone's screen.

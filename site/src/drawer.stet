@@ -15,6 +15,25 @@ const capacity = 6
 
 live kept = storage.slot("dropped-stitch.drawer", List<Record>())
 
+// What has become of the sweater that's just been finished.
+pub table Fate | line: Str {
+  kept         | "Kept in your drawer."
+  outdone      | "Not among your best six. Save its picture to keep it."
+  unsaved      | "This browser couldn't keep it. Save its picture."
+}
+
+pub fn fate() -> Fate {
+  // A slot whose save has failed still has the sweater, though a reload wouldn't find it.
+  if @kept.value.has(session.record) {
+    return if @kept.has_failed { :unsaved } else { :kept }
+  }
+
+  // One that belongs in the drawer is missing if the browser's storage has been erased.
+  var best = copy @kept.value
+  keep_best(edit best, session.record, capacity)
+  if best.has(session.record) { :unsaved } else { :outdone }
+}
+
 task catch_up {
   loop {
     await waking.wait()

@@ -1,4 +1,4 @@
-import test_tabs { BrowserTab, css, wait }
+import test_tabs { BrowserTab, css, open_tab, wait }
 import ./knitter { play_bag }
 import ./steps { make, model_played, open_bag, open_played }
 import ./viewing { expect_finished_on_canvas }
@@ -153,7 +153,8 @@ test "whatever the drawer holds, the label says kept just if it's saved there" w
     else => if is_full { is_unsaved } else { is_kept }
   }
 
-  // A screen reader would announce a wrong line, however briefly it showed.
+  // With reduced motion the label shows at once, and mustn't have a wrong line even briefly.
+  tab.set_reduced_motion(true)
   always(() => fate_on_label(tab) == "" or fate_on_label(tab) == line, () => make_last_move(tab, 4))
   wait(3s)
   expect_honest_label(tab, record, line)
@@ -206,4 +207,15 @@ test "a sweater that couldn't be saved isn't called kept until it is" with test_
   make_last_move(tab, 4)
   wait(3s)
   expect_honest_label(tab, record, is_kept)
+}
+
+test "two tabs that put away one sweater both say that it's kept" with test_tabs {
+  set_time_limit(120s)
+  (first, record) = (open_played(4, 1), finished([4])[0])
+  second = open_tab("/")
+  second.set_frame_rate(4)
+  make_last_move(first, 4)
+  wait(3s)
+  for tab in [first, second] { expect_honest_label(tab, record, is_kept) }
+  expect first.stored(:local, "dropped-stitch.drawer") == json.encode([record])
 }

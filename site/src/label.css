@@ -17,6 +17,7 @@
 
 h2 { font-size: 1.6rem; font-style: italic }
 p { color: #5a5044 }
+.fate { margin-top: 4px; color: var(--ink); font-weight: 600 }
 
 .choices { display: grid; grid-template-columns: auto auto; gap: 6px }
 button { border: 1px solid #a8906a; background: none; color: var(--ink); font-size: 0.9rem }

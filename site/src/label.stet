@@ -3,6 +3,7 @@ import browser
 import icons { Icon }
 import widgets/toasts
 import ./casting_on
+import ./drawer
 import ./options
 import ./picture/picture { Picture }
 import ./picture/postcard
@@ -17,6 +18,7 @@ pub view Label() {
       <h2>{words.verdict(@score)}</h2>
       <p>{words.tally(session.game)}</p>
       <p>{words.contents(session.game)}</p>
+      <p class="fate">{drawer.fate().line}</p>
     </div>
     <div class="choices">
       <button class="again" on.click={casting_on.cast_on_at_random()}>"Knit another"</button>

@@ -32,6 +32,7 @@ test "the last stitch casts off a sweater that shows every motif and every scar"
     "Sunday best: 105 points",
     "117 points knitted, and 12 lost to snags",
     "8 whole motifs · 7 scars · 1 lifeline",
+    "Kept in your drawer.",
   ]
   expect tab.is_visible("Knit another")
   tab.click("Knit another")
