@@ -8,3 +8,9 @@ test "the rules say that a ruined motif keeps its stitches" {
   tab.click("Rules")
   expect tab.has_text(css(".rules"), "fade. A ruined motif keeps its surviving stitches")
 }
+
+test "the rules say that a draw's snags can reach a covered column" {
+  tab = open_bag()
+  tab.click("Rules")
+  expect tab.has_text(css(".rules"), "can fill the row and carry on into the next")
+}

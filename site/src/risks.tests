@@ -81,6 +81,17 @@ test "on a tall, scarred sweater, every tag previews its own ladder and cost" {
   }
 }
 
+test "a dimmed tag warns that the next draw's snags could reach it" {
+  set_time_limit(120s)
+  (moves_left, warning) =
+    each((12, " The next draw's snags could fill this row and reach it."), (13, ""))
+  tab = open_played(11, moves_left)
+  expect tab.count(css(".tag:not(.covered)")) == moves_left - 11
+  tab.hover(css(".covered[aria-label='Column 4 risks 18 points']"))
+  expect advice(tab).starts_with("No snag can land in column 4 until the next row.")
+  expect advice(tab).ends_with("and cost 18 points.{warning}")
+}
+
 test "a column that has reached the top has nothing to lose" {
   (tab, model) = (open_played(20, 1), model_played(20, 1))
   expect model.needle() == 9 and not model.loops().has(4)
