@@ -32,3 +32,27 @@ test "a sweater's description has all that's on it, at every move" (seed: u32, n
     expect_described(describe(game), model, is_finished: game.is_over())
   }
 }
+
+// Plays the unluckiest draw, with the bag's snags on top, to see if one could land in this column.
+fn could_be_snagged(model: Model, column: Int) -> Bool {
+  var unlucky = copy model
+  unlucky.bag.sort_by(token => token is :snag(_))
+  unlucky.play(:draw)
+  while not unlucky.rolls.is_empty() {
+    if unlucky.loops().has(column) { return true }
+    unlucky.play(:land_snag)
+  }
+
+  false
+}
+
+test "a covered column has a warning just if some draw could snag it" (seed: u32, nerve: u8) {
+  for (game, model) in positions(seed, nerve) {
+    if not game.snags.is_empty() { continue }
+    for column in 0..9 {
+      is_covered = not model.loops().has(column)
+      expect advice(game, none, :snag(column)).ends_with("could fill this row and reach it.")
+        == (is_covered and game.turns_left > 0 and could_be_snagged(model, column))
+    }
+  }
+}
