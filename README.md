@@ -34,6 +34,9 @@ so you can send a friend the same bag, and there's one for each day.
 - A cable on a lone loop is one plain stitch.
 - A column that's already covered in this row has a dimmed tag, which prices a snag on top of it as
   the sweater stands. If a draw has several snags, they land in turn, and the tags change after each.
+- A draw's snags can fill the row and carry on into the next, onto a column that was covered. Pointing at a
+  dimmed tag warns of that when a turn is left, the row has fewer than five open loops, and the bag has more
+  snags than the row has open loops.
 - With no snag in the bag, a lifeline is still allowed, but it says "No snags left" and the advice doesn't
   suggest it. The tags keep their numbers, even while it's pointed at.
 - A stitch can be undone until the next turn is spent or the game ends. Nothing else can.
@@ -72,6 +75,8 @@ covers what the page shows or saves.
   the fall in that total, and taking the difference is only tested.
 - Once a lifeline is judged to have no use, no later move can lower the score. That the page says
   "No snags left" just then is only tested.
+- If it's judged that the next draw's snags can't spill into another row, that draw brings no more snags than
+  the row has open loops. That the page warns in the other cases, and only when some draw could, is only tested.
 - Knitting spends one token and fills only open loops, so it never covers a stitch or a scar. A cable
   takes the open loop to its right, or else to its left, and is a plain stitch only if it has neither.
 - A draw takes the bag's next five tokens. Their yarn joins what's in the hand, and none is lost.

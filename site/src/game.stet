@@ -102,6 +102,17 @@ pub proof fn is_safe_past_snags(game: Game, move: Move) {
   claim game.after(move).sweater.score() >= game.sweater.score()
 }
 
+// Whether the next draw's snags could fill the working row, and carry on into the one above.
+pub fn Game.snags_could_spill(self) -> Bool {
+  // A player who isn't warned never draws more snags than the row has open loops.
+  claim if @allows(:draw) and not result {
+    @after(:draw).snags.size <= @sweater.fabric.open_loops().size
+  }
+
+  loops = @sweater.fabric.open_loops().size
+  @turns_left > 0 and loops < handful and loops < count_snags(@bag)
+}
+
 spec fn unknitted(game: Game, yarn: Pattern) -> Int {
   game.bag.count(token => token == :yarn(yarn)) + game.hand.count(held => held == yarn)
 }

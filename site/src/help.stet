@@ -61,7 +61,8 @@ view Rules() {
       <h3 class="snag">"Snags"</h3>
       <p>
         "The bag has {snag_count}. Each lands on a random open loop, and drops the stitches linked below it. "
-        "The tags under the hem say what that would cost, so fill the costly loops before you draw. Point at a tag to see its ladder."
+        "The tags under the hem say what that would cost, so fill the costly loops before you draw. Point at a tag to see its ladder. "
+        "A covered column's tag is dimmed, but a draw's snags can fill the row and carry on into the next, onto a column that was covered."
       </p>
       <h3>"Keys"</h3>
       <p><kbd>"1"</kbd>" to "<kbd>"9"</kbd>" knit in that column."</p>

@@ -1,5 +1,5 @@
 import test_tabs { BrowserTab, css }
-import ./steps { draw_the_snag, knit, knit_four_turns, knit_two_turns, open_bag }
+import ./steps { draw_the_snag, knit, knit_four_turns, knit_two_turns, open_bag, open_played }
 
 with test_tabs
 
@@ -61,4 +61,13 @@ test "a phone shows all that a turn needs without scrolling" {
   for box in tab.bounding_boxes(css(".score, .patterns li, .loop, .risks, .hand, .turn, .advice")) {
     expect box.x >= 0.0 and box.x + box.width <= 390.0 and box.y + box.height <= 780.0
   }
+}
+
+test "a phone shows all of a dimmed tag's warning" {
+  set_time_limit(120s)
+  tab = open_played(11, 12)
+  tab.resize(390, 780)
+  tab.tap("Column 4 risks 18 points")
+  box = tab.bounding_box(css(".advice", showing: "reach it."))
+  expect box.y + box.height <= 780.0
 }

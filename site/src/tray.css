@@ -46,5 +46,5 @@
     margin-top: 10px;
   }
 
-  .advice { min-height: 2.6rem; font-size: 0.9rem }
+  .advice { min-height: 2.6rem; font-size: 0.9rem; line-height: 1.1 }
 }

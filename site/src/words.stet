@@ -104,7 +104,9 @@ fn threat(game: Game, column: Column) -> Text {
   stitches = fabric.dropped_by(snag).size.with_noun("stitch", "stitches")
   harm = "would drop {stitches} and cost {game.sweater.risk(column)} points."
   if fabric.has_open_loop(column) { return "A snag in column {column + 1} {harm}" }
-  "No snag can land in column {column + 1} until the next row. As it stands, one {harm}"
+  covered = "No snag can land in column {column + 1} until the next row. As it stands, one {harm}"
+  if not game.snags_could_spill() { return covered }
+  "{covered} The next draw's snags could fill this row and reach it."
 }
 
 fn next_step(game: Game, chosen: Pattern?) -> Text {
