@@ -133,8 +133,12 @@ test "the score, every tag and the lifeline's worth are right at every move of a
         and model.rolls.is_empty()
         and model.needle() > 0
         and not model.fabric.lifelines[model.needle() - 1] {
-      offer: Text =
-        if model.has_snags_to_come() { "Secures {model.secured()} points" } else { "No snags left" }
+      offer: Text = if model.has_snags_to_come() {
+        "Secures {model.secured()} points"
+      } else {
+        "No snags left"
+      }
+
       expect tab.texts(css("#lifeline:enabled small")) == [offer]
     } else {
       expect tab.is_disabled(css("#lifeline"))

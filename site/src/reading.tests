@@ -28,7 +28,10 @@ pub fn written_by(steps: fn()) -> List<Writing> {
 }
 
 pub fn written_at(written: [Writing], x: F64, y: F64) -> Text {
-  written.filter(it => (it.x - x).abs() < 3.0 and (it.y - y).abs() < 3.0).map(it => it.text).join(" ")
+  written
+    .filter(it => (it.x - x).abs() < 3.0 and (it.y - y).abs() < 3.0)
+    .map(it => it.text)
+    .join(" ")
 }
 
 // What's on the board, in the drawer and in the saved picture, once the game is over.
