@@ -73,10 +73,10 @@ covers what the page shows or saves.
 - A lifeline goes through the last finished row, and stays. It takes a turn, as a draw does, and brings
   no tokens. The total of the points that some snag could reach is proved right. "Secures N points" is
   the fall in that total, and taking the difference is only tested.
-- Once a lifeline is judged to have no use, no later move can lower the score. That the page says
-  "No snags left" just then is only tested.
-- If it's judged that the next draw's snags can't spill into another row, that draw brings no more snags than
-  the row has open loops. That the page warns in the other cases, and only when some draw could, is only tested.
+- Once no snag is left to draw or to land, no move can lower the score, so a lifeline would protect nothing.
+  That the page says "No snags left" just then is only tested.
+- When the rule for warning on a dimmed tag gives no warning, the next draw has no more snags than the row has
+  open loops. That the page shows the warning, and only when some draw could reach the column, is only tested.
 - Knitting spends one token and fills only open loops, so it never covers a stitch or a scar. A cable
   takes the open loop to its right, or else to its left, and is a plain stitch only if it has neither.
 - A draw takes the bag's next five tokens. Their yarn joins what's in the hand, and none is lost.
@@ -99,7 +99,7 @@ covers what the page shows or saves.
   lifeline and motif's button: on the canvas for three bags, and in the drawer and the saved picture for one.
 - The lettering on a canvas: each button's points on the board, in the drawer and in the saved picture, the
   caption, the colors' symbols and the points that float up. It all goes through the port `Lettering`,
-  which these tests fake. With the real one, they only see that something is written.
+  which these tests fake. With the real one, tests only see that a symbol and the caption leave ink.
 - A sweater's description has just the model's stitches, scars, lifelines and motifs, at every move of
   generated games, and on each canvas whose finished sweater is read.
 - The label says "Kept" just when the sweater is in storage, whether the drawer is full, damaged, erased,

@@ -12,7 +12,7 @@
 //     grr*b<><>
 //     <>r*y<>rr
 //     <>b=gy***
-import test_tabs { css, wait }
+import test_tabs { TestColor, css, wait }
 import ./png_reader { Image }
 import ./steps { model_played, open_played, painted }
 import ./viewing { expect_finished, expect_finished_on_canvas }
@@ -73,4 +73,23 @@ test "a finished sweater can be saved as a picture, or sent as a dare" {
   tab.click("Dare a friend")
   dare = tab.copied() else panic("nothing was copied")
   expect dare.starts_with("I knitted 105 points") and dare.ends_with("/?bag=8")
+}
+
+fn is_cream(color: TestColor) -> Bool { color.r > 245 and color.b > 225 }
+
+// The other tests of the symbols fake the lettering. This reads the middle of the star in row 10.
+test "a symbol is really inked on the board, in the drawer and in the saved picture" {
+  set_time_limit(120s)
+  (tab, has_symbols) = (open_played(8, 0), each(true, false))
+  tab.store(:local, "dropped-stitch.symbols", "{has_symbols}")
+  wait(3s)
+  tab.click("Save picture")
+  while tab.downloads().is_empty() { wait(100ms) }
+  image = png_reader.decode(tab.downloads()[0].body)
+  expect is_cream(image.at(to_pixel(248.0), to_pixel(144.0))) == has_symbols
+  tab.click("Your best sweaters")
+  for canvas in [css("#sweater"), css(".drawer canvas")] {
+    scale = tab.bounding_box(canvas).width / 880.0
+    expect is_cream(tab.color_at(canvas, 248.0 * scale, 144.0 * scale)) == has_symbols
+  }
 }
