@@ -20,8 +20,13 @@ A **snag** lands on a random open loop of the row that you're on. The tags under
 would cost in each column, and pointing at a tag shows its ladder. So you can cover a costly loop
 with whatever you have, or leave it open for the color that it needs, and draw.
 
+You can **darn** a ladder with spare yarn. Pick a token, and then an outlined stitch, which was that color
+before it dropped. The token is spent and the stitch comes back, with no turn taken and no loop filled. A
+ruined motif scores again once all its stitches are back. A lifeline seals the ladders below it for good.
+
 The keys are D to draw, L for a lifeline, ← and → to pick a token, 1 to 9 to knit and U to undo a
-stitch. The browser keeps your game and your six best sweaters. A bag's number settles all its luck,
+stitch or a darn. Tab reaches the stitches that can be darned.
+The browser keeps your game and your six best sweaters. A bag's number settles all its luck,
 so you can send a friend the same bag, and there's one for each day.
 
 ## Rules and limits that the brief leaves out
@@ -39,7 +44,24 @@ so you can send a friend the same bag, and there's one for each day.
   snags than the row has open loops.
 - With no snag in the bag, a lifeline is still allowed, but it says "No snags left" and the advice doesn't
   suggest it. The tags keep their numbers, even while it's pointed at.
-- A stitch can be undone until the next turn is spent or the game ends. Nothing else can.
+- A dropped stitch is open to darning until it's on or under a lifeline, or the game is over. A knot never is.
+  A ladder can be darned in any order, but not while a drawn snag has yet to land. The last token ends the game,
+  whether it's knitted or darned.
+- One purple token darns both halves of a cable, picked by either half, or the plain stitch that a lone cable made.
+- A darned stitch is like any other. A ladder runs through it and drops it, and it can be darned again.
+- A darn can finish a motif that was never counted, and those points count as knitted. A motif is knitted once,
+  however often it's lost and won back. The label gives the points darned back if there are any, and a darn
+  takes no scar off its count.
+- While a dropped stitch is open to darning, its rungs have its color and symbol, whatever is in the hand, and a
+  screen reader hears "dropped green". A cable's have ∞, and a plain stitch's are oatmeal with no symbol.
+- Colored loops, fading and a stitch's preview treat a motif as possible while its dropped stitches are open to
+  darning. So a ruined motif that could be won back fades only as far as one that's under way. Of two overlapping
+  motifs that are equally far along, the loops wait for the one that needs fewer darns.
+- Pointing at a stitch that can be darned says what the score would rise by, even 0. Pointing at a lifeline that
+  can be threaded says how many dropped stitches it would seal, if any. A cable counts as two.
+- A darned stitch has a contrasting thread woven over it in every picture, and a screen reader hears "darned
+  green". It keeps its color even if it's in no motif, fading no further than a ruined motif does.
+- A stitch or a darn can be undone until the next turn is spent or the game ends. Nothing else can.
 - The game ends when the turns and the hand are used up. What's left is filled with plain stitches.
 - A screen reader hears every stitch, scar, lifeline and counted motif, on the board and in the drawer. A
   finished sweater's filling is "plain".
@@ -49,7 +71,8 @@ so you can send a friend the same bag, and there's one for each day.
 - A finished sweater's label says whether it's kept in the drawer, isn't among the best six, or couldn't be
   saved. It says "Kept" only if a reload would find it there. A tie for sixth goes to the older sweater.
   Casting on doesn't ask about a finished sweater, and one that's pushed out of the drawer gets no notice.
-- A double click on a column knits one token.
+- A double click on a column or on an outlined stitch spends one token.
+- On a phone that's held sideways, the sweater's front is beside the hand and the buttons, and nothing scrolls.
 - Tabs share one game. A tab that has missed another's save drops its own move and follows that game. If
   its own last save had failed, it plays on unsaved until it's reloaded.
 - Saves are in the browser's local storage, so a browser that's killed may lose the last minute of play.
