@@ -11,8 +11,9 @@ pub data Spot { row: Row, column: Column }
 // A cable is two stitches side by side, which cross each other.
 pub type Stitch = blue | green | gold | red | plain | cable_left | cable_right
 
-// A snag leaves a knot where it lands, and a ladder of dropped stitches below that.
-pub type Cell = open | knit(Stitch) | dropped | knot
+// A snag leaves a knot where it lands, and a ladder of dropped stitches below that. Each of those
+// remembers what it was.
+pub type Cell = open | knit(Stitch) | dropped(Stitch) | knot
 
 // Says of each row and column whether a snag drops the stitch there.
 pub type Ladder = [[Bool; columns]; rows]
@@ -178,13 +179,18 @@ fn comes_loose(cell: Cell, column: Column, above: [Bool; columns]) -> Bool {
   }
 }
 
+// A cable's halves are side by side, and are either both knitted or both dropped.
 pub spec fn has_whole_cables(fabric: Fabric) -> Bool {
+  has_pairs(fabric, :knit(:cable_left), :knit(:cable_right))
+    and has_pairs(fabric, :dropped(:cable_left), :dropped(:cable_right))
+}
+
+spec fn has_pairs(fabric: Fabric, left: Cell, right: Cell) -> Bool {
   every row in 0..rows {
-    fabric.cells[row][0] != :knit(:cable_right)
-      and fabric.cells[row][columns - 1] != :knit(:cable_left)
+    fabric.cells[row][0] != right
+      and fabric.cells[row][columns - 1] != left
       and every column in 1..columns {
-        (fabric.cells[row][column - 1] == :knit(:cable_left))
-          == (fabric.cells[row][column] == :knit(:cable_right))
+        (fabric.cells[row][column - 1] == left) == (fabric.cells[row][column] == right)
       }
   }
 }
@@ -197,12 +203,16 @@ pub spec fn is_snagged(before: Fabric, snag: Spot, after: Fabric) -> Bool {
         == if row == snag.row and column == snag.column {
           Cell.knot
         } else if is_linked(before, snag, row, column) {
-          Cell.dropped
+          fallen(before.cells[row][column])
         } else {
           before.cells[row][column]
         }
     }
   }
+}
+
+spec fn fallen(cell: Cell) -> Cell {
+  if cell is :knit(stitch) { :dropped(stitch) } else { cell }
 }
 
 pub fn Fabric.snag(edit self, snag: Spot) {
@@ -237,7 +247,7 @@ pub fn Fabric.snag(edit self, snag: Spot) {
 fn Fabric.drop_stitches(edit self, ladder: Ladder) {
   claim every r in 0..rows {
     every c in 0..columns {
-      @cells[r][c] == if ladder[r][c] { Cell.dropped } else { old @cells[r][c] }
+      @cells[r][c] == if ladder[r][c] { fallen(old @cells[r][c]) } else { old @cells[r][c] }
     }
   }
 
@@ -247,11 +257,17 @@ fn Fabric.drop_stitches(edit self, ladder: Ladder) {
     invariant every r in 0..rows {
       every c in 0..columns {
         @cells[r][c]
-          == if r * columns + c < i and ladder[r][c] { Cell.dropped } else { old @cells[r][c] }
+          == if r * columns + c < i and ladder[r][c] {
+            fallen(old @cells[r][c])
+          } else {
+            old @cells[r][c]
+          }
       }
     }
 
     (row, column) = (i / columns, i % columns)
-    if ladder[row][column] { @cells[row][column] = :dropped }
+    if ladder[row][column] and @cells[row][column] is :knit(stitch) {
+      @cells[row][column] = :dropped(stitch)
+    }
   }
 }

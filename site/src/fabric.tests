@@ -38,6 +38,13 @@ test "a ladder ends at an older scar" {
     == [".*.......", "o=ooooooo", "o*ooooooo", "o=ooooooo"]
 }
 
+test "a dropped stitch remembers what it was" {
+  var fabric = fabric_of(["o<>oooooo", "ogroooooo"])
+  fabric.snag(Spot { row: 2, column: 1 })
+  expect fabric.cells[1][1..3] == [Cell.dropped(:cable_left), :dropped(:cable_right)]
+  expect fabric.cells[0][1..3] == [Cell.dropped(:green), :dropped(:red)]
+}
+
 test "only the gaps in the lowest unfinished row are open loops" {
   fabric = fabric_of(["r.rrrr*r.", "ooooooooo"])
   expect fabric.open_loops() == [Spot { row: 1, column: 1 }, Spot { row: 1, column: 8 }]

@@ -121,7 +121,7 @@ pub fn Model.snagged(self, column: Int) -> Model {
 fn pull(edit fabric: Fabric, row: Int, column: Int) {
   if row < 0 or fabric.lifelines[row] { return }
   :knit(stitch) = copy fabric.cells[row][column] else return
-  fabric.cells[row][column] = :dropped
+  fabric.cells[row][column] = :dropped(stitch)
   pull(edit fabric, row - 1, column)
   if stitch == :cable_left { pull(edit fabric, row, column + 1) }
   if stitch == :cable_right { pull(edit fabric, row, column - 1) }
@@ -151,5 +151,5 @@ fn Model.can_lose(self, figure: Figure) -> Bool {
 }
 
 pub fn count_dropped(fabric: Fabric) -> Int {
-  fabric.cells.sum(row => row.count(cell => cell == :dropped))
+  fabric.cells.sum(row => row.count(cell => cell is :dropped(_)))
 }

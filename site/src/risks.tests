@@ -64,7 +64,7 @@ test "with no snags left, the lifeline says that it would protect nothing, and i
 
 // Where the dropped stitches are in the lowest rows, laid out as `painted` does.
 fn gaps(fabric: Fabric, rows: Int) -> List<List<Bool>> {
-  fabric.cells[..rows].map(row => row.map(cell => cell == :dropped)).reversed()
+  fabric.cells[..rows].map(row => row.map(cell => cell is :dropped(_))).reversed()
 }
 
 test "on a tall, scarred sweater, every tag previews its own ladder and cost" {

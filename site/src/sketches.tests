@@ -6,7 +6,7 @@ import ./sweater { Sweater }
 
 const legend: List<(Char, Cell)> = [
   ('.', :open), ('b', :knit(:blue)), ('g', :knit(:green)), ('y', :knit(:gold)), ('r', :knit(:red)),
-  ('o', :knit(:plain)), ('<', :knit(:cable_left)), ('>', :knit(:cable_right)), ('=', :dropped),
+  ('o', :knit(:plain)), ('<', :knit(:cable_left)), ('>', :knit(:cable_right)), ('=', :dropped(:plain)),
   ('*', :knot),
 ]
 
@@ -48,6 +48,7 @@ pub fn sketch(fabric: Fabric) -> List<Text> {
 }
 
 fn letter(cell: Cell) -> Text {
+  if cell is :dropped(_) { return "=" }
   (found, _) = legend.first_where(entry => entry.1 == cell) else panic("no such letter")
   "{found}"
 }

@@ -38,7 +38,7 @@ pub fn expect_finished(model: Model, color_at: fn(F64, F64) -> TestColor) {
 fn is_shown_as(seen: Str, model: Model, row: Int, column: Int) -> Bool {
   match model.fabric.cells[row][column] {
     :open => seen == "o"
-    :dropped => seen == " "
+    :dropped(_) => seen == " "
     :knot => seen == "*"
     :knit(stitch) => {
       place = Place { row, column, stitch }
@@ -113,7 +113,7 @@ pub fn expect_described(description: Str, model: Model, is_finished: Bool = fals
 fn spoken(cell: Cell, is_finished: Bool) -> Text {
   match cell {
     :open => if is_finished { "plain" } else { "open" }
-    :dropped => "dropped"
+    :dropped(_) => "dropped"
     :knot => "knot"
     :knit(stitch) => stitch.name.replace("_", " ")
   }

@@ -60,7 +60,7 @@ fn corners(motif: Motif) -> ((Int, Int), (Int, Int)) {
 
 table cell_name(cell: Cell) -> Str {
   :open               => "open"
-  :dropped            => "dropped"
+  :dropped(_)         => "dropped"
   :knot               => "knot"
   :knit(:red)         => "red"
   :knit(:gold)        => "gold"

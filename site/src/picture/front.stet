@@ -42,7 +42,7 @@ pub fn draw_cells(pen: Pen, fabric: Fabric, colors: [Color], is_finished: Bool, 
   }
 
   for i, spot in all_spots {
-    if fabric.at(spot) == :dropped { draw_falling(pen, spot, motion.shades_before[i], motion) }
+    if fabric.at(spot) is :dropped(_) { draw_falling(pen, spot, motion.shades_before[i], motion) }
   }
 }
 
@@ -63,7 +63,7 @@ fn appearance(fabric: Fabric, spot: Spot, is_finished: Bool, motion: Motion) -> 
 
 fn draw_falling(pen: Pen, spot: Spot, color: Color, motion: Motion) {
   (cell, fallen) = (motion.before.fabric.at(spot), motion.unraveled(spot))
-  if cell == :dropped or fallen == 1.0 { return }
+  if cell is :dropped(_) or fallen == 1.0 { return }
   (x, y) = scene.center(spot)
   drift = fallen * (if spot.row % 2 == 0 { 1.0 } else { -1.0 })
   wool.faded(pen, 1.0 - fallen * fallen, () => {
@@ -85,7 +85,7 @@ pub fn draw_cell(pen: Pen, cell: Cell, color: Color) {
     :open | :knit(:cable_left) => {}
     :knit(:cable_right) => placed(pen, -stitch_width / 2.0, 0.0, () => wool.cable(pen, color))
     :knit(_) => wool.stitch(pen, color)
-    :dropped => draw_rungs(pen, color)
+    :dropped(_) => draw_rungs(pen, color)
     :knot => draw_knot(pen)
   }
 }
