@@ -55,6 +55,10 @@ test "a player who double-clicks everything makes each move once" {
         tab.double_click("Knit in column {column + 1}")
       }
       :lifeline => tab.double_click(css("#lifeline"))
+      :darn(yarn, spot) => {
+        knit(tab, color_of(yarn), [])
+        tab.double_click("Darn row {spot.row + 1}, column {spot.column + 1}")
+      }
     }
 
     made.moves.push(move)

@@ -1,4 +1,5 @@
 // The front of the sweater, as a grid of stitches, and the way that a snag runs down it.
+import json { Json }
 
 pub const columns = 9
 pub const rows = 10
@@ -7,6 +8,7 @@ pub const rows = 10
 pub type Row = Int where 0 <= it < rows
 pub type Column = Int where 0 <= it < columns
 pub data Spot { row: Row, column: Column }
+pub Spot is Json
 
 // A cable is two stitches side by side, which cross each other.
 pub type Stitch = blue | green | gold | red | plain | cable_left | cable_right
@@ -21,6 +23,8 @@ pub type Ladder = [[Bool; columns]; rows]
 pub data Fabric {
   cells: [[Cell; columns]; rows] = [[Cell.open; columns]; rows],
   lifelines: [Bool; rows] = [false; rows],
+  // The places that have ever been darned, even if they've dropped again since.
+  darns: [[Bool; columns]; rows] = [[false; columns]; rows],
 }
 
 pub const all_spots: List<Spot> =
@@ -110,6 +114,20 @@ pub fn Fabric.has_open_loop(self, column: Column) -> Bool {
   claim result == any spot: Spot { spot.column == column and is_open_loop(self, spot) }
 
   @open_loops().any(spot => spot.column == column)
+}
+
+pub spec fn is_sealed(fabric: Fabric, spot: Spot) -> Bool {
+  any line: Row { fabric.lifelines[line] and spot.row <= line }
+}
+
+// The stitch that a darn would bring back here.
+pub fn Fabric.darnable(self, spot: Spot) -> Stitch? {
+  claim every stitch: Stitch {
+    (result == stitch) == (@at(spot) == :dropped(stitch) and not is_sealed(self, spot))
+  }
+
+  :dropped(stitch) = @at(spot) else return none
+  if @lifelines[spot.row..].has(true) { none } else { stitch }
 }
 
 // This defines "linked below". A stitch is linked below a snag if it hangs from the snag or from a

@@ -1,18 +1,24 @@
-// The turns of a game: drawing from the bag, placing what's drawn, and threading lifelines.
+// The turns of a game: drawing from the bag, knitting or darning with what's drawn, and threading
+// lifelines.
 import ./bag { Token, count_snags, handful, width }
 import ./fabric {
-  Column, Fabric, Row, Spot, all_spots, columns, has_whole_cables, is_finished, is_last_finished,
-  is_linked, is_open_loop, is_snagged, room, rows,
+  Column, Fabric, Row, Spot, Stitch, all_spots, columns, has_whole_cables, is_finished,
+  is_last_finished, is_linked, is_open_loop, is_sealed, is_snagged, room, rows,
 }
 import ./motifs { Part, Pattern }
-import ./sweater { Sweater, worth }
+import ./sweater { Sweater, is_darned_with, restored, worth }
 
 pub const turns = 16
 
 // How many tokens can stay in the hand through a draw.
 pub const most_kept = 3
 
-pub type Move = draw | land_snag | knit(yarn: Pattern, column: Column) | lifeline
+pub type Move =
+  | draw
+  | land_snag
+  | knit(yarn: Pattern, column: Column)
+  | lifeline
+  | darn(yarn: Pattern, spot: Spot)
 
 // What one snag did.
 pub data Scar { spot: Spot, stitches: Int, points: Int }
@@ -25,6 +31,8 @@ pub type Game {
   // The rolls of the snags that have been drawn. They have to land before anything else happens.
   pub readonly snags: List<u16> = [],
   pub readonly scars: List<Scar> = [],
+  // For each darn, the points of the ruined motifs that it made whole again.
+  pub readonly won_back: List<Int> = [],
 }
   // Nobody gets more yarn than the ball holds.
   claim 0 <= @turns_left <= turns
@@ -32,8 +40,9 @@ pub type Game {
   claim @bag.size >= handful * @turns_left
   claim @bag.sum(width) + @hand.sum(yarn => width(:yarn(yarn))) + @snags.size
     <= room(@sweater.fabric)
-  // Every point that was knitted is either still scored, or put down to a scar.
-  claim worth(@sweater.motifs) == @sweater.score() + @scars.sum(scar => scar.points)
+  // The score is what was knitted, less what the scars lost, plus what was darned back.
+  claim @sweater.score()
+    == worth(@sweater.motifs) - @scars.sum(scar => scar.points) + @won_back.sum()
   // A lifeline is only ever in a finished row.
   claim every row: Row {
     if @sweater.fabric.lifelines[row] { is_finished(@sweater.fabric, row) }
@@ -60,6 +69,11 @@ pub fn Game.allows(self, move: Move) -> Bool {
     :lifeline => @snags.size == 0
       and @turns_left > 0
       and any row: Row { is_last_finished(fabric, row) and not fabric.lifelines[row] }
+    :darn(yarn, spot) => @snags.size == 0
+      and @hand.has(yarn)
+      and not is_sealed(fabric, spot)
+      and fabric.at(spot) is :dropped(stitch)
+      and yarn_of(stitch) == yarn
   }
 
   // A finished sweater can't be changed.
@@ -72,6 +86,17 @@ pub fn Game.allows(self, move: Move) -> Bool {
     :knit(yarn, column) =>
       @hand.has(yarn) and not placement(@sweater.fabric, yarn, column).is_empty()
     :lifeline => @turns_left > 0 and @sweater.lifeline_row() is not none
+    :darn(yarn, spot) => @hand.has(yarn) and not @mending(yarn, spot).is_empty()
+  }
+}
+
+spec fn yarn_of(stitch: Stitch) -> Pattern {
+  match stitch {
+    :red => :heart
+    :gold => :star
+    :green => :fir
+    :blue => :gull
+    :plain | :cable_left | :cable_right => :rope
   }
 }
 
@@ -159,9 +184,9 @@ pub fn Game.play(edit self, move: Move) {
       and scar.points == before.score() - @sweater.score()
   }
 
-  // No other move lowers the score, or touches a stitch or a scar.
+  // No other move lowers the score, and only a darn touches a stitch or a scar.
   claim move == :land_snag or @sweater.score() >= before.score()
-  claim move == :land_snag or every spot: Spot {
+  claim move == :land_snag or move is :darn(_, _) or every spot: Spot {
     before.fabric.at(spot) == :open or @sweater.fabric.at(spot) == before.fabric.at(spot)
   }
 
@@ -178,6 +203,25 @@ pub fn Game.play(edit self, move: Move) {
           or any part in parts { part.spot == spot }
       }
   }
+
+  // A darn spends one token, brings back the stitches that it mends, and notes what that won back.
+  claim if move is :darn(yarn, spot) and old @allows(move) {
+    is_permutation(@hand + [yarn], old @hand)
+      and is_darned_with(before.fabric, (old self).mending(yarn, spot), @sweater.fabric)
+      and @won_back == old @won_back + [restored(before, @sweater.fabric)]
+  }
+
+  // Whichever those are, it changes only a dropped stitch of its color, and back to what it was.
+  claim if move is :darn(yarn, _) {
+    @scars == old @scars and every spot: Spot {
+      @sweater.fabric.at(spot) == before.fabric.at(spot)
+        or (before.fabric.at(spot) is :dropped(stitch)
+          and @sweater.fabric.at(spot) == :knit(stitch)
+          and yarn_of(stitch) == yarn)
+    }
+  }
+
+  claim move is :darn(_, _) or @won_back == old @won_back
 
   // A lifeline goes through the last finished row, and no move takes one out.
   claim every row: Row {
@@ -205,6 +249,7 @@ pub fn Game.play(edit self, move: Move) {
     :land_snag => @land_snag()
     :knit(yarn, column) => @knit(yarn, column)
     :lifeline => @thread_lifeline()
+    :darn(yarn, spot) => @darn(yarn, spot)
   }
 }
 
@@ -260,6 +305,35 @@ pub fn placement(fabric: Fabric, yarn: Pattern, column: Column) -> List<Part> {
   [Part { spot, stitch: yarn.stitch }]
 }
 
+// The stitches that a token would bring back at a spot, or none if it can't darn there. A cable
+// comes back whole, whichever half is picked.
+pub fn Game.mending(self, yarn: Pattern, spot: Spot) -> List<Part> {
+  spec fabric = @sweater.fabric
+  claim result.is_empty() == not (fabric.darnable(spot) is some(was) and yarn_of(was) == yarn)
+  claim every part in result {
+    fabric.at(part.spot) == :dropped(part.stitch) and not is_sealed(fabric, part.spot)
+  }
+
+  claim match result {
+    [] => true
+    [only] => only.spot == spot and only.stitch is not :cable_left | :cable_right
+    [left, right] => left.stitch == :cable_left
+      and right.stitch == :cable_right
+      and left.spot.row == right.spot.row
+      and left.spot.column + 1 == right.spot.column
+      and (left.spot == spot or right.spot == spot)
+    else => false
+  }
+
+  stitch = @sweater.fabric.darnable(spot) else return []
+  if not yarn.makes(stitch) { return [] }
+  match stitch {
+    :cable_left => cable(spot, Spot { ..spot, column: spot.column + 1 })
+    :cable_right => cable(Spot { ..spot, column: spot.column - 1 }, spot)
+    else => [Part { spot, stitch }]
+  }
+}
+
 fn cable(left: Spot, right: Spot) -> List<Part> {
   [Part { spot: left, stitch: :cable_left }, Part { spot: right, stitch: :cable_right }]
 }
@@ -288,6 +362,15 @@ fn Game.land_snag(edit self) {
 
 fn Game.knit(edit self, yarn: Pattern, column: Column) {
   @sweater.knit(placement(@sweater.fabric, yarn, column))
+  @spend(yarn)
+}
+
+fn Game.darn(edit self, yarn: Pattern, spot: Spot) {
+  @won_back.push(@sweater.darn(@mending(yarn, spot)))
+  @spend(yarn)
+}
+
+fn Game.spend(edit self, yarn: Pattern) {
   _ = @hand.remove(@hand.find(yarn) else panic("that yarn isn't in the hand"))
 }
 

@@ -2,6 +2,8 @@ import random
 import ./knitter { play_bag }
 import ./model { Figure, Model, Place, count_dropped }
 import ./motifs { Motif }
+import ./record { Record }
+import ./scripts { dropped_cables, go_on, ruined_fir, ruined_rope, uncounted_fir }
 import ./sketches { fabric_of, sketch }
 
 // A game whose tokens come out in this order, and then are all firs.
@@ -47,6 +49,60 @@ test "a cable leans right, then left, and is a plain stitch on a lone loop" {
   expect placement(fabric, :rope, 0).map(part => part.stitch) == [:plain]
 }
 
+fn score_of(record: Record) -> Int { record.replay().sweater.score() }
+
+test "a darn wins a motif back for one token, and takes no turn and no loop" {
+  (before, game) = (ruined_fir().replay(), go_on(ruined_fir(), "darn green 1 3").replay())
+  expect (before.sweater.score(), game.sweater.score(), game.won_back) == (12, 22, [10])
+  expect game.turns_left == 12 and game.hand == [:heart, :star, :star, :star, :gull, :gull]
+  expect game.sweater.fabric.open_loops() == before.sweater.fabric.open_loops()
+  expect game.scars == before.scars
+}
+
+test "a darn can finish a motif that was never counted, whose points are knitted and not won back" {
+  knitted = go_on(uncounted_fir(), "green 5")
+  game = go_on(knitted, "darn green 1 6").replay()
+  expect score_of(knitted) == 12 and game.sweater.score() == 22
+  expect game.sweater.motifs.last() == Pattern.fir.placed_at(Spot { row: 0, column: 3 })
+  expect game.won_back.sum() == 0 and game.scars.sum(scar => scar.points) == 0
+}
+
+test "a darned cable can drop again, and its motif is knitted only once" {
+  darned = go_on(ruined_rope(), "darn purple 2 4")
+  expect score_of(ruined_rope()) == 16 and score_of(darned) == 16
+  expect sketch(darned.replay().sweater.fabric)[1..] == ["ygb<>brrr", "ggg==brrr"]
+  again = go_on(darned, "red 7 9; green 1; gold 6; draw; green 8; blue 7; draw")
+  scar = again.replay().scars.last() else panic("there's no scar")
+  expect (scar.spot.column, scar.stitches, scar.points) == (3, 3, 0) and score_of(again) == 25
+
+  first = go_on(again, "darn purple 1 4")
+  second = go_on(first, "darn purple 2 5")
+  third = go_on(second, "darn green 1 3")
+  expect [first, second, third].map(score_of) == [25, 37, 47]
+  sweater = third.replay().sweater
+  expect sweater.motifs.map(motif => motif.pattern) == [:fir, :rope, :gull, :heart]
+  expect sweater.count_whole(:gull) == 0
+}
+
+test "a darn raises a column's risk if it links the column to a motif" {
+  fir = go_on(dropped_cables(), "darn green 1 8")
+  (plain, cable) = (go_on(fir, "darn purple 1 9"), go_on(fir, "darn purple 2 9"))
+  expect [fir, plain, cable].map(score_of) == [10, 10, 10]
+  expect [fir, plain, cable].map(record => record.replay().sweater.risk(8)) == [0, 0, 10]
+}
+
+test "the last token ends the game, even if it darns" {
+  var game = game_with(List.filled(20, Token.yarn(:fir)) + [:snag(0)])
+  while game.turns_left > 0 or game.hand.size > 1 {
+    column = game.sweater.fabric.open_loops()[0].column
+    moves: List<Move> = [:land_snag, :draw, :knit(:fir, column)]
+    game.play(moves.first_where(move => game.allows(move)) else panic("the game is stuck"))
+  }
+
+  spot = all_spots.first_where(it => game.allows(:darn(:fir, it))) else panic("nothing dropped")
+  expect not game.is_over() and game.after(:darn(:fir, spot)).is_over()
+}
+
 // Makes a move in both, and expects the same sweater, score and previews.
 fn play_both(edit game: Game, edit model: Model, move: Move) {
   before = copy game
@@ -57,6 +113,14 @@ fn play_both(edit game: Game, edit model: Model, move: Move) {
   expect sweater.motifs.map(figure_of) == model.figures
   expect sweater.score() == model.score()
   expect List.filled_by(9, column => sweater.risk(column)) == model.risks()
+  expect game.scars.sum(scar => scar.points) == model.lost
+  expect game.won_back.sum() == model.darned_back
+  for yarn in Pattern.all {
+    is_usable = game.hand.has(yarn) and model.rolls.is_empty()
+    expect all_spots.filter(spot => game.allows(:darn(yarn, spot)))
+      == model.darnable(yarn).filter(_ => is_usable)
+  }
+
   if game.allows(:lifeline) {
     expect sweater.exposed() - game.after(:lifeline).sweater.exposed() == model.secured()
   }
@@ -93,6 +157,7 @@ test "any game ends, with each snag as previewed and five tokens unused for each
     var moves: List<Move> = [:draw, :land_snag, :lifeline]
     for yarn in game.hand {
       moves.extend(List.filled_by(9, column => Move.knit(yarn, column)))
+      moves.extend(model.darnable(yarn).map(spot => Move.darn(yarn, spot)))
     }
 
     move = rng.choice(moves.filter(each => game.allows(each))) else panic("the game is stuck")
@@ -103,13 +168,17 @@ test "any game ends, with each snag as previewed and five tokens unused for each
 
   expect game.bag.size == 5 * game.sweater.fabric.lifelines.count(is_threaded => is_threaded)
   knitted = game.sweater.motifs.sum(motif => Int(motif.pattern.points))
-  expect game.sweater.score() == knitted - game.scars.sum(scar => scar.points)
+  expect game.sweater.score() == knitted - game.scars.sum(scar => scar.points) + game.won_back.sum()
 }
 
 // Random moves seldom finish a motif, and the test knitter's often do.
-test "a well-played game agrees with the plain model at every move" (seed: u32, nerve: u8) {
+test "a well-played game agrees with the plain model at every move" (
+  seed: u32,
+  nerve: u8,
+  darns: Bool,
+) {
   var game = Game(bag.shuffled(seed)), model = Model { bag: bag.shuffled(seed) }
-  for move in play_bag(seed, nerve).1 { play_both(edit game, edit model, move) }
+  for move in play_bag(seed, nerve, darns: darns).1 { play_both(edit game, edit model, move) }
 }
 
 test "a few lifelines beat both none and one on every row" {

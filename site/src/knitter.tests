@@ -1,20 +1,31 @@
 // A passable player, for tests that need a real game.
 import ./bag
-import ./fabric { Spot }
+import ./fabric { Spot, all_spots }
 import ./game { Game, Move, placement }
 import ./hints
 import ./motifs { Motif, Pattern }
 
-// Plays a whole game, and threads a lifeline whenever that lowers the risks by `nerve` in all.
-pub fn play_bag(seed: Int, nerve: Int) -> (Game, List<Move>) {
+// Plays a whole game, and threads a lifeline whenever that lowers the risks by `nerve` in all. A
+// knitter who darns does so whenever a token could go toward a motif.
+pub fn play_bag(seed: Int, nerve: Int, darns: Bool = false) -> (Game, List<Move>) {
   var game = Game(bag.shuffled(seed)), moves = List<Move>()
   while not game.is_over() {
-    move = choose(game, nerve)
+    move = (if darns { useful_darn(game) } else { none }) else choose(game, nerve)
     game.play(move)
     moves.push(move)
   }
 
   (game, moves)
+}
+
+fn useful_darn(game: Game) -> Move? {
+  for spot in all_spots {
+    yarn = game.hand.first_where(held => game.allows(:darn(held, spot))) else continue
+    motifs = game.sweater.motifs + hints.started(game.sweater)
+    if motifs.any(motif => motif.covers(spot)) { return :darn(yarn, spot) }
+  }
+
+  none
 }
 
 fn choose(game: Game, nerve: Int) -> Move {

@@ -1,7 +1,7 @@
 // A slow, plain game, written from the README. It borrows the real game's types, and none of its
 // code. It's only given moves that are allowed.
 import ./bag { Token }
-import ./fabric { Fabric, Stitch }
+import ./fabric { Fabric, Spot, Stitch, all_spots }
 import ./game { Move }
 import ./motifs { Pattern }
 
@@ -13,6 +13,8 @@ pub data Model {
   rolls: List<Int> = [],
   fabric: Fabric = Fabric {},
   figures: List<Figure> = [],
+  lost: Int = 0,
+  darned_back: Int = 0,
 }
 
 const book: List<Figure> = [
@@ -50,10 +52,13 @@ pub fn Model.play(edit self, move: Move) {
     :land_snag => {
       loops = @loops()
       roll = @rolls.remove(0)
-      @fabric = @snagged(loops[roll % loops.size]).fabric
+      next = @snagged(loops[roll % loops.size])
+      @lost += @score() - next.score()
+      @fabric = next.fabric
     }
     :knit(yarn, column) => @knit(yarn, column)
     :lifeline => @fabric.lifelines[@needle() - 1] = true
+    :darn(_, spot) => @darn(spot.row, spot.column)
   }
 }
 
@@ -79,6 +84,38 @@ fn Model.knit(edit self, yarn: Pattern, column: Int) {
   }
 
   for place in places { @fabric.cells[place.row][place.column] = :knit(place.stitch) }
+  @count_figures()
+}
+
+// The dropped stitches that are above every lifeline.
+pub fn Model.unsealed(self) -> List<Spot> {
+  line = @fabric.lifelines.find_last_where(is_threaded => is_threaded) else -1
+  all_spots.filter(spot => spot.row > line and @fabric.cells[spot.row][spot.column] is :dropped(_))
+}
+
+pub fn Model.darnable(self, yarn: Pattern) -> List<Spot> {
+  @unsealed().filter(spot => match @fabric.cells[spot.row][spot.column] {
+    :dropped(:cable_left | :cable_right) => yarn == :rope
+    cell => cell == :dropped(single_stitch(yarn))
+  })
+}
+
+fn Model.darn(edit self, row: Int, column: Int) {
+  ruined = @figures.filter(figure => not @is_whole(figure))
+  pick_up(edit @fabric, row, column)
+  @darned_back += ruined.filter(figure => @is_whole(figure)).sum(figure => figure.points)
+  @count_figures()
+}
+
+fn pick_up(edit fabric: Fabric, row: Int, column: Int) {
+  :dropped(stitch) = copy fabric.cells[row][column] else return
+  fabric.cells[row][column] = :knit(stitch)
+  fabric.darns[row][column] = true
+  if stitch == :cable_left { pick_up(edit fabric, row, column + 1) }
+  if stitch == :cable_right { pick_up(edit fabric, row, column - 1) }
+}
+
+fn Model.count_figures(edit self) {
   for corner in 0..90 {
     for chart in book {
       figure = chart.moved(corner / 9, corner % 9)

@@ -43,6 +43,11 @@ pub fn Pattern.placed_at(self, corner: Spot) -> Motif? {
   Motif { pattern: self, parts }
 }
 
+// Whether this pattern's yarn is the one that the stitch is made of.
+pub fn Pattern.makes(self, stitch: Stitch) -> Bool {
+  stitch == @stitch or (self == :rope and stitch is :cable_left | :cable_right)
+}
+
 pub fn Part.is_knitted(self, fabric: Fabric) -> Bool { fabric.at(@spot) == :knit(@stitch) }
 
 pub fn Motif.is_whole(self, fabric: Fabric) -> Bool {

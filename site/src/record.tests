@@ -1,7 +1,6 @@
 import json
 import test_tabs { css, open_blank_tab, wait }
 import ./knitter { play_bag }
-import ./model { Model }
 import ./steps { model_played }
 import ./viewing { expect_finished_on_canvas }
 

@@ -6,8 +6,8 @@ import ./sweater { Sweater }
 
 const legend: List<(Char, Cell)> = [
   ('.', :open), ('b', :knit(:blue)), ('g', :knit(:green)), ('y', :knit(:gold)), ('r', :knit(:red)),
-  ('o', :knit(:plain)), ('<', :knit(:cable_left)), ('>', :knit(:cable_right)), ('=', :dropped(:plain)),
-  ('*', :knot),
+  ('o', :knit(:plain)), ('<', :knit(:cable_left)), ('>', :knit(:cable_right)),
+  ('=', :dropped(:plain)), ('*', :knot),
 ]
 
 pub fn fabric_of(lines: [Str]) -> Fabric {

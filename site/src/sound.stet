@@ -9,7 +9,8 @@ pub fn announce(outcome: Outcome) {
   match outcome {
     :drew => pluck([0, 2, 1, 3, 2], 0.045, 0.07)
     :knitted => pluck([8, 10], 0.04, 0.05)
-    :finished(pattern) => pluck(List.filled_by(2 + pattern.points / 6, i => 5 + i), 0.08, 0.6)
+    :finished(pattern) => celebrate(pattern.points)
+    :won_back(points) => celebrate(points)
     :threaded => pluck([0, 3, 5], 0.18, 1.0)
 
     // The longer the ladder, the further the tune falls.
@@ -17,6 +18,8 @@ pub fn announce(outcome: Outcome) {
       pluck(List.filled_by(min(scar.stitches, 10) + 1, i => i - 3).reversed(), 0.1, 0.25)
   }
 }
+
+fn celebrate(points: Int) { pluck(List.filled_by(2 + points / 6, i => 5 + i), 0.08, 0.6) }
 
 pub fn tick() { pluck([12], 0.0, 0.03) }
 

@@ -45,6 +45,11 @@ pub fn knit(tab: BrowserTab, color: Str, columns: [Int]) {
   for column in columns { tab.click("Knit in column {column}") }
 }
 
+pub fn darn(tab: BrowserTab, color: Str, row: Int, column: Int) {
+  knit(tab, color, [])
+  tab.click("Darn row {row}, column {column}")
+}
+
 // Makes a move as a player would. A snag lands by itself, a little over a second later if the tab
 // has reduced motion.
 pub fn make(tab: BrowserTab, move: Move) {
@@ -53,6 +58,7 @@ pub fn make(tab: BrowserTab, move: Move) {
     :land_snag => wait(1100ms)
     :knit(yarn, column) => knit(tab, color_of(yarn), [column + 1])
     :lifeline => tab.click(css("#lifeline"))
+    :darn(yarn, spot) => darn(tab, color_of(yarn), spot.row + 1, spot.column + 1)
   }
 }
 

@@ -12,7 +12,7 @@ pub type Sweater { pub readonly fabric: Fabric, pub readonly motifs: List<Motif>
   claim every later in 0..@motifs.size {
     every earlier in 0..later { not @motifs[later].overlaps(@motifs[earlier]) }
   }
-  // Each is from the pattern book, and has no gap that a later stitch could mend.
+  // Each is from the pattern book, and has no gap that knitting could mend.
   claim every motif in @motifs {
     all_motifs.has(motif) and every part in motif.parts { @fabric.at(part.spot) != :open }
   }
@@ -167,15 +167,79 @@ pub fn Sweater.knit(edit self, parts: [Part]) {
     proof filling_takes_room(before, part.spot, @fabric)
   }
 
+  count_finished(edit @motifs, @fabric)
+}
+
+// Brings dropped stitches back, and returns the points of the ruined motifs that are whole again.
+pub fn Sweater.darn(edit self, parts: [Part]) -> Int {
+  // A darn brings back only what a snag dropped in that place.
+  proved require every part in parts { @fabric.at(part.spot) == :dropped(part.stitch) }
+
+  claim is_darned_with(old @fabric, parts, @fabric)
+  claim room(@fabric) == room(old @fabric)
+
+  // No motif is forgotten, and only a finished one is added.
+  claim @motifs.size >= old @motifs.size
+  claim every i, motif in @motifs {
+    if i < old @motifs.size {
+      motif == old @motifs[i]
+    } else {
+      all_motifs.has(motif) and survives(motif, @fabric)
+    }
+  }
+
+  // A darn earns the motifs that it wins back, and those that it finishes.
+  claim result == restored(old self, @fabric) and result >= 0
+  claim @score() - old @score() == result + worth(@motifs) - worth(old @motifs)
+  claim @score() >= old @score()
+
+  score_before = @score()
+  for Part { spot, stitch } in parts {
+    @fabric.cells[spot.row][spot.column] = :knit(stitch)
+    @fabric.darns[spot.row][spot.column] = true
+  }
+
+  won_back = @motifs.sum(motif => motif.score(@fabric)) - score_before
+  count_finished(edit @motifs, @fabric)
+  won_back
+}
+
+// These stitches are back and marked as darned, and nothing else has changed.
+pub spec fn is_darned_with(before: Fabric, parts: [Part], after: Fabric) -> Bool {
+  after.lifelines == before.lifelines
+    and (every part in parts {
+      after.at(part.spot) == :knit(part.stitch) and after.darns[part.spot.row][part.spot.column]
+    })
+    and every spot: Spot {
+      (after.at(spot) == before.at(spot)
+          and after.darns[spot.row][spot.column] == before.darns[spot.row][spot.column])
+        or any part in parts { part.spot == spot }
+    }
+}
+
+// The points of a sweater's ruined motifs that are whole on another fabric.
+pub spec fn restored(sweater: Sweater, fabric: Fabric) -> Int {
+  sweater.motifs.sum(motif => {
+    if survives(motif, fabric) and not survives(motif, sweater.fabric) {
+      Int(motif.pattern.points)
+    } else {
+      0
+    }
+  })
+}
+
+// Adds each whole motif that shares no stitch with one that's counted.
+fn count_finished(edit counted: List<Motif>, fabric: Fabric) {
   for done, motif in all_motifs {
     invariant every seen in all_motifs[..done] {
-      if survives(seen, @fabric) { @motifs.has(seen) or not seen.is_apart_from(@motifs) }
+      if survives(seen, fabric) { counted.has(seen) or not seen.is_apart_from(counted) }
     }
 
-    invariant @motifs.sum(each => each.score(@fabric)) - old @score()
-      == worth(@motifs) - worth(old @motifs)
+    invariant counted.sum(each => each.score(fabric))
+        - (old counted).sum(each => each.score(fabric))
+      == worth(counted) - worth(old counted)
 
-    if motif.is_whole(@fabric) and motif.is_apart_from(@motifs) { @motifs.push(motif) }
+    if motif.is_whole(fabric) and motif.is_apart_from(counted) { counted.push(motif) }
   }
 }
 

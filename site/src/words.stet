@@ -75,6 +75,7 @@ pub fn news(outcome: Outcome) -> Text {
   match outcome {
     :drew | :knitted => ""
     :finished(pattern) => "{pattern.title}! That's {pattern.points} points."
+    :won_back(points) => "Darned back! That's {points} points."
     :threaded => "The lifeline is in."
     :snagged(scar) if scar.stitches == 0 =>
       "The snag caught column {scar.spot.column + 1}, and nothing ran."

@@ -1,0 +1,92 @@
+// Games that are written out as a player would tell them, with rows and columns counted from 1.
+import ./bag
+import ./fabric { Column, Row, Spot }
+import ./game { Game, Move }
+import ./model { Model }
+import ./motifs { Pattern }
+import ./record { Record }
+import ./steps { color_of }
+
+// The last draw's snag ruins a fir, and drops the green in row 1, column 3.
+pub fn ruined_fir() -> Record {
+  play_script(73, [
+    "draw; purple 9; gold 4; red 6; green 3 1",
+    "draw; green 2; red 7 5",
+    "draw; purple 9; green 2; red 6; blue 1",
+    "draw",
+  ])
+}
+
+// The last draw's snag drops the green in row 1, column 6, before it's in any motif.
+pub fn uncounted_fir() -> Record {
+  play_script(87, [
+    "draw; purple 8; red 3; green 7 6 5",
+    "draw; green 4",
+    "draw; green 1; purple 9; red 4 3 2; gold 7",
+    "draw",
+  ])
+}
+
+// The last draw's snag ruins a rope, in rows 1 and 2 of columns 4 and 5.
+pub fn ruined_rope() -> Record {
+  play_script(573337, [
+    "draw; green 1 2 3; purple 4; blue 6",
+    "draw; red 7 8 9; green 2; purple 4",
+    "draw; red 7 8; gold 1; blue 3 6",
+    "draw; red 9; blue 2 4",
+    "draw",
+  ])
+}
+
+// The last draw's snag drops a cable in row 2, and the lone cable's plain stitch below it.
+pub fn dropped_cables() -> Record {
+  play_script(106, [
+    "draw; gold 5; red 2; blue 4; green 8 7",
+    "draw; green 6; red 3",
+    "draw; gold 1; purple 9 8; gold 6; red 2 1",
+    "draw; green 7; gold 5 3",
+    "draw",
+  ])
+}
+
+// A step is "draw", "lifeline", a color and its columns, or "darn", a color, a row and a column.
+// Each snag lands before the next step.
+pub fn go_on(from: Record, script: Str) -> Record {
+  var record = copy from
+  for step in script.split(';') {
+    for move in moves_of(step.words().list()) { add(edit record, move) }
+    while record.replay().allows(:land_snag) { add(edit record, :land_snag) }
+  }
+
+  record
+}
+
+fn play_script(seed: u32, turns: [Str]) -> Record { go_on(Record { seed }, turns.join("; ")) }
+
+fn add(edit record: Record, move: Move) {
+  expect record.replay().allows(move)
+  record.moves.push(move)
+}
+
+fn moves_of(words: [Str]) -> List<Move> {
+  match words {
+    ["draw"] => [:draw]
+    ["lifeline"] => [:lifeline]
+    ["darn", color, row, column] => [
+      :darn(yarn_of(color), Spot { row: index(row), column: index(column) }),
+    ]
+    else => words[1..].map(column => Move.knit(yarn_of(words[0]), index(column)))
+  }
+}
+
+fn yarn_of(color: Str) -> Pattern {
+  Pattern.all.first_where(yarn => color_of(yarn) == color) else panic("no such color")
+}
+
+fn index(number: Str) -> Int { (number.to_int() else panic("that isn't a number")) - 1 }
+
+pub fn model_of(record: Record) -> Model {
+  var model = Model { bag: bag.shuffled(record.seed) }
+  for move in record.moves { model.play(move) }
+  model
+}
