@@ -42,10 +42,11 @@ pub view Board() {
     loop {
       advance_motion(await Window.next_frame())
       pen = fresh_pen(document.element("canvas#sweater"), @pixels) else return
-      @picture.draw(pen, @motion)
-      if not @picture.is_finished {
-        guides.draw_preview(pen, session.game, @preview, session.yarn)
-      }
+      @picture.draw_with_guides(pen, @motion, () => {
+        if not @picture.is_finished {
+          guides.draw_preview(pen, session.game, @preview, session.yarn)
+        }
+      })
 
       if @motion.is_at_rest() { return }
     }

@@ -1,8 +1,10 @@
-import test_tabs { css }
+import test_tabs { css, wait }
 import ./fabric { Fabric }
 import ./model { count_dropped }
+import ./viewing { expect_buttons }
 import ./steps {
-  advice, draw_the_snag, hand, knit_four_turns, model_played, open_bag, open_played, painted, risks,
+  advice, color_in_scene, draw_the_snag, hand, knit_four_turns, model_played, open_bag, open_played,
+  painted, risks,
 }
 
 with test_tabs
@@ -78,6 +80,16 @@ test "on a tall, scarred sweater, every tag previews its own ladder and cost" {
     stitches = count_dropped(snagged) - count_dropped(model.fabric)
     expect advice(tab)
       .ends_with("would drop {stitches.with_noun("stitch", "stitches")} and cost {risk} points.")
+  }
+}
+
+test "a ladder's preview leaves every motif's button readable" {
+  set_time_limit(120s)
+  (tab, model) = (open_played(20, 9), model_played(20, 9))
+  for column, risk in model.risks() {
+    tab.hover("Column {column + 1} risks {risk} points")
+    wait(1s)
+    expect_buttons(model, (x, y) => color_in_scene(tab, x, y))
   }
 }
 

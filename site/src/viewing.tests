@@ -23,7 +23,10 @@ pub fn expect_finished(model: Model, color_at: fn(F64, F64) -> TestColor) {
 
   threads = List.filled_by(10, row => is_mint(color_at(496.0, 494.5 - 40.0 * F64(row))))
   expect threads == model.fabric.lifelines
+  expect_buttons(model, color_at)
+}
 
+pub fn expect_buttons(model: Model, color_at: fn(F64, F64) -> TestColor) {
   buttons = model.figures.map(figure => {
     // This is above the number, and inside the rim.
     (x, y) = middle_of_button(figure)

@@ -54,7 +54,10 @@ pub fn fresh_pen(canvas: HTMLCanvasElement, pixels: Int) -> Pen? {
 // A motion that starts from this picture, and has come to rest unless it's given a time.
 pub fn Picture.at_rest(self) -> Motion { Motion { before: @sweater, shades_before: @shades } }
 
-pub fn Picture.draw(self, pen: Pen, motion: Motion) {
+pub fn Picture.draw(self, pen: Pen, motion: Motion) { @draw_with_guides(pen, motion, () => {}) }
+
+// The guides go over the knitting, and under the motifs' buttons, which have to stay readable.
+pub fn Picture.draw_with_guides(self, pen: Pen, motion: Motion, draw_guides: fn()) {
   yoke = if @is_finished { motion.progress(1.0, 0.6) } else { 0.0 }
   if yoke < 1.0 { wool.faded(pen, 1.0 - yoke, () => garment.draw_chalk(pen)) }
   garment.draw_surround(pen, @trim)
@@ -63,6 +66,7 @@ pub fn Picture.draw(self, pen: Pen, motion: Motion) {
   front.draw_cells(pen, @sweater.fabric, @shades, @is_finished, motion)
   front.draw_lifelines(pen, @sweater.fabric, motion)
   if @has_symbols { badges.draw_symbols(pen, @sweater.fabric, @loops) }
+  draw_guides()
   badges.draw_badges(pen, @sweater)
   badges.draw_changes(pen, @sweater, motion)
 }
