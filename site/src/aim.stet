@@ -1,7 +1,7 @@
 // The move that the player is pointing at and hasn't made, which the page previews.
-import ./fabric { Column }
+import ./fabric { Column, Spot }
 
-pub type Aim = nothing | stitch(Column) | snag(Column) | lifeline
+pub type Aim = nothing | stitch(Column) | darn(Spot) | snag(Column) | lifeline
 
 pub var current = Aim.nothing
 

@@ -1,7 +1,7 @@
 // The canvas, and the controls that lie over it.
 import browser
 import ./aim { Aim, AimButton }
-import ./fabric { Column, columns }
+import ./fabric { Column, Spot, columns }
 import ./help { Primer }
 import ./options
 import ./picture/guides
@@ -14,6 +14,8 @@ live picture = Picture(session.game, session.record.seed, options.has_symbols)
 
 // How many of the screen's pixels there are across the canvas.
 var pixels = 880
+
+live darnable = session.game.darnable_with(session.yarn)
 
 // These are the picture that was last painted, and how and when it came from the one before.
 var painted = @picture
@@ -37,13 +39,14 @@ fn advance_motion(now: F64) {
 pub view Board() {
   // Nothing is painted while the picture is at rest.
   task paint {
-    restart on @picture, @pixels, @preview, session.yarn
+    restart on @picture, @pixels, @preview, session.yarn, @darnable
 
     loop {
       advance_motion(await Window.next_frame())
       pen = fresh_pen(document.element("canvas#sweater"), @pixels) else return
       @picture.draw_with_guides(pen, @motion, () => {
         if not @picture.is_finished {
+          guides.outline_darns(pen, @darnable)
           guides.draw_preview(pen, session.game, @preview, session.yarn)
         }
       })
@@ -64,6 +67,12 @@ pub view Board() {
       <div class="loops" role="group" aria-label="Columns">
         for column in 0..columns { <Loop column={column}/> }
       </div>
+      // When a stitch is darned its button goes, and this takes the focus.
+      <div class="darns" role="group" aria-label="Stitches to darn" tabindex="-1">
+        for spot in @darnable key spot.row * columns + spot.column {
+          <Darn spot={spot}/>
+        }
+      </div>
       <Risks/>
     }
   </div>
@@ -81,6 +90,20 @@ view Loop(column: Column) {
       // After a row's last stitch, the second click of a double click would find an open loop.
       if event.click_count <= 1 { session.knit(column) }
       if event.touch { aim.leave(:stitch(column)) }
+    }
+  ></AimButton>
+}
+
+view Darn(spot: Spot) {
+  <AimButton
+    aim={:darn(spot)}
+    class="plain darn"
+    style.grid-row={fabric.rows - spot.row}
+    style.grid-column={spot.column + 1}
+    aria-label={words.darn_name(spot)}
+    on.click={
+      // A double click's first half can knit a color's last token, and the next may darn here.
+      if event.click_count <= 1 { session.darn(spot) }
     }
   ></AimButton>
 }

@@ -334,6 +334,11 @@ pub fn Game.mending(self, yarn: Pattern, spot: Spot) -> List<Part> {
   }
 }
 
+pub fn Game.darnable_with(self, chosen: Pattern?) -> List<Spot> {
+  yarn = chosen else return []
+  all_spots.filter(spot => @allows(:darn(yarn, spot)))
+}
+
 fn cable(left: Spot, right: Spot) -> List<Part> {
   [Part { spot: left, stitch: :cable_left }, Part { spot: right, stitch: :cable_right }]
 }

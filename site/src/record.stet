@@ -13,8 +13,9 @@ pub fn Record.replay(self) -> Game {
   game
 }
 
-// Only a stitch can be taken back, since taking back a draw would be a look into the bag.
-pub fn Record.ends_with_stitch(self) -> Bool { @moves.last() is some(:knit(_, _)) }
+// Only a stitch, knitted or darned, can be taken back, since taking back a draw would be a look
+// into the bag.
+pub fn Record.ends_with_stitch(self) -> Bool { @moves.last() is some(:knit(_, _) | :darn(_, _)) }
 
 // Adds a game to a list that's in order of score, unless it's there already.
 pub fn keep_best(edit records: List<Record>, record: Record, limit: Size) {

@@ -2,7 +2,7 @@
 import locale
 import storage
 import ./aim
-import ./fabric { Column }
+import ./fabric { Column, Spot }
 import ./game { Move }
 import ./outcome { Outcome }
 import ./record { Record }
@@ -16,7 +16,7 @@ live saved =
 pub var record = @saved.found else Record { seed: todays_seed() }
 pub live game = @record.replay()
 
-// The token that's knitted next. There's always one, unless the hand is empty.
+// The token that's knitted or darned next. There's always one, unless the hand is empty.
 var chosen_slot = 0
 pub live slot = if @chosen_slot < @game.hand.size { @chosen_slot } else { 0 }
 pub live yarn = @game.hand.get(@slot)
@@ -89,9 +89,16 @@ pub fn knit(column: Column) {
   if play(:knit(knitted, column)) { choose(@game.hand.find(knitted) else 0) }
 }
 
+pub fn darn(spot: Spot) {
+  darned = @yarn else return
+  if play(:darn(darned, spot)) { choose(@game.hand.find(darned) else 0) }
+}
+
 pub fn undo() {
   var undone = copy @record
-  if @can_undo and undone.moves.pop() is some(:knit(returned, _)) and change_record(undone) {
+  if @can_undo
+      and undone.moves.pop() is some(:knit(returned, _) | :darn(returned, _))
+      and change_record(undone) {
     choose(@game.hand.find(returned) else 0)
     @last_outcome = none
   }

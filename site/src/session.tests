@@ -19,13 +19,14 @@ test "a snag that lands in a tab that was frozen leaves another tab's game alone
 }
 
 // Every way in which a tab changes its game.
-type Change = draw | knit | undo | lifeline | land_snag | cast_on
+type Change = draw | knit | darn | undo | lifeline | land_snag | cast_on
 
 fn is_ready_for(change: Change, played: Record) -> Bool {
   now = played.replay()
   match change {
     :draw => now.allows(:draw)
     :knit => now.hand.any(held => now.allows(:knit(held, 0)))
+    :darn => now.hand.any(held => not now.darnable_with(held).is_empty())
     :undo => played.ends_with_stitch()
     :lifeline => now.allows(:lifeline)
     :land_snag => now.allows(:land_snag)
@@ -37,6 +38,10 @@ fn make_change(tab: BrowserTab, change: Change) {
   match change {
     :draw => tab.press("d")
     :knit => tab.press("1")
+    :darn => {
+      while tab.count(css(".darn")) == 0 { tab.press("right") }
+      tab.click(css(".darn:first-child"))
+    }
     :undo => tab.press("u")
     :lifeline => tab.press("l")
     :land_snag => wait(4s)

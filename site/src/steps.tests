@@ -50,6 +50,11 @@ pub fn darn(tab: BrowserTab, color: Str, row: Int, column: Int) {
   tab.click("Darn row {row}, column {column}")
 }
 
+// The names of the stitches that the chosen token can darn.
+pub fn darns(tab: BrowserTab) -> List<Text> {
+  List.filled_by(tab.count(css(".darn")), i => tab.name_of(css(".darn:nth-child({i + 1})")))
+}
+
 // Makes a move as a player would. A snag lands by itself, a little over a second later if the tab
 // has reduced motion.
 pub fn make(tab: BrowserTab, move: Move) {

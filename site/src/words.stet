@@ -1,7 +1,7 @@
 // What the page says about a game.
 import ./aim { Aim }
 import ./bag
-import ./fabric { Cell, Column, Fabric }
+import ./fabric { Cell, Column, Fabric, Spot }
 import ./game { Game, most_kept }
 import ./motifs { Motif, Pattern }
 import ./outcome { Outcome }
@@ -91,12 +91,18 @@ pub fn advice(game: Game, chosen: Pattern?, aim: Aim) -> Text {
   if not game.snags.is_empty() { return "A snag! It could catch any open loop…" }
   match aim {
     :snag(column) => threat(game, column)
+    :darn(spot) if chosen is some(yarn) and game.allows(:darn(yarn, spot)) => {
+      gain = game.after(:darn(yarn, spot)).sweater.score() - game.sweater.score()
+      "{darn_name(spot)} for {gain} points."
+    }
     :lifeline if game.has_use_for_lifeline() => "Spend a turn, and its {bag.handful} tokens, to stop every ladder at row {game.sweater.fabric.finished_rows()}."
     :lifeline if game.allows(:lifeline) =>
       "No snags are left in the bag, so a lifeline would protect nothing."
     else => next_step(game, chosen)
   }
 }
+
+pub fn darn_name(spot: Spot) -> Text { "Darn row {spot.row + 1}, column {spot.column + 1}" }
 
 fn threat(game: Game, column: Column) -> Text {
   fabric = game.sweater.fabric
@@ -120,7 +126,12 @@ fn next_step(game: Game, chosen: Pattern?) -> Text {
   }
 
   task = "Pick a column for the {yarn_name(yarn)}"
-  if game.allows(:draw) { "{task}, or keep your hand and draw." } else { "{task}." }
+  match (game.darnable_with(yarn).is_empty(), game.allows(:draw)) {
+    (true, false) => "{task}."
+    (true, true) => "{task}, or keep your hand and draw."
+    (false, false) => "{task}, or darn an outlined stitch."
+    (false, true) => "{task}, darn an outlined stitch, or keep your hand and draw."
+  }
 }
 
 pub fn draw_odds(game: Game) -> Text {

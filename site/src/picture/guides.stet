@@ -1,4 +1,5 @@
-// Draws what helps with the next move: the needle, and previews of a stitch, a snag or a lifeline.
+// Draws what helps with the next move: the needle, the stitches that can be darned, and previews of
+// a stitch, a darn, a snag or a lifeline.
 import browser
 import math { tau }
 import ../aim { Aim }
@@ -7,7 +8,7 @@ import ../game { Game, placement }
 import ../hints
 import ../motifs { Part, Pattern }
 import ../sweater { Sweater }
-import ./colors { dye, ember, ink, oatmeal, wood }
+import ./colors { cream, dye, ember, ink, oatmeal, wood }
 import ./front
 import ./scene { left, right }
 import ./wool { Pen, placed }
@@ -35,11 +36,22 @@ pub fn draw_loop(pen: Pen, wanted: Part) {
   wool.thread(pen, dye(wanted.stitch), 4.5)
 }
 
+pub fn outline_darns(pen: Pen, spots: [Spot]) {
+  for spot in spots {
+    trace_cell(pen, spot)
+    wool.stroke(pen, ink.css(), 5.0)
+    wool.stroke(pen, cream.css(), 2.5)
+  }
+}
+
 pub fn draw_preview(pen: Pen, game: Game, aim: Aim, chosen: Pattern?) {
   match aim {
     :nothing => {}
     :stitch(column) => if chosen is some(yarn) and game.allows(:knit(yarn, column)) {
       preview_stitch(pen, game.sweater, placement(game.sweater.fabric, yarn, column))
+    }
+    :darn(spot) => if chosen is some(yarn) and game.allows(:darn(yarn, spot)) {
+      preview_parts(pen, game.mending(yarn, spot))
     }
     :snag(column) => preview_snag(pen, game.sweater, column)
     :lifeline => if game.allows(:lifeline) and game.sweater.lifeline_row() is some(row) {
@@ -59,6 +71,10 @@ fn preview_stitch(pen: Pen, sweater: Sweater, parts: [Part]) {
     }
   }
 
+  preview_parts(pen, parts)
+}
+
+fn preview_parts(pen: Pen, parts: [Part]) {
   for part in parts {
     (x, y) = scene.center(part.spot)
     placed(

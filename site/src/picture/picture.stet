@@ -54,7 +54,9 @@ pub fn fresh_pen(canvas: HTMLCanvasElement, pixels: Int) -> Pen? {
 // A motion that starts from this picture, and has come to rest unless it's given a time.
 pub fn Picture.at_rest(self) -> Motion { Motion { before: @sweater, shades_before: @shades } }
 
-pub fn Picture.draw(self, pen: Pen, motion: Motion) { @draw_with_guides(pen, motion, () => {}) }
+pub fn Picture.draw(self, pen: Pen, motion: Motion) {
+  @draw_with_guides(pen, motion, () => {})
+}
 
 // The guides go over the knitting, and under the motifs' buttons, which have to stay readable.
 pub fn Picture.draw_with_guides(self, pen: Pen, motion: Motion, draw_guides: fn()) {

@@ -1,0 +1,125 @@
+import json
+import test_tabs { BrowserTab, css, open_tab, wait }
+import ./scripts { dropped_cables, go_on, ruined_fir, ruined_rope }
+import ./steps { advice, color_in_scene, darn, darns, hand, knit, open_saved, risks }
+
+with test_tabs
+
+fn score_and_turns(tab: BrowserTab) -> List<Text> { tab.texts(css("#score, #turns")) }
+
+// Reads the top edge of a stitch, to the left of any button.
+fn is_outlined(tab: BrowserTab, row: Int, column: Int) -> Bool {
+  wait(3s)
+  color = color_in_scene(tab, 189.0 + 48.0 * F64(column), 527.0 - 40.0 * F64(row))
+  color.r > 240 and color.b > 220
+}
+
+test "only a token of a dropped stitch's color outlines it, and the advice says so" {
+  set_time_limit(120s)
+  tab = open_saved(ruined_fir())
+  for color in ["red", "gold", "blue"] {
+    knit(tab, color, [])
+    expect darns(tab).is_empty() and not is_outlined(tab, 1, 3)
+    expect advice(tab) == "Pick a column for the {color} stitch."
+  }
+
+  knit(tab, "green", [])
+  expect darns(tab) == ["Darn row 1, column 3"] and is_outlined(tab, 1, 3)
+  expect advice(tab) == "Pick a column for the green stitch, or darn an outlined stitch."
+  tab.hover("Darn row 1, column 3")
+  expect advice(tab) == "Darn row 1, column 3 for 10 points."
+}
+
+test "a darn wins a motif back, outlasts a reload, and can be undone" {
+  set_time_limit(120s)
+  tab = open_saved(ruined_fir())
+  (before, held) = (tab.name_of(css("#sweater")), hand(tab))
+  expect score_and_turns(tab) == ["12", "12"]
+  darn(tab, "green", 1, 3)
+  expect tab.texts(css(".advice b")) == ["Darned back! That's 10 points."]
+  for _ in 0..2 {
+    expect score_and_turns(tab) == ["22", "12"] and hand(tab) == "red gold gold gold blue blue"
+    expect risks(tab) == "−10 −10 0 0 0 0 0 −12 −12"
+    tab.reload()
+  }
+
+  tab.click("Undo stitch")
+  expect score_and_turns(tab) == ["12", "12"] and hand(tab) == held
+  expect tab.name_of(css("#sweater")) == before and darns(tab) == ["Darn row 1, column 3"]
+}
+
+test "either half picks a cable, and a darn that earns nothing says so" {
+  set_time_limit(120s)
+  tab = open_saved(ruined_rope())
+  knit(tab, "purple", [])
+  expect darns(tab) == [
+    "Darn row 1, column 4",
+    "Darn row 1, column 5",
+    "Darn row 2, column 4",
+    "Darn row 2, column 5",
+  ]
+  half = "Darn row 2, column {each(4, 5)}"
+  tab.hover(half)
+  expect advice(tab) == "{half} for 0 points."
+  tab.click(half)
+  expect score_and_turns(tab) == ["16", "11"] and hand(tab) == "red red gold gold green"
+}
+
+test "the tags follow a darn" {
+  set_time_limit(120s)
+  tab = open_saved(dropped_cables())
+  darn(tab, "green", 1, 8)
+  darn(tab, "purple", 1, 9)
+  expect tab.texts(css("#score, .tag:last-child")) == ["10", "0"]
+  tab.press("u")
+  darn(tab, "purple", 2, 9)
+  expect tab.texts(css("#score, .tag:last-child")) == ["10", "−10"]
+}
+
+test "a stitch can be darned from the keyboard" {
+  tab = open_saved(ruined_fir())
+  knit(tab, "green", [])
+  tab.focus("Knit in column 9")
+  tab.press("tab")
+  expect advice(tab) == "Darn row 1, column 3 for 10 points."
+  tab.press("enter")
+  expect score_and_turns(tab) == ["22", "12"] and tab.is_focused(css(".darns"))
+  tab.press("u")
+  expect score_and_turns(tab) == ["12", "12"]
+}
+
+test "the rest of an outlined stitch's column knits, and a double click spends one token" {
+  set_time_limit(120s)
+  tab = open_saved(dropped_cables())
+  knit(tab, "purple", [])
+  expect darns(tab).has("Darn row 2, column 9")
+  tab.click("Knit in column 9")
+  knitted = go_on(dropped_cables(), "purple 9")
+  expect tab.stored(:local, "dropped-stitch.game") == json.encode(knitted)
+  tab.press("u")
+
+  // The second click falls on the column, whose loop is open.
+  tab.double_click("Darn row 2, column 9")
+  darned = go_on(dropped_cables(), "darn purple 2 9")
+  expect tab.stored(:local, "dropped-stitch.game") == json.encode(darned)
+}
+
+test "nothing is offered for darning while a drawn snag has yet to land" {
+  set_time_limit(120s)
+  darned = go_on(ruined_rope(), "darn purple 2 4")
+  tab = open_saved(go_on(darned, "red 7 9; green 1; gold 6; draw; green 8; blue 7"))
+  tab.click(css("#draw"))
+  knit(tab, "purple", [])
+  expect hand(tab).ends_with("snag") and darns(tab).is_empty() and not tab.is_enabled("Undo stitch")
+  wait(6s)
+  expect darns(tab).size == 4
+}
+
+test "two tabs share a darn" {
+  set_time_limit(120s)
+  (first, second) = (open_saved(ruined_fir()), open_tab("/"))
+  second.set_frame_rate(4)
+  knit(second, "green", [])
+  darn(first, "green", 1, 3)
+  expect score_and_turns(second) == ["22", "12"] and darns(second).is_empty()
+}
