@@ -122,15 +122,16 @@ fn expect_figures(tab: BrowserTab, model: Model) {
 }
 
 // Bag 0 gets two lifelines, and the others fill the top row. It's rare for a lifeline's worth to
-// depend on an edge, as it does on column 1 in bag 20, and on column 9 in bag 25.
+// depend on an edge, as it does on column 1 in bag 20, and on column 9 in bag 25. The last game
+// has darns.
 test "the score, every tag and the lifeline's worth are right at every move of a game" {
-  set_time_limit(360s)
-  (seed, nerve) = each((0, 70), (20, 70), (25, 100))
+  set_time_limit(480s)
+  (seed, nerve, darns) = each((0, 70, false), (20, 70, false), (25, 100, false), (20, 70, true))
   tab = open_tab("/?bag={seed}")
   tab.set_frame_rate(1)
   tab.set_reduced_motion(true)
   var model = Model { bag: bag.shuffled(seed) }, turns_left = 16
-  for move in play_bag(seed, nerve).1 {
+  for move in play_bag(seed, nerve, darns: darns).1 {
     expect_figures(tab, model)
     expect_described(tab.name_of(css("#sweater")), model)
     if turns_left > 0

@@ -1,11 +1,15 @@
 import json
 import test_tabs { BrowserTab, css, open_tab, wait }
-import ./scripts { dropped_cables, go_on, ruined_fir, ruined_rope }
+import ./scripts { dropped_cables, finished_with_a_darn, go_on, ruined_fir, ruined_rope }
 import ./steps { advice, color_in_scene, darn, darns, hand, knit, open_saved, risks }
 
 with test_tabs
 
 fn score_and_turns(tab: BrowserTab) -> List<Text> { tab.texts(css("#score, #turns")) }
+
+fn heard_in_row(tab: BrowserTab, row: Int) -> Text {
+  (tab.name_of(css("#sweater")).cut_text("Row {row}: ").1 else "").cut('.').0
+}
 
 // Reads the top edge of a stitch, to the left of any button.
 fn is_outlined(tab: BrowserTab, row: Int, column: Int) -> Bool {
@@ -35,17 +39,34 @@ test "a darn wins a motif back, outlasts a reload, and can be undone" {
   tab = open_saved(ruined_fir())
   (before, held) = (tab.name_of(css("#sweater")), hand(tab))
   expect score_and_turns(tab) == ["12", "12"]
+  expect heard_in_row(tab, 1)
+    == "green, green, dropped green, gold, red, red, red, cable left, cable right"
   darn(tab, "green", 1, 3)
   expect tab.texts(css(".advice b")) == ["Darned back! That's 10 points."]
   for _ in 0..2 {
     expect score_and_turns(tab) == ["22", "12"] and hand(tab) == "red gold gold gold blue blue"
     expect risks(tab) == "−10 −10 0 0 0 0 0 −12 −12"
+    expect heard_in_row(tab, 1).starts_with("green, green, darned green, gold")
+    expect heard_in_row(tab, 2).starts_with("blue, green, knot")
     tab.reload()
   }
 
   tab.click("Undo stitch")
   expect score_and_turns(tab) == ["12", "12"] and hand(tab) == held
   expect tab.name_of(css("#sweater")) == before and darns(tab) == ["Darn row 1, column 3"]
+}
+
+test "a lifeline says what it would seal, and seals it" {
+  set_time_limit(120s)
+  tab = open_saved(ruined_fir())
+  tab.hover(css("#lifeline"))
+  expect advice(tab)
+    == "Spend a turn, and its 5 tokens, to stop every ladder at row 1. It would seal 1 dropped stitch for good."
+  tab.click(css("#lifeline"))
+  knit(tab, "green", [])
+  expect darns(tab).is_empty() and not is_outlined(tab, 1, 3)
+  expect heard_in_row(tab, 1).starts_with("green, green, dropped, gold")
+  expect score_and_turns(tab) == ["12", "11"]
 }
 
 test "either half picks a cable, and a darn that earns nothing says so" {
@@ -71,6 +92,7 @@ test "the tags follow a darn" {
   darn(tab, "green", 1, 8)
   darn(tab, "purple", 1, 9)
   expect tab.texts(css("#score, .tag:last-child")) == ["10", "0"]
+  expect heard_in_row(tab, 1).ends_with("green, darned green, darned plain")
   tab.press("u")
   darn(tab, "purple", 2, 9)
   expect tab.texts(css("#score, .tag:last-child")) == ["10", "−10"]
@@ -113,6 +135,22 @@ test "nothing is offered for darning while a drawn snag has yet to land" {
   expect hand(tab).ends_with("snag") and darns(tab).is_empty() and not tab.is_enabled("Undo stitch")
   wait(6s)
   expect darns(tab).size == 4
+  tab.hover(css("#lifeline"))
+  expect advice(tab).ends_with(" It would seal 7 dropped stitches for good.")
+}
+
+test "the label has the points that were darned back, and every scar" {
+  set_time_limit(120s)
+  tab = open_saved(finished_with_a_darn())
+  wait(3s)
+  expect tab.texts(css(".care-label :is(h2, p)")) == [
+    "The dog's blanket: 22 points",
+    "34 points knitted, 22 lost to snags, and 10 darned back",
+    "2 whole motifs · 7 scars · 0 lifelines",
+    "Kept in your drawer.",
+  ]
+  expect heard_in_row(tab, 1)
+    == "green, green, darned green, dropped, red, dropped, dropped, dropped, dropped"
 }
 
 test "two tabs share a darn" {

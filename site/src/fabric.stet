@@ -38,6 +38,10 @@ proof fn every_spot_is_listed() {
 
 pub fn Fabric.at(self, spot: Spot) -> Cell { @cells[spot.row][spot.column] }
 
+pub fn Fabric.is_darned(self, spot: Spot) -> Bool {
+  @darns[spot.row][spot.column] and @at(spot) is :knit(_)
+}
+
 // Whether this row and all below it have no place left.
 pub spec fn is_finished(fabric: Fabric, row: Int) -> Bool {
   every r in 0..rows {

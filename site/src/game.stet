@@ -334,6 +334,12 @@ pub fn Game.mending(self, yarn: Pattern, spot: Spot) -> List<Part> {
   }
 }
 
+// The dropped stitches that could still be darned, whatever is in the hand.
+pub fn Game.open_to_darning(self) -> List<Part> {
+  if @is_over() { return [] }
+  all_spots.filter_map(spot => Part { spot, stitch: try @sweater.fabric.darnable(spot) })
+}
+
 pub fn Game.darnable_with(self, chosen: Pattern?) -> List<Spot> {
   yarn = chosen else return []
   all_spots.filter(spot => @allows(:darn(yarn, spot)))

@@ -49,6 +49,25 @@ pub fn dropped_cables() -> Record {
   ])
 }
 
+// Darns the ruined fir. Then it knits the hand's first token in the leftmost open loop, and draws
+// when the hand is empty, until the game is over.
+pub fn finished_with_a_darn() -> Record {
+  var record = go_on(ruined_fir(), "darn green 1 3")
+  var game = record.replay()
+  while not game.is_over() {
+    move: Move = match game.hand.first() {
+      _ if game.allows(:land_snag) => :land_snag
+      some(yarn) => :knit(yarn, game.sweater.fabric.open_loops()[0].column)
+      none => :draw
+    }
+
+    game.play(move)
+    record.moves.push(move)
+  }
+
+  record
+}
+
 // A step is "draw", "lifeline", a color and its columns, or "darn", a color, a row and a column.
 // Each snag lands before the next step.
 pub fn go_on(from: Record, script: Str) -> Record {

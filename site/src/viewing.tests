@@ -1,7 +1,7 @@
 // Reads a picture of a sweater and its description, wherever they're shown, and compares them with
 // the plain model's. Points are in the units of picture/scene.stet.
 import test_tabs { BrowserTab, TestColor, css }
-import ./fabric { Cell }
+import ./fabric { Spot }
 import ./model { Figure, Model, Place }
 import ./motifs { Pattern }
 import ./steps { letter }
@@ -91,9 +91,10 @@ fn button_of(color: TestColor) -> Button {
 // A description has every stitch, scar, lifeline and motif that the picture has, and no others.
 pub fn expect_described(description: Str, model: Model, is_finished: Bool = false) {
   var facts = List<Text>()
-  for row, cells in model.fabric.cells {
+  for row in 0..10 {
     if is_finished or row <= model.needle() {
-      facts.push("Row {row + 1}: {cells.map(cell => spoken(cell, is_finished)).join(", ")}")
+      names = List.filled_by(9, column => spoken(model, Spot { row, column }, is_finished))
+      facts.push("Row {row + 1}: {names.join(", ")}")
     }
 
     if model.fabric.lifelines[row] { facts.push("Lifeline in row {row + 1}") }
@@ -113,11 +114,15 @@ pub fn expect_described(description: Str, model: Model, is_finished: Bool = fals
     == facts.sorted()
 }
 
-fn spoken(cell: Cell, is_finished: Bool) -> Text {
-  match cell {
+fn spoken(model: Model, spot: Spot, is_finished: Bool) -> Text {
+  match model.fabric.cells[spot.row][spot.column] {
     :open => if is_finished { "plain" } else { "open" }
+    :dropped(stitch) if not is_finished and model.unsealed().has(spot) =>
+      "dropped {stitch.name.replace("_", " ")}"
     :dropped(_) => "dropped"
     :knot => "knot"
+    :knit(stitch) if model.fabric.darns[spot.row][spot.column] =>
+      "darned {stitch.name.replace("_", " ")}"
     :knit(stitch) => stitch.name.replace("_", " ")
   }
 }

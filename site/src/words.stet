@@ -1,7 +1,7 @@
 // What the page says about a game.
 import ./aim { Aim }
 import ./bag
-import ./fabric { Cell, Column, Fabric, Spot }
+import ./fabric { Column, Fabric, Spot, Stitch, all_spots }
 import ./game { Game, most_kept }
 import ./motifs { Motif, Pattern }
 import ./outcome { Outcome }
@@ -27,10 +27,10 @@ pub table shape(pattern: Pattern) -> Str {
 pub fn describe(game: Game) -> Text {
   fabric = game.sweater.fabric
   var text = "The sweater."
-  for row, cells in reverse fabric.cells {
+  for row in reverse 0..fabric.cells.size {
     if not game.is_over() and row > fabric.finished_rows() { continue }
-    drawn = cells.map(cell => if game.is_over() and cell == :open { :knit(:plain) } else { cell })
-    text += " Row {row + 1}: {drawn.map(cell => Text(cell_name(cell))).join(", ")}."
+    names = all_spots.filter(spot => spot.row == row).map(spot => cell_name(game, spot))
+    text += " Row {row + 1}: {names.join(", ")}."
   }
 
   for row, is_threaded in fabric.lifelines {
@@ -58,17 +58,27 @@ fn corners(motif: Motif) -> ((Int, Int), (Int, Int)) {
   ((rows[0], columns[0]), (rows[rows.size - 1], columns[columns.size - 1]))
 }
 
-table cell_name(cell: Cell) -> Str {
-  :open               => "open"
-  :dropped(_)         => "dropped"
-  :knot               => "knot"
-  :knit(:red)         => "red"
-  :knit(:gold)        => "gold"
-  :knit(:green)       => "green"
-  :knit(:blue)        => "blue"
-  :knit(:plain)       => "plain"
-  :knit(:cable_left)  => "cable left"
-  :knit(:cable_right) => "cable right"
+fn cell_name(game: Game, spot: Spot) -> Text {
+  fabric = game.sweater.fabric
+  match fabric.at(spot) {
+    :open => if game.is_over() { "plain" } else { "open" }
+    :dropped(stitch) if game.open_to_darning().any(part => part.spot == spot) =>
+      "dropped {stitch_name(stitch)}"
+    :dropped(_) => "dropped"
+    :knot => "knot"
+    :knit(stitch) if fabric.is_darned(spot) => "darned {stitch_name(stitch)}"
+    :knit(stitch) => stitch_name(stitch)
+  }
+}
+
+table stitch_name(stitch: Stitch) -> Str {
+  :red         => "red"
+  :gold        => "gold"
+  :green       => "green"
+  :blue        => "blue"
+  :plain       => "plain"
+  :cable_left  => "cable left"
+  :cable_right => "cable right"
 }
 
 pub fn news(outcome: Outcome) -> Text {
@@ -95,14 +105,25 @@ pub fn advice(game: Game, chosen: Pattern?, aim: Aim) -> Text {
       gain = game.after(:darn(yarn, spot)).sweater.score() - game.sweater.score()
       "{darn_name(spot)} for {gain} points."
     }
-    :lifeline if game.has_use_for_lifeline() => "Spend a turn, and its {bag.handful} tokens, to stop every ladder at row {game.sweater.fabric.finished_rows()}."
-    :lifeline if game.allows(:lifeline) =>
-      "No snags are left in the bag, so a lifeline would protect nothing."
+    :lifeline if game.allows(:lifeline) => lifeline_offer(game)
     else => next_step(game, chosen)
   }
 }
 
 pub fn darn_name(spot: Spot) -> Text { "Darn row {spot.row + 1}, column {spot.column + 1}" }
+
+fn lifeline_offer(game: Game) -> Text {
+  offer: Text = if game.has_use_for_lifeline() {
+    "Spend a turn, and its {bag.handful} tokens, to stop every ladder at row {game.sweater.fabric.finished_rows()}."
+  } else {
+    "No snags are left in the bag, so a lifeline would protect nothing."
+  }
+
+  // A ladder is always below the needle, so a lifeline seals them all.
+  sealed = game.open_to_darning().size
+  if sealed == 0 { return offer }
+  "{offer} It would seal {sealed.with_noun("dropped stitch", "dropped stitches")} for good."
+}
 
 fn threat(game: Game, column: Column) -> Text {
   fabric = game.sweater.fabric
@@ -161,7 +182,9 @@ pub fn verdict(score: Int) -> Text { "{rank(score)}: {score} points" }
 
 pub fn tally(game: Game) -> Text {
   knitted = game.sweater.motifs.sum(motif => Int(motif.pattern.points))
-  "{knitted} points knitted, and {game.scars.sum(scar => scar.points)} lost to snags"
+  (lost, darned_back) = (game.scars.sum(scar => scar.points), game.won_back.sum())
+  if darned_back == 0 { return "{knitted} points knitted, and {lost} lost to snags" }
+  "{knitted} points knitted, {lost} lost to snags, and {darned_back} darned back"
 }
 
 pub fn contents(game: Game) -> Text {

@@ -3,10 +3,10 @@ import ./model { Model }
 import ./viewing { expect_described }
 
 // Each position of a well-played game, with the plain model's.
-fn positions(seed: Int, nerve: Int) -> List<(Game, Model)> {
+fn positions(seed: Int, nerve: Int, darns: Bool) -> List<(Game, Model)> {
   var game = Game(bag.shuffled(seed)), model = Model { bag: bag.shuffled(seed) }
   var seen: List<(Game, Model)> = [(game, model)]
-  for move in play_bag(seed, nerve).1 {
+  for move in play_bag(seed, nerve, darns: darns).1 {
     game.play(move)
     model.play(move)
     seen.push((game, model))
@@ -15,8 +15,12 @@ fn positions(seed: Int, nerve: Int) -> List<(Game, Model)> {
   seen
 }
 
-test "a lifeline is recommended just while a snag is still to come" (seed: u32, nerve: u8) {
-  for (game, model) in positions(seed, nerve) {
+test "a lifeline is recommended just while a snag is still to come" (
+  seed: u32,
+  nerve: u8,
+  darns: Bool,
+) {
+  for (game, model) in positions(seed, nerve, darns) {
     is_useful = game.allows(:lifeline) and model.has_snags_to_come()
     is_useless = game.allows(:lifeline) and not is_useful
     expect advice(game, none, :nothing).contains("lifeline") == is_useful
@@ -27,8 +31,12 @@ test "a lifeline is recommended just while a snag is still to come" (seed: u32, 
   }
 }
 
-test "a sweater's description has all that's on it, at every move" (seed: u32, nerve: u8) {
-  for (game, model) in positions(seed, nerve) {
+test "a sweater's description has all that's on it, at every move" (
+  seed: u32,
+  nerve: u8,
+  darns: Bool,
+) {
+  for (game, model) in positions(seed, nerve, darns) {
     expect_described(describe(game), model, is_finished: game.is_over())
   }
 }
@@ -46,8 +54,12 @@ fn could_be_snagged(model: Model, column: Int) -> Bool {
   false
 }
 
-test "a covered column has a warning just if some draw could snag it" (seed: u32, nerve: u8) {
-  for (game, model) in positions(seed, nerve) {
+test "a covered column has a warning just if some draw could snag it" (
+  seed: u32,
+  nerve: u8,
+  darns: Bool,
+) {
+  for (game, model) in positions(seed, nerve, darns) {
     if not game.snags.is_empty() { continue }
     for column in 0..9 {
       is_covered = not model.loops().has(column)
@@ -55,4 +67,45 @@ test "a covered column has a warning just if some draw could snag it" (seed: u32
         == (is_covered and game.turns_left > 0 and could_be_snagged(model, column))
     }
   }
+}
+
+test "a darn's advice has what the score rises by" (seed: u32, nerve: u8, darns: Bool) {
+  for (game, model) in positions(seed, nerve, darns) {
+    if not game.snags.is_empty() { continue }
+    for yarn in game.hand {
+      expect advice(game, yarn, :nothing).contains("darn") == not model.darnable(yarn).is_empty()
+      for spot in model.darnable(yarn) {
+        var darned = copy model
+        darned.play(:darn(yarn, spot))
+        expect advice(game, yarn, :darn(spot))
+          == "Darn row {spot.row + 1}, column {spot.column + 1} for {darned.score() - model.score()} points."
+      }
+    }
+  }
+}
+
+test "a lifeline's advice has the stitches that it seals" (seed: u32, nerve: u8, darns: Bool) {
+  for (game, model) in positions(seed, nerve, darns) {
+    var threaded = copy model
+    if game.allows(:lifeline) { threaded.play(:lifeline) }
+    warning: Text? = match model.unsealed().size - threaded.unsealed().size {
+      0 => none
+      1 => "1 dropped stitch for good."
+      sealed => "{sealed} dropped stitches for good."
+    }
+
+    expect advice(game, none, :lifeline).cut_text(". It would seal ").1.map(it => Text(it))
+      == warning
+  }
+}
+
+test "the label accounts for every point" (seed: u32, nerve: u8, darns: Bool) {
+  (game, model) = positions(seed, nerve, darns).last() else panic("a game has positions")
+  knitted = model.figures.sum(figure => figure.points)
+  expect tally(game)
+    == if model.darned_back > 0 {
+      "{knitted} points knitted, {model.lost} lost to snags, and {model.darned_back} darned back"
+    } else {
+      "{knitted} points knitted, and {model.lost} lost to snags"
+    }
 }
