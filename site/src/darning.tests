@@ -1,7 +1,9 @@
 import json
 import test_tabs { BrowserTab, css, open_tab, wait }
-import ./scripts { dropped_cables, finished_with_a_darn, go_on, ruined_fir, ruined_rope }
-import ./steps { advice, color_in_scene, darn, darns, hand, knit, open_saved, risks }
+import ./scripts {
+  dropped_cables, finished_with_a_darn, go_on, ruined_fir, ruined_rope, uncounted_fir,
+}
+import ./steps { advice, color_in_scene, darn, darns, hand, knit, letter, open_saved, risks }
 
 with test_tabs
 
@@ -84,6 +86,30 @@ test "either half picks a cable, and a darn that earns nothing says so" {
   expect advice(tab) == "{half} for 0 points."
   tab.click(half)
   expect score_and_turns(tab) == ["16", "11"] and hand(tab) == "red red gold gold green"
+}
+
+// Reads the top of a loop in row 2, and the stitch below it.
+fn loop_and_stitch(tab: BrowserTab, column: Int) -> List<Text> {
+  wait(3s)
+  x = 200.0 + 48.0 * F64(column)
+  [letter(color_in_scene(tab, x, 452.5)), letter(color_in_scene(tab, x - 15.0, 503.0))]
+}
+
+test "a motif that a darn could finish colors its loop and doesn't fade, until it's sealed" {
+  set_time_limit(120s)
+  tab = open_saved(uncounted_fir())
+  expect loop_and_stitch(tab, 5) == ["g", "g"]
+  tab.press("l")
+  expect loop_and_stitch(tab, 5) == ["o", "o"]
+}
+
+test "a darn finishes a motif that was never counted" {
+  tab = open_saved(uncounted_fir())
+  knit(tab, "green", [5])
+  expect tab.texts(css("#score")) == ["12"]
+  darn(tab, "green", 1, 6)
+  expect tab.texts(css("#score, .advice b")) == ["22", "Fir! That's 10 points."]
+  expect tab.name_of(css("#sweater")).contains("Fir, whole: rows 1 to 2, columns 4 to 6, 10 points")
 }
 
 test "the tags follow a darn" {

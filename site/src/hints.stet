@@ -7,13 +7,27 @@ pub fn progress(motif: Motif, fabric: Fabric) -> Int {
   motif.parts.count(part => part.is_knitted(fabric))
 }
 
+fn darns_needed(motif: Motif, fabric: Fabric) -> Int {
+  motif.parts.count(part => fabric.at(part.spot) == :dropped(part.stitch))
+}
+
+// Whether each of the motif's stitches is there, or could be knitted or darned.
+pub fn is_possible(motif: Motif, fabric: Fabric) -> Bool {
+  motif.parts.all(part => {
+    part.is_knitted(fabric)
+      or fabric.at(part.spot) == :open
+      or fabric.darnable(part.spot) == part.stitch
+  })
+}
+
 fn can_finish(sweater: Sweater, motif: Motif) -> Bool {
-  motif.parts.all(part => part.is_knitted(sweater.fabric) or sweater.fabric.at(part.spot) == :open)
-    and motif.is_apart_from(sweater.motifs)
+  is_possible(motif, sweater.fabric) and motif.is_apart_from(sweater.motifs)
 }
 
 pub fn started(sweater: Sweater) -> List<Motif> {
-  all_motifs.filter(motif => progress(motif, sweater.fabric) > 0 and can_finish(sweater, motif))
+  all_motifs.filter(motif => {
+    motif.parts.any(part => sweater.fabric.at(part.spot) != :open) and can_finish(sweater, motif)
+  })
 }
 
 // The motif that these new stitches would bring nearest to being finished.
@@ -25,10 +39,13 @@ pub fn best_use(sweater: Sweater, parts: [Part]) -> Motif? {
   copy uses.min_by(motif => -progress(motif, sweater.fabric))
 }
 
-// Started motifs that can all be finished together, preferring those that are furthest along.
+// Started motifs that can all be finished together, preferring those that are furthest along,
+// and then those that need the fewest darns.
 fn plans(sweater: Sweater) -> List<Motif> {
+  fabric = sweater.fabric
+  ranked = started(sweater).sorted_by(each => (-progress(each, fabric), darns_needed(each, fabric)))
   var kept = List<Motif>()
-  for motif in started(sweater).sorted_by(each => -progress(each, sweater.fabric)) {
+  for motif in ranked {
     if not kept.any(other => motif.overlaps(other)) { kept.push(motif) }
   }
 

@@ -4,6 +4,7 @@ import ./fabric { Spot, all_spots }
 import ./game { Game, Move, placement }
 import ./hints
 import ./motifs { Motif, Pattern }
+import ./sweater { Sweater }
 
 // Plays a whole game, and threads a lifeline whenever that lowers the risks by `nerve` in all. A
 // knitter who darns does so whenever a token could go toward a motif.
@@ -30,11 +31,15 @@ fn useful_darn(game: Game) -> Move? {
 
 fn choose(game: Game, nerve: Int) -> Move {
   if game.allows(:land_snag) { return :land_snag }
-  started = hints.started(game.sweater)
+
+  // This knitter never counts on a darn, and so reads the hints as if every ladder were sealed.
+  var sealed = copy game.sweater
+  sealed.thread_lifeline(9)
+  started = hints.started(sealed)
   var best = Move.draw, best_worth = if game.allows(:draw) { 0.3 } else { -1000.0 }
   for yarn in game.hand {
     for spot in game.sweater.fabric.open_loops() {
-      gain = worth(game, started, yarn, spot)
+      gain = worth(sealed, started, yarn, spot)
       if gain > best_worth {
         best = :knit(yarn, spot.column)
         best_worth = gain
@@ -53,16 +58,16 @@ fn choose(game: Game, nerve: Int) -> Move {
 fn total_risk(game: Game) -> Int { List.filled_by(9, column => game.sweater.risk(column)).sum() }
 
 // What a stitch adds to one motif, less what it spoils in another.
-fn worth(game: Game, started: [Motif], yarn: Pattern, spot: Spot) -> F64 {
-  parts = placement(game.sweater.fabric, yarn, spot.column)
-  gain = hints.best_use(game.sweater, parts).map(motif => promise(game, motif, parts.size)) else 0.0
+fn worth(sweater: Sweater, started: [Motif], yarn: Pattern, spot: Spot) -> F64 {
+  parts = placement(sweater.fabric, yarn, spot.column)
+  gain = hints.best_use(sweater, parts).map(motif => promise(sweater, motif, parts.size)) else 0.0
   spoiled = started.filter(
     motif => parts.any(part => motif.covers(part.spot) and not motif.parts.has(part))
   )
-  gain - (spoiled.map(motif => promise(game, motif, 0)).max() else 0.0)
+  gain - (spoiled.map(motif => promise(sweater, motif, 0)).max() else 0.0)
 }
 
-fn promise(game: Game, motif: Motif, added: Int) -> F64 {
-  share = F64(hints.progress(motif, game.sweater.fabric) + added) / F64(motif.parts.size)
+fn promise(sweater: Sweater, motif: Motif, added: Int) -> F64 {
+  share = F64(hints.progress(motif, sweater.fabric) + added) / F64(motif.parts.size)
   F64(motif.pattern.points) * share * share
 }

@@ -58,7 +58,8 @@ test "with no snags left, the lifeline says that it would protect nothing, and i
   expect tab.texts(css("#turns, #lifeline small")) == ["4", "No snags left"]
   expect risks(tab) == "0 0 0 −10 −6 −24 −24 −18 −18"
   tab.hover(css("#lifeline"))
-  expect advice(tab) == "No snags are left in the bag, so a lifeline would protect nothing."
+  expect advice(tab)
+    == "No snags are left in the bag, so a lifeline would protect nothing. It would seal 3 dropped stitches for good."
   expect risks(tab) == "0 0 0 −10 −6 −24 −24 −18 −18" and tab.is_visible("A snag would cost")
   tab.click(css("#lifeline"))
   expect tab.texts(css("#turns, .advice b")) == ["3", "The lifeline is in."]

@@ -13,17 +13,21 @@ import ./wool { Pen, placed }
 // Motifs are in full color and stray stitches fade to heather, so that the pattern stands out.
 // There's a color for each of `all_spots`.
 pub fn shades(sweater: Sweater, is_finished: Bool) -> List<Color> {
-  started: List<Motif> = if is_finished { [] } else { hints.started(sweater) }
-  all_spots.map(spot => shade(sweater, started, spot))
+  possible: List<Motif> = if is_finished { [] } else {
+    hints.started(sweater) + sweater.motifs.filter(motif => hints.is_possible(motif, sweater.fabric))
+  }
+  all_spots.map(spot => shade(sweater, possible, spot))
 }
 
-fn shade(sweater: Sweater, started: [Motif], spot: Spot) -> Color {
+fn shade(sweater: Sweater, possible: [Motif], spot: Spot) -> Color {
+  is_possible = possible.any(motif => motif.covers(spot))
   if sweater.motifs.first_where(motif => motif.covers(spot)) is some(motif) {
-    return heather(motif.parts[0].stitch, if motif.is_whole(sweater.fabric) { 1.0 } else { 0.6 })
+    strength = if motif.is_whole(sweater.fabric) { 1.0 } else if is_possible { 0.8 } else { 0.6 }
+    return heather(motif.parts[0].stitch, strength)
   }
 
   :knit(stitch) = sweater.fabric.at(spot) else return oatmeal
-  heather(stitch, if started.any(motif => motif.covers(spot)) { 0.8 } else { 0.17 })
+  heather(stitch, if is_possible { 0.8 } else { 0.17 })
 }
 
 fn heather(stitch: Stitch, strength: F64) -> Color { oatmeal.mixed(dye(stitch), strength) }
