@@ -4,6 +4,7 @@ import ./scripts {
   dropped_cables, finished_with_a_darn, go_on, ruined_fir, ruined_rope, uncounted_fir,
 }
 import ./steps { advice, color_in_scene, darn, darns, hand, knit, letter, open_saved, risks }
+import ./viewing { has_darning_thread }
 
 with test_tabs
 
@@ -69,6 +70,30 @@ test "a lifeline says what it would seal, and seals it" {
   expect darns(tab).is_empty() and not is_outlined(tab, 1, 3)
   expect heard_in_row(tab, 1).starts_with("green, green, dropped, gold")
   expect score_and_turns(tab) == ["12", "11"]
+}
+
+// Reads the lower rung, and the wool where a stitch would be, as `painted` does.
+fn rung_and_wool(tab: BrowserTab, row: Int, column: Int) -> List<Text> {
+  wait(3s)
+  (x, y) = (200.0 + 48.0 * F64(column), 544.0 - 40.0 * F64(row))
+  [letter(color_in_scene(tab, x, y + 12.0)), letter(color_in_scene(tab, x - 15.0, y - 1.0))]
+}
+
+test "rungs have their stitch's color, whatever is in the hand, until they're sealed" {
+  set_time_limit(120s)
+  tab = open_saved(uncounted_fir())
+  knit(tab, "blue", [])
+  expect rung_and_wool(tab, 1, 6) == ["g", " "]
+  tab.press("l")
+  expect rung_and_wool(tab, 1, 6) == ["o", " "]
+}
+
+test "a darn that's in no motif keeps its color, and a plain one has a dark thread" {
+  set_time_limit(120s)
+  tab = open_saved(go_on(dropped_cables(), "darn purple 1 9; darn blue 1 4"))
+  expect rung_and_wool(tab, 1, 4)[1] == "b"
+  expect has_darning_thread((x, y) => color_in_scene(tab, x, y), 0, 3)
+  expect color_in_scene(tab, 632.0, 513.0).r < 150 and color_in_scene(tab, 617.0, 503.0).r > 180
 }
 
 test "either half picks a cable, and a darn that earns nothing says so" {

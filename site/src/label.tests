@@ -14,7 +14,10 @@
 //     <>b=gy***
 import test_tabs { TestColor, css, wait }
 import ./png_reader { Image }
-import ./steps { model_played, open_played, painted }
+import ./knitter { play_bag }
+import ./record { Record }
+import ./scripts { finished_with_a_darn, model_of }
+import ./steps { model_played, open_played, open_saved, painted }
 import ./viewing { expect_finished, expect_finished_on_canvas }
 
 with test_tabs
@@ -73,6 +76,21 @@ test "a finished sweater can be saved as a picture, or sent as a dare" {
   tab.click("Dare a friend")
   dare = tab.copied() else panic("nothing was copied")
   expect dare.starts_with("I knitted 105 points") and dare.ends_with("/?bag=8")
+}
+
+test "every darn shows on the board, in the drawer and in the saved picture" {
+  set_time_limit(120s)
+  record = each(finished_with_a_darn(), Record { seed: 20, moves: play_bag(20, 70, darns: true).1 })
+  (tab, model) = (open_saved(record), model_of(record))
+  expect model.darned_back > 0
+  wait(3s)
+  expect_finished_on_canvas(tab, "#sweater", model)
+  tab.click("Save picture")
+  while tab.downloads().is_empty() { wait(100ms) }
+  image = png_reader.decode(tab.downloads()[0].body)
+  expect_finished(model, (x, y) => image.at(to_pixel(x), to_pixel(y)))
+  tab.click("Your best sweaters")
+  expect_finished_on_canvas(tab, ".drawer canvas", model)
 }
 
 fn is_cream(color: TestColor) -> Bool { color.r > 245 and color.b > 225 }

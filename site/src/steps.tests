@@ -153,8 +153,8 @@ pub fn letter(color: TestColor) -> Text {
     return if g > b + 25 { "*" } else { "r" }
   }
 
-  // In a small picture, the pixel may be on the shine of a knot's thread.
-  if r == 255 and r > g + 80 { return "*" }
+  // In a small picture, the pixel may be on the shine of a knot's thread, or on its shaded edge.
+  if r > g + 80 and (r == 255 or (r < 200 and g > b + 35)) { return "*" }
   if g > r + 35 and g > b { return "g" }
   if b > g + 30 {
     return if r > g { "p" } else { "b" }

@@ -12,12 +12,15 @@ pub fn expect_finished_on_canvas(tab: BrowserTab, selector: Str, model: Model) {
   expect_described(tab.name_of(css(selector)), model, is_finished: true)
 }
 
-// A finished sweater displays every motif, every scar and every lifeline.
+// A finished sweater displays every motif, every scar, every darn and every lifeline.
 pub fn expect_finished(model: Model, color_at: fn(F64, F64) -> TestColor) {
   for row in 0..10 {
     for column in 0..9 {
       seen = letter(color_at(233.0 + 48.0 * F64(column), 503.0 - 40.0 * F64(row)))
       expect is_shown_as(seen, model, row, column)
+      if model.fabric.cells[row][column] is :knit(_) {
+        expect has_darning_thread(color_at, row, column) == model.fabric.darns[row][column]
+      }
     }
   }
 
@@ -35,6 +38,14 @@ pub fn expect_buttons(model: Model, color_at: fn(F64, F64) -> TestColor) {
 
   expect buttons
     == model.figures.map(figure => if model.is_whole(figure) { Button.cream } else { :dark })
+}
+
+// The thread is paler than any wool. A rope's button may cover one of its ends.
+pub fn has_darning_thread(color_at: fn(F64, F64) -> TestColor, row: Int, column: Int) -> Bool {
+  [232.0, 264.0].any(x => {
+    color = color_at(x + 48.0 * F64(column), 513.0 - 40.0 * F64(row))
+    color.r > 245 and color.b > 228
+  })
 }
 
 // Only motifs are in strong color. What's left of a ruined one is halfway between strong and pale.

@@ -1,7 +1,7 @@
 // Draws the marks that sit on the knitting: what each motif scores, and the colors' symbols.
 import browser
 import math { tau }
-import ../fabric { Fabric, Spot, Stitch, all_spots }
+import ../fabric { Spot, Stitch, all_spots }
 import ../motifs { Motif, Part }
 import ../sweater { Sweater }
 import ./colors { cream, ember, ink }
@@ -71,20 +71,30 @@ fn draw_badge(pen: Pen, x: F64, y: F64, points: Int, is_whole: Bool) {
 
 // A knitter's chart gives each color a symbol, and so does this, for those who can't tell them
 // apart.
-pub fn draw_symbols(pen: Pen, fabric: Fabric, loops: [Part]) {
+pub fn draw_symbols(pen: Pen, sweater: Sweater, loops: [Part], open_to_darning: [Part]) {
   for spot in all_spots {
     // A cable that's been knitted is known by its shape.
-    if fabric.at(spot) is :knit(stitch) and stitch is not :cable_left | :cable_right {
+    if sweater.fabric.at(spot) is :knit(stitch) and stitch is not :cable_left | :cable_right {
       draw_symbol(pen, spot, stitch)
     }
   }
 
   for wanted in loops { draw_symbol(pen, wanted.spot, wanted.stitch) }
+
+  // Rungs have little color to go by, so their symbol steps aside for a motif's button.
+  for Part { spot, stitch } in open_to_darning {
+    draw_symbol(pen, spot, stitch, aside: if has_button(sweater, spot) { 19.0 } else { 0.0 })
+  }
 }
 
-fn draw_symbol(pen: Pen, spot: Spot, stitch: Stitch) {
-  mark = symbol(stitch) else return
+fn has_button(sweater: Sweater, spot: Spot) -> Bool {
   (x, y) = scene.center(spot)
+  sweater.motifs.map(middle_of).any(it => (it.0 - x).abs() < 12.5 and (it.1 - y).abs() < 12.5)
+}
+
+fn draw_symbol(pen: Pen, spot: Spot, stitch: Stitch, aside: F64 = 0.0) {
+  mark = symbol(stitch) else return
+  (x, y) = (scene.column_x(spot.column) + aside, scene.row_y(spot.row))
   pen.begin_path()
   pen.arc(x, y, 10, 0, tau)
   pen.fill_style = ink.css(0.6)

@@ -1,8 +1,10 @@
 import test_tabs { BrowserTab, css }
-import ../fabric { Cell }
+import ../fabric { Cell, Spot }
 import ../model { Model }
 import ../reading { FakeLettering, Writing, written_at, written_by, written_everywhere }
-import ../steps { color_in_scene, knit, letter, model_played, open_bag, open_played }
+import ../scripts { go_on, ruined_rope }
+import ../viewing { middle_of_button }
+import ../steps { color_in_scene, knit, letter, model_played, open_bag, open_played, open_saved }
 
 with test_tabs, Lettering = FakeLettering {}
 
@@ -69,6 +71,20 @@ fn all_marks(written: [Writing]) -> List<Text> {
   all_places((row, column) => mark_at(symbols, row + 1, column + 1))
 }
 
+// Where a button is in the way, the symbol is off to the side, and isn't read here.
+fn mark_for_rungs(model: Model, spot: Spot) -> Text {
+  (x, y) = (248.0 + 48.0 * F64(spot.column), 504.0 - 40.0 * F64(spot.row))
+  if model.figures.map(middle_of_button).any(it => it.0 == x and (it.1 - y).abs() <= 10.0) {
+    return ""
+  }
+
+  match model.fabric.cells[spot.row][spot.column] {
+    :dropped(:cable_left | :cable_right) => "∞"
+    :dropped(stitch) => mark_for_stitch(:knit(stitch))
+    else => panic("that stitch hasn't dropped")
+  }
+}
+
 fn stitch_marks(model: Model) -> List<Text> {
   all_places((row, column) => mark_for_stitch(model.fabric.cells[row][column]))
 }
@@ -92,11 +108,27 @@ test "all that has a color on the board has its symbol, and nothing else has one
       loop_marks.add(mark)
     }
 
+    for spot in model.unsealed() {
+      expected[9 * spot.row + spot.column] = mark_for_rungs(model, spot)
+    }
+
     expect marks == expected
     tab.close()
   }
 
   expect loop_marks.size == 6
+}
+
+test "rungs bear their symbol until they're sealed, beside any button that would cover it" {
+  set_time_limit(120s)
+  tab = open_saved(go_on(ruined_rope(), "red 7 9; green 1; gold 6; draw"))
+  toggle_symbols(tab)
+  for marks in [["▲", "∞", "v"], ["", "", ""]] {
+    written = written_by(() => tab.reload())
+    expect [mark_at(written, 1, 3), mark_at(written, 1, 4), written_at(written, 363.0, 464.0)]
+      == marks
+    tab.press("l")
+  }
 }
 
 test "every picture of a finished sweater marks the same stitches" {

@@ -30,6 +30,9 @@ fn between(from: Int, to: Int, share: F64) -> Int {
   (F64(from) + F64(to - from) * share).to_int_clamped(0, 255)
 }
 
+// The eye finds green the brightest of the three, and blue the dimmest.
+pub fn Color.is_light(self) -> Bool { 3 * @r + 6 * @g + @b > 1700 }
+
 pub fn Color.lighter(self, share: F64) -> Color { @mixed(cream, share) }
 
 // Shadows in wool are warm, so this leans to brown and not to black.

@@ -1,22 +1,26 @@
-// Draws the front of the sweater: its stitches, its scars and its lifelines.
+// Draws the front of the sweater: its stitches, its scars, its darns and its lifelines.
 import browser
 import math { tau }
 import ../fabric { Cell, Fabric, Spot, Stitch, all_spots }
 import ../hints
 import ../motifs { Motif }
 import ../sweater { Sweater }
-import ./colors { Color, dye, ember, ink, mint, oatmeal }
+import ./colors { Color, cream, dye, ember, ink, mint, oatmeal }
 import ./motion { Motion }
 import ./scene { stitch_width }
 import ./wool { Pen, placed }
 
-// Motifs are in full color and stray stitches fade to heather, so that the pattern stands out.
+// Motifs are in full color and stray stitches fade to heather, so that the pattern stands out. A
+// darn keeps most of its color, and rungs that are open to darning have all of theirs.
 // There's a color for each of `all_spots`.
 pub fn shades(sweater: Sweater, is_finished: Bool) -> List<Color> {
   possible: List<Motif> = if is_finished { [] } else {
     hints.started(sweater) + sweater.motifs.filter(motif => hints.is_possible(motif, sweater.fabric))
   }
-  all_spots.map(spot => shade(sweater, possible, spot))
+  all_spots.map(spot => match sweater.fabric.darnable(spot) {
+    some(stitch) if not is_finished => dye(stitch)
+    else => shade(sweater, possible, spot)
+  })
 }
 
 fn shade(sweater: Sweater, possible: [Motif], spot: Spot) -> Color {
@@ -27,7 +31,7 @@ fn shade(sweater: Sweater, possible: [Motif], spot: Spot) -> Color {
   }
 
   :knit(stitch) = sweater.fabric.at(spot) else return oatmeal
-  heather(stitch, if is_possible { 0.8 } else { 0.17 })
+  heather(stitch, if is_possible { 0.8 } else if sweater.fabric.is_darned(spot) { 0.6 } else { 0.17 })
 }
 
 fn heather(stitch: Stitch, strength: F64) -> Color { oatmeal.mixed(dye(stitch), strength) }
@@ -46,6 +50,13 @@ pub fn draw_cells(pen: Pen, fabric: Fabric, colors: [Color], is_finished: Bool, 
   }
 
   for i, spot in all_spots {
+    if fabric.is_darned(spot) {
+      (_, size) = appearance(fabric, spot, is_finished, motion)
+      at(pen, spot, size: size, () => draw_darn(pen, colors[i]))
+    }
+  }
+
+  for i, spot in all_spots {
     if fabric.at(spot) is :dropped(_) { draw_falling(pen, spot, motion.shades_before[i], motion) }
   }
 }
@@ -55,14 +66,13 @@ fn at(pen: Pen, spot: Spot, draw: fn(), turn: F64 = 0.0, size: F64 = 1.0) {
   placed(pen, x, y, draw, turn: turn, size: size)
 }
 
-// What to draw at a spot, and how large. A new stitch starts loose and is pulled tight.
+// What to draw at a spot, and how large. A new or darned stitch starts loose and is pulled tight.
 fn appearance(fabric: Fabric, spot: Spot, is_finished: Bool, motion: Motion) -> (Cell, F64) {
   cell = fabric.at(spot)
   if cell == :open and is_finished { return (:knit(:plain), motion.cast_off(spot)) }
-  (
-    cell,
-    if motion.before.fabric.at(spot) == :open { 1.6 - 0.6 * motion.eased(0.0, 0.3) } else { 1.0 },
-  )
+  before = motion.before.fabric.at(spot)
+  is_new = before == :open or (before is :dropped(_) and cell is :knit(_))
+  (cell, if is_new { 1.6 - 0.6 * motion.eased(0.0, 0.3) } else { 1.0 })
 }
 
 fn draw_falling(pen: Pen, spot: Spot, color: Color, motion: Motion) {
@@ -102,6 +112,29 @@ fn draw_rungs(pen: Pen, color: Color) {
   }
 
   wool.thread(pen, color.darker(0.12), 4.0)
+}
+
+// A darn is a lattice of thread, which is wide enough to show around a button or a symbol.
+fn draw_darn(pen: Pen, under: Color) {
+  thread = if under.is_light() { ink.lighter(0.1) } else { cream }
+  pen.begin_path()
+  for y in [-9.0, 9.0] {
+    pen.move_to(-20, y)
+    pen.line_to(20, y)
+  }
+
+  wool.thread(pen, thread, 3.0)
+
+  // Each upright goes over one of those and under the other.
+  pen.begin_path()
+  for (x, up) in [(-10.0, 1.0), (10.0, -1.0)] {
+    pen.move_to(x, -16.0 * up)
+    pen.line_to(x, 4.5 * up)
+    pen.move_to(x, 13.5 * up)
+    pen.line_to(x, 16.0 * up)
+  }
+
+  wool.thread(pen, thread, 3.0)
 }
 
 fn draw_knot(pen: Pen) {

@@ -1,6 +1,9 @@
 import test_tabs { wait }
 import ../reading { FakeLettering, written_at, written_by, written_everywhere }
-import ../steps { draw_the_snag, knit, knit_four_turns, model_played, open_bag, open_played }
+import ../scripts { ruined_fir }
+import ../steps {
+  darn, draw_the_snag, knit, knit_four_turns, model_played, open_bag, open_played, open_saved,
+}
 import ../viewing { middle_of_button }
 
 with test_tabs, Lettering = FakeLettering {}
@@ -48,4 +51,10 @@ test "the points that float up are those that were just lost or won" {
   expect written_at(written_by(() => draw_the_snag(tab)), 0.0, 0.0) == "−12"
   tab.reload()
   expect written_at(written_by(() => knit(tab, "red", [7, 9])), 0.0, 0.0) == "+25"
+}
+
+test "the points of a motif that's won back float up" {
+  set_time_limit(120s)
+  tab = open_saved(ruined_fir())
+  expect written_at(written_by(() => darn(tab, "green", 1, 3)), 0.0, 0.0) == "+10"
 }

@@ -18,6 +18,7 @@ pub data Picture {
   sweater: Sweater,
   shades: List<Color>,
   loops: List<Part>,
+  open_to_darning: List<Part>,
   trim: Color,
   is_finished: Bool,
   has_symbols: Bool,
@@ -29,6 +30,7 @@ pub fn Picture.new(game: Game, seed: Int, has_symbols: Bool) -> Picture {
     sweater: game.sweater,
     shades: front.shades(game.sweater, is_finished),
     loops: if is_finished { [] } else { hints.wanted(game.sweater) },
+    open_to_darning: game.open_to_darning(),
     trim: garment.trim_for(seed),
     is_finished,
     has_symbols,
@@ -67,7 +69,7 @@ pub fn Picture.draw_with_guides(self, pen: Pen, motion: Motion, draw_guides: fn(
   if yoke > 0.0 { wool.faded(pen, yoke, () => garment.draw_yoke(pen, @trim)) }
   front.draw_cells(pen, @sweater.fabric, @shades, @is_finished, motion)
   front.draw_lifelines(pen, @sweater.fabric, motion)
-  if @has_symbols { badges.draw_symbols(pen, @sweater.fabric, @loops) }
+  if @has_symbols { badges.draw_symbols(pen, @sweater, @loops, @open_to_darning) }
   draw_guides()
   badges.draw_badges(pen, @sweater)
   badges.draw_changes(pen, @sweater, motion)
