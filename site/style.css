@@ -86,6 +86,24 @@ main { grid-area: main; display: flex; flex-direction: column; align-items: cent
   .masthead h1 { font-size: 1.45rem; line-height: 1.6 }
 }
 
+/* A phone that's held sideways has the sweater's front on the left, and all the rest beside it. */
+@media (max-height: 500px) and (min-width: 640px) {
+  .page {
+    --board-width: min(84vw, (100svh - 60px) * 880 / 484);
+    grid-template: "board masthead tools" auto "board score score" auto "board patterns patterns" auto
+      "board main main" 1fr "board bag bag" auto / auto minmax(0, 1fr) auto;
+    gap: 4px 8px;
+    min-height: 100svh;
+    padding: 4px 12px 6px 4px;
+  }
+
+  .page.finished { --board-width: min(46vw, (100svh - 10px) * 880 / 580) }
+  main { display: contents }
+  .masthead { align-self: center }
+  .masthead h1 { font-size: min(1.3rem, 2.4vw) }
+  .masthead p { display: none }
+}
+
 @media (prefers-reduced-motion: reduce) {
   * { animation: none !important; transition: none !important }
 }

@@ -19,3 +19,19 @@ canvas { display: block; width: 100%; aspect-ratio: 880 / 580 }
 }
 
 .darn { min-width: 0; min-height: 0; height: auto; padding: 0; background: none; cursor: pointer; pointer-events: auto }
+
+/* Sideways, the shoulders and most of the sleeves are cropped until the sweater is finished. */
+@media (max-height: 500px) and (min-width: 640px) {
+  .board { grid-area: board; align-self: center }
+  :global(.finished) .board { transition: none }
+
+  :global(.page:not(.finished)) .board {
+    --above: calc(var(--board-width) * 96 / 880);
+    --beside: calc(var(--board-width) * 176 / 880);
+    margin: calc(-1 * var(--above)) calc(-1 * var(--beside)) 0;
+    clip-path: inset(var(--above) var(--beside) 0);
+  }
+
+  .loops { top: var(--above); aspect-ratio: 432 / 484 }
+  :global(.page:not(.finished)) canvas { mask-image: linear-gradient(90deg, transparent 20%, black 24% 76%, transparent 80%) }
+}

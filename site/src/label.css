@@ -25,3 +25,8 @@ button:hover { background: #0001 }
 button.again { grid-column: 1 / -1; border: 0; background: var(--table); color: var(--cream); font-size: 1rem }
 
 @keyframes sew-on { from { translate: 0 20px; opacity: 0; visibility: hidden } }
+
+@media (max-height: 500px) and (min-width: 640px) {
+  .care-label { grid-area: main; gap: 6px 20px; margin-top: 4px; padding: 12px 16px; font-size: 0.9rem }
+  h2 { font-size: 1.25rem }
+}

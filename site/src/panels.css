@@ -75,7 +75,7 @@ dd { margin: 0; font: 700 3.2rem/1 var(--font-heading); font-variant-numeric: li
 
 @keyframes pop { from { scale: 1.5 } }
 
-@media (max-width: 1240px) {
+@media (max-width: 1240px), (max-height: 500px) {
   .patterns ul { grid-template-columns: repeat(auto-fit, minmax(54px, 1fr)); gap: 7px }
   .patterns li { flex-direction: column; gap: 0; padding: 4px 0; line-height: 1.2; text-align: center }
   .patterns h2 { font-size: 0.9rem }
@@ -85,7 +85,7 @@ dd { margin: 0; font: 700 3.2rem/1 var(--font-heading); font-variant-numeric: li
   dd { font-size: 2.2rem }
 }
 
-@media (max-width: 1020px) {
+@media (max-width: 1020px), (max-height: 500px) {
   .score { display: flex; justify-content: center; gap: 2.5rem }
   .score > div { display: flex; align-items: baseline; gap: 8px }
   .score .skein { display: none }
@@ -97,4 +97,14 @@ dd { margin: 0; font: 700 3.2rem/1 var(--font-heading); font-variant-numeric: li
   .patterns p span { display: none }
   .count { top: -9px; padding: 0 5px; font-size: 0.7rem }
   svg { width: 30px }
+}
+
+/* On a phone that's held sideways, the bag is a strip. */
+@media (max-height: 500px) and (min-width: 640px) {
+  .patterns { margin-top: 6px }
+  .bag { --ball: 20px; display: flex; align-items: center; gap: 8px; width: 100%; margin: 0; padding: 3px 10px; border-radius: 14px; outline: none }
+  .bag::before, .bag::after { display: none }
+  .bag h2 { font-size: 0.85rem; white-space: nowrap }
+  .bag ul { display: flex; flex: 1; flex-wrap: wrap; justify-content: space-evenly; gap: 2px; margin: 0 }
+  .bag li { display: flex; align-items: center; font-size: 0.8rem }
 }

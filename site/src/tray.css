@@ -48,3 +48,16 @@
 
   .advice { min-height: 2.6rem; font-size: 0.9rem; line-height: 1.1 }
 }
+
+@media (max-height: 500px) and (min-width: 640px) {
+  .tray {
+    --ball: min(42px, 10cqw);
+    container-type: inline-size;
+    grid-area: main;
+    grid-template: "hand hand hand" 54px "draw undo lifeline" 50px "advice advice advice" minmax(0, 1fr) / 1fr auto 1fr;
+    gap: 6px;
+    margin-top: 4px;
+  }
+
+  .advice { font-size: 0.9rem; line-height: 1.1 }
+}
