@@ -52,9 +52,11 @@ view Rules() {
       <p>
         "A cable takes two loops side by side, or makes a plain stitch on a lone one. A ladder that reaches a cable undoes it, and runs on down both columns."
       </p>
-      <h3 class="lifeline">"Lifelines"</h3>
+      <h3>"Darning"</h3>
       <p>
-        "Spend a turn to thread the last finished row. That row and all below it are safe for good, but you'll draw {handful} fewer tokens."
+        "Pick a token, and then an outlined stitch that was that color before it dropped. It comes back for that token, and takes no turn. "
+        "One purple darns a whole cable, or a lone one's plain stitch. A ruined motif scores again once all its stitches are back, but a darn can drop again. "
+        "A knot can't be darned, and a lifeline seals the ladders below it for good."
       </p>
     </div>
     <div>
@@ -64,8 +66,15 @@ view Rules() {
         "The tags under the hem say what that would cost, so fill the costly loops before you draw. Point at a tag to see its ladder. "
         "A covered column's tag is dimmed, but a draw's snags can fill the row and carry on into the next, onto a column that was covered."
       </p>
+      <h3 class="lifeline">"Lifelines"</h3>
+      <p>
+        "Spend a turn to thread the last finished row. That row and all below it are safe for good, but you'll draw {handful} fewer tokens."
+      </p>
       <h3>"Keys"</h3>
-      <p><kbd>"1"</kbd>" to "<kbd>"9"</kbd>" knit in that column."</p>
+      <p>
+        <kbd>"1"</kbd>" to "<kbd>"9"</kbd>" knit in that column. "
+        <kbd>"Tab"</kbd>" reaches the stitches to darn."
+      </p>
       <shortcuts.Sheet commands={keys.listed}/>
     </div>
   </div>

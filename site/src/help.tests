@@ -14,3 +14,10 @@ test "the rules say that a draw's snags can reach a covered column" {
   tab.click("Rules")
   expect tab.has_text(css(".rules"), "can fill the row and carry on into the next")
 }
+
+test "the rules explain darning" {
+  tab = open_bag()
+  tab.click("Rules")
+  expect tab.has_text(css(".rules"), "Pick a token, and then an outlined stitch")
+  expect tab.has_text(css(".rules"), "a lifeline seals the ladders below it")
+}

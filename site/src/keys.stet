@@ -9,7 +9,7 @@ pub type Shortcut = draw | lifeline | undo | step(Int) | knit(Column)
 pub const listed: List<Command<Shortcut>> = [
   Command { id: :draw, label: "Draw", keys: "d" },
   Command { id: :lifeline, label: "Thread a lifeline", keys: "l" },
-  Command { id: :undo, label: "Undo a stitch", keys: "u" },
+  Command { id: :undo, label: "Undo a stitch or a darn", keys: "u" },
   Command { id: :step(-1), label: "Previous token", keys: "left" },
   Command { id: :step(1), label: "Next token", keys: "right" },
 ]
