@@ -30,7 +30,7 @@ pub data Fabric {
 pub const all_spots: List<Spot> =
   List.filled_by(rows * columns, i => Spot { row: i / columns, column: i % columns })
 
-proof fn every_spot_is_listed() {
+pub proof fn every_spot_is_listed() {
   claim every spot: Spot { all_spots.has(spot) }
 
   prove every spot: Spot { all_spots[spot.row * columns + spot.column] == spot }
@@ -252,7 +252,7 @@ pub fn Fabric.snag(edit self, snag: Spot) {
   // And a cable that a ladder crosses comes out whole.
   claim if (old self).at(snag) == :open and has_whole_cables(old self) { has_whole_cables(self) }
 
-  claim @lifelines == old @lifelines
+  claim @lifelines == old @lifelines and @darns == old @darns
 
   prove every line in 0..snag.row {
     every row in 0..=line {
@@ -273,7 +273,7 @@ fn Fabric.drop_stitches(edit self, ladder: Ladder) {
     }
   }
 
-  claim @lifelines == old @lifelines
+  claim @lifelines == old @lifelines and @darns == old @darns
 
   for i in 0..rows * columns {
     invariant every r in 0..rows {

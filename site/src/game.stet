@@ -2,8 +2,8 @@
 // lifelines.
 import ./bag { Token, count_snags, handful, width }
 import ./fabric {
-  Column, Fabric, Row, Spot, Stitch, all_spots, columns, has_whole_cables, is_finished,
-  is_last_finished, is_linked, is_open_loop, is_sealed, is_snagged, room, rows,
+  Column, Fabric, Row, Spot, Stitch, all_spots, columns, every_spot_is_listed, has_whole_cables,
+  is_finished, is_last_finished, is_linked, is_open_loop, is_sealed, is_snagged, room, rows,
 }
 import ./motifs { Part, Pattern }
 import ./sweater { Sweater, is_darned_with, restored, worth }
@@ -221,7 +221,9 @@ pub fn Game.play(edit self, move: Move) {
     }
   }
 
-  claim move is :darn(_, _) or @won_back == old @won_back
+  // No other move wins points back, or marks a stitch as darned.
+  claim move is :darn(_, _)
+    or (@won_back == old @won_back and @sweater.fabric.darns == before.fabric.darns)
 
   // A lifeline goes through the last finished row, and no move takes one out.
   claim every row: Row {
@@ -336,6 +338,11 @@ pub fn Game.mending(self, yarn: Pattern, spot: Spot) -> List<Part> {
 
 // The dropped stitches that could still be darned, whatever is in the hand.
 pub fn Game.open_to_darning(self) -> List<Part> {
+  claim every part: Part {
+    result.has(part) == (not @is_over() and @sweater.fabric.darnable(part.spot) == part.stitch)
+  }
+
+  proof every_spot_is_listed()
   if @is_over() { return [] }
   all_spots.filter_map(spot => Part { spot, stitch: try @sweater.fabric.darnable(spot) })
 }
@@ -373,16 +380,16 @@ fn Game.land_snag(edit self) {
 
 fn Game.knit(edit self, yarn: Pattern, column: Column) {
   @sweater.knit(placement(@sweater.fabric, yarn, column))
-  @spend(yarn)
+  spend(edit @hand, yarn)
 }
 
 fn Game.darn(edit self, yarn: Pattern, spot: Spot) {
   @won_back.push(@sweater.darn(@mending(yarn, spot)))
-  @spend(yarn)
+  spend(edit @hand, yarn)
 }
 
-fn Game.spend(edit self, yarn: Pattern) {
-  _ = @hand.remove(@hand.find(yarn) else panic("that yarn isn't in the hand"))
+fn spend(edit hand: List<Pattern>, yarn: Pattern) {
+  _ = hand.remove(hand.find(yarn) else panic("that yarn isn't in the hand"))
 }
 
 fn Game.thread_lifeline(edit self) {

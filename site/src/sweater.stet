@@ -113,6 +113,7 @@ pub fn Sweater.snag(edit self, column: Column) {
   }
 
   claim @motifs == old @motifs and @fabric.lifelines == old @fabric.lifelines
+  claim @fabric.darns == old @fabric.darns
   claim room(@fabric) >= room(old @fabric) - 1
 
   spot = @fabric.top_of(column) else return
@@ -138,7 +139,7 @@ pub fn Sweater.knit(edit self, parts: [Part]) {
     @fabric.at(spot) == (old @fabric).at(spot) or any part in parts { part.spot == spot }
   }
 
-  claim @fabric.lifelines == old @fabric.lifelines
+  claim @fabric.lifelines == old @fabric.lifelines and @fabric.darns == old @fabric.darns
   claim room(@fabric) == room(old @fabric) - parts.size
   claim every row: Row {
     if is_finished(old @fabric, row) { is_finished(@fabric, row) }
@@ -194,9 +195,18 @@ pub fn Sweater.darn(edit self, parts: [Part]) -> Int {
   claim @score() >= old @score()
 
   score_before = @score()
-  for Part { spot, stitch } in parts {
-    @fabric.cells[spot.row][spot.column] = :knit(stitch)
-    @fabric.darns[spot.row][spot.column] = true
+  for done, part in parts {
+    invariant is_darned_with(old @fabric, parts[..done], @fabric)
+
+    @fabric.cells[part.spot.row][part.spot.column] = :knit(part.stitch)
+    @fabric.darns[part.spot.row][part.spot.column] = true
+  }
+
+  prove every spot: Spot { (@fabric.at(spot) == :open) == ((old @fabric).at(spot) == :open) }
+
+  // No motif is harmed, so the total rises by just the ones that are whole again.
+  prove every motif in @motifs {
+    if survives(motif, old @fabric) { survives(motif, @fabric) }
   }
 
   won_back = @motifs.sum(motif => motif.score(@fabric)) - score_before

@@ -14,9 +14,13 @@ import ./wool { Pen, placed }
 // darn keeps most of its color, and rungs that are open to darning have all of theirs.
 // There's a color for each of `all_spots`.
 pub fn shades(sweater: Sweater, is_finished: Bool) -> List<Color> {
-  possible: List<Motif> = if is_finished { [] } else {
-    hints.started(sweater) + sweater.motifs.filter(motif => hints.is_possible(motif, sweater.fabric))
+  possible: List<Motif> = if is_finished {
+    []
+  } else {
+    hints.started(sweater)
+      + sweater.motifs.filter(motif => hints.is_possible(motif, sweater.fabric))
   }
+
   all_spots.map(spot => match sweater.fabric.darnable(spot) {
     some(stitch) if not is_finished => dye(stitch)
     else => shade(sweater, possible, spot)
@@ -31,7 +35,10 @@ fn shade(sweater: Sweater, possible: [Motif], spot: Spot) -> Color {
   }
 
   :knit(stitch) = sweater.fabric.at(spot) else return oatmeal
-  heather(stitch, if is_possible { 0.8 } else if sweater.fabric.is_darned(spot) { 0.6 } else { 0.17 })
+  heather(
+    stitch,
+    if is_possible { 0.8 } else if sweater.fabric.is_darned(spot) { 0.6 } else { 0.17 },
+  )
 }
 
 fn heather(stitch: Stitch, strength: F64) -> Color { oatmeal.mixed(dye(stitch), strength) }
