@@ -47,6 +47,10 @@ pub type Game {
   claim every row: Row {
     if @sweater.fabric.lifelines[row] { is_finished(@sweater.fabric, row) }
   }
+  // So is a dropped stitch.
+  claim every spot: Spot {
+    if @sweater.fabric.at(spot) is :dropped(_) { is_finished(@sweater.fabric, spot.row) }
+  }
   // No move ever leaves half a cable.
   claim has_whole_cables(@sweater.fabric)
   // Every scar is still on the sweater.
@@ -125,6 +129,12 @@ pub proof fn is_safe_past_snags(game: Game, move: Move) {
   require is_past_snags(game)
   claim is_past_snags(game.after(move))
   claim game.after(move).sweater.score() >= game.sweater.score()
+}
+
+// The page counts on this when it says how many stitches a lifeline would seal.
+pub proof fn lifeline_seals_every_ladder(game: Game) {
+  require game.allows(:lifeline)
+  claim every spot: Spot { game.after(:lifeline).sweater.fabric.darnable(spot) is none }
 }
 
 // Whether the next draw's snags could fill the working row, and carry on into the one above.
