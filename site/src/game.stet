@@ -255,6 +255,15 @@ pub fn Game.play(edit self, move: Move) {
     }
   }
 
+  // On or under a lifeline, there's nothing to knit and nothing to darn.
+  prove every line: Row {
+    every spot: Spot {
+      if @sweater.fabric.lifelines[line] and spot.row <= line {
+        @sweater.fabric.at(spot) != :open and is_sealed(@sweater.fabric, spot)
+      }
+    }
+  }
+
   if not @allows(move) { return }
   match move {
     :draw => @draw()
@@ -399,6 +408,8 @@ fn Game.darn(edit self, yarn: Pattern, spot: Spot) {
 }
 
 fn spend(edit hand: List<Pattern>, yarn: Pattern) {
+  claim is_permutation(hand + [yarn], old hand)
+
   _ = hand.remove(hand.find(yarn) else panic("that yarn isn't in the hand"))
 }
 

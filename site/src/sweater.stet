@@ -202,7 +202,9 @@ pub fn Sweater.darn(edit self, parts: [Part]) -> Int {
     @fabric.darns[part.spot.row][part.spot.column] = true
   }
 
-  prove every spot: Spot { (@fabric.at(spot) == :open) == ((old @fabric).at(spot) == :open) }
+  prove every spot: Spot {
+    (@fabric.at(spot) == :open) == ((old @fabric).at(spot) == :open)
+  }
 
   // No motif is harmed, so the total rises by just the ones that are whole again.
   prove every motif in @motifs {
