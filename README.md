@@ -26,13 +26,14 @@ ruined motif scores again once all its stitches are back. A lifeline seals the l
 
 The keys are D to draw, L for a lifeline, ← and → to pick a token, 1 to 9 to knit and U to undo a
 stitch or a darn. Tab reaches the stitches that can be darned.
+
 The browser keeps your game and your six best sweaters. A bag's number settles all its luck,
 so you can send a friend the same bag, and there's one for each day.
 
 ## Rules and limits that the brief leaves out
 
 - A cable links its two columns. A ladder that reaches either half undoes both, and runs on below both.
-- A lifeline saves its own row too. A ladder also ends at an older scar.
+- A lifeline saves its own row too. A ladder also ends at a knot, or at a stitch that's still dropped.
 - A snag lands on a random open loop.
 - A stitch counts in one motif only. If it would finish two, the lower and then the leftmost one scores.
 - A ruined motif keeps its surviving stitches, so a new motif that uses one of them doesn't count.
@@ -54,6 +55,7 @@ so you can send a friend the same bag, and there's one for each day.
   takes no scar off its count.
 - While a dropped stitch is open to darning, its rungs have its color and symbol, whatever is in the hand, and a
   screen reader hears "dropped green". A cable's have ∞, and a plain stitch's are oatmeal with no symbol.
+  If a motif's button is in the way, the symbol is beside it.
 - Colored loops, fading and a stitch's preview treat a motif as possible while its dropped stitches are open to
   darning. So a ruined motif that could be won back fades only as far as one that's under way. Of two overlapping
   motifs that are equally far along, the loops wait for the one that needs fewer darns.
@@ -63,7 +65,7 @@ so you can send a friend the same bag, and there's one for each day.
   green". It keeps its color even if it's in no motif, fading no further than a ruined motif does.
 - A stitch or a darn can be undone until the next turn is spent or the game ends. Nothing else can.
 - The game ends when the turns and the hand are used up. What's left is filled with plain stitches.
-- A screen reader hears every stitch, scar, lifeline and counted motif, on the board and in the drawer. A
+- A screen reader hears every stitch, scar, darn, lifeline and counted motif, on the board and in the drawer. A
   finished sweater's filling is "plain".
 - "Mark colors with symbols" puts ♥ on red, ★ on gold, ▲ on green and v on blue: on the stitches, on the
   open loops that wait for them, in the drawer and in the saved picture. A cable's loops have ∞, and a
@@ -72,7 +74,8 @@ so you can send a friend the same bag, and there's one for each day.
   saved. It says "Kept" only if a reload would find it there. A tie for sixth goes to the older sweater.
   Casting on doesn't ask about a finished sweater, and one that's pushed out of the drawer gets no notice.
 - A double click on a column or on an outlined stitch spends one token.
-- On a phone that's held sideways, the sweater's front is beside the hand and the buttons, and nothing scrolls.
+- On a phone that's held sideways, the sweater's front is beside the hand and the buttons, and a turn needs no
+  scrolling. That's any window at least 640 wide and at most 500 high.
 - Tabs share one game. A tab that has missed another's save drops its own move and follows that game. If
   its own last save had failed, it plays on unsaved until it's reloaded.
 - Saves are in the browser's local storage, so a browser that's killed may lose the last minute of play.
@@ -88,14 +91,19 @@ covers what the page shows or saves.
   It leaves the hand alone, and its scar has the right place, stitches and points. Which of the open loops
   a snag picks is only tested.
 - **A motif scores only while all its stitches survive.** The score is the points of the surviving
-  motifs. Only a finished motif is counted, none is forgotten, and knitting can't mend a ruined one.
+  motifs. Only a finished motif is counted, none is forgotten, and only a darn can mend a ruined one.
   No stitch counts in two, and no whole motif is ever overlooked unless it shares a stitch with one
   that's counted. The motifs' shapes and points, where they fit, and which wins a tie are only tested.
 - **A column's risk is exactly what the score falls by when a snag lands there.** No other move lowers
-  the score. A snag never raises it or takes it below zero, and the scars account for every lost point.
+  the score. A snag never raises it or takes it below zero.
+- **The score is the points knitted, less those lost to snags, plus those darned back.** A darn wins back
+  just the points of the ruined motifs that it makes whole. That the label prints these three is only tested.
+- **A darn brings back only what a snag dropped in that place, for one token of its color,** and never changes
+  anything on or under a lifeline. It brings back the stitch that was picked, or both halves of its cable, and
+  marks those as darned. It takes no turn, fills no loop and leaves every scar on the count.
 - A lifeline goes through the last finished row, and stays. It takes a turn, as a draw does, and brings
-  no tokens. The total of the points that some snag could reach is proved right. "Secures N points" is
-  the fall in that total, and taking the difference is only tested.
+  no tokens. It leaves no stitch open to darning. The total of the points that some snag could reach is
+  proved right. "Secures N points" is the fall in that total, and taking the difference is only tested.
 - Once no snag is left to draw or to land, no move can lower the score, so a lifeline would protect nothing.
   That the page says "No snags left" just then is only tested.
 - When the rule for warning on a dimmed tag gives no warning, the next draw has no more snags than the row has
@@ -105,31 +113,37 @@ covers what the page shows or saves.
 - A draw takes the bag's next five tokens. Their yarn joins what's in the hand, and none is lost.
 - A drawn snag has to land before anything else, and leaves a scar. Otherwise a draw is allowed just
   when there's a turn left and at most three tokens in hand, a stitch when you hold its token and its
-  loop is open, and a lifeline when there's a turn left and the last finished row has none. A refused
-  move changes nothing, and a finished game refuses them all. Undoing isn't a move, and is only tested.
+  loop is open, a darn when you hold the dropped stitch's color and it's above every lifeline, and a
+  lifeline when there's a turn left and the last finished row has none. A refused move changes nothing,
+  and a finished game refuses them all. Undoing isn't a move, and is only tested.
 - There are never more than 16 turns. The bag lasts for all of them and fits on the sweater, no move
   panics, and a game that isn't over always has a move.
 
 ## What's only tested
 
 - Whole games, both random and well played, are compared at every move with a separate, plain model
-  (model.tests), which finds its own motifs, ladders and risks. They always end.
+  (model.tests), which finds its own motifs, ladders, risks and darns. They always end.
 - A snag raises no column's risk, so a draw's later snags never cost more than the tags said before it.
 - The bag's colors and odds, that snags favor no loop, and the hints.
-- Three whole games are played on the page. Before each move, the score, all nine tags, the lifeline's
-  worth and the cards' counts are compared with the model. So is each column's ladder, on a tall sweater.
+- Four whole games are played on the page, one of them with darns. Before each move, the score, all nine
+  tags, the lifeline's worth and the cards' counts are compared with the model. So is each column's ladder,
+  on a tall sweater.
 - **The finished sweater displays every motif and every scar.** A pixel is read from each stitch, scar,
   lifeline and motif's button: on the canvas for three bags, and in the drawer and the saved picture for one.
+  Two sweaters with darns are read in all three places.
+- What the page says that a darn would earn and a lifeline would seal, and the label's points, are compared with
+  the model in generated games. The outlines and the rungs' colors are read from the canvas in a few positions.
+- Bag 8, as it was saved before there was darning, has the same score, label, description and stitches.
 - The lettering on a canvas: each button's points on the board, in the drawer and in the saved picture, the
   caption, the colors' symbols and the points that float up. It all goes through the port `Lettering`,
   which these tests fake. With the real one, tests only see that a symbol and the caption leave ink.
-- A sweater's description has just the model's stitches, scars, lifelines and motifs, at every move of
+- A sweater's description has just the model's stitches, scars, darns, lifelines and motifs, at every move of
   generated games, and on each canvas whose finished sweater is read.
 - The label says "Kept" just when the sweater is in storage, whether the drawer is full, damaged, erased,
   changed by another tab or unable to save.
-- Only a stitch can be undone, and not past a turn, a snag or the end of the game.
+- Only a stitch or a darn can be undone, and not past a turn, a snag or the end of the game.
 - The rest of the page: the cards' charts, the bag, the label, the drawer's order, reloads, two tabs,
-  frozen tabs, full or damaged storage, the keyboard, double clicks, touch and a phone's screen.
+  frozen tabs, full or damaged storage, the keyboard, double clicks, touch and a phone's screen, held either way.
 - Nothing sounds if sound is off, or before the browser allows it. These tests use a fake speaker.
 
 A saved game is checked as it's loaded. One that can't be read gives a new game, and replaying skips
@@ -149,7 +163,7 @@ It's all in site/src.
 | The rest of the page | app, tray, tokens, risks, panels, label, drawer, casting_on, help, keys, words, sound, speaker |
 
 A game is saved as its bag's number and its moves, so a change to the bag or the rules changes saved
-sweaters too.
+sweaters too. A version from before darning can't read a game or a drawer that has a darn in it.
 
 The page uses Stet's look, icons, dialog, menus, toasts, tooltips and shortcuts. It leaves out
 extra/data_table, since the drawer is a gallery of six pictures, with no columns to sort or filter.
