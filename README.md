@@ -24,6 +24,10 @@ You can **darn** a ladder with spare yarn. Pick a token, and then an outlined st
 before it dropped. The token is spent and the stitch comes back, with no turn taken and no loop filled. A
 ruined motif scores again once all its stitches are back. A lifeline seals the ladders below it for good.
 
+A sweater with a whole heart, star, rope, fir and gull is a **sampler**, and scores 20 more for as long as it
+is one. A ruined motif doesn't count toward it, and a second set earns no second bonus. A line by the score
+counts the kinds that you have.
+
 The keys are D to draw, L for a lifeline, ← and → to pick a token, 1 to 9 to knit and U to undo a
 stitch or a darn. Tab reaches the stitches that can be darned.
 
@@ -63,6 +67,14 @@ so you can send a friend the same bag, and there's one for each day.
   can be threaded says how many dropped stitches it would seal, if any. A cable counts as two.
 - A darned stitch has a contrasting thread woven over it in every picture, and a screen reader hears "darned
   green". It keeps its color even if it's in no motif, fading no further than a ruined motif does.
+- A snag that ruins the last whole motif of a kind takes a sampler's bonus too. The tags, a ladder's preview and
+  the snag's news all count it. So a snag that ruins a spare motif can raise another column's tag by 20.
+- "Secures N points" counts the bonus if a single snag could take it now, and none could with the lifeline in.
+- A stitch or a darn that makes a sampler says so after its own news, even if the sweater has been one before.
+  A motif's card, its button and the points that float up from it leave the bonus out.
+- On the label, the bonus counts as knitted each time that it's earned, even by a darn, and as lost each time that
+  a snag takes it. It's never among the points darned back. A sampler's line of motifs ends " · sampler".
+- A game or a sweater that was saved before there was a bonus is scored with it, and the drawer's order follows.
 - A stitch or a darn can be undone until the next turn is spent or the game ends. Nothing else can.
 - The game ends when the turns and the hand are used up. What's left is filled with plain stitches.
 - A screen reader hears every stitch, scar, darn, lifeline and counted motif, on the board and in the drawer. A
