@@ -4,7 +4,7 @@ import ./steps { make, model_played, open_bag, open_played }
 import ./viewing { expect_finished_on_canvas }
 
 test "a full drawer gives up its worst sweater" {
-  // These score 77, 105, 83 and 89.
+  // These score 97, 125, 103 and 109.
   var records = List<Record>()
   for seed in [u32(15), 8, 28, 20] {
     keep_best(edit records, Record { seed, moves: play_bag(seed, 70).1 }, 3)
@@ -24,7 +24,7 @@ test "a sweater goes in the drawer when it's finished, and only once" with test_
   wait(3s)
   tab.click("Knit another")
   tab.click("Your best sweaters")
-  expect tab.texts(css(".drawer li")) == ["Sunday best: 105 points Bag 8"]
+  expect tab.texts(css(".drawer li")) == ["Sunday best: 125 points Bag 8"]
   box = tab.bounding_box(css(".drawer canvas"))
   heart = tab.color_at(css(".drawer canvas"), box.width * 0.485, box.height * 0.38)
   expect heart.r > heart.g + 90

@@ -33,6 +33,8 @@ pub type Game {
   pub readonly scars: List<Scar> = [],
   // For each darn, the points of the ruined motifs that it made whole again.
   pub readonly won_back: List<Int> = [],
+  // The points earned by making a sampler, including any that a snag has taken since.
+  pub readonly bonus_earned: Int = 0,
 }
   // Nobody gets more yarn than the ball holds.
   claim 0 <= @turns_left <= turns
@@ -42,7 +44,7 @@ pub type Game {
     <= room(@sweater.fabric)
   // The score is what was knitted, less what the scars lost, plus what was darned back.
   claim @sweater.score()
-    == worth(@sweater.motifs) - @scars.sum(scar => scar.points) + @won_back.sum()
+    == worth(@sweater.motifs) + @bonus_earned - @scars.sum(scar => scar.points) + @won_back.sum()
   // A lifeline is only ever in a finished row.
   claim every row: Row {
     if @sweater.fabric.lifelines[row] { is_finished(@sweater.fabric, row) }
@@ -235,6 +237,11 @@ pub fn Game.play(edit self, move: Move) {
   claim move is :darn(_, _)
     or (@won_back == old @won_back and @sweater.fabric.darns == before.fabric.darns)
 
+  // The bonus is earned by just the moves that make a sampler, and only a snag can undo one.
+  claim @bonus_earned - old @bonus_earned
+    == if @sweater.is_sampler() and not before.is_sampler() { 20 } else { 0 }
+  claim if before.is_sampler() and move != :land_snag { @sweater.is_sampler() }
+
   // A lifeline goes through the last finished row, and no move takes one out.
   claim every row: Row {
     @sweater.fabric.lifelines[row]
@@ -398,12 +405,16 @@ fn Game.land_snag(edit self) {
 }
 
 fn Game.knit(edit self, yarn: Pattern, column: Column) {
+  bonus_before = @sweater.bonus()
   @sweater.knit(placement(@sweater.fabric, yarn, column))
+  @bonus_earned += @sweater.bonus() - bonus_before
   spend(edit @hand, yarn)
 }
 
 fn Game.darn(edit self, yarn: Pattern, spot: Spot) {
+  bonus_before = @sweater.bonus()
   @won_back.push(@sweater.darn(@mending(yarn, spot)))
+  @bonus_earned += @sweater.bonus() - bonus_before
   spend(edit @hand, yarn)
 }
 

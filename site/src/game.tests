@@ -3,7 +3,10 @@ import ./knitter { play_bag }
 import ./model { Figure, Model, Place, count_dropped }
 import ./motifs { Motif }
 import ./record { Record }
-import ./scripts { dropped_cables, go_on, ruined_fir, ruined_rope, uncounted_fir }
+import ./scripts {
+  all_but_a_ruined_fir, dropped_cables, four_kinds, go_on, lost_sampler, lost_sampler_with_blues,
+  ruined_fir, ruined_rope, safe_sampler, three_kinds, uncounted_fir,
+}
 import ./sketches { fabric_of, sketch }
 
 // A game whose tokens come out in this order, and then are all firs.
@@ -103,9 +106,29 @@ test "the last token ends the game, even if it darns" {
   expect not game.is_over() and game.after(:darn(:fir, spot)).is_over()
 }
 
+test "the fifth kind earns the bonus, and a second rope earns only its own points" {
+  expect [four_kinds(), go_on(four_kinds(), "gold 6")].map(score_of) == [53, 91]
+  expect [safe_sampler(), go_on(safe_sampler(), "purple 7")].map(score_of) == [91, 103]
+}
+
+test "a ruined motif doesn't count toward a sampler until it's darned back" {
+  darned = go_on(all_but_a_ruined_fir(), "darn green 1 1")
+  records = [three_kinds(), go_on(three_kinds(), "draw"), all_but_a_ruined_fir(), darned]
+  expect records.map(score_of) == [40, 30, 61, 91]
+  expect records.map(record => record.replay().sweater.whole_kinds()) == [3, 2, 4, 5]
+  expect (darned.replay().won_back, darned.replay().bonus_earned) == ([10], 20)
+}
+
+test "a snag takes the bonus with the last motif of a kind, and a darn or a new motif earns it again" {
+  expect lost_sampler().replay().scars.last()?.points == 26 and score_of(lost_sampler()) == 65
+  for script in ["darn blue 2 6", "blue 8; red 9; blue 7 9"] {
+    expect score_of(go_on(lost_sampler_with_blues(), script)) == 91
+  }
+}
+
 // Makes a move in both, and expects the same sweater, score and previews.
 fn play_both(edit game: Game, edit model: Model, move: Move) {
-  before = copy game
+  (before, model_before) = (copy game, copy model)
   game.play(move)
   model.play(move)
   sweater = game.sweater
@@ -115,6 +138,7 @@ fn play_both(edit game: Game, edit model: Model, move: Move) {
   expect List.filled_by(9, column => sweater.risk(column)) == model.risks()
   expect game.scars.sum(scar => scar.points) == model.lost
   expect game.won_back.sum() == model.darned_back
+  expect game.bonus_earned == 20 * model.samplers_made
   for yarn in Pattern.all {
     is_usable = game.hand.has(yarn) and model.rolls.is_empty()
     expect all_spots.filter(spot => game.allows(:darn(yarn, spot)))
@@ -129,8 +153,12 @@ fn play_both(edit game: Game, edit model: Model, move: Move) {
     expect before.sweater.fabric.at(spot) == :open and sweater.fabric.at(spot) == :knot
     expect before.sweater.score() - sweater.score() == before.sweater.risk(spot.column)
 
-    // A draw's second snag never costs more than its tag said before the draw.
-    for column in 0..9 { expect sweater.risk(column) <= before.sweater.risk(column) }
+    // Apart from the bonus, a draw's second snag never costs more than its tag said before the
+    // draw.
+    for column in 0..9 {
+      expect sweater.risk(column) - model.bonus_risk(column)
+        <= before.sweater.risk(column) - model_before.bonus_risk(column)
+    }
 
     stitches = count_dropped(sweater.fabric) - count_dropped(before.sweater.fabric)
     expect game.scars
@@ -167,7 +195,7 @@ test "any game ends, with each snag as previewed and five tokens unused for each
   }
 
   expect game.bag.size == 5 * game.sweater.fabric.lifelines.count(is_threaded => is_threaded)
-  knitted = game.sweater.motifs.sum(motif => Int(motif.pattern.points))
+  knitted = game.sweater.motifs.sum(motif => Int(motif.pattern.points)) + game.bonus_earned
   expect game.sweater.score() == knitted - game.scars.sum(scar => scar.points) + game.won_back.sum()
 }
 
@@ -179,6 +207,15 @@ test "a well-played game agrees with the plain model at every move" (
 ) {
   var game = Game(bag.shuffled(seed)), model = Model { bag: bag.shuffled(seed) }
   for move in play_bag(seed, nerve, darns: darns).1 { play_both(edit game, edit model, move) }
+}
+
+// Bag 71's sampler is lost and darned back three times, and bag 160's is lost for good. In bag 292,
+// a snag ruins a spare motif, which raises another column's risk.
+test "a game in which snags reach a sampler agrees with the plain model at every move" {
+  seed = each(71, 160, 292)
+  var game = Game(bag.shuffled(seed)), model = Model { bag: bag.shuffled(seed) }
+  for move in play_bag(seed, 70, darns: true).1 { play_both(edit game, edit model, move) }
+  expect model.samplers_made > 0
 }
 
 test "a few lifelines beat both none and one on every row" {

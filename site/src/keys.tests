@@ -48,7 +48,7 @@ test "a stitch can be undone after the last turn, but not once it has ended the 
 
   (_, moves) = play_bag(8, 70)
   for move in moves[moves.size - 2..] { make(tab, move) }
-  expect tab.is_visible("Sunday best: 105 points")
+  expect tab.is_visible("Sunday best: 125 points")
   expect_ignored(tab, "u d l 3")
   tab.reload()
   expect_ignored(tab, "u")

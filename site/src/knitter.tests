@@ -55,7 +55,14 @@ fn choose(game: Game, nerve: Int) -> Move {
   }
 }
 
-fn total_risk(game: Game) -> Int { List.filled_by(9, column => game.sweater.risk(column)).sum() }
+// This knitter weighs only the motifs, and so plays as it did before there was a bonus.
+fn total_risk(game: Game) -> Int {
+  fabric = game.sweater.fabric
+  ladders = List.filled_by(9, column => fabric.top_of(column).map(top => fabric.ladder(top)))
+  game.sweater.motifs.sum(motif => {
+    motif.score(fabric) * ladders.count(it => it is some(ladder) and motif.is_crossed_by(ladder))
+  })
+}
 
 // What a stitch adds to one motif, less what it spoils in another.
 fn worth(sweater: Sweater, started: [Motif], yarn: Pattern, spot: Spot) -> F64 {

@@ -32,8 +32,8 @@ test "the last stitch casts off a sweater that shows every motif and every scar"
     "  ogoyyyo", "oogggoypp", "ooo*opppp", "ppo*oppoo", "ppo oo***",
   ]
   expect tab.texts(css(".care-label :is(h2, p)")) == [
-    "Sunday best: 105 points",
-    "117 points knitted, and 12 lost to snags",
+    "Sunday best: 125 points",
+    "137 points knitted, and 12 lost to snags",
     "8 whole motifs · 7 scars · 1 lifeline",
     "Kept in your drawer.",
   ]
@@ -75,7 +75,7 @@ test "a finished sweater can be saved as a picture, or sent as a dare" {
 
   tab.click("Dare a friend")
   dare = tab.copied() else panic("nothing was copied")
-  expect dare.starts_with("I knitted 105 points") and dare.ends_with("/?bag=8")
+  expect dare.starts_with("I knitted 125 points") and dare.ends_with("/?bag=8")
 }
 
 test "every darn shows on the board, in the drawer and in the saved picture" {

@@ -15,6 +15,7 @@ pub data Model {
   figures: List<Figure> = [],
   lost: Int = 0,
   darned_back: Int = 0,
+  samplers_made: Int = 0,
 }
 
 const book: List<Figure> = [
@@ -45,6 +46,7 @@ table single_stitch(yarn: Pattern) -> Stitch {
 }
 
 pub fn Model.play(edit self, move: Move) {
+  was_sampler = @is_sampler()
   match move {
     :draw => for _ in 0..5 {
       if @bag.pop() is some(:snag(roll)) { @rolls.push(roll) }
@@ -60,6 +62,8 @@ pub fn Model.play(edit self, move: Move) {
     :lifeline => @fabric.lifelines[@needle() - 1] = true
     :darn(_, spot) => @darn(spot.row, spot.column)
   }
+
+  if @is_sampler() and not was_sampler { @samplers_made += 1 }
 }
 
 fn Model.height(self, column: Int) -> Int { @fabric.cells.count(row => row[column] != :open) }
@@ -164,9 +168,18 @@ fn pull(edit fabric: Fabric, row: Int, column: Int) {
   if stitch == :cable_right { pull(edit fabric, row, column - 1) }
 }
 
-pub fn Model.score(self) -> Int {
-  @figures.sum(figure => if @is_whole(figure) { figure.points } else { 0 })
+pub fn Model.kinds(self) -> Int {
+  Set.of(@figures.filter(figure => @is_whole(figure)).map(figure => figure.pattern)).size
 }
+
+pub fn Model.is_sampler(self) -> Bool { @kinds() == 5 }
+
+pub fn Model.score(self) -> Int {
+  points = @figures.sum(figure => if @is_whole(figure) { figure.points } else { 0 })
+  if @is_sampler() { points + 20 } else { points }
+}
+
+pub fn Model.knitted(self) -> Int { @figures.sum(figure => figure.points) + 20 * @samplers_made }
 
 pub fn Model.risks(self) -> List<Int> {
   List.filled_by(9, column => @score() - @snagged(column).score())
@@ -178,9 +191,16 @@ pub fn Model.has_snags_to_come(self) -> Bool { @bag.any(token => token is :snag(
 pub fn Model.secured(self) -> Int {
   var threaded = copy self
   threaded.play(:lifeline)
-  @figures
+  points = @figures
     .filter(figure => @can_lose(figure) and not threaded.can_lose(figure))
     .sum(figure => figure.points)
+  if @can_lose_bonus() and not threaded.can_lose_bonus() { points + 20 } else { points }
+}
+
+fn Model.can_lose_bonus(self) -> Bool { List.filled_by(9, column => @bonus_risk(column)).has(20) }
+
+pub fn Model.bonus_risk(self, column: Int) -> Int {
+  if @is_sampler() and not @snagged(column).is_sampler() { 20 } else { 0 }
 }
 
 fn Model.can_lose(self, figure: Figure) -> Bool {

@@ -56,7 +56,7 @@ test "a game is saved as it always was" {
   expect json.encode(Record { seed: 8, moves: play_bag(8, 70).1 }) == old_save
 }
 
-test "an old save has the same score, label, picture and description" with test_tabs {
+test "an old sampler gets the bonus, and has the same picture and description" with test_tabs {
   set_time_limit(120s)
   tab = open_blank_tab()
   tab.store(:local, "dropped-stitch.game", old_save)
@@ -65,14 +65,14 @@ test "an old save has the same score, label, picture and description" with test_
   tab.set_frame_rate(4)
   wait(3s)
   expect tab.texts(css(".care-label :is(h2, p)")) == [
-    "Sunday best: 105 points",
-    "117 points knitted, and 12 lost to snags",
+    "Sunday best: 125 points",
+    "137 points knitted, and 12 lost to snags",
     "8 whole motifs · 7 scars · 1 lifeline",
     "Kept in your drawer.",
   ]
   expect tab.name_of(css("#sweater")) == "{old_description.join(". ")}."
   expect_finished_on_canvas(tab, "#sweater", model_played(8, 0))
   tab.click("Your best sweaters")
-  expect tab.texts(css(".drawer li")) == ["Sunday best: 105 points Bag 8"]
+  expect tab.texts(css(".drawer li")) == ["Sunday best: 125 points Bag 8"]
   expect_finished_on_canvas(tab, ".drawer canvas", model_played(8, 0))
 }

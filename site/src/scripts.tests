@@ -49,10 +49,53 @@ pub fn dropped_cables() -> Record {
   ])
 }
 
-// Darns the ruined fir. Then it knits the hand's first token in the leftmost open loop, and draws
-// when the hand is empty, until the game is over.
-pub fn finished_with_a_darn() -> Record {
-  var record = go_on(ruined_fir(), "darn green 1 3")
+// There's a whole motif of every kind but the star, which needs a gold in column 6.
+pub fn four_kinds() -> Record {
+  play_script(546, [
+    "draw; green 5; red 2 8",
+    "draw; green 3; blue 6; gold 7; red 9",
+    "draw; green 4; red 1; green 4; blue 5; gold 6; red 3 1 2",
+    "draw; blue 7; purple 8; red 3 1; gold 6",
+    "draw; gold 5 7; red 2; blue 4",
+    "draw; purple 8",
+  ])
+}
+
+// A sampler that's under a lifeline, where a purple in column 7 would make a second rope.
+pub fn safe_sampler() -> Record {
+  go_on(
+    four_kinds(),
+    "gold 6; red 1; gold 2; green 3; blue 4; draw; red 5; purple 7; gold 9; lifeline",
+  )
+}
+
+// There are three kinds, and the next draw's snag ruins the fir.
+pub fn three_kinds() -> Record {
+  play_script(415, [
+    "draw; blue 7 6; green 2; gold 8",
+    "draw; green 3; purple 4",
+    "draw; green 1; blue 6; gold 9 7 8; red 3",
+    "draw; purple 5; green 2; blue 1; gold 8; red 2 3 4",
+  ])
+}
+
+// All five kinds have been knitted, but the fir is ruined.
+pub fn all_but_a_ruined_fir() -> Record {
+  go_on(three_kinds(), "draw; blue 7; red 6; draw; blue 5; red 9 4 2")
+}
+
+// A darn makes a sampler, and then a snag ruins its only gull.
+pub fn lost_sampler() -> Record { go_on(all_but_a_ruined_fir(), "darn green 1 1; draw") }
+
+// Four blues are in the hand, for darning the ruined gull or knitting another.
+pub fn lost_sampler_with_blues() -> Record { go_on(lost_sampler(), "red 1 3; green 5 7; draw") }
+
+pub fn finished_with_a_darn() -> Record { finish(go_on(ruined_fir(), "darn green 1 3")) }
+
+// Knits the hand's first token in the leftmost open loop, and draws when the hand is empty, until
+// the game is over.
+pub fn finish(from: Record) -> Record {
+  var record = copy from
   var game = record.replay()
   while not game.is_over() {
     move: Move = match game.hand.first() {

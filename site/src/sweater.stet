@@ -6,6 +6,9 @@ import ./fabric {
 }
 import ./motifs { Motif, Part, Pattern, all_motifs, survives }
 
+// What a sampler scores on top of its motifs.
+pub const sampler_bonus = 20
+
 // A motif that's been ruined stays in the list, so that the sweater can show what was lost.
 pub type Sweater { pub readonly fabric: Fabric, pub readonly motifs: List<Motif> }
   // No stitch is ever counted in two motifs.
@@ -26,12 +29,34 @@ pub type Sweater { pub readonly fabric: Fabric, pub readonly motifs: List<Motif>
 pub fn Sweater.new() -> Sweater { Sweater { fabric: Fabric {}, motifs: [] } }
 
 pub fn Sweater.score(self) -> Int {
-  // The score is the points of the motifs that survive, and nothing else.
+  // The score is the points of the motifs that survive, one bonus for a sampler, and nothing else.
   claim result
     == @motifs.sum(motif => if survives(motif, @fabric) { Int(motif.pattern.points) } else { 0 })
+      + (if has_every_kind(@motifs, @fabric) { 20 } else { 0 })
 
-  @motifs.sum(motif => motif.score(@fabric))
+  @motif_points() + @bonus()
 }
+
+pub fn Sweater.motif_points(self) -> Int { @motifs.sum(motif => motif.score(@fabric)) }
+
+pub fn Sweater.bonus(self) -> Int {
+  if @is_sampler() { sampler_bonus } else { 0 }
+}
+
+pub fn Sweater.is_sampler(self) -> Bool {
+  claim result == has_every_kind(@motifs, @fabric)
+
+  @whole_kinds() == Pattern.all.size
+}
+
+spec fn has_every_kind(motifs: [Motif], fabric: Fabric) -> Bool {
+  every pattern: Pattern {
+    any motif in motifs { motif.pattern == pattern and survives(motif, fabric) }
+  }
+}
+
+// How many of the patterns have a whole motif.
+pub fn Sweater.whole_kinds(self) -> Int { Pattern.all.count(pattern => @count_whole(pattern) > 0) }
 
 // What these motifs would score if none were ruined.
 pub spec fn worth(motifs: [Motif]) -> Int { motifs.sum(motif => Int(motif.pattern.points)) }
@@ -43,7 +68,16 @@ pub fn Sweater.count_whole(self, pattern: Pattern) -> Int {
 // The points that a snag would cost if it were the next thing in this column.
 pub fn Sweater.risk(self, column: Column) -> Int {
   ladder = @fabric.ladder(@fabric.top_of(column) else return 0)
-  @motifs.sum(motif => loss(motif, @fabric, ladder))
+  @motifs.sum(motif => loss(motif, @fabric, ladder)) + @bonus_loss(ladder)
+}
+
+// A ladder takes the bonus unless it spares a whole motif of every kind.
+fn Sweater.bonus_loss(self, ladder: Ladder) -> Int {
+  is_spared = Pattern.all.all(pattern => @motifs.any(motif => {
+    motif.pattern == pattern and motif.is_whole(@fabric) and not motif.is_crossed_by(ladder)
+  }))
+
+  if is_spared { 0 } else { @bonus() }
 }
 
 fn loss(motif: Motif, fabric: Fabric, ladder: Ladder) -> Int {
@@ -58,10 +92,24 @@ spec fn is_in_reach(motif: Motif, fabric: Fabric) -> Bool {
   }
 }
 
+// Whether a snag on top of some column would leave one of the kinds with no whole motif.
+spec fn is_kind_in_reach(motifs: [Motif], fabric: Fabric) -> Bool {
+  any column in 0..columns {
+    fabric.top_of(column) is some(top) and any pattern: Pattern {
+      every motif in motifs {
+        if motif.pattern == pattern and survives(motif, fabric) {
+          any part in motif.parts { is_linked(fabric, top, part.spot.row, part.spot.column) }
+        }
+      }
+    }
+  }
+}
+
 // The points that a snag in one column or another could still take.
 pub fn Sweater.exposed(self) -> Int {
   claim result
     == @motifs.sum(motif => if is_in_reach(motif, @fabric) { motif.score(@fabric) } else { 0 })
+      + (if is_kind_in_reach(@motifs, @fabric) { @bonus() } else { 0 })
 
   tops = List.filled_by(columns, column => @fabric.top_of(column))
   ladders = tops.filter_map(top => @fabric.ladder(try top))
@@ -96,6 +144,7 @@ pub fn Sweater.exposed(self) -> Int {
   }
 
   @motifs.sum(motif => ladders.map(ladder => loss(motif, @fabric, ladder)).max() else 0)
+    + (ladders.map(ladder => @bonus_loss(ladder)).max() else 0)
 }
 
 pub fn Sweater.snag(edit self, column: Column) {
@@ -155,9 +204,11 @@ pub fn Sweater.knit(edit self, parts: [Part]) {
     }
   }
 
-  // A stitch neither ruins a motif nor mends one, so it earns just the motifs that it finishes.
+  // A stitch neither ruins a motif nor mends one, so it earns just the motifs that it finishes,
+  // and the bonus if they make a sampler.
   claim every motif in old @motifs { survives(motif, @fabric) == survives(motif, old @fabric) }
-  claim @score() - old @score() == worth(@motifs) - worth(old @motifs)
+  claim @score() - old @score() == worth(@motifs) - worth(old @motifs) + @bonus() - old @bonus()
+  claim @bonus() >= old @bonus()
   claim @score() >= old @score()
 
   for done, part in parts {
@@ -189,12 +240,14 @@ pub fn Sweater.darn(edit self, parts: [Part]) -> Int {
     }
   }
 
-  // A darn earns the motifs that it wins back, and those that it finishes.
+  // A darn earns the motifs that it wins back, those that it finishes, and a new sampler's bonus.
   claim result == restored(old self, @fabric) and result >= 0
-  claim @score() - old @score() == result + worth(@motifs) - worth(old @motifs)
+  claim @score() - old @score()
+    == result + worth(@motifs) - worth(old @motifs) + @bonus() - old @bonus()
+  claim @bonus() >= old @bonus()
   claim @score() >= old @score()
 
-  score_before = @score()
+  points_before = @motif_points()
   for done, part in parts {
     invariant is_darned_with(old @fabric, parts[..done], @fabric)
 
@@ -211,7 +264,7 @@ pub fn Sweater.darn(edit self, parts: [Part]) -> Int {
     if survives(motif, old @fabric) { survives(motif, @fabric) }
   }
 
-  won_back = @motifs.sum(motif => motif.score(@fabric)) - score_before
+  won_back = @motifs.sum(motif => motif.score(@fabric)) - points_before
   count_finished(edit @motifs, @fabric)
   won_back
 }

@@ -49,3 +49,27 @@ test "a lifeline needs a finished row that has none" {
   expect sweater_of(["oooo.....", "ooooooooo", "ooooooooo"]).lifeline_row() == 1
   expect sweater_of(["oooo.....", "ooooooooo-", "ooooooooo"]).lifeline_row() is none
 }
+
+// A heart, a star and a rope, with a fir above the heart and a gull above the star.
+const one_set = ["ogobobooo", "gggoboooo", "roroyoooo", "rrryyy<>o", "orooyo<>o"]
+
+test "a column's risk has the bonus once, however many kinds it would ruin" {
+  sweater = sweater_of(one_set)
+  expect sweater.score() == 91 and sweater.exposed() == 91
+  expect risks(sweater) == [55, 55, 55, 44, 44, 44, 32, 32, 0]
+}
+
+test "a second set earns no second bonus" {
+  expect sweater_of(one_set[..] + one_set).score() == 2 * 71 + 20
+}
+
+test "a spare motif keeps the bonus out of reach, until a snag ruins it" {
+  var sweater = sweater_of([
+    "bobooobob", "obooooobo", "ogooooooo-", "gggoooooo", "roroyoooo", "rrryyy<>o", "orooyo<>o",
+  ])
+  expect sweater.score() == 97 and sweater.exposed() == 12
+  expect risks(sweater) == [6, 6, 6, 0, 0, 0, 6, 6, 6]
+  sweater.snag(0)
+  expect sweater.score() == 91 and sweater.exposed() == 26
+  expect risks(sweater) == [0, 0, 0, 0, 0, 0, 26, 26, 26]
+}

@@ -101,7 +101,7 @@ test "a lifeline's advice has the stitches that it seals" (seed: u32, nerve: u8,
 
 test "the label accounts for every point" (seed: u32, nerve: u8, darns: Bool) {
   (game, model) = positions(seed, nerve, darns).last() else panic("a game has positions")
-  knitted = model.figures.sum(figure => figure.points)
+  knitted = model.knitted()
   expect tally(game)
     == if model.darned_back > 0 {
       "{knitted} points knitted, {model.lost} lost to snags, and {model.darned_back} darned back"

@@ -36,7 +36,7 @@ test "bag 8's saved picture has its nine buttons and its true score, and nothing
     "6",
     "10",
     "25",
-    "Sunday best: 105 points",
+    "Sunday best: 125 points",
     "Dropped Stitch · 8 whole motifs · 7 scars · 1 lifeline",
   ]
 }
