@@ -9,8 +9,8 @@ pub fn announce(outcome: Outcome) {
   match outcome {
     :drew => pluck([0, 2, 1, 3, 2], 0.045, 0.07)
     :knitted => pluck([8, 10], 0.04, 0.05)
-    :finished(pattern) => celebrate(pattern.points)
-    :won_back(points) => celebrate(points)
+    :finished(pattern, _) => celebrate(pattern.points)
+    :won_back(points, _) => celebrate(points)
     :threaded => pluck([0, 3, 5], 0.18, 1.0)
 
     // The longer the ladder, the further the tune falls.

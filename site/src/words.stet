@@ -84,8 +84,9 @@ table stitch_name(stitch: Stitch) -> Str {
 pub fn news(outcome: Outcome) -> Text {
   match outcome {
     :drew | :knitted => ""
-    :finished(pattern) => "{pattern.title}! That's {pattern.points} points."
-    :won_back(points) => "Darned back! That's {points} points."
+    :finished(pattern, bonus) =>
+      "{pattern.title}! That's {pattern.points} points.{bonus_news(bonus)}"
+    :won_back(points, bonus) => "Darned back! That's {points} points.{bonus_news(bonus)}"
     :threaded => "The lifeline is in."
     :snagged(scar) if scar.stitches == 0 =>
       "The snag caught column {scar.spot.column + 1}, and nothing ran."
@@ -94,6 +95,10 @@ pub fn news(outcome: Outcome) -> Text {
       "Column {scar.spot.column + 1} ran: {stitches} and {scar.points} points lost."
     }
   }
+}
+
+fn bonus_news(bonus: Int) -> Text {
+  if bonus == 0 { "" } else { " A sampler! That's {bonus} more." }
 }
 
 // Explains what's being pointed at, or else says what to do next.

@@ -109,3 +109,12 @@ test "the label accounts for every point" (seed: u32, nerve: u8, darns: Bool) {
       "{knitted} points knitted, and {model.lost} lost to snags"
     }
 }
+
+test "just the moves that make a sampler announce one" (seed: u32, nerve: u8, darns: Bool) {
+  seen = positions(seed, nerve, darns)
+  for i, move in play_bag(seed, nerve, darns: darns).1 {
+    ((before, model_before), (after, model_after)) = (seen[i], seen[i + 1])
+    expect news(outcome.of(move, before, after)).ends_with(" points. A sampler! That's 20 more.")
+      == (model_after.is_sampler() and not model_before.is_sampler())
+  }
+}

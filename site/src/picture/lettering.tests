@@ -1,6 +1,6 @@
 import test_tabs { wait }
 import ../reading { FakeLettering, written_at, written_by, written_everywhere }
-import ../scripts { ruined_fir }
+import ../scripts { four_kinds, ruined_fir }
 import ../steps {
   darn, draw_the_snag, knit, knit_four_turns, model_played, open_bag, open_played, open_saved,
 }
@@ -57,4 +57,11 @@ test "the points of a motif that's won back float up" {
   set_time_limit(120s)
   tab = open_saved(ruined_fir())
   expect written_at(written_by(() => darn(tab, "green", 1, 3)), 0.0, 0.0) == "+10"
+}
+
+test "the star that makes a sampler has its own points on its button, and floats them" {
+  set_time_limit(120s)
+  tab = open_saved(four_kinds())
+  written = written_by(() => knit(tab, "gold", [6]))
+  expect written_at(written, 488.0, 424.0) == "18" and written_at(written, 0.0, 0.0) == "+18"
 }

@@ -1,0 +1,55 @@
+import test_tabs { BrowserTab, css }
+import ./scripts { all_but_a_ruined_fir, four_kinds, go_on, lost_sampler_with_blues, safe_sampler }
+import ./steps { advice, darn, draw_the_snag, knit, open_saved, risks }
+
+with test_tabs
+
+fn score_and_news(tab: BrowserTab) -> List<Text> { tab.texts(css("#score, .advice b")) }
+
+test "the fifth kind announces a sampler, and its card keeps its own points" {
+  tab = open_saved(four_kinds())
+  knit(tab, "gold", [6])
+  expect score_and_news(tab) == ["91", "Star! That's 18 points. A sampler! That's 20 more."]
+  expect tab.texts(css(".patterns .yarn-star")) == ["Star 18 points ×1"]
+}
+
+test "a sampler's next motif announces only its own points" {
+  tab = open_saved(safe_sampler())
+  knit(tab, "purple", [7])
+  expect score_and_news(tab) == ["103", "Rope! That's 12 points."]
+}
+
+test "a darn that would make a sampler says so, before and after" {
+  tab = open_saved(all_but_a_ruined_fir())
+  knit(tab, "green", [])
+  tab.hover("Darn row 1, column 1")
+  expect advice(tab) == "Darn row 1, column 1 for 30 points."
+  darn(tab, "green", 1, 1)
+  expect score_and_news(tab) == ["91", "Darned back! That's 10 points. A sampler! That's 20 more."]
+}
+
+test "the tags, the lifeline and a snag's news all count the bonus" {
+  set_time_limit(120s)
+  tab = open_saved(go_on(all_but_a_ruined_fir(), "darn green 1 1"))
+  expect risks(tab) == "0 −55 −55 −57 −38 −26 −44 −38 −38"
+
+  // The heart's top row is above the lifeline, so that wouldn't secure the bonus.
+  expect tab.texts(css("#lifeline small")) == ["Secures 46 points"]
+  tab.hover("Column 6 risks 26 points")
+  expect advice(tab) == "A snag in column 6 would drop 3 stitches and cost 26 points."
+  draw_the_snag(tab)
+  expect score_and_news(tab) == ["65", "Column 6 ran: 3 stitches and 26 points lost."]
+}
+
+test "a lifeline under which a whole sampler fits secures the bonus" {
+  tab = open_saved(
+    go_on(four_kinds(), "gold 6; red 1; gold 2; green 3; blue 4; draw; red 5; purple 7; gold 9")
+  )
+  expect tab.texts(css("#lifeline small")) == ["Secures 91 points"]
+}
+
+test "a sampler that's made again is announced again" {
+  tab = open_saved(go_on(lost_sampler_with_blues(), "blue 8; red 9; blue 7"))
+  knit(tab, "blue", [9])
+  expect score_and_news(tab) == ["91", "Gull! That's 6 points. A sampler! That's 20 more."]
+}
