@@ -105,6 +105,8 @@ test "a snag wanders over the open loops, stops where it lands, and its damage i
 
 fn expect_figures(tab: BrowserTab, model: Model) {
   expect tab.texts(css("#score")) == ["{model.score()}"]
+  sampler: Text = if model.is_sampler() { "+20" } else { "{model.kinds()} of 5" }
+  expect tab.texts(css("#sampler")) == ["Sampler: {sampler}"]
   expect risks(tab) == model.risks().map(risk => if risk == 0 { "0" } else { "−{risk}" }).join(" ")
 
   // The tags that aren't dimmed are those of the open loops.

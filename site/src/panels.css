@@ -28,11 +28,14 @@ rect { fill: #0000000f }
 .used rect { fill: var(--yarn) }
 path { fill: none; stroke: #fffb; stroke-width: 1.1; stroke-linecap: round; stroke-linejoin: round }
 
-.score { grid-area: score; display: grid; grid-template-columns: 1fr 1fr; gap: 8px 0; margin: 0; text-align: center }
+.standing { grid-area: score; display: grid; align-content: start; gap: 8px }
+.score { display: grid; grid-template-columns: 1fr 1fr; gap: 8px 0; margin: 0; text-align: center }
 .score > div { display: block; grid-column: auto }
-dt { color: var(--oatmeal); font: italic 1rem var(--font-heading) }
+dt, #sampler { color: var(--oatmeal); font: italic 1rem var(--font-heading) }
 dd { margin: 0; font: 700 3.2rem/1 var(--font-heading); font-variant-numeric: lining-nums }
 #score { color: #f0c987; animation: pop 0.4s }
+#sampler { text-align: center; white-space: nowrap }
+#sampler.earned { color: #f0c987; font-weight: 700 }
 
 .score .skein { display: flex; grid-column: 1 / -1; justify-content: space-around; padding: 0 6px }
 .skein i { width: 9px; height: 22px; border-radius: 50%; background: var(--oatmeal); rotate: 38deg; transition: opacity 0.5s }
@@ -86,7 +89,9 @@ dd { margin: 0; font: 700 3.2rem/1 var(--font-heading); font-variant-numeric: li
 }
 
 @media (max-width: 1020px), (max-height: 500px) {
-  .score { display: flex; justify-content: center; gap: 2.5rem }
+  .standing { display: flex; flex-wrap: wrap; align-items: baseline; justify-self: center; gap: 0 8px; width: min(100%, 30rem) }
+  .score { display: flex; flex: 2 1 auto; justify-content: space-around; gap: 8px }
+  #sampler { flex: 1 1 auto }
   .score > div { display: flex; align-items: baseline; gap: 8px }
   .score .skein { display: none }
   dd { font-size: 1.6rem }

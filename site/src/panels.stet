@@ -48,19 +48,24 @@ view Chart(pattern: Pattern) {
 }
 
 pub view Score() {
-  <dl class="score">
-    <div>
-      <dt>"Score"</dt>
-      <dd id="score" key={session.game.sweater.score()}>"{session.game.sweater.score()}"</dd>
-    </div>
-    <div>
-      <dt>"Turns left"</dt>
-      <dd id="turns">"{session.game.turns_left}"</dd>
-    </div>
-    <div class="skein" aria-hidden="true">
-      for turn in 0..turns { <i class.spent={turn >= session.game.turns_left}></i> }
-    </div>
-  </dl>
+  <div class="standing">
+    <dl class="score">
+      <div>
+        <dt>"Score"</dt>
+        <dd id="score" key={session.game.sweater.score()}>"{session.game.sweater.score()}"</dd>
+      </div>
+      <div>
+        <dt>"Turns left"</dt>
+        <dd id="turns">"{session.game.turns_left}"</dd>
+      </div>
+      <div class="skein" aria-hidden="true">
+        for turn in 0..turns { <i class.spent={turn >= session.game.turns_left}></i> }
+      </div>
+    </dl>
+    <p id="sampler" class.earned={session.game.sweater.is_sampler()}>
+      {words.sampler_progress(session.game)}
+    </p>
+  </div>
 }
 
 pub view BagContents() {

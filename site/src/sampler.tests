@@ -1,5 +1,9 @@
+import json
 import test_tabs { BrowserTab, css }
-import ./scripts { all_but_a_ruined_fir, four_kinds, go_on, lost_sampler_with_blues, safe_sampler }
+import ./record { Record }
+import ./scripts {
+  all_but_a_ruined_fir, four_kinds, go_on, lost_sampler_with_blues, safe_sampler, three_kinds,
+}
 import ./steps { advice, darn, draw_the_snag, knit, open_saved, risks }
 
 with test_tabs
@@ -11,6 +15,42 @@ test "the fifth kind announces a sampler, and its card keeps its own points" {
   knit(tab, "gold", [6])
   expect score_and_news(tab) == ["91", "Star! That's 18 points. A sampler! That's 20 more."]
   expect tab.texts(css(".patterns .yarn-star")) == ["Star 18 points ×1"]
+}
+
+fn score_and_line(tab: BrowserTab) -> List<Text> { tab.texts(css("#score, #sampler")) }
+
+test "the line counts the kinds from none" {
+  tab = open_saved(Record { seed: 546 })
+  expect score_and_line(tab) == ["0", "Sampler: 0 of 5"] and tab.is_visible("Sampler: 0 of 5")
+  fir = go_on(
+    Record { seed: 546 },
+    "draw; green 5; red 2 8; draw; green 3; blue 6; gold 7; red 9; draw; green 4; red 1; green 4",
+  )
+  tab.store(:local, "dropped-stitch.game", json.encode(fir))
+  expect score_and_line(tab) == ["10", "Sampler: 1 of 5"]
+}
+
+test "the bonus outlasts a reload, goes with an undo, and comes back with the stitch" {
+  set_time_limit(120s)
+  tab = open_saved(four_kinds())
+  for _ in 0..2 {
+    expect score_and_line(tab) == ["53", "Sampler: 4 of 5"]
+    knit(tab, "gold", [6])
+    expect score_and_line(tab) == ["91", "Sampler: +20"]
+    tab.reload()
+    expect score_and_line(tab) == ["91", "Sampler: +20"]
+    tab.click("Undo stitch")
+  }
+}
+
+test "the line doesn't count a ruined motif" {
+  set_time_limit(120s)
+  tab = open_saved(three_kinds())
+  expect score_and_line(tab) == ["40", "Sampler: 3 of 5"]
+  draw_the_snag(tab)
+  expect score_and_line(tab) == ["30", "Sampler: 2 of 5"]
+  tab.store(:local, "dropped-stitch.game", json.encode(all_but_a_ruined_fir()))
+  expect score_and_line(tab) == ["61", "Sampler: 4 of 5"]
 }
 
 test "a sampler's next motif announces only its own points" {

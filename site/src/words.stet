@@ -174,6 +174,11 @@ pub fn lifeline_worth(game: Game) -> Text {
   "Secures {game.sweater.exposed() - game.after(:lifeline).sweater.exposed()} points"
 }
 
+pub fn sampler_progress(game: Game) -> Text {
+  if game.sweater.is_sampler() { return "Sampler: +{game.sweater.bonus()}" }
+  "Sampler: {game.sweater.whole_kinds()} of {Pattern.all.size}"
+}
+
 table rank(score: Int) -> Str {
   0..=39    => "The dog's blanket"
   40..=69   => "Good for gardening"
