@@ -34,7 +34,7 @@ test "the last stitch casts off a sweater that shows every motif and every scar"
   expect tab.texts(css(".care-label :is(h2, p)")) == [
     "Sunday best: 125 points",
     "137 points knitted, and 12 lost to snags",
-    "8 whole motifs · 7 scars · 1 lifeline",
+    "8 whole motifs · 7 scars · 1 lifeline · sampler",
     "Kept in your drawer.",
   ]
   expect tab.is_visible("Knit another")

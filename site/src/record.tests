@@ -67,7 +67,7 @@ test "an old sampler gets the bonus, and has the same picture and description" w
   expect tab.texts(css(".care-label :is(h2, p)")) == [
     "Sunday best: 125 points",
     "137 points knitted, and 12 lost to snags",
-    "8 whole motifs · 7 scars · 1 lifeline",
+    "8 whole motifs · 7 scars · 1 lifeline · sampler",
     "Kept in your drawer.",
   ]
   expect tab.name_of(css("#sweater")) == "{old_description.join(". ")}."

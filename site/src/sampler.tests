@@ -1,8 +1,9 @@
 import json
-import test_tabs { BrowserTab, css }
+import test_tabs { BrowserTab, css, wait }
 import ./record { Record }
 import ./scripts {
-  all_but_a_ruined_fir, four_kinds, go_on, lost_sampler_with_blues, safe_sampler, three_kinds,
+  all_but_a_ruined_fir, finish, four_kinds, go_on, lost_sampler_with_blues, safe_sampler,
+  three_kinds,
 }
 import ./steps { advice, darn, draw_the_snag, knit, open_saved, risks }
 
@@ -92,4 +93,18 @@ test "a sampler that's made again is announced again" {
   tab = open_saved(go_on(lost_sampler_with_blues(), "blue 8; red 9; blue 7"))
   knit(tab, "blue", [9])
   expect score_and_news(tab) == ["91", "Gull! That's 6 points. A sampler! That's 20 more."]
+}
+
+test "a sampler's label counts the bonus as knitted, and the drawer has its whole score" {
+  set_time_limit(120s)
+  tab = open_saved(finish(safe_sampler()))
+  wait(3s)
+  expect tab.texts(css(".care-label :is(h2, p)")) == [
+    "A weekend favorite: 91 points",
+    "91 points knitted, and 0 lost to snags",
+    "5 whole motifs · 7 scars · 1 lifeline · sampler",
+    "Kept in your drawer.",
+  ]
+  tab.click("Your best sweaters")
+  expect tab.texts(css(".drawer li")) == ["A weekend favorite: 91 points Bag 546"]
 }

@@ -200,11 +200,13 @@ pub fn tally(game: Game) -> Text {
 pub fn contents(game: Game) -> Text {
   motifs = Pattern.all.sum(pattern => game.sweater.count_whole(pattern))
   lifelines = game.sweater.fabric.lifelines.count(is_threaded => is_threaded)
-  [
+  counts = [
     motifs.with_noun("whole motif", "whole motifs"),
     game.scars.size.with_noun("scar", "scars"),
     lifelines.with_noun("lifeline", "lifelines"),
   ].join(" · ")
+
+  if game.sweater.is_sampler() { "{counts} · sampler" } else { counts }
 }
 
 // Rounding never makes a gamble look like a sure thing.

@@ -1,5 +1,6 @@
 import ./knitter { play_bag }
 import ./model { Model }
+import ./scripts { go_on, lost_sampler, lost_sampler_with_blues }
 import ./viewing { expect_described }
 
 // Each position of a well-played game, with the plain model's.
@@ -99,8 +100,9 @@ test "a lifeline's advice has the stitches that it seals" (seed: u32, nerve: u8,
   }
 }
 
-test "the label accounts for every point" (seed: u32, nerve: u8, darns: Bool) {
+test "the label accounts for every point, and names a sampler" (seed: u32, nerve: u8, darns: Bool) {
   (game, model) = positions(seed, nerve, darns).last() else panic("a game has positions")
+  expect contents(game).ends_with(" · sampler") == model.is_sampler()
   knitted = model.knitted()
   expect tally(game)
     == if model.darned_back > 0 {
@@ -117,4 +119,14 @@ test "just the moves that make a sampler announce one" (seed: u32, nerve: u8, da
     expect news(outcome.of(move, before, after)).ends_with(" points. A sampler! That's 20 more.")
       == (model_after.is_sampler() and not model_before.is_sampler())
   }
+}
+
+// The five motifs come to 71. One snag took a fir, and another took a gull and the bonus.
+test "the label counts the bonus as knitted each time that it's earned, and as lost to a snag" {
+  (lost, again) =
+    (lost_sampler().replay(), go_on(lost_sampler_with_blues(), "darn blue 2 6").replay())
+  expect tally(lost) == "91 points knitted, 36 lost to snags, and 10 darned back"
+  expect contents(lost) == "4 whole motifs · 3 scars · 0 lifelines"
+  expect tally(again) == "111 points knitted, 36 lost to snags, and 16 darned back"
+  expect contents(again) == "5 whole motifs · 3 scars · 0 lifelines · sampler"
 }

@@ -1,6 +1,6 @@
 import test_tabs { wait }
 import ../reading { FakeLettering, written_at, written_by, written_everywhere }
-import ../scripts { four_kinds, ruined_fir }
+import ../scripts { finish, four_kinds, ruined_fir, safe_sampler }
 import ../steps {
   darn, draw_the_snag, knit, knit_four_turns, model_played, open_bag, open_played, open_saved,
 }
@@ -37,7 +37,17 @@ test "bag 8's saved picture has its nine buttons and its true score, and nothing
     "10",
     "25",
     "Sunday best: 125 points",
-    "Dropped Stitch · 8 whole motifs · 7 scars · 1 lifeline",
+    "Dropped Stitch · 8 whole motifs · 7 scars · 1 lifeline · sampler",
+  ]
+}
+
+test "a sampler's saved picture has its whole score, and says what it is" {
+  set_time_limit(120s)
+  tab = open_saved(finish(safe_sampler()))
+  wait(3s)
+  expect written_by(() => tab.click("Save picture")).map(it => it.text)[5..] == [
+    "A weekend favorite: 91 points",
+    "Dropped Stitch · 5 whole motifs · 7 scars · 1 lifeline · sampler",
   ]
 }
 
