@@ -6,7 +6,7 @@ import storage
 import widgets/dialog
 import ./options
 import ./picture/picture { Picture, fresh_pen }
-import ./record { Record, keep_best }
+import ./record { Record, best_first, keep_best }
 import ./session
 import ./waking
 import ./words
@@ -75,7 +75,8 @@ pub view Drawer() {
         }
       </p>
       <ul>
-        for record in @kept.value key json.encode(record) { <Folded record={record}/> }
+        // A drawer that was saved before samplers had a bonus may be out of order.
+        for record in best_first(@kept.value) key json.encode(record) { <Folded record={record}/> }
       </ul>
       <button class="primary" on.click={@is_open = false}>"Close"</button>
     </dialog.Dialog>

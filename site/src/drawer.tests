@@ -219,3 +219,25 @@ test "two tabs that put away one sweater both say that it's kept" with test_tabs
   for tab in [first, second] { expect_honest_label(tab, record, is_kept) }
   expect first.stored(:local, "dropped-stitch.drawer") == json.encode([record])
 }
+
+// These were saved in the order of their scores then: 123, 105, 95, 87, 85 and 77. Bags 8 and 15
+// are samplers, and bag 17 scores 87.
+test "an old drawer is ranked with the bonus, and gives up the sweater that's now its worst"
+    with test_tabs {
+  set_time_limit(120s)
+  tab = open_played(17, 1)
+  tab.store(:local, "dropped-stitch.drawer", json.encode(finished([25, 8, 3, 10, 9, 15])))
+  tab.click("Your best sweaters")
+  expect tab.texts(css(".drawer li")) == [
+    "Sunday best: 125 points Bag 8",
+    "Sunday best: 123 points Bag 25",
+    "A weekend favorite: 97 points Bag 15",
+    "A weekend favorite: 95 points Bag 3",
+    "A weekend favorite: 87 points Bag 10",
+    "A weekend favorite: 85 points Bag 9",
+  ]
+  tab.click("Close")
+  make_last_move(tab, 17)
+  tab.click("Your best sweaters")
+  expect tab.texts(css(".drawer small")) == [8, 25, 15, 3, 10, 17].map(seed => "Bag {seed}")
+}

@@ -17,10 +17,14 @@ pub fn Record.replay(self) -> Game {
 // into the bag.
 pub fn Record.ends_with_stitch(self) -> Bool { @moves.last() is some(:knit(_, _) | :darn(_, _)) }
 
-// Adds a game to a list that's in order of score, unless it's there already.
+pub fn best_first(records: [Record]) -> List<Record> {
+  records.sorted_by(each => -each.replay().sweater.score())
+}
+
+// Adds a game to a list, unless it's there already, and keeps the best in order of score.
 pub fn keep_best(edit records: List<Record>, record: Record, limit: Size) {
   if records.has(record) { return }
   records.push(record)
-  records.sort_by(each => -each.replay().sweater.score())
+  records = best_first(records)
   records.truncate(min(limit, records.size))
 }
