@@ -4,6 +4,7 @@ import widgets/shortcuts
 import ./bag { handful, snag_count }
 import ./game { most_kept, turns }
 import ./keys
+import ./sweater { sampler_bonus }
 
 // This is chalked on the empty chest of a new sweater.
 pub view Primer() {
@@ -47,6 +48,11 @@ view Rules() {
       <p>
         "A motif scores while all its stitches survive, whatever is in its gaps. Each stitch counts in one motif only, and those that can't count fade. "
         "A ruined motif keeps its surviving stitches, so no other can use them."
+      </p>
+      <h3>"Samplers"</h3>
+      <p>
+        "A sweater with a whole heart, star, rope, fir and gull is a sampler, and scores {sampler_bonus} more. A ruined motif doesn't count, and a second set earns no second bonus. "
+        "A snag that ruins your last of a kind takes the bonus too, and the tags count that."
       </p>
       <h3>"Cables"</h3>
       <p>

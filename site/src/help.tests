@@ -21,3 +21,13 @@ test "the rules explain darning" {
   expect tab.has_text(css(".rules"), "Pick a token, and then an outlined stitch")
   expect tab.has_text(css(".rules"), "a lifeline seals the ladders below it")
 }
+
+test "the rules explain a sampler's bonus" {
+  tab = open_bag()
+  tab.click("Rules")
+  expect tab.has_text(
+    css(".rules"),
+    "heart, star, rope, fir and gull is a sampler, and scores 20 more",
+  )
+  expect tab.has_text(css(".rules"), "takes the bonus too, and the tags count that")
+}
