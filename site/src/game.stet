@@ -45,6 +45,8 @@ pub type Game {
   // The score is what was knitted, less what the scars lost, plus what was darned back.
   claim @sweater.score()
     == worth(@sweater.motifs) + @bonus_earned - @scars.sum(scar => scar.points) + @won_back.sum()
+  // The bonus is never earned a second time without a snag in between.
+  claim @sweater.bonus() <= @bonus_earned <= @sweater.bonus() + 20 * @scars.size
   // A lifeline is only ever in a finished row.
   claim every row: Row {
     if @sweater.fabric.lifelines[row] { is_finished(@sweater.fabric, row) }

@@ -46,17 +46,23 @@ pub fn Sweater.bonus(self) -> Int {
 pub fn Sweater.is_sampler(self) -> Bool {
   claim result == has_every_kind(@motifs, @fabric)
 
-  @whole_kinds() == Pattern.all.size
+  Pattern.all.all(pattern => @has_whole(pattern))
 }
 
 spec fn has_every_kind(motifs: [Motif], fabric: Fabric) -> Bool {
+  opaque
+
   every pattern: Pattern {
     any motif in motifs { motif.pattern == pattern and survives(motif, fabric) }
   }
 }
 
 // How many of the patterns have a whole motif.
-pub fn Sweater.whole_kinds(self) -> Int { Pattern.all.count(pattern => @count_whole(pattern) > 0) }
+pub fn Sweater.whole_kinds(self) -> Int { Pattern.all.count(pattern => @has_whole(pattern)) }
+
+fn Sweater.has_whole(self, pattern: Pattern) -> Bool {
+  @motifs.any(motif => motif.pattern == pattern and motif.is_whole(@fabric))
+}
 
 // What these motifs would score if none were ruined.
 pub spec fn worth(motifs: [Motif]) -> Int { motifs.sum(motif => Int(motif.pattern.points)) }
@@ -73,11 +79,24 @@ pub fn Sweater.risk(self, column: Column) -> Int {
 
 // A ladder takes the bonus unless it spares a whole motif of every kind.
 fn Sweater.bonus_loss(self, ladder: Ladder) -> Int {
+  claim result == if takes_a_kind(@motifs, @fabric, ladder) { @bonus() } else { 0 }
+
   is_spared = Pattern.all.all(pattern => @motifs.any(motif => {
     motif.pattern == pattern and motif.is_whole(@fabric) and not motif.is_crossed_by(ladder)
   }))
 
   if is_spared { 0 } else { @bonus() }
+}
+
+// Whether the ladder would leave one of the kinds with no whole motif.
+spec fn takes_a_kind(motifs: [Motif], fabric: Fabric, ladder: Ladder) -> Bool {
+  opaque
+
+  any pattern: Pattern {
+    every motif in motifs {
+      if motif.pattern == pattern and survives(motif, fabric) { motif.is_crossed_by(ladder) }
+    }
+  }
 }
 
 fn loss(motif: Motif, fabric: Fabric, ladder: Ladder) -> Int {
@@ -92,16 +111,10 @@ spec fn is_in_reach(motif: Motif, fabric: Fabric) -> Bool {
   }
 }
 
-// Whether a snag on top of some column would leave one of the kinds with no whole motif.
+// Whether a single snag, on top of some column, would take a kind.
 spec fn is_kind_in_reach(motifs: [Motif], fabric: Fabric) -> Bool {
   any column in 0..columns {
-    fabric.top_of(column) is some(top) and any pattern: Pattern {
-      every motif in motifs {
-        if motif.pattern == pattern and survives(motif, fabric) {
-          any part in motif.parts { is_linked(fabric, top, part.spot.row, part.spot.column) }
-        }
-      }
-    }
+    fabric.top_of(column) is some(top) and takes_a_kind(motifs, fabric, fabric.ladder(top))
   }
 }
 
@@ -143,8 +156,16 @@ pub fn Sweater.exposed(self) -> Int {
       == if is_in_reach(motif, @fabric) { motif.score(@fabric) } else { 0 }
   }
 
-  @motifs.sum(motif => ladders.map(ladder => loss(motif, @fabric, ladder)).max() else 0)
-    + (ladders.map(ladder => @bonus_loss(ladder)).max() else 0)
+  points = @motifs.sum(motif => ladders.map(ladder => loss(motif, @fabric, ladder)).max() else 0)
+  prove points
+    == @motifs.sum(motif => if is_in_reach(motif, @fabric) { motif.score(@fabric) } else { 0 })
+
+  bonus = ladders.map(ladder => @bonus_loss(ladder)).max() else 0
+  prove is_kind_in_reach(@motifs, @fabric)
+    == any ladder in ladders { takes_a_kind(@motifs, @fabric, ladder) }
+  prove bonus == if is_kind_in_reach(@motifs, @fabric) { @bonus() } else { 0 }
+
+  points + bonus
 }
 
 pub fn Sweater.snag(edit self, column: Column) {
@@ -153,6 +174,7 @@ pub fn Sweater.snag(edit self, column: Column) {
 
   // A snag never earns points, and never takes more than there are.
   claim 0 <= @score() <= old @score()
+  claim @bonus() <= old @bonus()
 
   // The cost comes from a real snag, which drops the linked stitches and no others.
   claim if (old @fabric).top_of(column) is some(top) {
