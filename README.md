@@ -103,19 +103,22 @@ covers what the page shows or saves.
   It leaves the hand alone, and its scar has the right place, stitches and points. Which of the open loops
   a snag picks is only tested.
 - **A motif scores only while all its stitches survive.** The score is the points of the surviving
-  motifs. Only a finished motif is counted, none is forgotten, and only a darn can mend a ruined one.
+  motifs, and a sampler's bonus. Only a finished motif is counted, none is forgotten, and only a darn can mend a ruined one.
   No stitch counts in two, and no whole motif is ever overlooked unless it shares a stitch with one
   that's counted. The motifs' shapes and points, where they fit, and which wins a tie are only tested.
-- **A column's risk is exactly what the score falls by when a snag lands there.** No other move lowers
-  the score. A snag never raises it or takes it below zero.
+- **A sweater has the 20 points just when it has a whole motif of each of the five kinds, and never has them
+  twice.** Only a snag can take them away. The count in "Sampler: 4 of 5" is only tested.
+- **A column's risk is exactly what the score falls by when a snag lands there,** with any bonus. No other
+  move lowers the score. A snag never raises it or takes it below zero.
 - **The score is the points knitted, less those lost to snags, plus those darned back.** A darn wins back
-  just the points of the ruined motifs that it makes whole. That the label prints these three is only tested.
+  just the points of the ruined motifs that it makes whole. The points knitted have 20 for each move that
+  made a sampler. That the label prints these three is only tested.
 - **A darn brings back only what a snag dropped in that place, for one token of its color,** and never changes
   anything on or under a lifeline. It brings back the stitch that was picked, or both halves of its cable, and
   marks those as darned. It takes no turn, fills no loop and leaves every scar on the count.
 - A lifeline goes through the last finished row, and stays. It takes a turn, as a draw does, and brings
   no tokens. It leaves no stitch open to darning. The total of the points that some snag could reach is
-  proved right. "Secures N points" is the fall in that total, and taking the difference is only tested.
+  proved right, with the bonus if one snag could take it. "Secures N points" is the fall in that total, and taking the difference is only tested.
 - Once no snag is left to draw or to land, no move can lower the score, so a lifeline would protect nothing.
   That the page says "No snags left" just then is only tested.
 - When the rule for warning on a dimmed tag gives no warning, the next draw has no more snags than the row has
@@ -134,18 +137,22 @@ covers what the page shows or saves.
 ## What's only tested
 
 - Whole games, both random and well played, are compared at every move with a separate, plain model
-  (model.tests), which finds its own motifs, ladders, risks and darns. They always end.
-- A snag raises no column's risk, so a draw's later snags never cost more than the tags said before it.
+  (model.tests), which finds its own motifs, ladders, risks, darns and samplers. They always end.
+- Apart from the bonus, a snag raises no column's risk. So a draw's later snags never cost more than the tags
+  said before it, unless they take a bonus that a spare motif had kept safe.
 - The bag's colors and odds, that snags favor no loop, and the hints.
 - Four whole games are played on the page, one of them with darns. Before each move, the score, all nine
-  tags, the lifeline's worth and the cards' counts are compared with the model. So is each column's ladder,
-  on a tall sweater.
+  tags, the lifeline's worth, the sampler's line and the cards' counts are compared with the model. So is each
+  column's ladder, on a tall sweater.
 - **The finished sweater displays every motif and every scar.** A pixel is read from each stitch, scar,
   lifeline and motif's button: on the canvas for three bags, and in the drawer and the saved picture for one.
   Two sweaters with darns are read in all three places.
 - What the page says that a darn would earn and a lifeline would seal, and the label's points, are compared with
   the model in generated games. The outlines and the rungs' colors are read from the canvas in a few positions.
-- Bag 8, as it was saved before there was darning, has the same score, label, description and stitches.
+- Bag 8, as it was saved before there was darning, has the same description and stitches, and scores 20 more as a
+  sampler. A drawer from before the bonus is ranked with it.
+- A sampler's news and its word on the label are compared with the model in generated games, and read from the
+  page in a few.
 - The lettering on a canvas: each button's points on the board, in the drawer and in the saved picture, the
   caption, the colors' symbols and the points that float up. It all goes through the port `Lettering`,
   which these tests fake. With the real one, tests only see that a symbol and the caption leave ink.

@@ -45,7 +45,7 @@ pub type Game {
   // The score is what was knitted, less what the scars lost, plus what was darned back.
   claim @sweater.score()
     == worth(@sweater.motifs) + @bonus_earned - @scars.sum(scar => scar.points) + @won_back.sum()
-  // The bonus is never earned a second time without a snag in between.
+  // The bonus is earned at most once, and once more for each snag.
   claim @sweater.bonus() <= @bonus_earned <= @sweater.bonus() + 20 * @scars.size
   // A lifeline is only ever in a finished row.
   claim every row: Row {
