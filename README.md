@@ -94,43 +94,45 @@ so you can send a friend the same bag, and there's one for each day.
 
 ## What's proved
 
-These hold for every bag and every move, as far as `Game.play`, which is how the page moves. No proof
-covers what the page shows or saves.
+These rules hold for every bag and every move. The proofs stop at `Game.play`, which is how the page moves.
+Undoing, saving and all that the page shows are only tested. That includes the tags, the label, the count in
+"Sampler: 4 of 5", and when the page gives a warning or says "No snags left".
 
-- **A snag removes exactly the stitches linked below it, stopping at a lifeline.** It lands on an open
-  loop, and leaves a knot that stays. "Linked" is defined by `is_linked` in fabric.stet. Apart from that
-  definition, it's proved that no move changes anything on or under a lifeline, or leaves half a cable.
-  It leaves the hand alone, and its scar has the right place, stitches and points. Which of the open loops
-  a snag picks is only tested.
-- **A motif scores only while all its stitches survive.** The score is the points of the surviving
-  motifs, and a sampler's bonus. Only a finished motif is counted, none is forgotten, and only a darn can mend a ruined one.
-  No stitch counts in two, and no whole motif is ever overlooked unless it shares a stitch with one
-  that's counted. The motifs' shapes and points, where they fit, and which wins a tie are only tested.
-- **A sweater has the 20 points just when it has a whole motif of each of the five kinds, and never has them
-  twice.** Only a snag can take them away. The count in "Sampler: 4 of 5" is only tested.
-- **A column's risk is exactly what the score falls by when a snag lands there,** with any bonus. No other
-  move lowers the score. A snag never raises it or takes it below zero.
-- **The score is the points knitted, less those lost to snags, plus those darned back.** A darn wins back
-  just the points of the ruined motifs that it makes whole. The points knitted have 20 for each move that
-  made a sampler. That the label prints these three is only tested.
-- **A darn brings back only what a snag dropped in that place, for one token of its color,** and never changes
-  anything on or under a lifeline. It brings back the stitch that was picked, or both halves of its cable, and
-  marks those as darned. It takes no turn, fills no loop and leaves every scar on the count.
-- A lifeline goes through the last finished row, and stays. It takes a turn, as a draw does, and brings
-  no tokens. It leaves no stitch open to darning. The total of the points that some snag could reach is
-  proved right, with the bonus if one snag could take it. "Secures N points" is the fall in that total, and taking the difference is only tested.
+- **A snag removes exactly the stitches linked below it, stopping at a lifeline.** It lands on an open loop,
+  leaves a knot that stays, and leaves the hand alone. Its scar records the right place, stitches and points.
+  Which open loop it picks is only tested.
+- "Linked" is defined by `is_linked` in fabric.stet. Even if that were wrong, no move would change anything on
+  or under a lifeline, or leave half a cable.
+- **A motif scores only while all its stitches survive.** The score is the points of the counted motifs that are
+  whole, plus a sampler's bonus. A motif is counted when it's finished, unless it shares a stitch with one that's
+  already counted, even a ruined one. None is forgotten, and only a darn can mend a ruined one. The motifs' shapes
+  and points, where they fit, and which wins a tie are only tested.
+- **A sweater has the 20 points just when it has a whole, counted motif of each of the five kinds, and never has
+  them twice.** Only a snag can take them away.
+- **A column's risk is exactly what the score falls by if the next snag lands there,** with any bonus. The risks
+  change after each snag, so a draw's later snags may not cost what the tags said before the draw. No other move
+  lowers the score, and a snag never raises it or takes it below zero.
+- **The score is the points knitted, less those lost to snags, plus those darned back.** A darn wins back just
+  the points of the ruined motifs that it makes whole. Each move that makes a sampler adds 20 to the points knitted.
+- **A darn brings back only what a snag dropped in that place, for one token of its color.** It brings back the
+  stitch that was picked, or both halves of its cable, and marks those as darned. It takes no turn, fills no loop
+  and leaves every scar on the count.
+- A lifeline goes through the last finished row, and stays. It takes a turn, brings no tokens, and leaves no
+  stitch open to darning.
+- The points in danger are added up correctly. They're each motif that a single snag could ruin now, and the bonus
+  if a single snag could take it. That "Secures N points" is how far a lifeline lowers that total is only tested.
 - Once no snag is left to draw or to land, no move can lower the score, so a lifeline would protect nothing.
-  That the page says "No snags left" just then is only tested.
-- When the rule for warning on a dimmed tag gives no warning, the next draw has no more snags than the row has
-  open loops. That the page shows the warning, and only when some draw could reach the column, is only tested.
+- If you can draw now, and the rule for dimmed tags calls for no warning, that draw has no more snags than the
+  row has open loops. Knitting first can change that.
 - Knitting spends one token and fills only open loops, so it never covers a stitch or a scar. A cable
   takes the open loop to its right, or else to its left, and is a plain stitch only if it has neither.
 - A draw takes the bag's next five tokens. Their yarn joins what's in the hand, and none is lost.
-- A drawn snag has to land before anything else, and leaves a scar. Otherwise a draw is allowed just
-  when there's a turn left and at most three tokens in hand, a stitch when you hold its token and its
-  loop is open, a darn when you hold the dropped stitch's color and it's above every lifeline, and a
-  lifeline when there's a turn left and the last finished row has none. A refused move changes nothing,
-  and a finished game refuses them all. Undoing isn't a move, and is only tested.
+- A drawn snag has to land before anything else, and leaves a scar. Otherwise you can:
+  - draw just when there's a turn left and at most three tokens in hand,
+  - knit just when you hold the token and the loop is open,
+  - darn just when you hold the dropped stitch's color and it's above every lifeline, and
+  - thread a lifeline just when there's a turn left and the last finished row has none.
+- A refused move changes nothing, and a finished game refuses them all.
 - There are never more than 16 turns. The bag lasts for all of them and fits on the sweater, no move
   panics, and a game that isn't over always has a move.
 
