@@ -55,3 +55,52 @@ Rows and columns count from 1. "Red 2 8" means knit red in column 2 and then in 
    sweater with storage full, make room, and finish one in a second tab. Cast on in the first tab, and draw. Its
    drawer has its own sweater and not the other's, and a reload loses its own. The label and a notice do warn of
    it, but README.md gives this limit only for the game.
+
+## 2027-01-08, a second look (8c807aa)
+
+I found two more bugs, both in what the page shows, and none in the rules or the saves. The code hasn't changed
+since the review above, so its findings are still open.
+
+**Tried,** on the built page in Chromium, with emulated touch and no real phone or screen reader:
+- Saves made by real earlier builds, from before darning (89a3695) and before the bonus (605ccd4). All 48 saved
+  positions and both full drawers opened as they were. None of these randomly played sweaters was a sampler.
+- About 11,000 random keys, clicks, taps, resizes and reloads, in two windows on one game. There was no error, and
+  the windows agreed at all 316 checks.
+- A graphics reset, large default fonts, forced colors, other keyboard layouts, a processor six times slower, no
+  clipboard API, the focus after a draw, a lifeline, a darn and an undo, and double clicks on a dialog's button that
+  lies over Draw.
+
+### Bugs, worst first
+
+**1. After a graphics reset the sweater vanishes, and "Save picture" saves it with no stitches.**
+- Input: play TICKET.md's cases 1 to 4, reload, and have the browser's GPU process restart, as it does after a
+  graphics driver fails. Then press "Save picture", and open the drawer. I sent DevTools' `Browser.crashGpuProcess`
+  to a Chromium with `--enable-gpu --use-angle=swiftshader --enable-unsafe-swiftshader --ignore-gpu-blocklist
+  --enable-gpu-rasterization`.
+- Right: the same sweater, in all three places. The browser gives the canvas back, and SPEC.md says that the
+  finished sweater displays every motif and every scar.
+- Seen: the board is empty. The saved picture and the drawer have flat, dark blocks in place of every stitch and
+  cable, and no collar. Nothing warns of it, and for a sweater outside the best six that picture is all that's kept.
+- In mid-game, after case 1, the board goes empty too. Gold 6 brings it back with no sleeves or hem, and with
+  blocks for all but the star's stitches. A reload mends the finished sweater, and no move is lost.
+
+**2. With a large default font, the bag covers Lifeline and Undo.**
+- Input: set the browser's font size to 24 ("Very large"), in a window of 1280 by 600. Bag 573337: draw; green 1 2;
+  draw; green 3. That leaves seven tokens in the hand. Click where Undo is.
+- Right: both buttons can be seen and clicked, as they can at size 16.
+- Seen: both are wholly behind the bag, and the stitch isn't undone. A card covers the start of "A snag would cost".
+  About half of Lifeline is covered at 1280 by 720 and 1366 by 650, and at 1280 by 600 with size 20 ("Large").
+
+### For the owner to decide
+
+1. **By touch, a lifeline seals ladders before its warning can be read.** "It would seal 1 dropped stitch for good"
+   shows only while the finger is down, and lifting it threads the lifeline, which can't be undone. Bag 73: draw;
+   purple 9; gold 4; red 6; green 3 1; draw; green 2; red 7 5; draw; purple 9; green 2; red 6; blue 1; draw. The
+   green in the hand could darn back 10 points. The button says just "Secures 0 points", and after a tap the news
+   is just "The lifeline is in." Should the button or the news say what's sealed?
+2. **A purple token on a rope's right-hand purple loop can spoil the rope.** Bag 573337: draw; green 1 2 3;
+   purple 4; blue 6; draw; red 7 8 9. The loops in columns 4 and 5 are both purple. Purple 4 scores 12, but purple 5
+   lays the cable over columns 5 and 6, for nothing. README.md gives that rule, and it can be undone. But the Rules
+   dialog doesn't say which way a cable goes, and a tap leaves no time to see the preview.
+3. **The keys go by the letter that's typed.** The D key does nothing with a Russian layout, and a French one needs
+   Shift for the columns' digits. I sent these as key events, with no real layout.
