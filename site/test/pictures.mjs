@@ -1,0 +1,59 @@
+// Reads the sweater's pictures, each as the text of a PNG, and resets the graphics under them.
+import assert from "node:assert/strict";
+
+// With these, canvases are drawn by a GPU that's emulated.
+export const gpuFlags = [
+  "--enable-gpu", "--use-angle=swiftshader", "--enable-unsafe-swiftshader", "--ignore-gpu-blocklist",
+  "--enable-gpu-rasterization",
+];
+
+// Returns once the browser can draw again. A canvas of the test's own shows that it really was reset.
+export async function reset(tab) {
+  await tab.run(async () => {
+    const canvas = document.createElement("canvas");
+    window.witness = { canvas, isRestored: false };
+    canvas.addEventListener("contextrestored", () => { witness.isRestored = true; });
+    canvas.getContext("2d").fillRect(0, 0, 1, 1);
+    canvas.toDataURL();
+  });
+  await tab.send("Browser.crashGpuProcess");
+  await tab.until(() => witness.isRestored);
+}
+
+async function canvases(tab, selector) {
+  await tab.frames(4);
+  return tab.run(selector => [...document.querySelectorAll(selector)].map(it => it.toDataURL()).join(" "), selector);
+}
+
+export function board(tab) {
+  return canvases(tab, "#sweater");
+}
+
+// Leaves the drawer open.
+export async function drawer(tab) {
+  if ((await tab.texts(".drawer")).length === 0) await tab.press('[aria-label="Your best sweaters"]');
+  return canvases(tab, ".drawer canvas");
+}
+
+export async function savedPicture(tab) {
+  await tab.send("Browser.setDownloadBehavior", { behavior: "deny" });
+  await tab.run(() => {
+    window.saved = null;
+    window.addressOf ??= URL.createObjectURL;
+    URL.createObjectURL = file => {
+      const reader = new FileReader();
+      reader.onload = () => { window.saved = reader.result; };
+      reader.readAsDataURL(file);
+      return addressOf(file);
+    };
+  });
+  await tab.press(".choices :nth-child(2)");
+  await tab.until(() => saved !== null);
+  return tab.run(() => saved);
+}
+
+export function expectSame(seen, expected, what) {
+  // An empty canvas packs into far less.
+  assert.ok(expected.length > 100_000, `${what}: there's no sweater to compare with`);
+  assert.ok(seen === expected, `${what}: it isn't the same sweater`);
+}

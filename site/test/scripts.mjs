@@ -1,0 +1,11 @@
+// Games for `Tab.play`, with rows and columns counted from 1.
+
+// In bag 546, this leaves a whole motif of every kind but the star, which needs a gold in column 6.
+export const fourKinds = [
+  "draw; green 5; red 2 8",
+  "draw; green 3; blue 6; gold 7; red 9",
+  "draw; green 4; red 1; green 4; blue 5; gold 6; red 3 1 2",
+  "draw; blue 7; purple 8; red 3 1; gold 6",
+  "draw; gold 5 7; red 2; blue 4",
+  "draw; purple 8",
+].join("; ");
