@@ -4,23 +4,38 @@ import assert from "node:assert/strict";
 // With these, canvases are drawn by a GPU that's emulated.
 export const gpuFlags = [
   "--enable-gpu", "--use-angle=swiftshader", "--enable-unsafe-swiftshader", "--ignore-gpu-blocklist",
-  "--enable-gpu-rasterization",
+  "--enable-gpu-rasterization", "--disable-gpu-process-crash-limit",
 ];
 
-// Returns once the browser can draw again. A canvas of the test's own shows that it really was reset.
-export async function reset(tab) {
-  await tab.run(async () => {
+// A canvas of the test's own shows that the graphics really are reset.
+export async function crash(tab) {
+  await tab.run(() => {
     const canvas = document.createElement("canvas");
-    window.witness = { canvas, isRestored: false };
+    window.witness = { canvas, wasLost: false, isRestored: false };
+    canvas.addEventListener("contextlost", () => { witness.wasLost = true; });
     canvas.addEventListener("contextrestored", () => { witness.isRestored = true; });
     canvas.getContext("2d").fillRect(0, 0, 1, 1);
     canvas.toDataURL();
   });
   await tab.send("Browser.crashGpuProcess");
-  await tab.until(() => witness.isRestored);
 }
 
-async function canvases(tab, selector) {
+// Takes the steps in `meanwhile` as soon as the graphics are lost, and returns once they're back.
+export async function recover(tab, meanwhile = () => {}) {
+  await tab.until(() => witness.wasLost);
+  await meanwhile();
+
+  // Each canvas comes back in its own time.
+  await tab.until(() => witness.isRestored
+    && [...document.querySelectorAll("canvas")].every(it => !it.getContext("2d").isContextLost()));
+}
+
+export async function reset(tab, meanwhile) {
+  await crash(tab);
+  await recover(tab, meanwhile);
+}
+
+export async function canvases(tab, selector) {
   await tab.frames(4);
   return tab.run(selector => [...document.querySelectorAll(selector)].map(it => it.toDataURL()).join(" "), selector);
 }

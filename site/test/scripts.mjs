@@ -9,3 +9,11 @@ export const fourKinds = [
   "draw; gold 5 7; red 2; blue 4",
   "draw; purple 8",
 ].join("; ");
+
+// In bag 73, the last draw's snag ruins a fir, and drops the green in row 1, column 3.
+export const ruinedFir = [
+  "draw; purple 9; gold 4; red 6; green 3 1",
+  "draw; green 2; red 7 5",
+  "draw; purple 9; green 2; red 6; blue 1",
+  "draw",
+].join("; ");
