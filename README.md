@@ -85,6 +85,7 @@ so you can send a friend the same bag, and there's one for each day.
 - A finished sweater's label says whether it's kept in the drawer, isn't among the best six, or couldn't be
   saved. It says "Kept" only if a reload would find it there. A tie for sixth goes to the older sweater.
   Casting on doesn't ask about a finished sweater, and one that's pushed out of the drawer gets no notice.
+- After a graphics reset, the board and an open drawer are painted again as soon as the browser can draw.
 - A double click on a column or on an outlined stitch spends one token.
 - On a phone that's held sideways, the sweater's front is beside the hand and the buttons, and a turn needs no
   scrolling. That's any window at least 640 wide and at most 500 high.

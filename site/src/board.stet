@@ -4,6 +4,7 @@ import ./aim { Aim, AimButton }
 import ./fabric { Column, Spot, columns }
 import ./help { Primer }
 import ./options
+import ./picture/graphics
 import ./picture/guides
 import ./picture/picture { Picture, fresh_pen }
 import ./risks { Risks }
@@ -39,7 +40,7 @@ fn advance_motion(now: F64) {
 pub view Board() {
   // Nothing is painted while the picture is at rest.
   task paint {
-    restart on @picture, @pixels, @preview, session.yarn, @darnable
+    restart on @picture, @pixels, @preview, session.yarn, @darnable, graphics.resets
 
     loop {
       advance_motion(await Window.next_frame())

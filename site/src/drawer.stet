@@ -5,6 +5,7 @@ import json
 import storage
 import widgets/dialog
 import ./options
+import ./picture/graphics
 import ./picture/picture { Picture, fresh_pen }
 import ./record { Record, best_first, keep_best }
 import ./session
@@ -88,7 +89,7 @@ view Folded(record: Record) {
 
   <li>
     <canvas
-      key={options.has_symbols}
+      key={(options.has_symbols, graphics.resets)}
       role="img"
       aria-label="{words.contents(@game)}. {words.describe(@game)}"
       on.mount={paint(element, Picture(@game, record.seed, options.has_symbols))}

@@ -3,6 +3,7 @@ import browser
 import math { pi }
 import ../fabric { columns, rows }
 import ./colors { Color, cream, oatmeal }
+import ./graphics
 import ./scene { bottom, left, middle, right, top }
 import ./wool { Pen, placed }
 
@@ -21,19 +22,14 @@ const trims = [
 pub fn trim_for(seed: Int) -> Color { trims[seed.floor_mod(trims.size)] }
 
 // The sleeves and the hem are most of the strands in the picture, and they never change in a game.
-// So they're kept as an image, with the trim and the scale that it was painted for.
-data Surround { trim: Color, scale: F64, image: HTMLCanvasElement }
-
-var surround: Surround? = none
-
+// So they're kept as an image, for one trim and one scale.
 pub fn draw_surround(pen: Pen, trim: Color) {
   scale = pen.get_transform().a
-  image = surround_image(trim, scale)
+  image = graphics.kept_image(:surround(trim, scale.bits()), () => paint_surround(trim, scale))
   placed(pen, 0.0, 0.0, size: 1.0 / scale, () => pen.draw_image(image, 0, 0))
 }
 
-fn surround_image(trim: Color, scale: F64) -> HTMLCanvasElement {
-  if @surround is some(kept) and kept.trim == trim and kept.scale == scale { return kept.image }
+fn paint_surround(trim: Color, scale: F64) -> HTMLCanvasElement {
   image = document.create_element("canvas")
   image.width = (scene.width * scale).ceil()
   image.height = (scene.height * scale).ceil()
@@ -41,7 +37,6 @@ fn surround_image(trim: Color, scale: F64) -> HTMLCanvasElement {
   pen.scale(scale, scale)
   draw_sleeves(pen, trim)
   draw_hem(pen, trim)
-  @surround = Surround { trim, scale, image }
   image
 }
 

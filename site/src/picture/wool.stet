@@ -3,12 +3,10 @@ import browser
 import math { pi }
 import random
 import ./colors { Color }
+import ./graphics
 import ./scene { stitch_height, stitch_width }
 
 pub type Pen = CanvasRenderingContext2D
-
-// A strand has too many fibers to draw in every frame, so each color's is painted once and kept.
-var strands = Map<Color, HTMLCanvasElement>()
 
 // Runs `draw` with the origin at (x, y).
 pub fn placed(pen: Pen, x: F64, y: F64, draw: fn(), turn: F64 = 0.0, size: F64 = 1.0) {
@@ -53,8 +51,8 @@ pub fn strand(
   length: F64 = 1.0,
   girth: F64 = 1.0,
 ) {
-  if not @strands.has(color) { @strands[color] = paint_strand(color) }
-  image = @strands[color]
+  // A strand has too many fibers to draw in every frame, so each color's is painted once and kept.
+  image = graphics.kept_image(:strand(color), () => paint_strand(color))
   placed(pen, x, y, turn: turn, () => {
     pen.draw_image(image, -20.0 * girth, -36.0 * length, 40.0 * girth, 72.0 * length)
   })
