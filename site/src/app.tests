@@ -146,9 +146,15 @@ test "the score, every tag and the lifeline's worth are right at every move of a
         "No snags left"
       }
 
-      expect tab.texts(css("#lifeline:enabled small")) == [offer]
+      warning: List<Text> = match model.sealed() {
+        0 => []
+        1 => ["Seals 1 stitch"]
+        sealed => ["Seals {sealed} stitches"]
+      }
+
+      expect tab.texts(css("#lifeline:enabled small")) == [offer] + warning
     } else {
-      expect tab.is_disabled(css("#lifeline"))
+      expect tab.is_disabled(css("#lifeline")) and not tab.has_text(css("#lifeline"), "Seals")
     }
 
     make(tab, move)

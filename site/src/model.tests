@@ -197,6 +197,13 @@ pub fn Model.secured(self) -> Int {
   if @can_lose_bonus() and not threaded.can_lose_bonus() { points + 20 } else { points }
 }
 
+// How many stitches could be darned now, and couldn't once a lifeline is in.
+pub fn Model.sealed(self) -> Int {
+  var threaded = copy self
+  threaded.play(:lifeline)
+  @unsealed().size - threaded.unsealed().size
+}
+
 fn Model.can_lose_bonus(self) -> Bool { List.filled_by(9, column => @bonus_risk(column)).has(20) }
 
 pub fn Model.bonus_risk(self, column: Int) -> Int {
