@@ -63,8 +63,9 @@ so you can send a friend the same bag, and there's one for each day.
 - Colored loops, fading and a stitch's preview treat a motif as possible while its dropped stitches are open to
   darning. So a ruined motif that could be won back fades only as far as one that's under way. Of two overlapping
   motifs that are equally far along, the loops wait for the one that needs fewer darns.
-- Pointing at a stitch that can be darned says what the score would rise by, even 0. Pointing at a lifeline that
-  can be threaded says how many dropped stitches it would seal, if any. A cable counts as two.
+- Pointing at a stitch that can be darned says what the score would rise by, even 0. A lifeline that can be
+  threaded says how many dropped stitches it would seal, if any, both on its button and when it's pointed at. A cable
+  counts as two. One tap threads it.
 - A darned stitch has a contrasting thread woven over it in every picture, and a screen reader hears "darned
   green". It keeps its color even if it's in no motif, fading no further than a ruined motif does.
 - A snag that ruins the last whole motif of a kind takes a sampler's bonus too. The tags, a ladder's preview and

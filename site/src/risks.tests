@@ -55,7 +55,7 @@ test "a lifeline lowers the risks as previewed, and holds against a snag" {
 test "with no snags left, the lifeline says that it would protect nothing, and is still allowed" {
   set_time_limit(120s)
   tab = open_played(8, 31)
-  expect tab.texts(css("#turns, #lifeline small")) == ["4", "No snags left"]
+  expect tab.texts(css("#turns, #lifeline small")) == ["4", "No snags left", "Seals 3 stitches"]
   expect risks(tab) == "0 0 0 −10 −6 −24 −24 −18 −18"
   tab.hover(css("#lifeline"))
   expect advice(tab)

@@ -75,7 +75,7 @@ test "the tags, the lifeline and a snag's news all count the bonus" {
   expect risks(tab) == "0 −55 −55 −57 −38 −26 −44 −38 −38"
 
   // The heart's top row is above the lifeline, so that wouldn't secure the bonus.
-  expect tab.texts(css("#lifeline small")) == ["Secures 46 points"]
+  expect tab.texts(css("#lifeline small")) == ["Secures 46 points", "Seals 1 stitch"]
   tab.hover("Column 6 risks 26 points")
   expect advice(tab) == "A snag in column 6 would drop 3 stitches and cost 26 points."
   draw_the_snag(tab)

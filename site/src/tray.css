@@ -15,6 +15,7 @@
 .turn { flex-direction: column; gap: 2px; height: 100%; padding: 0 6px; border-radius: 14px; line-height: 1.15 }
 .turn strong { font: 700 1.2rem var(--font-heading) }
 .turn small { color: inherit; font-size: 0.78rem; white-space: normal }
+.turn small.warning { color: var(--ember) }
 #draw { grid-area: draw }
 #lifeline { grid-area: lifeline; border: 1.5px dashed var(--mint); background: #28e2d010; color: var(--mint) }
 #lifeline:enabled:hover { background: #28e2d028 }
@@ -60,4 +61,5 @@
   }
 
   .advice { font-size: 0.9rem; line-height: 1.1 }
+  .turn { gap: 0; line-height: 1.1 }
 }

@@ -35,6 +35,9 @@ pub view Tray() {
     >
       <strong>"Lifeline"</strong>
       <small>{words.lifeline_worth(session.game)}</small>
+      if words.lifeline_warning(session.game) is some(warning) {
+        <small class="warning">{warning}</small>
+      }
     </AimButton>
     <button
       class="undo icon ghost"

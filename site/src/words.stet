@@ -124,10 +124,15 @@ fn lifeline_offer(game: Game) -> Text {
     "No snags are left in the bag, so a lifeline would protect nothing."
   }
 
+  sealed = sealed_by_lifeline(game) else return offer
+  "{offer} It would seal {sealed.with_noun("dropped stitch", "dropped stitches")} for good."
+}
+
+// This is none if no lifeline can be threaded, or it would seal nothing.
+fn sealed_by_lifeline(game: Game) -> Int? {
   // A ladder is always below the needle, so a lifeline seals them all.
   sealed = game.open_to_darning().size
-  if sealed == 0 { return offer }
-  "{offer} It would seal {sealed.with_noun("dropped stitch", "dropped stitches")} for good."
+  if game.allows(:lifeline) and sealed > 0 { sealed } else { none }
 }
 
 fn threat(game: Game, column: Column) -> Text {
@@ -172,6 +177,11 @@ pub fn lifeline_worth(game: Game) -> Text {
   if not game.allows(:lifeline) { return "Finish a row first" }
   if not game.has_use_for_lifeline() { return "No snags left" }
   "Secures {game.sweater.exposed() - game.after(:lifeline).sweater.exposed()} points"
+}
+
+// A finger can't point without pressing, so the button has this too.
+pub fn lifeline_warning(game: Game) -> Text? {
+  "Seals {(try sealed_by_lifeline(game)).with_noun("stitch", "stitches")}"
 }
 
 pub fn sampler_progress(game: Game) -> Text {
