@@ -107,6 +107,25 @@ class Tab {
     }, count);
   }
 
+  box(selector) {
+    return this.run(selector => document.querySelector(selector).getBoundingClientRect().toJSON(), selector);
+  }
+
+  // Taps each point, this many milliseconds after the last. The taps carry their times, so that a
+  // busy machine doesn't stretch them.
+  async tapQuickly(points, interval) {
+    await this.send("Emulation.setTouchEmulationEnabled", { enabled: true });
+    await sleep(700);
+    const start = Date.now();
+    for (const [i, point] of points.entries()) {
+      const time = start + i * interval;
+      await sleep(Math.max(0, time + 20 - Date.now()));
+      await this.send("Input.dispatchTouchEvent", { type: "touchStart", touchPoints: [point], timestamp: time / 1000 });
+      await this.send("Input.dispatchTouchEvent", { type: "touchEnd", touchPoints: [], timestamp: (time + 20) / 1000 });
+    }
+    await this.frames(3);
+  }
+
   // Works a control without a pointer, and lets any snag land.
   async press(selector) {
     await this.run(selector => document.querySelector(selector).click(), selector);

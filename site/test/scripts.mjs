@@ -17,3 +17,15 @@ export const ruinedFir = [
   "draw; purple 9; green 2; red 6; blue 1",
   "draw",
 ].join("; ");
+
+// In bag 415, this leaves four blues in the hand, and two dropped in rows 1 and 2 of column 6.
+export const ruinedGull = [
+  "draw; blue 7 6; green 2; gold 8",
+  "draw; green 3; purple 4",
+  "draw; green 1; blue 6; gold 9 7 8; red 3",
+  "draw; purple 5; green 2; blue 1; gold 8; red 2 3 4",
+  "draw; blue 7; red 6",
+  "draw; blue 5; red 9 4 2; darn green 1 1",
+  "draw; red 1 3; green 5 7",
+  "draw",
+].join("; ");
