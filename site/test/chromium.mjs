@@ -43,7 +43,7 @@ export async function withTab(flags, steps) {
     "--headless", "--remote-debugging-pipe", "--mute-audio", `--user-data-dir=${profile}`,
     ...(process.env.STET_NO_BROWSER_SANDBOX ? ["--no-sandbox"] : []),
     ...flags,
-  ], { stdio: ["ignore", "ignore", "ignore", "pipe", "pipe"] });
+  ], { detached: true, stdio: ["ignore", "ignore", "ignore", "pipe", "pipe"] });
   const exited = new Promise(resolve => browser.on("exit", resolve));
   try {
     const send = connect(browser);
@@ -51,7 +51,8 @@ export async function withTab(flags, steps) {
     const { sessionId } = await send("Target.attachToTarget", { targetId, flatten: true });
     await steps(new Tab((method, params) => send(method, params, sessionId), server.address().port));
   } finally {
-    browser.kill();
+    // Its helpers are in its process group, and would go on writing to the profile.
+    process.kill(-browser.pid, "SIGKILL");
     await exited;
     server.close();
     rmSync(profile, { recursive: true, force: true, maxRetries: 10 });
@@ -61,6 +62,7 @@ export async function withTab(flags, steps) {
 class Tab {
   constructor(send, port) {
     this.send = send;
+    this.tappedAt = 0;
     this.origin = `http://127.0.0.1:${port}`;
   }
 
@@ -111,11 +113,26 @@ class Tab {
     return this.run(selector => document.querySelector(selector).getBoundingClientRect().toJSON(), selector);
   }
 
+  // The middle of a stitch's place on the screen. Rows and columns count from 1.
+  async cell(row, column) {
+    const front = await this.box(".darns");
+    return { x: front.x + (column - 0.5) * front.width / 9, y: front.bottom - (row - 0.5) * front.height / 10 };
+  }
+
+  // Two points in neighboring places, each 9 pixels from the edge that they share.
+  async astride(first, second) {
+    const [from, to] = [await this.cell(...first), await this.cell(...second)];
+    return [-9, 9].map(away => ({
+      x: (from.x + to.x) / 2 + away * Math.sign(to.x - from.x),
+      y: (from.y + to.y) / 2 + away * Math.sign(to.y - from.y),
+    }));
+  }
+
   // Taps each point, this many milliseconds after the last. The taps carry their times, so that a
-  // busy machine doesn't stretch them.
+  // busy machine doesn't stretch them. The first is too late to be the rest of an earlier one.
   async tapQuickly(points, interval) {
     await this.send("Emulation.setTouchEmulationEnabled", { enabled: true });
-    await sleep(700);
+    await sleep(Math.max(0, this.tappedAt + 600 - Date.now()));
     const start = Date.now();
     for (const [i, point] of points.entries()) {
       const time = start + i * interval;
@@ -124,6 +141,7 @@ class Tab {
       await this.send("Input.dispatchTouchEvent", { type: "touchEnd", touchPoints: [], timestamp: (time + 20) / 1000 });
     }
     await this.frames(3);
+    this.tappedAt = Date.now();
   }
 
   // Works a control without a pointer, and lets any snag land.

@@ -29,3 +29,12 @@ export const ruinedGull = [
   "draw; red 1 3; green 5 7",
   "draw",
 ].join("; ");
+
+// In bag 106, this drops a blue in row 1, column 4, and a cable in row 2, columns 8 and 9.
+export const droppedCables = [
+  "draw; gold 5; red 2; blue 4; green 8 7",
+  "draw; green 6; red 3",
+  "draw; gold 1; purple 9 8; gold 6; red 2 1",
+  "draw; green 7; gold 5 3",
+  "draw",
+].join("; ");
