@@ -9,6 +9,7 @@ import ./picture/guides
 import ./picture/picture { Picture, fresh_pen }
 import ./risks { Risks }
 import ./session
+import ./taps { Place }
 import ./words
 
 live picture = Picture(session.game, session.record.seed, options.has_symbols)
@@ -81,32 +82,43 @@ pub view Board() {
 
 view Loop(column: Column) {
   live can_knit = session.yarn is some(yarn) and session.game.allows(:knit(yarn, column))
+  live place = Place { columns: [column] }
 
   <AimButton
     aim={:stitch(column)}
     class="plain loop"
     class.ready={@can_knit}
     aria-label="Knit in column {column + 1}"
+    data-allow-double-press={allow_double_press(@place)}
     on.click={
       // After a row's last stitch, the second click of a double click would find an open loop.
-      if event.click_count <= 1 { session.knit(column) }
+      if taps.accept(event, @place) { session.knit(column) }
       if event.touch { aim.leave(:stitch(column)) }
     }
   ></AimButton>
 }
 
 view Darn(spot: Spot) {
+  live mended = session.yarn.map(yarn => session.game.mending(yarn, spot)) else []
+  live place = Place { columns: @mended.map(part => part.spot.column), stitch: spot }
+
   <AimButton
     aim={:darn(spot)}
     class="plain darn"
     style.grid-row={fabric.rows - spot.row}
     style.grid-column={spot.column + 1}
     aria-label={words.darn_name(spot)}
+    data-allow-double-press={allow_double_press(@place)}
     on.click={
       // A double click's first half can knit a color's last token, and the next may darn here.
-      if event.click_count <= 1 { session.darn(spot) }
+      if taps.accept(event, @place) { session.darn(spot) }
     }
   ></AimButton>
+}
+
+// Stet would otherwise drop a quick tap near a button that has just gone, as a darn's does.
+fn allow_double_press(place: Place) -> Str? {
+  if taps.is_new_place(place) { "" } else { none }
 }
 
 fn follow_size(canvas: HTMLCanvasElement) {
