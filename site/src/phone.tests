@@ -23,7 +23,23 @@ fn expect_turn_fits(tab: BrowserTab, width: Int, height: Int) {
   for token in tab.bounding_boxes(css(".hand > *")) {
     expect token.x >= hand.x and token.x + token.width <= hand.x + hand.width
   }
+
+  for holder in [".advice", "#draw", "#lifeline"] {
+    box = tab.bounding_box(css(holder))
+    for words in tab.bounding_boxes(css("{holder} > *")) {
+      expect words.y >= box.y and words.y + words.height <= box.y + box.height
+    }
+  }
+
+  if width > height and height >= 360 {
+    counts = tab.bounding_boxes(css(".bag li"))
+    expect counts.size == 6 and counts.all(count => count.y + count.height <= F64(height))
+  }
 }
+
+const phones = [
+  (360, 640), (375, 667), (390, 664), (390, 800), (640, 280), (740, 280), (640, 360), (844, 390),
+]
 
 fn choose(tab: BrowserTab, color: Str) {
   tab.tap(css(".hand :nth-child(1 of [aria-label^={color}])"))
@@ -86,8 +102,8 @@ test "sideways, the whole front and the longest advice fit, and the page has not
 }
 
 test "a sampler can be knitted by touch, and its line and news fit on a phone that's held either way" {
-  set_time_limit(240s)
-  (width, height) = each((844, 390), (390, 800))
+  set_time_limit(480s)
+  (width, height) = phones[each(0..phones.size)]
   tab = play_by_touch(go_on(four_kinds(), "gold 6"), width, height)
   expect tab.texts(css("#score, #sampler, .advice b"))
     == ["91", "Sampler: +20", "Star! That's 18 points. A sampler! That's 20 more."]
@@ -103,6 +119,35 @@ test "a sampler's longest news fits with the longest advice that can follow it" 
   expect advice(tab)
     == "Darned back! That's 6 points. A sampler! That's 20 more. Pick a column for the blue stitch, darn an outlined stitch, or keep your hand and draw."
   expect_turn_fits(tab, width, height)
-  (words, box) = (tab.bounding_box(css(".advice span")), tab.bounding_box(css(".advice")))
-  expect words.y >= box.y and words.y + words.height <= box.y + box.height
+}
+
+test "the longest advice fits on each phone" {
+  set_time_limit(240s)
+  (width, height) = phones[each(0..phones.size)]
+  record = go_on(Record { seed: 573337 }, "draw; green 1 2 3; purple 4; blue 6; draw; red 7")
+  tab = play_by_touch(record, width, height)
+  tab.tap("Column 1 risks 0 points")
+  expect advice(tab)
+    == "No snag can land in column 1 until the next row. As it stands, one would drop 1 stitch and cost 0 points. The next draw's snags could fill this row and reach it."
+  expect_turn_fits(tab, width, height)
+}
+
+test "what a lifeline would seal fits on the smallest phones" {
+  set_time_limit(240s)
+  (width, height) = each((360, 640), (640, 280))
+  tab = play_by_touch(ruined_fir(), width, height)
+  expect tab.texts(css("#score, #lifeline small")) == ["12", "Secures 0 points", "Seals 1 stitch"]
+  expect_turn_fits(tab, width, height)
+  choose(tab, "green")
+  tab.tap("Darn row 1, column 3")
+  expect tab.texts(css("#score")) == ["22"] and not tab.has_text(css("#lifeline"), "Seals")
+  tab.tap("Undo stitch")
+  expect tab.is_visible("Seals 1 stitch")
+}
+
+test "a larger phone's columns stay wide enough for a finger" {
+  set_time_limit(120s)
+  (width, height, column_width) = each((390, 800, 35.57), (844, 390, 32.71))
+  tab = play_by_touch(Record { seed: 573337 }, width, height)
+  expect tab.bounding_boxes(css(".loop")).all(column => column.width >= column_width)
 }
