@@ -90,8 +90,11 @@ so you can send a friend the same bag, and there's one for each day.
 - A double click or a double tap on a column or on an outlined stitch spends one token. Quick taps on two columns,
   or on two outlined stitches, make both moves. A cable's two halves are one stitch to darn, and an outlined stitch
   and the rest of its own column are one place.
-- On a phone that's held sideways, the sweater's front is beside the hand and the buttons, and a turn needs no
-  scrolling. That's any window at least 640 wide and at most 500 high.
+- At the usual font size, a turn needs no scrolling in a window from 360 by 640 upright, or from 640 by 280 sideways.
+  That's the score, the turns left, the sampler's line, the cards, all ten rows, the tags, the hand, Draw, Lifeline,
+  Undo, and all of the news and advice. Smaller windows may scroll. On a short phone, the shoulders are cropped.
+- Sideways, the sweater's front is beside the hand and the buttons, and the bag's counts fit too from 360 high.
+  That's any window at least 640 wide and under 600 high, or under 640 high if it's at most 1020 wide.
 - Tabs share one game. A tab that has missed another's save drops its own move and follows that game. If
   its own last save had failed, it plays on unsaved until it's reloaded.
 - Saves are in the browser's local storage, so a browser that's killed may lose the last minute of play.

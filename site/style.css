@@ -65,31 +65,37 @@ main { grid-area: main; display: flex; flex-direction: column; align-items: cent
   .masthead p { display: none }
 }
 
+/* In one column, the sweater has the height that the rest of a turn leaves. If that's too little,
+   it loses its shoulders, and then it shrinks. */
 @media (max-width: 1020px) {
   .page {
-    --board-width: min(100%, max(560px, (100svh - 380px) * 880 / 580));
+    --board-room: max(100svh - 368px, 272px);
+    --board-width: min(100vw - 40px, max(560px, (100svh - 380px) * 880 / 580), var(--board-room) * 880 / 484);
     grid-template: "masthead tools" auto "score score" auto "patterns patterns" auto "main main" auto "bag bag" 1fr
       / minmax(0, 1fr) auto;
+    gap: 6px 10px;
+    padding-top: 4px;
   }
 }
 
 /* A phone crops the sleeves, so that each column is wide enough for a finger. */
 @media (max-width: 600px) {
   .page {
-    --board-width: min(186vw, max(560px, (100svh - 370px) * 880 / 580));
-    gap: 8px;
-    padding: 8px 10px 20px;
+    --board-width: min(186vw, max(560px, (100svh - 370px) * 880 / 580), var(--board-room) * 880 / 484);
+    column-gap: 8px;
+    padding: 4px 10px 20px;
   }
 
   .page.finished { --board-width: 104vw }
   main { justify-content: center }
-  .masthead h1 { font-size: 1.45rem; line-height: 1.6 }
+  .masthead { align-self: center }
+  .masthead h1 { font-size: min(1.45rem, (100vw - 236px) / 6.6); line-height: 1.6 }
 }
 
 /* A phone that's held sideways has the sweater's front on the left, and all the rest beside it. */
-@media (max-height: 500px) and (min-width: 640px) {
+@media (min-width: 640px) and (height < 600px), (640px <= width <= 1020px) and (height < 640px) {
   .page {
-    --board-width: min(84vw, (100svh - 60px) * 880 / 484);
+    --board-width: min(84vw, (100vw - 344px) * 880 / 528, (100svh - 60px) * 880 / 484);
     grid-template: "board masthead tools" auto "board score score" auto "board patterns patterns" auto
       "board main main" 1fr "board bag bag" auto / auto minmax(0, 1fr) auto;
     gap: 4px 8px;
@@ -102,6 +108,16 @@ main { grid-area: main; display: flex; flex-direction: column; align-items: cent
   .masthead { align-self: center }
   .masthead h1 { font-size: min(1.3rem, 2.4vw) }
   .masthead p { display: none }
+  .tools .ghost { min-height: 0; height: min(var(--control-height), 11svh) }
+}
+
+/* There's no room left beside the sweater for the bag. */
+@media (min-width: 640px) and (height < 360px) {
+  .page:not(.finished) {
+    grid-template: "board masthead tools" auto "board score score" auto "board patterns patterns" auto
+      "board main main" 1fr "bag bag bag" auto / auto minmax(0, 1fr) auto;
+    row-gap: 2px;
+  }
 }
 
 @media (prefers-reduced-motion: reduce) {

@@ -1,9 +1,15 @@
-/* The proportions here are those of picture/scene.stet. */
-.board { position: relative; flex: none; container-type: inline-size; width: var(--board-width) }
+/* The proportions here are those of picture/scene.stet. --above is how much of its top is cropped. */
+.board { --above: 0px; position: relative; flex: none; container-type: inline-size; width: var(--board-width) }
 :global(.finished) .board { transition: width 1s 0.5s }
 canvas { display: block; width: 100%; aspect-ratio: 880 / 580 }
 
-.loops { position: absolute; inset: 0 calc(100% * 224 / 880) auto; display: flex; aspect-ratio: 432 / 580 }
+.loops {
+  position: absolute;
+  inset: var(--above) calc(100% * 224 / 880) auto;
+  display: flex;
+  height: calc(100cqw * 580 / 880 - var(--above));
+}
+
 .loop { flex: 1; min-width: 0; height: auto; background: none; cursor: default }
 .loop.ready { cursor: pointer }
 
@@ -20,8 +26,17 @@ canvas { display: block; width: 100%; aspect-ratio: 880 / 580 }
 
 .darn { min-width: 0; min-height: 0; height: auto; padding: 0; background: none; cursor: pointer; pointer-events: auto }
 
+/* Upright, as much of the shoulders is cropped as there's no room for. */
+@media (max-width: 1020px) {
+  :global(.page:not(.finished)) .board {
+    --above: max(0px, var(--board-width) * 580 / 880 - var(--board-room));
+    margin-top: calc(-1 * var(--above));
+    clip-path: inset(var(--above) 0 -1rem);
+  }
+}
+
 /* Sideways, the shoulders and most of the sleeves are cropped until the sweater is finished. */
-@media (max-height: 500px) and (min-width: 640px) {
+@media (min-width: 640px) and (height < 600px), (640px <= width <= 1020px) and (height < 640px) {
   .board { grid-area: board; align-self: center }
   :global(.finished) .board { transition: none }
 
@@ -32,6 +47,5 @@ canvas { display: block; width: 100%; aspect-ratio: 880 / 580 }
     clip-path: inset(var(--above) var(--beside) 0);
   }
 
-  .loops { top: var(--above); aspect-ratio: 432 / 484 }
   :global(.page:not(.finished)) canvas { mask-image: linear-gradient(90deg, transparent 20%, black 24% 76%, transparent 80%) }
 }

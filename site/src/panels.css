@@ -78,7 +78,7 @@ dd { margin: 0; font: 700 3.2rem/1 var(--font-heading); font-variant-numeric: li
 
 @keyframes pop { from { scale: 1.5 } }
 
-@media (max-width: 1240px), (max-height: 500px) {
+@media (max-width: 1240px), (height < 600px) {
   .patterns ul { grid-template-columns: repeat(auto-fit, minmax(54px, 1fr)); gap: 7px }
   .patterns li { flex-direction: column; gap: 0; padding: 4px 0; line-height: 1.2; text-align: center }
   .patterns h2 { font-size: 0.9rem }
@@ -88,7 +88,7 @@ dd { margin: 0; font: 700 3.2rem/1 var(--font-heading); font-variant-numeric: li
   dd { font-size: 2.2rem }
 }
 
-@media (max-width: 1020px), (max-height: 500px) {
+@media (max-width: 1020px), (height < 600px) {
   .standing { display: flex; flex-wrap: wrap; align-items: baseline; justify-self: center; gap: 0 8px; width: min(100%, 30rem) }
   .score { display: flex; flex: 2 1 auto; justify-content: space-around; gap: 8px }
   #sampler { flex: 1 1 auto }
@@ -105,7 +105,7 @@ dd { margin: 0; font: 700 3.2rem/1 var(--font-heading); font-variant-numeric: li
 }
 
 /* On a phone that's held sideways, the bag is a strip. */
-@media (max-height: 500px) and (min-width: 640px) {
+@media (min-width: 640px) and (height < 600px), (640px <= width <= 1020px) and (height < 640px) {
   .patterns { margin-top: 6px }
   .bag { --ball: 20px; display: flex; align-items: center; gap: 8px; width: 100%; margin: 0; padding: 3px 10px; border-radius: 14px; outline: none }
   .bag::before, .bag::after { display: none }

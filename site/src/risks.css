@@ -33,7 +33,7 @@
 .weighing .tag:not(.costly) { --tag: var(--mint) }
 .tag.covered { border: 1px dashed #fff3; background: none; color: color-mix(in srgb, var(--tag) 70%, gray); font-weight: 400 }
 
-@media (max-width: 820px), (max-height: 500px) {
+@media (max-width: 820px), (height < 600px), (max-width: 1020px) and (height < 640px) {
   .risks { margin-bottom: 18px }
   #risk-caption { inset: calc(100% + 3px) 0 auto; font-size: 0.85rem; text-align: center }
 }

@@ -1,5 +1,6 @@
 .tray {
-  --ball: 44px;
+  /* A hand can hold eight. */
+  --ball: min(44px, (100cqw - 50px) / 8);
   display: grid;
   grid-template: "advice advice advice advice" "draw hand undo lifeline" 64px / 9.2rem 1fr auto 9.2rem;
   align-items: center;
@@ -22,6 +23,7 @@
 
 .hand {
   grid-area: hand;
+  container-type: inline-size;
   display: flex;
   align-items: center;
   justify-content: center;
@@ -42,22 +44,22 @@
 @media (max-width: 820px) {
   .tray {
     --ball: min(44px, 9.6vw);
-    grid-template: "hand hand hand" 58px "draw undo lifeline" 58px "advice advice advice" / 1fr auto 1fr;
-    gap: 8px;
-    margin-top: 10px;
+    grid-template: "hand hand hand" 52px "draw undo lifeline" 54px "advice advice advice" / 1fr auto 1fr;
+    gap: 6px;
+    margin-top: 4px;
   }
 
   .advice { min-height: 2.6rem; font-size: 0.9rem; line-height: 1.1 }
+  .turn { gap: 0; line-height: 1.1 }
 }
 
-@media (max-height: 500px) and (min-width: 640px) {
+@media (min-width: 640px) and (height < 600px), (640px <= width <= 1020px) and (height < 640px) {
   .tray {
-    --ball: min(42px, 10cqw);
-    container-type: inline-size;
+    --ball: min(42px, 10cqw, 12svh);
     grid-area: main;
-    grid-template: "hand hand hand" 54px "draw undo lifeline" 50px "advice advice advice" minmax(0, 1fr) / 1fr auto 1fr;
-    gap: 6px;
-    margin-top: 4px;
+    grid-template: "hand hand hand" min(54px, 15svh) "draw undo lifeline" 50px "advice advice advice" 1fr / 1fr auto 1fr;
+    gap: min(6px, 1.5svh) 6px;
+    margin-top: 0;
   }
 
   .advice { font-size: 0.9rem; line-height: 1.1 }

@@ -16,6 +16,12 @@ export async function openPosition(tab, [bag, moves, pointedAt]) {
   await tab.openBag(bag);
   if (moves) await tab.play(moves);
   if (pointedAt) await tab.run(selector => document.querySelector(selector).dispatchEvent(new FocusEvent("focus")), pointedAt);
+
+  // Painting the page again for each window would take most of the time.
+  await tab.run(() => {
+    window.requestAnimationFrame = () => 0;
+    document.body.style.opacity = 0;
+  });
 }
 
 // What a turn needs on the screen.
@@ -57,7 +63,7 @@ function findFaults(onScreen) {
   }
 
   const parts = all("h1, h2, p, dt, dd, button, .patterns li, .bag, .bag li, .hand, .darns, .advice span, #risk-caption")
-    .filter(it => !it.matches(".loop, .darn, .primer *, .page > :not(header, main, section, .tools, .standing) *"))
+    .filter(it => !it.matches(".loop, .darn, .primer *, .patterns li *, .page > :not(header, main, section, .tools, .standing) *"))
     .map(it => [it, boxOf(it)]);
   for (const [i, [it, box]] of parts.entries()) {
     if (!holds(new DOMRect(0, 0, clientWidth, scrollHeight), box)) faults.push(`${name(it)} is off the side`);
