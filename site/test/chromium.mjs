@@ -85,6 +85,11 @@ class Tab {
     return this.send("Emulation.setDeviceMetricsOverride", { width, height, deviceScaleFactor: 1, mobile: false });
   }
 
+  // This is the browser's own setting, which is usually 16.
+  setFontSize(size) {
+    return this.send("Page.setFontSizes", { fontSizes: { standard: size } });
+  }
+
   async visit(path) {
     await this.run(() => { window.isStale = true; });
     await this.send("Page.navigate", { url: this.origin + path });
@@ -111,6 +116,15 @@ class Tab {
 
   box(selector) {
     return this.run(selector => document.querySelector(selector).getBoundingClientRect().toJSON(), selector);
+  }
+
+  // Clicks with the mouse, and so on whatever is on top at the element's middle.
+  async click(selector) {
+    await this.run(selector => document.querySelector(selector).scrollIntoView({ block: "nearest" }), selector);
+    const { x, y, width, height } = await this.box(selector);
+    for (const type of ["mousePressed", "mouseReleased"]) {
+      await this.send("Input.dispatchMouseEvent", { type, x: x + width / 2, y: y + height / 2, button: "left", clickCount: 1 });
+    }
   }
 
   // The middle of a stitch's place on the screen. Rows and columns count from 1.
