@@ -164,12 +164,14 @@ class Tab {
     await this.until(() => document.querySelector(".drawn-snag") === null);
   }
 
-  // Plays a script such as "draw; red 2 8; darn green 1 3; lifeline".
+  // Plays a script such as "draw; red 2 8; darn green 1 3; lifeline; finish".
   async play(script) {
     for (const step of script.split("; ")) {
       const [word, ...rest] = step.split(" ");
       if (word === "draw" || word === "lifeline") {
         await this.press(`#${word}`);
+      } else if (word === "finish") {
+        await this.finish();
       } else if (word === "darn") {
         await this.press(`.token[aria-label^=${rest[0]}]`);
         await this.press(`[aria-label="Darn row ${rest[1]}, column ${rest[2]}"]`);

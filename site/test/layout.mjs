@@ -72,8 +72,8 @@ function findFaults(onScreen) {
     }
   }
 
-  for (const it of all(".turn > *, .hand > *, .advice span, .patterns :is(h2, p), .bag :is(h2, li, p)")) {
-    const holder = it.parentElement.closest(".turn, .hand, .advice, .patterns li, .bag");
+  for (const it of all(".turn > *, .hand > *, .advice span, :is(.patterns, .bag, .care-label) :is(h2, p, button), .bag li")) {
+    const holder = it.parentElement.closest(".turn, .hand, .advice, .patterns li, .bag, .care-label");
     const box = boxOf(it);
 
     // The chosen token is lifted.
