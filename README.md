@@ -95,6 +95,8 @@ so you can send a friend the same bag, and there's one for each day.
   Undo, and all of the news and advice. Smaller windows may scroll. On a short phone, the shoulders are cropped.
 - Sideways, the sweater's front is beside the hand and the buttons, and the bag's counts fit too from 360 high.
   That's any window at least 640 wide and under 600 high, or under 640 high if it's at most 1020 wide.
+- At any font size from 16 to 24, in a window of 1024 by 600 or more, no control or wording is covered or off the
+  side. The page may scroll down. A larger font takes the layout that a smaller window would have.
 - Tabs share one game. A tab that has missed another's save drops its own move and follows that game. If
   its own last save had failed, it plays on unsaved until it's reloaded.
 - Saves are in the browser's local storage, so a browser that's killed may lose the last minute of play.

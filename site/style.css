@@ -55,7 +55,8 @@ button { touch-action: manipulation; -webkit-tap-highlight-color: transparent }
 
 main { grid-area: main; display: flex; flex-direction: column; align-items: center; justify-content: center; min-width: 0 }
 
-@media (max-width: 1240px) {
+/* The panels grow with the font, so the layout changes at a size in ems. */
+@media (max-width: 77.5em) {
   .page {
     grid-template: "main masthead" auto "main tools" auto "main score" auto "main patterns" auto "main bag" 1fr
       / minmax(0, 1fr) 13.5rem;
@@ -67,13 +68,13 @@ main { grid-area: main; display: flex; flex-direction: column; align-items: cent
 
 /* In one column, the sweater has the height that the rest of a turn leaves. If that's too little,
    it loses its shoulders, and then it shrinks. */
-@media (max-width: 1020px) {
+@media (max-width: 63.75em) {
   .page {
-    --board-room: max(100svh - 368px, 272px);
+    --board-room: max(100svh - 23rem, 272px);
     --board-width: min(100vw - 40px, max(560px, (100svh - 380px) * 880 / 580), var(--board-room) * 880 / 484);
     grid-template: "masthead tools" auto "score score" auto "patterns patterns" auto "main main" auto "bag bag" 1fr
       / minmax(0, 1fr) auto;
-    gap: 6px 10px;
+    gap: 0.375rem 10px;
     padding-top: 4px;
   }
 }
@@ -93,9 +94,9 @@ main { grid-area: main; display: flex; flex-direction: column; align-items: cent
 }
 
 /* A phone that's held sideways has the sweater's front on the left, and all the rest beside it. */
-@media (min-width: 640px) and (height < 600px), (640px <= width <= 1020px) and (height < 640px) {
+@media (min-width: 640px) and (height < 600px), (40em <= width <= 63.75em) and (height < 40em) {
   .page {
-    --board-width: min(84vw, (100vw - 344px) * 880 / 528, (100svh - 60px) * 880 / 484);
+    --board-width: min(84vw, max(100vw - 21.5rem, 296px) * 880 / 528, (100svh - 3.75rem) * 880 / 484);
     grid-template: "board masthead tools" auto "board score score" auto "board patterns patterns" auto
       "board main main" 1fr "board bag bag" auto / auto minmax(0, 1fr) auto;
     gap: 4px 8px;
@@ -112,7 +113,7 @@ main { grid-area: main; display: flex; flex-direction: column; align-items: cent
 }
 
 /* There's no room left beside the sweater for the bag. */
-@media (min-width: 640px) and (height < 360px) {
+@media (min-width: 640px) and (height < 22.5em) {
   .page:not(.finished) {
     grid-template: "board masthead tools" auto "board score score" auto "board patterns patterns" auto
       "board main main" 1fr "bag bag bag" auto / auto minmax(0, 1fr) auto;

@@ -27,7 +27,7 @@ canvas { display: block; width: 100%; aspect-ratio: 880 / 580 }
 .darn { min-width: 0; min-height: 0; height: auto; padding: 0; background: none; cursor: pointer; pointer-events: auto }
 
 /* Upright, as much of the shoulders is cropped as there's no room for. */
-@media (max-width: 1020px) {
+@media (max-width: 63.75em) {
   :global(.page:not(.finished)) .board {
     --above: max(0px, var(--board-width) * 580 / 880 - var(--board-room));
     margin-top: calc(-1 * var(--above));
@@ -36,7 +36,7 @@ canvas { display: block; width: 100%; aspect-ratio: 880 / 580 }
 }
 
 /* Sideways, the shoulders and most of the sleeves are cropped until the sweater is finished. */
-@media (min-width: 640px) and (height < 600px), (640px <= width <= 1020px) and (height < 640px) {
+@media (min-width: 640px) and (height < 600px), (40em <= width <= 63.75em) and (height < 40em) {
   .board { grid-area: board; align-self: center }
   :global(.finished) .board { transition: none }
 

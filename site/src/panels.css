@@ -78,8 +78,8 @@ dd { margin: 0; font: 700 3.2rem/1 var(--font-heading); font-variant-numeric: li
 
 @keyframes pop { from { scale: 1.5 } }
 
-@media (max-width: 1240px), (height < 600px) {
-  .patterns ul { grid-template-columns: repeat(auto-fit, minmax(54px, 1fr)); gap: 7px }
+@media (max-width: 77.5em), (height < 600px) {
+  .patterns ul { grid-template-columns: repeat(auto-fit, minmax(3.375rem, 1fr)); gap: 7px }
   .patterns li { flex-direction: column; gap: 0; padding: 4px 0; line-height: 1.2; text-align: center }
   .patterns h2 { font-size: 0.9rem }
   .patterns p { font-size: 0.72rem }
@@ -88,7 +88,7 @@ dd { margin: 0; font: 700 3.2rem/1 var(--font-heading); font-variant-numeric: li
   dd { font-size: 2.2rem }
 }
 
-@media (max-width: 1020px), (height < 600px) {
+@media (max-width: 63.75em), (height < 600px) {
   .standing { display: flex; flex-wrap: wrap; align-items: baseline; justify-self: center; gap: 0 8px; width: min(100%, 30rem) }
   .score { display: flex; flex: 2 1 auto; justify-content: space-around; gap: 8px }
   #sampler { flex: 1 1 auto }
@@ -100,13 +100,13 @@ dd { margin: 0; font: 700 3.2rem/1 var(--font-heading); font-variant-numeric: li
   .patterns h2 { display: none }
   .patterns p { color: var(--ink); font-size: 0.95rem; font-weight: 700 }
   .patterns p span { display: none }
-  .count { top: -9px; padding: 0 5px; font-size: 0.7rem }
-  svg { width: 30px }
+  .count { top: -0.5625rem; padding: 0 5px; font-size: 0.7rem }
+  svg { width: 1.875rem }
 }
 
 /* On a phone that's held sideways, the bag is a strip. */
-@media (min-width: 640px) and (height < 600px), (640px <= width <= 1020px) and (height < 640px) {
-  .patterns { margin-top: 6px }
+@media (min-width: 640px) and (height < 600px), (40em <= width <= 63.75em) and (height < 40em) {
+  .patterns { margin-top: 0.375rem }
   .bag { --ball: 20px; display: flex; align-items: center; gap: 8px; width: 100%; margin: 0; padding: 3px 10px; border-radius: 14px; outline: none }
   .bag::before, .bag::after { display: none }
   .bag h2 { font-size: 0.85rem; white-space: nowrap }

@@ -15,7 +15,7 @@
   flex: 1;
   place-content: center;
   min-width: 0;
-  height: 28px;
+  height: 1.75rem;
   margin: 0 2px;
   border: 1px solid var(--tag);
   border-radius: 12px 12px 4px 4px;
@@ -33,7 +33,7 @@
 .weighing .tag:not(.costly) { --tag: var(--mint) }
 .tag.covered { border: 1px dashed #fff3; background: none; color: color-mix(in srgb, var(--tag) 70%, gray); font-weight: 400 }
 
-@media (max-width: 820px), (height < 600px), (max-width: 1020px) and (height < 640px) {
-  .risks { margin-bottom: 18px }
+@media (max-width: 51.25em), (height < 600px), (max-width: 63.75em) and (height < 40em) {
+  .risks { margin-bottom: 1.125rem }
   #risk-caption { inset: calc(100% + 3px) 0 auto; font-size: 0.85rem; text-align: center }
 }

@@ -2,7 +2,7 @@
   /* A hand can hold eight. */
   --ball: min(44px, (100cqw - 50px) / 8);
   display: grid;
-  grid-template: "advice advice advice advice" "draw hand undo lifeline" 64px / 9.2rem 1fr auto 9.2rem;
+  grid-template: "advice advice advice advice" "draw hand undo lifeline" 4rem / 9.2rem 1fr auto 9.2rem;
   align-items: center;
   gap: 4px 8px;
   width: min(100%, 50rem);
@@ -41,10 +41,10 @@
 @keyframes tumble { from { transform: translateX(-140px) rotate(-240deg) scale(0.4); opacity: 0 } }
 @keyframes shiver { from { rotate: -14deg } to { rotate: 14deg; scale: 1.12 } }
 
-@media (max-width: 820px) {
+@media (max-width: 51.25em) {
   .tray {
     --ball: min(44px, 9.6vw);
-    grid-template: "hand hand hand" 52px "draw undo lifeline" 54px "advice advice advice" / 1fr auto 1fr;
+    grid-template: "hand hand hand" 52px "draw undo lifeline" 3.375rem "advice advice advice" / 1fr auto 1fr;
     gap: 6px;
     margin-top: 4px;
   }
@@ -53,11 +53,11 @@
   .turn { gap: 0; line-height: 1.1 }
 }
 
-@media (min-width: 640px) and (height < 600px), (640px <= width <= 1020px) and (height < 640px) {
+@media (min-width: 640px) and (height < 600px), (40em <= width <= 63.75em) and (height < 40em) {
   .tray {
     --ball: min(42px, 10cqw, 12svh);
     grid-area: main;
-    grid-template: "hand hand hand" min(54px, 15svh) "draw undo lifeline" 50px "advice advice advice" 1fr / 1fr auto 1fr;
+    grid-template: "hand hand hand" min(54px, 15svh) "draw undo lifeline" 3.125rem "advice advice advice" 1fr / 1fr auto 1fr;
     gap: min(6px, 1.5svh) 6px;
     margin-top: 0;
   }
