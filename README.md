@@ -6,6 +6,7 @@ costs the yarn that you need for points. The finished sweater wears every motif 
 
     stet run --watch    # serves it at http://127.0.0.1:8080
     stet test           # needs Node 22.15 or later, and Chromium
+    stet test --scripts # also drives the built page, by the scripts in site/test
     stet prove
     stet release        # writes the site to site/dist
 
@@ -29,7 +30,8 @@ is one. A ruined motif doesn't count toward it, and a second set earns no second
 counts the kinds that you have.
 
 The keys are D to draw, L for a lifeline, ← and → to pick a token, 1 to 9 to knit and U to undo a
-stitch or a darn. Tab reaches the stitches that can be darned.
+stitch or a darn. Tab reaches the stitches that can be darned. The keys go by the character that's typed, so
+another keyboard layout may move them or lack them.
 
 The browser keeps your game and your six best sweaters. A bag's number settles all its luck,
 so you can send a friend the same bag, and there's one for each day.
@@ -40,8 +42,9 @@ so you can send a friend the same bag, and there's one for each day.
 - A lifeline saves its own row too. A ladder also ends at a knot, or at a stitch that's still dropped.
 - A snag lands on a random open loop.
 - A stitch counts in one motif only. If it would finish two, the lower and then the leftmost one scores.
-- A ruined motif keeps its surviving stitches, so a new motif that uses one of them doesn't count.
-- A cable on a lone loop is one plain stitch.
+- A ruined motif keeps its surviving stitches, so a new motif that uses one of them doesn't count, not even
+  toward a sampler.
+- A cable goes to the right if it can, and otherwise to the left. On a lone loop it's one plain stitch.
 - A column that's already covered in this row has a dimmed tag, which prices a snag on top of it as
   the sweater stands. If a draw has several snags, they land in turn, and the tags change after each.
 - A draw's snags can fill the row and carry on into the next, onto a column that was covered. Pointing at a
@@ -69,8 +72,10 @@ so you can send a friend the same bag, and there's one for each day.
 - A darned stitch has a contrasting thread woven over it in every picture, and a screen reader hears "darned
   green". It keeps its color even if it's in no motif, fading no further than a ruined motif does.
 - A snag that ruins the last whole motif of a kind takes a sampler's bonus too. The tags, a ladder's preview and
-  the snag's news all count it. So a snag that ruins a spare motif can raise another column's tag by 20.
+  the snag's news all count it. So a snag that ruins a spare motif can raise another column's tag by 20, and
+  a draw's later snag may cost 20 more than its tag said before the draw.
 - "Secures N points" counts the bonus if a single snag could take it now, and none could with the lifeline in.
+  It's worked out the same way on the last turn, though no snag could follow a lifeline then.
 - A stitch or a darn that makes a sampler says so after its own news, even if the sweater has been one before.
   A motif's card, its button and the points that float up from it leave the bonus out.
 - On the label, the bonus counts as knitted each time that it's earned, even by a darn, and as lost each time that
@@ -99,6 +104,7 @@ so you can send a friend the same bag, and there's one for each day.
   side. The page may scroll down. A larger font takes the layout that a smaller window would have.
 - Tabs share one game. A tab that has missed another's save drops its own move and follows that game. If
   its own last save had failed, it plays on unsaved until it's reloaded.
+- A drawer that failed to save may stay unsaved, once another tab has changed it.
 - Saves are in the browser's local storage, so a browser that's killed may lose the last minute of play.
 
 ## What's proved
@@ -174,6 +180,11 @@ Undoing, saving and all that the page shows are only tested. That includes the t
 - Only a stitch or a darn can be undone, and not past a turn, a snag or the end of the game.
 - The rest of the page: the cards' charts, the bag, the label, the drawer's order, reloads, two tabs,
   frozen tabs, full or damaged storage, the keyboard, double clicks, touch and a phone's screen, held either way.
+- After a real restart of Chromium's graphics, the board, the drawer and the saved picture are the same to the
+  pixel as before it, or as after a reload.
+- That a turn fits is checked in six crowded positions and about 140 windows, and that a large font hides nothing
+  in four positions and at six sizes. Both use the test machine's fonts and emulated touch, and no real phone.
+- Quick taps on each kind of neighbors on the board make the right moves.
 - Nothing sounds if sound is off, or before the browser allows it. These tests use a fake speaker.
 
 A saved game is checked as it's loaded. One that can't be read gives a new game, and replaying skips
@@ -183,12 +194,15 @@ No test checks the tunes, the frames within an animation, or the shapes of the l
 
 ## The code
 
-It's all in site/src.
+It's all in site/src. The scripts in site/test do what a page test can't: reset the graphics, set the browser's
+font size, and tap as a finger does. One that tries resets at awkward moments is too slow for the gate:
+
+    stet build --dev && SITE=site/tmp/site site/slow/any_reset.mjs
 
 | Part | Files |
 |-|-|
 | The rules, with no vars or views | fabric, motifs, sweater, bag, game, record, outcome, hints |
-| The state | session, aim, options, waking |
+| The state | session, aim, taps, options, waking |
 | The canvas | board, and picture/ |
 | The rest of the page | app, tray, tokens, risks, panels, label, drawer, casting_on, help, keys, words, sound, speaker |
 
