@@ -23,6 +23,13 @@ const moments = {
     const before = await savedPicture(tab);
     await reset(tab, async () => expectSame(await savedPicture(tab), before, "the saved picture"));
   },
+  "a picture that's saved before the browser knows of the crash": async tab => {
+    const before = await savedPicture(tab);
+    await crash(tab);
+    const saved = await savedPicture(tab);
+    if (saved !== null) expectSame(saved, before, "a picture that was saved in the crash");
+    await recover(tab);
+  },
   "a drawer that's opened while they're away": tab => reset(tab, () => drawer(tab)),
 };
 

@@ -50,6 +50,7 @@ export async function drawer(tab) {
   return canvases(tab, ".drawer canvas");
 }
 
+// This is null if the page says that it couldn't make one.
 export async function savedPicture(tab) {
   await tab.send("Browser.setDownloadBehavior", { behavior: "deny" });
   await tab.run(() => {
@@ -63,7 +64,7 @@ export async function savedPicture(tab) {
     };
   });
   await tab.press(".choices :nth-child(2)");
-  await tab.until(() => saved !== null);
+  await tab.until(() => saved !== null || document.body.textContent.includes("couldn't make the picture"));
   return tab.run(() => saved);
 }
 
