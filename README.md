@@ -92,6 +92,7 @@ so you can send a friend the same bag, and there's one for each day.
   saved. It says "Kept" only if a reload would find it there. A tie for sixth goes to the older sweater.
   Casting on doesn't ask about a finished sweater, and one that's pushed out of the drawer gets no notice.
 - After a graphics reset, the board and an open drawer are painted again as soon as the browser can draw.
+  A picture that's saved at the very moment of the crash can't be made, and the page says so.
 - A double click or a double tap on a column or on an outlined stitch spends one token. Quick taps on two columns,
   or on two outlined stitches, make both moves. A cable's two halves are one stitch to darn, and an outlined stitch
   and the rest of its own column are one place.

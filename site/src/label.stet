@@ -35,7 +35,7 @@ fn save_picture() {
     words.verdict(session.game.sweater.score()),
     words.contents(session.game),
   )
-  if await canvas.blob("image/png") is some(image) {
+  if await canvas.blob("image/png") is some(image) and postcard.is_painted(canvas) {
     Files.download(File([image], "dropped-stitch-{seed}.png", type: "image/png"))
   } else {
     toasts.show("This browser couldn't make the picture.", kind: :error)

@@ -28,3 +28,9 @@ pub fn paint(picture: Picture, title: Str, detail: Str) -> HTMLCanvasElement {
   Lettering.write(pen, "Dropped Stitch · {detail}", width / 2.0, height - 42.0)
   canvas
 }
+
+// A canvas that's painted as the graphics crash stays clear, though nothing fails.
+pub fn is_painted(canvas: HTMLCanvasElement) -> Bool {
+  pen = canvas.get_context("2d") else return false
+  pen.get_image_data(0, 0, 1, 1).data.list()[3] == 255
+}
