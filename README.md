@@ -30,72 +30,124 @@ is one. A ruined motif doesn't count toward it, and a second set earns no second
 counts the kinds that you have.
 
 The keys are D to draw, L for a lifeline, ← and → to pick a token, 1 to 9 to knit and U to undo a
-stitch or a darn. Tab reaches the stitches that can be darned. The keys go by the character that's typed, so
-another keyboard layout may move them or lack them.
+stitch or a darn. Tab reaches the stitches that can be darned.
 
 The browser keeps your game and your six best sweaters. A bag's number settles all its luck,
 so you can send a friend the same bag, and there's one for each day.
 
-## Rules and limits that the brief leaves out
+## Rules and limits
 
-- A cable links its two columns. A ladder that reaches either half undoes both, and runs on below both.
-- A lifeline saves its own row too. A ladder also ends at a knot, or at a stitch that's still dropped.
-- A snag lands on a random open loop.
-- A stitch counts in one motif only. If it would finish two, the lower and then the leftmost one scores.
+### Rules that must always hold
+
+No change to the game may break these. The first three are those of SPEC.md.
+
+1. **A snag removes exactly the stitches linked below it, stopping at a lifeline.** Nothing on or under a lifeline
+   ever changes, and no move leaves half a cable.
+2. **A motif scores only while all its stitches survive,** and no stitch counts in two motifs.
+3. **A column's tag is just what the score would fall by if the next snag landed there,** including any bonus.
+4. **The finished sweater displays every motif and every scar.**
+5. **Nobody can dodge a snag or look into the bag.** A drawn snag has to land before any other move is made. A stitch
+   or a darn can be undone until the next turn is spent or the game ends, and nothing else can.
+6. **A bag's number settles all its luck,** so the same number and the same moves always give the same sweater.
+
+### Knitting and motifs
+
+- Only the open loops of the lowest unfinished row can be knitted.
+- A cable takes the open loop to its right if it can, and otherwise the one to its left. On a lone loop it makes one
+  plain stitch.
+- If a stitch would finish two motifs, the lower one scores, and then the leftmost.
 - A ruined motif keeps its surviving stitches, so a new motif that uses one of them doesn't count, not even
   toward a sampler.
-- A cable goes to the right if it can, and otherwise to the left. On a lone loop it's one plain stitch.
-- A column that's already covered in this row has a dimmed tag, which prices a snag on top of it as
-  the sweater stands. If a draw has several snags, they land in turn, and the tags change after each.
-- A draw's snags can fill the row and carry on into the next, onto a column that was covered. Pointing at a
-  dimmed tag warns of that when a turn is left, the row has fewer than five open loops, and the bag has more
-  snags than the row has open loops.
+- The game ends when the turns and the hand are used up, whether the last token is knitted or darned. What's left of
+  the sweater is filled with plain stitches.
+
+### Snags and their tags
+
+- A snag lands on a random open loop, and leaves a knot there. Its ladder runs down to a lifeline, a knot or a stitch
+  that's still dropped.
+- A cable links its two columns. A ladder that reaches either half undoes both, and runs on below both.
+- If a draw has several snags, they land in turn, and the tags change after each. They can fill the row and carry on
+  into the next, onto a column that was covered.
+- A column that's already covered in this row has a dimmed tag, which prices a snag on top of it as the sweater
+  stands. Pointing at that tag warns that the next draw could reach it when a turn is left, the row has fewer than
+  five open loops, and the bag has more snags than the row has open loops.
+
+### Lifelines
+
+- A lifeline goes through the last finished row, if that row has none yet. It saves that row and all below it, and
+  seals their ladders for good. One tap threads it.
+- "Secures N points" counts each motif, and the bonus, that a single snag could take now and none could take with the
+  lifeline in. It's worked out the same way on the last turn, though no snag could follow a lifeline then.
+- A lifeline that can be threaded says how many dropped stitches it would seal, if any, both on its button and when
+  it's pointed at. A cable counts as two.
 - With no snag in the bag, a lifeline is still allowed, but it says "No snags left" and the advice doesn't
   suggest it. The tags keep their numbers, even while it's pointed at.
+
+### Darning
+
 - A dropped stitch is open to darning until it's on or under a lifeline, or the game is over. A knot never is.
-  A ladder can be darned in any order, but not while a drawn snag has yet to land. The last token ends the game,
-  whether it's knitted or darned.
+  A ladder can be darned in any order.
 - One purple token darns both halves of a cable, picked by either half, or the plain stitch that a lone cable made.
 - A darned stitch is like any other. A ladder runs through it and drops it, and it can be darned again.
-- A darn can finish a motif that was never counted, and those points count as knitted. A motif is knitted once,
-  however often it's lost and won back. The label gives the points darned back if there are any, and a darn
-  takes no scar off its count.
-- While a dropped stitch is open to darning, its rungs have its color and symbol, whatever is in the hand, and a
-  screen reader hears "dropped green". A cable's have ∞, and a plain stitch's are oatmeal with no symbol.
-  If a motif's button is in the way, the symbol is beside it.
+- A darn can win back a ruined motif, and it can also finish one that was never counted.
+- Pointing at a stitch that can be darned says what the score would rise by, even if that's 0.
+
+### The sampler's bonus
+
+- Only whole motifs count toward a sampler, and a second set earns no second bonus.
+- A snag that ruins the last whole motif of a kind takes the bonus too. The tags, a ladder's preview and the snag's
+  news all count it. So a snag that ruins a spare motif can raise another column's tag by 20, and a draw's later
+  snag may cost 20 more than its tag said before the draw.
+- A stitch or a darn that makes a sampler says so after its own news, even if the sweater has been one before.
+  A motif's card, its button and the points that float up from it leave the bonus out.
+
+### The label and the drawer
+
+- The label ranks a finished sweater by its score. It's "The dog's blanket" under 40, "Good for gardening" from 40,
+  "A weekend favorite" from 70, "Sunday best" from 100, "Best in show" from 130 and "A family heirloom" from 160.
+- It gives the points knitted, those lost to snags, and those darned back if there are any. A motif is knitted once,
+  even if a darn finishes it, and however often it's lost and won back.
+- The bonus counts as knitted each time that it's earned, even by a darn, and as lost each time that a snag takes it.
+  It's never among the points darned back.
+- The label counts the whole motifs, the scars and the lifelines, and a sampler's line ends " · sampler". A darn takes
+  no scar off the count.
+- The drawer keeps the six best sweaters, and a tie for sixth goes to the older one. Casting on doesn't ask about a
+  finished sweater, and one that's pushed out of the drawer gets no notice.
+- The label says whether the sweater is kept in the drawer, isn't among the best six, or couldn't be saved. It says
+  "Kept" only if a reload would find it there.
+- "Dare a friend" copies the score and a link to the bag. If the browser won't copy them, a notice gives the link,
+  and stays until it's closed.
+
+### The picture, and what a screen reader hears
+
 - Colored loops, fading and a stitch's preview treat a motif as possible while its dropped stitches are open to
   darning. So a ruined motif that could be won back fades only as far as one that's under way. Of two overlapping
   motifs that are equally far along, the loops wait for the one that needs fewer darns.
-- Pointing at a stitch that can be darned says what the score would rise by, even 0. A lifeline that can be
-  threaded says how many dropped stitches it would seal, if any, both on its button and when it's pointed at. A cable
-  counts as two. One tap threads it.
-- A darned stitch has a contrasting thread woven over it in every picture, and a screen reader hears "darned
-  green". It keeps its color even if it's in no motif, fading no further than a ruined motif does.
-- A snag that ruins the last whole motif of a kind takes a sampler's bonus too. The tags, a ladder's preview and
-  the snag's news all count it. So a snag that ruins a spare motif can raise another column's tag by 20, and
-  a draw's later snag may cost 20 more than its tag said before the draw.
-- "Secures N points" counts the bonus if a single snag could take it now, and none could with the lifeline in.
-  It's worked out the same way on the last turn, though no snag could follow a lifeline then.
-- A stitch or a darn that makes a sampler says so after its own news, even if the sweater has been one before.
-  A motif's card, its button and the points that float up from it leave the bonus out.
-- On the label, the bonus counts as knitted each time that it's earned, even by a darn, and as lost each time that
-  a snag takes it. It's never among the points darned back. A sampler's line of motifs ends " · sampler".
-- A game or a sweater that was saved before there was a bonus is scored with it, and the drawer's order follows.
-- A stitch or a darn can be undone until the next turn is spent or the game ends. Nothing else can.
-- The game ends when the turns and the hand are used up. What's left is filled with plain stitches.
-- A screen reader hears every stitch, scar, darn, lifeline and counted motif, on the board and in the drawer. A
-  finished sweater's filling is "plain".
-- "Mark colors with symbols" puts ♥ on red, ★ on gold, ▲ on green and v on blue: on the stitches, on the
-  open loops that wait for them, in the drawer and in the saved picture. A cable's loops have ∞, and a
-  knitted cable has no mark.
-- A finished sweater's label says whether it's kept in the drawer, isn't among the best six, or couldn't be
-  saved. It says "Kept" only if a reload would find it there. A tie for sixth goes to the older sweater.
-  Casting on doesn't ask about a finished sweater, and one that's pushed out of the drawer gets no notice.
+- While a dropped stitch is open to darning, its rungs have its color, whatever is in the hand. A plain stitch's are
+  oatmeal.
+- A darned stitch has a contrasting thread woven over it in every picture. It keeps its color even if it's in no
+  motif, and fades no further than a ruined motif does.
+- "Mark colors with symbols" puts ♥ on red, ★ on gold, ▲ on green and v on blue, on the board, in the drawer and in
+  the saved picture. It marks the stitches, the open loops that wait for them, and the rungs that are open to darning.
+  A cable's loops and rungs have ∞, but a knitted cable has no mark, and nor does anything plain. If a motif's button
+  is in the way of the rungs' symbol, the symbol is beside it.
+- A screen reader hears every stitch, scar, darn, lifeline and counted motif, on the board and in the drawer. It hears
+  "dropped green" while that stitch is open to darning, "darned green" afterward, and "plain" for a finished
+  sweater's filling.
 - After a graphics reset, the board and an open drawer are painted again as soon as the browser can draw.
   A picture that's saved at the very moment of the crash can't be made, and the page says so.
+
+### Presses and keys
+
 - A double click or a double tap on a column or on an outlined stitch spends one token. Quick taps on two columns,
   or on two outlined stitches, make both moves. A cable's two halves are one stitch to darn, and an outlined stitch
   and the rest of its own column are one place.
+- After a stitch or a darn, another token of its color is picked, or else the hand's first. An undo picks the color
+  that came back.
+- The keys go by the character that's typed, so another keyboard layout may move them or lack them.
+
+### Windows and fonts
+
 - At the usual font size, a turn needs no scrolling in a window from 360 by 640 upright, or from 640 by 280 sideways.
   That's the score, the turns left, the sampler's line, the cards, all ten rows, the tags, the hand, Draw, Lifeline,
   Undo, and all of the news and advice. Smaller windows may scroll. On a short phone, the shoulders are cropped.
@@ -103,10 +155,17 @@ so you can send a friend the same bag, and there's one for each day.
   That's any window at least 640 wide and under 600 high, or under 640 high if it's at most 1020 wide.
 - At any font size from 16 to 24, in a window of 1024 by 600 or more, no control or wording is covered or off the
   side. The page may scroll down. A larger font takes the layout that a smaller window would have.
+
+### Saves and tabs
+
+- Saves are in the browser's local storage, so a browser that's killed may lose the last minute of play.
+- A saved game is checked as it's loaded. One that can't be read gives a new game, and replaying skips any move that
+  the rules refuse.
+- A game or a sweater that was saved before there was a bonus is scored with it, and the drawer's order follows.
+  A version of the page from before darning can't read a game or a drawer that has a darn in it.
 - Tabs share one game. A tab that has missed another's save drops its own move and follows that game. If
   its own last save had failed, it plays on unsaved until it's reloaded.
 - A drawer that failed to save may stay unsaved, once another tab has changed it.
-- Saves are in the browser's local storage, so a browser that's killed may lose the last minute of play.
 
 ## What's proved
 
@@ -188,9 +247,6 @@ Undoing, saving and all that the page shows are only tested. That includes the t
 - Quick taps on each kind of neighbors on the board make the right moves.
 - Nothing sounds if sound is off, or before the browser allows it. These tests use a fake speaker.
 
-A saved game is checked as it's loaded. One that can't be read gives a new game, and replaying skips
-any move that the rules refuse.
-
 No test checks the tunes, the frames within an animation, or the shapes of the letters on a canvas.
 
 ## The code
@@ -208,7 +264,7 @@ font size, and tap as a finger does. One that tries resets at awkward moments is
 | The rest of the page | app, tray, tokens, risks, panels, label, drawer, casting_on, help, keys, words, sound, speaker |
 
 A game is saved as its bag's number and its moves, so a change to the bag or the rules changes saved
-sweaters too. A version from before darning can't read a game or a drawer that has a darn in it.
+sweaters too.
 
 The page uses Stet's look, icons, dialog, menus, toasts, tooltips and shortcuts. It leaves out
 extra/data_table, since the drawer is a gallery of six pictures, with no columns to sort or filter.
