@@ -1,14 +1,13 @@
 import json
 import test_tabs { css, wait }
-import ./knitter { play_bag }
-import ./record { Record }
+import ./knitter { played }
 import ./steps { advice, open_played, painted }
 
 with test_tabs
 
 test "the last stitch of one sweater isn't previewed on the next" {
   set_time_limit(120s)
-  tab = open_played(8, 1)
+  tab = open_played(8, moves_left: 1)
   tab.click("Knit in column 9")
   wait(3s)
   tab.click("Knit another")
@@ -20,16 +19,12 @@ test "the last stitch of one sweater isn't previewed on the next" {
 test "no preview outlasts its button" {
   set_time_limit(240s)
   target = css(each(".loop:first-child", ".loop:last-child", ".tag:last-child"))
-  tab = open_played(8, 1)
+  tab = open_played(8, moves_left: 1)
   tab.set_reduced_motion(true)
   if each(true, false) { tab.hover(target) } else { tab.focus(target) }
 
   // Another tab finishes the sweater, which takes the buttons away, and then starts the next.
-  tab.store(:local, "dropped-stitch.game", json.encode(Record {
-    seed: 8,
-    moves: play_bag(8, 70).1,
-  }))
-
+  tab.store(:local, "dropped-stitch.game", json.encode(played(8)))
   tab.hover(css("h1"))
   tab.store(:local, "dropped-stitch.game", `{"seed":12,"moves":["draw"]}`)
   expect painted(tab, 1) == ["ooooooooo"] and advice(tab) == "Pick a column for the red stitch."

@@ -1,7 +1,7 @@
 import json
 import test_tabs { BrowserTab, css, open_tab, wait }
 import ./bag
-import ./knitter { play_bag }
+import ./knitter { played }
 import ./model { Model }
 import ./motifs { Pattern }
 import ./record { Record }
@@ -46,7 +46,7 @@ test "a player who double-clicks everything makes each move once" {
   tab.set_frame_rate(1)
   tab.set_reduced_motion(true)
   var made = Record { seed: 8 }
-  for move in play_bag(8, 70).1 {
+  for move in played(8).moves {
     match move {
       :draw => tab.double_click(css("#draw"))
       :land_snag => make(tab, move)
@@ -128,12 +128,12 @@ fn expect_figures(tab: BrowserTab, model: Model) {
 // has darns.
 test "the score, every tag and the lifeline's worth are right at every move of a game" {
   set_time_limit(480s)
-  (seed, nerve, darns) = each((0, 70, false), (20, 70, false), (25, 100, false), (20, 70, true))
-  tab = open_tab("/?bag={seed}")
+  record = each(played(0), played(20), played(25, nerve: 100), played(20, darns: true))
+  tab = open_tab("/?bag={record.seed}")
   tab.set_frame_rate(1)
   tab.set_reduced_motion(true)
-  var model = Model { bag: bag.shuffled(seed) }, turns_left = 16
-  for move in play_bag(seed, nerve, darns: darns).1 {
+  var model = Model { bag: bag.shuffled(record.seed) }, turns_left = 16
+  for move in record.moves {
     expect_figures(tab, model)
     expect_described(tab.name_of(css("#sweater")), model)
     if turns_left > 0

@@ -35,7 +35,7 @@ test "a ruined motif's button goes dark, and a lifeline is drawn through its own
 
 test "a screen reader hears a finished sweater's lifeline, motifs and plain filling" {
   set_time_limit(120s)
-  description = open_played(8, 0).name_of(css("#sweater"))
+  description = open_played(8).name_of(css("#sweater"))
   expect not description.contains("open")
   expect description.contains("Row 10: gold, gold, plain, gold, plain, gold, plain, plain, plain.")
   expect description.split_text(". ").list()[11..] == [

@@ -1,21 +1,20 @@
 import test_tabs { BrowserTab, css, open_tab, wait }
-import ./knitter { play_bag }
-import ./steps { make, model_played, open_bag, open_played }
+import ./knitter { played }
+import ./scripts { model_of }
+import ./steps { make, open_bag, open_played }
 import ./viewing { expect_finished_on_canvas }
 
 test "a full drawer gives up its worst sweater" {
   // These score 97, 125, 103 and 109.
   var records = List<Record>()
-  for seed in [u32(15), 8, 28, 20] {
-    keep_best(edit records, Record { seed, moves: play_bag(seed, 70).1 }, 3)
-  }
+  for seed in [u32(15), 8, 28, 20] { keep_best(edit records, played(seed), 3) }
 
   expect records.map(record => record.seed) == [8, 20, 28]
 }
 
 test "a sweater goes in the drawer when it's finished, and only once" with test_tabs {
   set_time_limit(120s)
-  tab = open_played(8, 1)
+  tab = open_played(8, moves_left: 1)
   tab.click("Your best sweaters")
   expect tab.is_visible("It's empty, until you finish a sweater.")
   tab.click("Close")
@@ -28,26 +27,26 @@ test "a sweater goes in the drawer when it's finished, and only once" with test_
   box = tab.bounding_box(css(".drawer canvas"))
   heart = tab.color_at(css(".drawer canvas"), box.width * 0.485, box.height * 0.38)
   expect heart.r > heart.g + 90
-  var model = model_played(8, 1)
+  var model = model_of(played(8, moves_left: 1))
   model.play(:knit(:star, 8))
   expect_finished_on_canvas(tab, ".drawer canvas", model)
 }
 
 test "the drawer shows the six best sweaters, best first" with test_tabs {
   set_time_limit(120s)
-  tab = open_played(8, 1)
+  tab = open_played(8, moves_left: 1)
   seeds: List<u32> = [1, 3, 6, 15, 20, 28]
-  records = seeds.map(seed => Record { seed, moves: play_bag(seed, 70).1 })
+  records = finished(seeds)
   tab.store(:local, "dropped-stitch.drawer", json.encode(records))
   tab.click("Knit in column 9")
   tab.click("Your best sweaters")
-  best = (seeds + [8]).sorted_by(seed => -model_played(seed, 0).score())
+  best = (seeds + [8]).sorted_by(seed => -model_of(played(seed)).score())
   expect tab.texts(css(".drawer small")) == best[..6].map(seed => "Bag {seed}")
 }
 
 test "a sweater that the drawer couldn't save is saved when the next is cast on" with test_tabs {
   set_time_limit(120s)
-  tab = open_played(8, 1)
+  tab = open_played(8, moves_left: 1)
   tab.set_storage_full(true)
   tab.click("Knit in column 9")
   tab.set_storage_full(false)
@@ -62,8 +61,8 @@ test "a sweater that the drawer couldn't save is saved when the next is cast on"
 test "once a save works, a reload finds all that the drawer showed" with test_tabs {
   set_time_limit(240s)
   (failures, earlier) = (each(1..=3), each(0..=1))
-  tab = open_played(8, 1)
-  records = List.filled(earlier, Record { seed: 20, moves: play_bag(20, 70).1 })
+  tab = open_played(8, moves_left: 1)
+  records = List.filled(earlier, played(20))
   tab.store(:local, "dropped-stitch.drawer", json.encode(records))
   tab.set_reduced_motion(true)
   for step in 0..=failures {
@@ -84,7 +83,7 @@ test "once a save works, a reload finds all that the drawer showed" with test_ta
 test "a tab that was frozen shows the sweaters that were finished meanwhile" with test_tabs {
   tab = open_bag()
   tab.hide()
-  records = [Record { seed: 8, moves: play_bag(8, 70).1 }]
+  records = [played(8)]
   tab.store(:local, "dropped-stitch.drawer", json.encode(records), is_heard: false)
   tab.show()
   tab.click("Your best sweaters")
@@ -95,12 +94,10 @@ const is_kept = "Kept in your drawer."
 const is_outdone = "Not among your best six. Save its picture to keep it."
 const is_unsaved = "This browser couldn't keep it. Save its picture."
 
-fn finished(seeds: [u32]) -> List<Record> {
-  seeds.map(seed => Record { seed, moves: play_bag(seed, 70).1 })
-}
+fn finished(seeds: [u32]) -> List<Record> { seeds.map(seed => played(seed)) }
 
 fn make_last_move(tab: BrowserTab, seed: u32) {
-  make(tab, play_bag(seed, 70).1.last() else panic("a game has moves"))
+  make(tab, played(seed).moves.last() else panic("a game has moves"))
 }
 
 fn fate_on_label(tab: BrowserTab) -> Text { tab.texts(css(".care-label .fate")).join("") }
@@ -109,7 +106,7 @@ test "the label says whether the sweater was kept" with test_tabs {
   set_time_limit(120s)
   (better, is_full, line) =
     each<(Int, Bool, Str)>((0, false, is_kept), (6, false, is_outdone), (0, true, is_unsaved))
-  tab = open_played(7, 1)
+  tab = open_played(7, moves_left: 1)
   tab.store(:local, "dropped-stitch.drawer", json.encode(finished([0, 1, 2, 3, 4, 5])[..better]))
   tab.set_storage_full(is_full)
   make_last_move(tab, 7)
@@ -145,7 +142,7 @@ fn drawer_of(contents: Contents, record: Record) -> Text {
 test "whatever the drawer holds, the label says kept just if it's saved there" with test_tabs {
   set_time_limit(240s)
   (contents, is_full) = (Contents.all[each(0..Contents.all.size)], each(false, true))
-  (tab, record) = (open_played(4, 1), finished([4])[0])
+  (tab, record) = (open_played(4, moves_left: 1), played(4))
   tab.store(:local, "dropped-stitch.drawer", drawer_of(contents, record))
   tab.set_storage_full(is_full)
   line = match contents {
@@ -164,7 +161,7 @@ type Later = pushed_out | pushed_out_while_frozen | erased | reloaded_with_full_
 
 test "the label stays true when the drawer changes afterward" with test_tabs {
   set_time_limit(240s)
-  (tab, record) = (open_played(4, 0), finished([4])[0])
+  (tab, record) = (open_played(4), played(4))
   wait(3s)
   expect_honest_label(tab, record, is_kept)
   line = match Later.all[each(0..Later.all.size)] {
@@ -195,7 +192,7 @@ test "the label stays true when the drawer changes afterward" with test_tabs {
 
 test "a sweater that couldn't be saved isn't called kept until it is" with test_tabs {
   set_time_limit(120s)
-  (tab, record) = (open_played(4, 1), finished([4])[0])
+  (tab, record) = (open_played(4, moves_left: 1), played(4))
   tab.set_storage_full(true)
   make_last_move(tab, 4)
   tab.set_storage_full(false)
@@ -211,7 +208,7 @@ test "a sweater that couldn't be saved isn't called kept until it is" with test_
 
 test "two tabs that put away one sweater both say that it's kept" with test_tabs {
   set_time_limit(120s)
-  (first, record) = (open_played(4, 1), finished([4])[0])
+  (first, record) = (open_played(4, moves_left: 1), played(4))
   second = open_tab("/")
   second.set_frame_rate(4)
   make_last_move(first, 4)
@@ -225,7 +222,7 @@ test "two tabs that put away one sweater both say that it's kept" with test_tabs
 test "an old drawer is ranked with the bonus, and gives up the sweater that's now its worst"
     with test_tabs {
   set_time_limit(120s)
-  tab = open_played(17, 1)
+  tab = open_played(17, moves_left: 1)
   tab.store(:local, "dropped-stitch.drawer", json.encode(finished([25, 8, 3, 10, 9, 15])))
   tab.click("Your best sweaters")
   expect tab.texts(css(".drawer li")) == [

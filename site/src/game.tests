@@ -1,5 +1,5 @@
 import random
-import ./knitter { play_bag }
+import ./knitter { played }
 import ./model { Figure, Model, Place, count_dropped }
 import ./motifs { Motif }
 import ./record { Record }
@@ -206,22 +206,24 @@ test "a well-played game agrees with the plain model at every move" (
   darns: Bool,
 ) {
   var game = Game(bag.shuffled(seed)), model = Model { bag: bag.shuffled(seed) }
-  for move in play_bag(seed, nerve, darns: darns).1 { play_both(edit game, edit model, move) }
+  for move in played(seed, nerve: nerve, darns: darns).moves {
+    play_both(edit game, edit model, move)
+  }
 }
 
 // Bag 71's sampler is lost and darned back three times, and bag 160's is lost for good. In bag 292,
 // a snag ruins a spare motif, which raises another column's risk.
 test "a game in which snags reach a sampler agrees with the plain model at every move" {
-  seed = each(71, 160, 292)
+  seed = each(u32(71), 160, 292)
   var game = Game(bag.shuffled(seed)), model = Model { bag: bag.shuffled(seed) }
-  for move in play_bag(seed, 70, darns: true).1 { play_both(edit game, edit model, move) }
+  for move in played(seed, darns: true).moves { play_both(edit game, edit model, move) }
   expect model.samplers_made > 0
 }
 
 test "a few lifelines beat both none and one on every row" {
   set_time_limit(120s)
   totals = [0, 50, 9999].map(
-    nerve => List.filled_by(20, seed => play_bag(seed, nerve).0.sweater.score()).sum()
+    nerve => List.filled_by(20, seed => score_of(played(u32(seed), nerve: nerve))).sum()
   )
   expect totals[0] < totals[1] and totals[1] > totals[2]
 }

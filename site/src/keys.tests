@@ -1,7 +1,7 @@
 import test_tabs { BrowserTab, css, open_tab, wait }
 import ./bag
 import ./game { Game }
-import ./knitter { play_bag }
+import ./knitter { played }
 import ./steps { advice, hand, knit_four_turns, make, open_bag, open_played }
 
 with test_tabs
@@ -40,13 +40,13 @@ fn expect_ignored(tab: BrowserTab, keys: Str) {
 
 test "a stitch can be undone after the last turn, but not once it has ended the game" {
   set_time_limit(120s)
-  tab = open_played(8, 1)
+  tab = open_played(8, moves_left: 1)
   expect tab.texts(css("#turns")) == ["0"] and tab.count(css(".hand .token")) == 1
   tab.press("u")
   tab.reload()
   expect tab.count(css(".hand .token")) == 2
 
-  (_, moves) = play_bag(8, 70)
+  moves = played(8).moves
   for move in moves[moves.size - 2..] { make(tab, move) }
   expect tab.is_visible("Sunday best: 125 points")
   expect_ignored(tab, "u d l 3")
@@ -79,16 +79,14 @@ test "at each of a game's first moves, every key that's refused changes nothing"
   tab = open_tab("/?bag=8")
   tab.set_frame_rate(1)
   tab.set_reduced_motion(true)
-  var played = Game(bag.shuffled(8)), can_undo = false
-  for move in play_bag(8, 70).1[..14] {
+  var game = Game(bag.shuffled(8)), can_undo = false
+  for move in played(8).moves[..14] {
     var refused = ""
-    if not played.allows(:draw) { refused += " d" }
-    if not played.allows(:lifeline) { refused += " l" }
+    if not game.allows(:draw) { refused += " d" }
+    if not game.allows(:lifeline) { refused += " l" }
     if not can_undo { refused += " u" }
     for column in 0..9 {
-      if not played.hand.any(yarn => played.allows(:knit(yarn, column))) {
-        refused += " {column + 1}"
-      }
+      if not game.hand.any(yarn => game.allows(:knit(yarn, column))) { refused += " {column + 1}" }
     }
 
     // The choice of token and the preview have to stay too.
@@ -96,7 +94,7 @@ test "at each of a game's first moves, every key that's refused changes nothing"
     tab.click(css(".tag:last-child"))
     expect_ignored(tab, refused)
     make(tab, move)
-    played.play(move)
+    game.play(move)
     can_undo = move is :knit(_, _)
   }
 }

@@ -4,11 +4,21 @@ import ./fabric { Spot, all_spots }
 import ./game { Game, Move, placement }
 import ./hints
 import ./motifs { Motif, Pattern }
+import ./record { Record }
 import ./sweater { Sweater }
 
-// Plays a whole game, and threads a lifeline whenever that lowers the risks by `nerve` in all. A
-// knitter who darns does so whenever a token could go toward a motif.
-pub fn play_bag(seed: Int, nerve: Int, darns: Bool = false) -> (Game, List<Move>) {
+// A lifeline is threaded when it would lower the nine columns' risks by this much in all. At 70,
+// most games get one or two. Many tests have figures from these games, so it has to stay as it is.
+const usual_nerve = 70
+
+// Plays a whole game, and leaves off its last `moves_left` moves. A knitter who darns does so
+// whenever a token could go toward a motif.
+pub fn played(
+  seed: u32,
+  moves_left: Int = 0,
+  nerve: Int = usual_nerve,
+  darns: Bool = false,
+) -> Record {
   var game = Game(bag.shuffled(seed)), moves = List<Move>()
   while not game.is_over() {
     move = (if darns { useful_darn(game) } else { none }) else choose(game, nerve)
@@ -16,7 +26,7 @@ pub fn play_bag(seed: Int, nerve: Int, darns: Bool = false) -> (Game, List<Move>
     moves.push(move)
   }
 
-  (game, moves)
+  Record { seed, moves: moves[..moves.size - moves_left] }
 }
 
 fn useful_darn(game: Game) -> Move? {

@@ -14,17 +14,16 @@
 //     <>b=gy***
 import test_tabs { TestColor, css, wait }
 import ./png_reader { Image }
-import ./knitter { play_bag }
-import ./record { Record }
+import ./knitter { played }
 import ./scripts { finished_with_a_darn, model_of }
-import ./steps { model_played, open_played, open_saved, painted }
+import ./steps { open_played, open_saved, painted }
 import ./viewing { expect_finished, expect_finished_on_canvas }
 
 with test_tabs
 
 test "the last stitch casts off a sweater that shows every motif and every scar" {
   set_time_limit(120s)
-  tab = open_played(8, 1)
+  tab = open_played(8, moves_left: 1)
   expect not tab.is_visible("Knit another")
   tab.click("Knit in column 9")
   expect painted(tab, 10) == [
@@ -45,9 +44,9 @@ test "the last stitch casts off a sweater that shows every motif and every scar"
 test "a finished sweater has a button for every motif, whole or ruined" {
   set_time_limit(120s)
   seed = each(u32(1), 8, 20)
-  tab = open_played(seed, 0)
+  tab = open_played(seed)
   wait(3s)
-  expect_finished_on_canvas(tab, "#sweater", model_played(seed, 0))
+  expect_finished_on_canvas(tab, "#sweater", model_of(played(seed)))
 }
 
 fn to_pixel(in_scene: F64) -> Int { (2.0 * (in_scene + 40.0)).to_int_clamped(0, 1920) }
@@ -58,7 +57,7 @@ fn has_writing(image: Image, y: Int) -> Bool {
 
 test "a finished sweater can be saved as a picture, or sent as a dare" {
   set_time_limit(120s)
-  tab = open_played(8, 0)
+  tab = open_played(8)
   wait(3s)
   tab.click("Save picture")
 
@@ -70,7 +69,7 @@ test "a finished sweater can be saved as a picture, or sent as a dare" {
   // The sweater is painted at twice the scene's size, inside a margin and above two lines of text.
   image = png_reader.decode(tab.downloads()[0].body)
   expect (image.width, image.height) == (1920, 1500)
-  expect_finished(model_played(8, 0), (x, y) => image.at(to_pixel(x), to_pixel(y)))
+  expect_finished(model_of(played(8)), (x, y) => image.at(to_pixel(x), to_pixel(y)))
   expect [1270, 1335, 1385, 1408].map(y => has_writing(image, y)) == [false, true, false, true]
 
   tab.click("Dare a friend")
@@ -80,7 +79,7 @@ test "a finished sweater can be saved as a picture, or sent as a dare" {
 
 test "every darn shows on the board, in the drawer and in the saved picture" {
   set_time_limit(120s)
-  record = each(finished_with_a_darn(), Record { seed: 20, moves: play_bag(20, 70, darns: true).1 })
+  record = each(finished_with_a_darn(), played(20, darns: true))
   (tab, model) = (open_saved(record), model_of(record))
   expect model.darned_back > 0
   wait(3s)
@@ -98,7 +97,7 @@ fn is_cream(color: TestColor) -> Bool { color.r > 245 and color.b > 225 }
 // The other tests of the symbols fake the lettering. This reads the middle of the star in row 10.
 test "a symbol is really inked on the board, in the drawer and in the saved picture" {
   set_time_limit(120s)
-  (tab, has_symbols) = (open_played(8, 0), each(true, false))
+  (tab, has_symbols) = (open_played(8), each(true, false))
   tab.store(:local, "dropped-stitch.symbols", "{has_symbols}")
   wait(3s)
   tab.click("Save picture")

@@ -65,7 +65,7 @@ test "a phone shows all that a turn needs without scrolling" {
 
 test "a phone shows all of a dimmed tag's warning" {
   set_time_limit(120s)
-  tab = open_played(11, 12)
+  tab = open_played(11, moves_left: 12)
   tab.resize(390, 780)
   tab.tap("Column 4 risks 18 points")
   box = tab.bounding_box(css(".advice", showing: "reach it."))

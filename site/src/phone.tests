@@ -92,7 +92,7 @@ test "a ladder can be made and darned by touch, on a phone that's held either wa
 test "sideways, the whole front and the longest advice fit, and the page has nothing to scroll" {
   set_time_limit(120s)
   (width, height) = each((844, 390), (667, 375), (932, 430))
-  tab = open_played(11, 12)
+  tab = open_played(11, moves_left: 12)
   tab.resize(width, height)
   tab.tap("Column 4 risks 18 points")
   expect tab.has_text(css(".advice"), "reach it.")

@@ -1,7 +1,7 @@
 import json
 import test_tabs { css, open_blank_tab, wait }
-import ./knitter { play_bag }
-import ./steps { model_played }
+import ./knitter { played }
+import ./scripts { model_of }
 import ./viewing { expect_finished_on_canvas }
 
 // Bag 8's finished game, as the page saved it before there was darning.
@@ -52,9 +52,7 @@ const old_description: List<Text> = [
 ]
 
 // Many page tests have figures from the test knitter's games, so its play has to stay as it is.
-test "a game is saved as it always was" {
-  expect json.encode(Record { seed: 8, moves: play_bag(8, 70).1 }) == old_save
-}
+test "a game is saved as it always was" { expect json.encode(played(8)) == old_save }
 
 test "an old sampler gets the bonus, and has the same picture and description" with test_tabs {
   set_time_limit(120s)
@@ -71,8 +69,8 @@ test "an old sampler gets the bonus, and has the same picture and description" w
     "Kept in your drawer.",
   ]
   expect tab.name_of(css("#sweater")) == "{old_description.join(". ")}."
-  expect_finished_on_canvas(tab, "#sweater", model_played(8, 0))
+  expect_finished_on_canvas(tab, "#sweater", model_of(played(8)))
   tab.click("Your best sweaters")
   expect tab.texts(css(".drawer li")) == ["Sunday best: 125 points Bag 8"]
-  expect_finished_on_canvas(tab, ".drawer canvas", model_played(8, 0))
+  expect_finished_on_canvas(tab, ".drawer canvas", model_of(played(8)))
 }

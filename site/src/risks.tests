@@ -1,9 +1,11 @@
 import test_tabs { css, wait }
 import ./fabric { Fabric }
+import ./knitter { played }
 import ./model { count_dropped }
+import ./scripts { model_of }
 import ./viewing { expect_buttons }
 import ./steps {
-  advice, color_in_scene, draw_the_snag, hand, knit_four_turns, model_played, open_bag, open_played,
+  advice, color_in_scene, draw_the_snag, hand, knit_four_turns, open_bag, open_played, open_saved,
   painted, risks,
 }
 
@@ -54,7 +56,7 @@ test "a lifeline lowers the risks as previewed, and holds against a snag" {
 
 test "with no snags left, the lifeline says that it would protect nothing, and is still allowed" {
   set_time_limit(120s)
-  tab = open_played(8, 31)
+  tab = open_played(8, moves_left: 31)
   expect tab.texts(css("#turns, #lifeline small")) == ["4", "No snags left", "Seals 3 stitches"]
   expect risks(tab) == "0 0 0 −10 −6 −24 −24 −18 −18"
   tab.hover(css("#lifeline"))
@@ -72,7 +74,8 @@ fn gaps(fabric: Fabric, rows: Int) -> List<List<Bool>> {
 
 test "on a tall, scarred sweater, every tag previews its own ladder and cost" {
   set_time_limit(120s)
-  (tab, model) = (open_played(20, 9), model_played(20, 9))
+  record = played(20, moves_left: 9)
+  (tab, model) = (open_saved(record), model_of(record))
   for column, risk in model.risks() {
     tab.hover("Column {column + 1} risks {risk} points")
     snagged = model.snagged(column).fabric
@@ -86,7 +89,8 @@ test "on a tall, scarred sweater, every tag previews its own ladder and cost" {
 
 test "a ladder's preview leaves every motif's button readable" {
   set_time_limit(120s)
-  (tab, model) = (open_played(20, 9), model_played(20, 9))
+  record = played(20, moves_left: 9)
+  (tab, model) = (open_saved(record), model_of(record))
   for column, risk in model.risks() {
     tab.hover("Column {column + 1} risks {risk} points")
     wait(1s)
@@ -98,7 +102,7 @@ test "a dimmed tag warns that the next draw's snags could reach it" {
   set_time_limit(120s)
   (moves_left, warning) =
     each((12, " The next draw's snags could fill this row and reach it."), (13, ""))
-  tab = open_played(11, moves_left)
+  tab = open_played(11, moves_left: moves_left)
   expect tab.count(css(".tag:not(.covered)")) == moves_left - 11
   tab.hover(css(".covered[aria-label='Column 4 risks 18 points']"))
   expect advice(tab).starts_with("No snag can land in column 4 until the next row.")
@@ -106,7 +110,8 @@ test "a dimmed tag warns that the next draw's snags could reach it" {
 }
 
 test "a column that has reached the top has nothing to lose" {
-  (tab, model) = (open_played(20, 1), model_played(20, 1))
+  record = played(20, moves_left: 1)
+  (tab, model) = (open_saved(record), model_of(record))
   expect model.needle() == 9 and not model.loops().has(4)
   tab.hover("Column 5 risks 0 points")
   expect advice(tab) == "Column 5 is finished, so no snag can land there."

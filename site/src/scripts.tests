@@ -1,7 +1,7 @@
 // Games that are written out as a player would tell them, with rows and columns counted from 1.
 import ./bag
-import ./fabric { Column, Row, Spot }
-import ./game { Game, Move }
+import ./fabric { Spot }
+import ./game { Move }
 import ./model { Model }
 import ./motifs { Pattern }
 import ./record { Record }

@@ -1,5 +1,5 @@
 import test_tabs { BrowserTab, css, wait }
-import ./knitter { play_bag }
+import ./knitter { played }
 import ./steps { knit_four_turns, open_bag, open_saved }
 
 with test_tabs
@@ -21,13 +21,13 @@ test "a snag that lands in a tab that was frozen leaves another tab's game alone
 // Every way in which a tab changes its game.
 type Change = draw | knit | darn | undo | lifeline | land_snag | cast_on
 
-fn is_ready_for(change: Change, played: Record) -> Bool {
-  now = played.replay()
+fn is_ready_for(change: Change, record: Record) -> Bool {
+  now = record.replay()
   match change {
     :draw => now.allows(:draw)
     :knit => now.hand.any(held => now.allows(:knit(held, 0)))
     :darn => now.hand.any(held => not now.darnable_with(held).is_empty())
-    :undo => played.ends_with_stitch()
+    :undo => record.ends_with_stitch()
     :lifeline => now.allows(:lifeline)
     :land_snag => now.allows(:land_snag)
     :cast_on => now.is_over()
@@ -51,7 +51,7 @@ fn make_change(tab: BrowserTab, change: Change) {
 
 // Opens a game, and makes the move after which this change can be made.
 fn open_ready_for(change: Change, can_save: Bool = true) -> BrowserTab {
-  (_, moves) = play_bag(8, 70)
+  moves = played(8).moves
   var made = 0
   while not is_ready_for(change, Record { seed: 8, moves: moves[..made + 1] }) { made += 1 }
   tab = open_saved(Record { seed: 8, moves: moves[..made] })

@@ -4,10 +4,8 @@
 //     red red blue blue gold | gold green cable red SNAG
 import json
 import test_tabs { BrowserTab, TestColor, css, open_blank_tab, open_tab, wait }
-import ./bag
 import ./game { Move }
-import ./knitter { play_bag }
-import ./model { Model }
+import ./knitter { played }
 import ./motifs { Pattern }
 import ./record { Record }
 
@@ -18,9 +16,8 @@ pub fn open_bag() -> BrowserTab {
 }
 
 // Opens a game that the test knitter has played, all but its last few moves.
-pub fn open_played(seed: u32, moves_left: Int) -> BrowserTab {
-  (_, moves) = play_bag(seed, 70)
-  open_saved(Record { seed, moves: moves[..moves.size - moves_left] })
+pub fn open_played(seed: u32, moves_left: Int = 0) -> BrowserTab {
+  open_saved(played(seed, moves_left: moves_left))
 }
 
 pub fn open_saved(record: Record) -> BrowserTab {
@@ -29,14 +26,6 @@ pub fn open_saved(record: Record) -> BrowserTab {
   tab.visit("/")
   tab.set_frame_rate(4)
   tab
-}
-
-// The plain model of the game that `open_played` opens.
-pub fn model_played(seed: u32, moves_left: Int) -> Model {
-  (_, moves) = play_bag(seed, 70)
-  var model = Model { bag: bag.shuffled(seed) }
-  for move in moves[..moves.size - moves_left] { model.play(move) }
-  model
 }
 
 // Columns are counted from 1 here, as they are on the page.

@@ -1,13 +1,13 @@
-import ./knitter { play_bag }
+import ./knitter { played }
 import ./model { Model }
 import ./scripts { go_on, lost_sampler, lost_sampler_with_blues }
 import ./viewing { expect_described }
 
 // Each position of a well-played game, with the plain model's.
-fn positions(seed: Int, nerve: Int, darns: Bool) -> List<(Game, Model)> {
+fn positions(seed: u32, nerve: Int, darns: Bool) -> List<(Game, Model)> {
   var game = Game(bag.shuffled(seed)), model = Model { bag: bag.shuffled(seed) }
   var seen: List<(Game, Model)> = [(game, model)]
-  for move in play_bag(seed, nerve, darns: darns).1 {
+  for move in played(seed, nerve: nerve, darns: darns).moves {
     game.play(move)
     model.play(move)
     seen.push((game, model))
@@ -126,7 +126,7 @@ test "the label accounts for every point, and names a sampler" (seed: u32, nerve
 
 test "just the moves that make a sampler announce one" (seed: u32, nerve: u8, darns: Bool) {
   seen = positions(seed, nerve, darns)
-  for i, move in play_bag(seed, nerve, darns: darns).1 {
+  for i, move in played(seed, nerve: nerve, darns: darns).moves {
     ((before, model_before), (after, model_after)) = (seen[i], seen[i + 1])
     expect news(outcome.of(move, before, after)).ends_with(" points. A sampler! That's 20 more.")
       == (model_after.is_sampler() and not model_before.is_sampler())

@@ -1,10 +1,11 @@
 import test_tabs { BrowserTab, css }
 import ../fabric { Cell, Spot }
+import ../knitter { played }
 import ../model { Model }
 import ../reading { FakeLettering, Writing, written_at, written_by, written_everywhere }
-import ../scripts { go_on, ruined_rope }
+import ../scripts { go_on, model_of, ruined_rope }
 import ../viewing { middle_of_button }
-import ../steps { color_in_scene, knit, letter, model_played, open_bag, open_played, open_saved }
+import ../steps { color_in_scene, knit, letter, open_bag, open_played, open_saved }
 
 with test_tabs, Lettering = FakeLettering {}
 
@@ -37,7 +38,7 @@ test "a colored loop bears the symbol of the color that it's waiting for" {
 
 test "a gold stitch bears a star on the board, in the drawer and in the saved picture, if asked" {
   set_time_limit(120s)
-  (tab, has_symbols) = (open_played(8, 0), each(true, false))
+  (tab, has_symbols) = (open_played(8), each(true, false))
   if has_symbols { toggle_symbols(tab) }
   marks = written_everywhere(tab).map(written => mark_at(written, 10, 1))
   expect marks == if has_symbols { ["★", "★", "★"] } else { ["", "", ""] }
@@ -93,7 +94,8 @@ test "all that has a color on the board has its symbol, and nothing else has one
   set_time_limit(240s)
   var loop_marks = Set<Text>()
   for (seed, moves_left) in [(u32(8), 75), (8, 60), (8, 45), (20, 15)] {
-    (tab, model) = (open_played(seed, moves_left), model_played(seed, moves_left))
+    record = played(seed, moves_left: moves_left)
+    (tab, model) = (open_saved(record), model_of(record))
     expect model.rolls.is_empty()
     tab.store(:local, "dropped-stitch.symbols", "false")
     expect all_marks(written_by(() => tab.reload())).all(mark => mark == "")
@@ -134,18 +136,18 @@ test "rungs bear their symbol until they're sealed, beside any button that would
 test "every picture of a finished sweater marks the same stitches" {
   set_time_limit(120s)
   seed = each(u32(1), 20)
-  tab = open_played(seed, 0)
+  tab = open_played(seed)
   toggle_symbols(tab)
   for written in written_everywhere(tab) {
-    expect all_marks(written) == stitch_marks(model_played(seed, 0))
+    expect all_marks(written) == stitch_marks(model_of(played(seed)))
   }
 }
 
 test "an open drawer follows the option when another tab changes it" {
   set_time_limit(120s)
-  tab = open_played(8, 0)
+  tab = open_played(8)
   tab.click("Knit another")
   tab.click("Your best sweaters")
   written = written_by(() => tab.store(:local, "dropped-stitch.symbols", "true"))
-  expect all_marks(written) == stitch_marks(model_played(8, 0))
+  expect all_marks(written) == stitch_marks(model_of(played(8)))
 }

@@ -1,9 +1,8 @@
 import test_tabs { wait }
+import ../knitter { played }
 import ../reading { FakeLettering, written_at, written_by, written_everywhere }
-import ../scripts { finish, four_kinds, ruined_fir, safe_sampler }
-import ../steps {
-  darn, draw_the_snag, knit, knit_four_turns, model_played, open_bag, open_played, open_saved,
-}
+import ../scripts { finish, four_kinds, model_of, ruined_fir, safe_sampler }
+import ../steps { darn, draw_the_snag, knit, knit_four_turns, open_bag, open_played, open_saved }
 import ../viewing { middle_of_button }
 
 with test_tabs, Lettering = FakeLettering {}
@@ -11,8 +10,8 @@ with test_tabs, Lettering = FakeLettering {}
 test "wherever a finished sweater is shown, each button has its motif's points" {
   set_time_limit(120s)
   seed = each(u32(8), 1, 20)
-  figures = model_played(seed, 0).figures
-  for written in written_everywhere(open_played(seed, 0)) {
+  figures = model_of(played(seed)).figures
+  for written in written_everywhere(open_played(seed)) {
     buttons = figures.map(figure => {
       (x, y) = middle_of_button(figure)
       written_at(written, x, y)
@@ -24,7 +23,7 @@ test "wherever a finished sweater is shown, each button has its motif's points" 
 
 test "bag 8's saved picture has its nine buttons and its true score, and nothing else" {
   set_time_limit(120s)
-  tab = open_played(8, 0)
+  tab = open_played(8)
   wait(3s)
   expect written_by(() => tab.click("Save picture")).map(it => it.text) == [
     "12",
