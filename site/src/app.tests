@@ -5,7 +5,8 @@ import ./knitter { played }
 import ./model { Model }
 import ./motifs { Pattern }
 import ./record { Record }
-import ./steps { advice, color_of, hand, knit, knit_four_turns, make, open_bag, risks }
+import ./scripts { fir_rope_and_gull }
+import ./steps { advice, hand, knit, make, open_bag, play_on_page, risks }
 import ./viewing { expect_described }
 
 with test_tabs
@@ -47,20 +48,7 @@ test "a player who double-clicks everything makes each move once" {
   tab.set_reduced_motion(true)
   var made = Record { seed: 8 }
   for move in played(8).moves {
-    match move {
-      :draw => tab.double_click(css("#draw"))
-      :land_snag => make(tab, move)
-      :knit(yarn, column) => {
-        knit(tab, color_of(yarn), [])
-        tab.double_click("Knit in column {column + 1}")
-      }
-      :lifeline => tab.double_click(css("#lifeline"))
-      :darn(yarn, spot) => {
-        knit(tab, color_of(yarn), [])
-        tab.double_click("Darn row {spot.row + 1}, column {spot.column + 1}")
-      }
-    }
-
+    make(tab, move, press: :double_click)
     made.moves.push(move)
     expect tab.stored(:local, "dropped-stitch.game") == json.encode(made)
     if move == :lifeline { break }
@@ -80,8 +68,7 @@ test "stitches can be taken back, as far as the last draw" {
 
 test "nobody can dodge a snag once it's drawn" {
   set_time_limit(120s)
-  tab = open_bag()
-  knit_four_turns(tab)
+  tab = play_on_page(fir_rope_and_gull())
   tab.click(css("#draw"))
   knit(tab, "red", [5])
   expect hand(tab) == "red red gold gold purple green snag"
@@ -92,8 +79,7 @@ test "nobody can dodge a snag once it's drawn" {
 
 test "a snag wanders over the open loops, stops where it lands, and its damage is announced" {
   set_time_limit(120s)
-  tab = open_bag()
-  knit_four_turns(tab)
+  tab = play_on_page(fir_rope_and_gull())
   expect tab.texts(css(".advice b")) == ["Gull! That's 6 points."]
   tab.click(css("#draw"))
   always(() => tab.count(css(".threatened.covered")) == 0, () => wait(2200ms))
@@ -168,7 +154,6 @@ test "the score, every tag and the lifeline's worth are right at every move of a
 
 test "clicking about at random breaks nothing" {
   set_time_limit(180s)
-  tab = open_bag()
-  knit_four_turns(tab)
+  tab = play_on_page(fir_rope_and_gull())
   tab.run_random_steps(60)
 }

@@ -1,5 +1,6 @@
 import test_tabs { TestColor, css, wait }
-import ./steps { color_in_scene, draw_the_snag, knit_four_turns, open_bag, open_played }
+import ./scripts { fir_rope_and_gull }
+import ./steps { color_in_scene, draw_the_snag, open_played, play_on_page }
 
 with test_tabs
 
@@ -7,8 +8,7 @@ fn is_reddish(color: TestColor) -> Bool { color.r > color.g + 40 }
 
 test "the canvas shows where a heart needs red, and the rest of it when one stitch is aimed" {
   set_time_limit(120s)
-  tab = open_bag()
-  knit_four_turns(tab)
+  tab = play_on_page(fir_rope_and_gull())
   wait(3s)
 
   // These are the tops of the loops in columns 6 to 9.
@@ -22,8 +22,7 @@ test "the canvas shows where a heart needs red, and the rest of it when one stit
 
 test "a ruined motif's button goes dark, and a lifeline is drawn through its own row" {
   set_time_limit(120s)
-  tab = open_bag()
-  knit_four_turns(tab)
+  tab = play_on_page(fir_rope_and_gull())
   draw_the_snag(tab)
   (fir, rope) = (color_in_scene(tab, 296.0, 485.0), color_in_scene(tab, 416.0, 475.0))
   expect fir.g > 200 and rope.g < 80

@@ -1,5 +1,6 @@
 import test_tabs { css, open_blank_tab, open_tab, wait }
-import ./steps { hand, knit, knit_four_turns, open_bag }
+import ./scripts { fir_rope_and_gull }
+import ./steps { hand, knit, open_bag, play_on_page }
 
 with test_tabs
 
@@ -34,8 +35,7 @@ test "a link to another bag asks too, and just once" {
 
 test "a reload keeps the game, and doesn't dodge a snag" {
   set_time_limit(120s)
-  tab = open_bag()
-  knit_four_turns(tab)
+  tab = play_on_page(fir_rope_and_gull())
   tab.click(css("#draw"))
   wait(1s)
   tab.reload()
@@ -46,8 +46,7 @@ test "a reload keeps the game, and doesn't dodge a snag" {
 
 test "starting over while a snag is in the air leaves nothing of it" {
   set_time_limit(120s)
-  tab = open_bag()
-  knit_four_turns(tab)
+  tab = play_on_page(fir_rope_and_gull())
   tab.click(css("#draw"))
   wait(1s)
   tab.click("New sweater")
@@ -59,8 +58,7 @@ test "starting over while a snag is in the air leaves nothing of it" {
 
 test "two tabs knit one sweater, and a snag that both see lands once" {
   set_time_limit(120s)
-  first = open_bag()
-  knit_four_turns(first)
+  first = play_on_page(fir_rope_and_gull())
   second = open_bag()
   first.click(css("#draw"))
   wait(3s)

@@ -3,7 +3,7 @@ import test_tabs { BrowserTab, css, open_tab, wait }
 import ./scripts {
   dropped_cables, finished_with_a_darn, go_on, ruined_fir, ruined_rope, uncounted_fir,
 }
-import ./steps { advice, color_in_scene, darn, darns, hand, knit, letter, open_saved, risks }
+import ./steps { advice, color_in_scene, darn, darns, hand, knit, letter, open_saved, pick, risks }
 import ./viewing { has_darning_thread }
 
 with test_tabs
@@ -25,12 +25,12 @@ test "only a token of a dropped stitch's color outlines it, and the advice says 
   set_time_limit(120s)
   tab = open_saved(ruined_fir())
   for color in ["red", "gold", "blue"] {
-    knit(tab, color, [])
+    pick(tab, color)
     expect darns(tab).is_empty() and not is_outlined(tab, 1, 3)
     expect advice(tab) == "Pick a column for the {color} stitch."
   }
 
-  knit(tab, "green", [])
+  pick(tab, "green")
   expect darns(tab) == ["Darn row 1, column 3"] and is_outlined(tab, 1, 3)
   expect advice(tab) == "Pick a column for the green stitch, or darn an outlined stitch."
   tab.hover("Darn row 1, column 3")
@@ -66,7 +66,7 @@ test "a lifeline says what it would seal, and seals it" {
   expect advice(tab)
     == "Spend a turn, and its 5 tokens, to stop every ladder at row 1. It would seal 1 dropped stitch for good."
   tab.click(css("#lifeline"))
-  knit(tab, "green", [])
+  pick(tab, "green")
   expect darns(tab).is_empty() and not is_outlined(tab, 1, 3)
   expect heard_in_row(tab, 1).starts_with("green, green, dropped, gold")
   expect score_and_turns(tab) == ["12", "11"]
@@ -94,7 +94,7 @@ fn rung_and_wool(tab: BrowserTab, row: Int, column: Int) -> List<Text> {
 test "rungs have their stitch's color, whatever is in the hand, until they're sealed" {
   set_time_limit(120s)
   tab = open_saved(uncounted_fir())
-  knit(tab, "blue", [])
+  pick(tab, "blue")
   expect rung_and_wool(tab, 1, 6) == ["g", " "]
   tab.press("l")
   expect rung_and_wool(tab, 1, 6) == ["o", " "]
@@ -111,7 +111,7 @@ test "a darn that's in no motif keeps its color, and a plain one has a dark thre
 test "either half picks a cable, and a darn that earns nothing says so" {
   set_time_limit(120s)
   tab = open_saved(ruined_rope())
-  knit(tab, "purple", [])
+  pick(tab, "purple")
   expect darns(tab) == [
     "Darn row 1, column 4",
     "Darn row 1, column 5",
@@ -163,7 +163,7 @@ test "the tags follow a darn" {
 
 test "a stitch can be darned from the keyboard" {
   tab = open_saved(ruined_fir())
-  knit(tab, "green", [])
+  pick(tab, "green")
   tab.focus("Knit in column 9")
   tab.press("tab")
   expect advice(tab) == "Darn row 1, column 3 for 10 points."
@@ -176,7 +176,7 @@ test "a stitch can be darned from the keyboard" {
 test "the rest of an outlined stitch's column knits, and a double click spends one token" {
   set_time_limit(120s)
   tab = open_saved(dropped_cables())
-  knit(tab, "purple", [])
+  pick(tab, "purple")
   expect darns(tab).has("Darn row 2, column 9")
   tab.click("Knit in column 9")
   knitted = go_on(dropped_cables(), "purple 9")
@@ -194,7 +194,7 @@ test "nothing is offered for darning while a drawn snag has yet to land" {
   darned = go_on(ruined_rope(), "darn purple 2 4")
   tab = open_saved(go_on(darned, "red 7 9; green 1; gold 6; draw; green 8; blue 7"))
   tab.click(css("#draw"))
-  knit(tab, "purple", [])
+  pick(tab, "purple")
   expect hand(tab).ends_with("snag") and darns(tab).is_empty() and not tab.is_enabled("Undo stitch")
   wait(6s)
   expect darns(tab).size == 4
@@ -220,7 +220,7 @@ test "two tabs share a darn" {
   set_time_limit(120s)
   (first, second) = (open_saved(ruined_fir()), open_tab("/"))
   second.set_frame_rate(4)
-  knit(second, "green", [])
+  pick(second, "green")
   darn(first, "green", 1, 3)
   expect score_and_turns(second) == ["22", "12"] and darns(second).is_empty()
 }

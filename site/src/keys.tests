@@ -2,7 +2,8 @@ import test_tabs { BrowserTab, css, open_tab, wait }
 import ./bag
 import ./game { Game }
 import ./knitter { played }
-import ./steps { advice, hand, knit_four_turns, make, open_bag, open_played }
+import ./scripts { fir_rope_and_gull }
+import ./steps { advice, hand, make, open_bag, open_played, play_on_page }
 
 with test_tabs
 
@@ -56,8 +57,7 @@ test "a stitch can be undone after the last turn, but not once it has ended the 
 
 test "a lifeline, a draw and a snag can't be undone" {
   set_time_limit(120s)
-  tab = open_bag()
-  knit_four_turns(tab)
+  tab = play_on_page(fir_rope_and_gull())
   tab.press("l")
   expect_ignored(tab, "u")
   tab.press("d")

@@ -1,12 +1,12 @@
 import test_tabs { BrowserTab, css }
-import ./steps { draw_the_snag, knit, knit_four_turns, knit_two_turns, open_bag, open_played }
+import ./scripts { fir_and_rope, fir_rope_and_gull }
+import ./steps { draw_the_snag, knit, make_all, open_bag, open_played, play_on_page }
 
 with test_tabs
 
 test "the score and the pattern book count a motif only while it's whole" {
   set_time_limit(120s)
-  tab = open_bag()
-  knit_four_turns(tab)
+  tab = play_on_page(fir_rope_and_gull())
   expect tab.texts(css("#score")) == ["28"]
   expect tab.texts(css(".patterns .yarn-rope")) == ["Rope 12 points ×1"]
   draw_the_snag(tab)
@@ -45,7 +45,7 @@ test "a draw takes a turn and five tokens, and a lifeline takes just the turn" {
   tab = open_bag()
   expect tab.texts(css("#turns")) == ["16"]
   expect tab.texts(css(".bag li")) == ["19", "16", "10", "15", "13", "7"]
-  knit_two_turns(tab)
+  make_all(tab, fir_and_rope())
   tab.double_click(css("#lifeline"))
   expect tab.texts(css("#turns")) == ["13"] and tab.count(css(".skein .spent")) == 3
   expect tab.texts(css(".bag li")) == ["16", "16", "8", "11", "12", "7"]
@@ -55,7 +55,7 @@ test "a phone shows all that a turn needs without scrolling" {
   set_time_limit(120s)
   tab = open_bag()
   tab.resize(390, 780)
-  knit_four_turns(tab)
+  make_all(tab, fir_rope_and_gull())
   tab.click(css("#draw"))
   expect not tab.overflows_horizontally(css("html"))
   for box in tab.bounding_boxes(css(".score, .patterns li, .loop, .risks, .hand, .turn, .advice")) {

@@ -1,8 +1,8 @@
 import json
-import test_tabs { BrowserTab, css, open_blank_tab, wait }
+import test_tabs { BrowserTab, css, open_blank_tab }
 import ./record { Record }
-import ./scripts { four_kinds, go_on, lost_sampler_with_blues, ruined_fir }
-import ./steps { advice, color_of, open_played, open_saved }
+import ./scripts { four_kinds, go_on, lost_sampler_with_blues, ruined_fir, two_loops_left }
+import ./steps { advice, make, open_played, open_saved, pick }
 
 with test_tabs
 
@@ -41,10 +41,6 @@ const phones = [
   (360, 640), (375, 667), (390, 664), (390, 800), (640, 280), (740, 280), (640, 360), (844, 390),
 ]
 
-fn choose(tab: BrowserTab, color: Str) {
-  tab.tap(css(".hand :nth-child(1 of [aria-label^={color}])"))
-}
-
 // Expects the turn to fit before each move.
 fn play_by_touch(record: Record, width: Int, height: Int) -> BrowserTab {
   tab = open_blank_tab()
@@ -55,14 +51,7 @@ fn play_by_touch(record: Record, width: Int, height: Int) -> BrowserTab {
   tab.set_reduced_motion(true)
   for move in record.moves {
     expect_turn_fits(tab, width, height)
-    match move {
-      :draw => tab.tap(css("#draw"))
-      :knit(yarn, column) => {
-        choose(tab, color_of(yarn))
-        tab.tap("Knit in column {column + 1}")
-      }
-      else => wait(1100ms)
-    }
+    make(tab, move, press: :tap)
   }
 
   tab
@@ -72,7 +61,7 @@ test "a ladder can be made and darned by touch, on a phone that's held either wa
   set_time_limit(240s)
   (width, height) = each((844, 390), (390, 800))
   tab = play_by_touch(ruined_fir(), width, height)
-  choose(tab, "green")
+  pick(tab, "green", press: :tap)
   expect_turn_fits(tab, width, height)
 
   // The button lies over the stitch that it names.
@@ -124,8 +113,7 @@ test "a sampler's longest news fits with the longest advice that can follow it" 
 test "the longest advice fits on each phone" {
   set_time_limit(240s)
   (width, height) = phones[each(0..phones.size)]
-  record = go_on(Record { seed: 573337 }, "draw; green 1 2 3; purple 4; blue 6; draw; red 7")
-  tab = play_by_touch(record, width, height)
+  tab = play_by_touch(two_loops_left(), width, height)
   tab.tap("Column 1 risks 0 points")
   expect advice(tab)
     == "No snag can land in column 1 until the next row. As it stands, one would drop 1 stitch and cost 0 points. The next draw's snags could fill this row and reach it."
@@ -138,7 +126,7 @@ test "what a lifeline would seal fits on the smallest phones" {
   tab = play_by_touch(ruined_fir(), width, height)
   expect tab.texts(css("#score, #lifeline small")) == ["12", "Secures 0 points", "Seals 1 stitch"]
   expect_turn_fits(tab, width, height)
-  choose(tab, "green")
+  pick(tab, "green", press: :tap)
   tab.tap("Darn row 1, column 3")
   expect tab.texts(css("#score")) == ["22"] and not tab.has_text(css("#lifeline"), "Seals")
   tab.tap("Undo stitch")

@@ -2,11 +2,11 @@ import test_tabs { css, wait }
 import ./fabric { Fabric }
 import ./knitter { played }
 import ./model { count_dropped }
-import ./scripts { model_of }
+import ./scripts { fir_rope_and_gull, model_of }
 import ./viewing { expect_buttons }
 import ./steps {
-  advice, color_in_scene, draw_the_snag, hand, knit_four_turns, open_bag, open_played, open_saved,
-  painted, risks,
+  advice, color_in_scene, draw_the_snag, hand, make_all, open_bag, open_played, open_saved, painted,
+  play_on_page, risks,
 }
 
 with test_tabs
@@ -15,7 +15,7 @@ test "each tag has its column's cost, and those that a snag can't land on are di
   set_time_limit(120s)
   tab = open_bag()
   expect risks(tab) == "0 0 0 0 0 0 0 0 0"
-  knit_four_turns(tab)
+  make_all(tab, fir_rope_and_gull())
   expect risks(tab) == "−10 −16 −16 −18 −12 0 0 0 0"
   expect tab.texts(css(".covered")) == ["−16", "−18"]
   tab.hover("Column 4 risks 18 points")
@@ -25,8 +25,7 @@ test "each tag has its column's cost, and those that a snag can't land on are di
 
 test "a snag takes just the stitches that its preview darkened" {
   set_time_limit(120s)
-  tab = open_bag()
-  knit_four_turns(tab)
+  tab = play_on_page(fir_rope_and_gull())
   expect painted(tab, 2) == ["ogbppbrrr", "gggppooro"]
   tab.hover("Column 5 risks 12 points")
   expect advice(tab) == "A snag in column 5 would drop 4 stitches and cost 12 points."
@@ -42,7 +41,7 @@ test "a lifeline lowers the risks as previewed, and holds against a snag" {
   set_time_limit(120s)
   tab = open_bag()
   expect tab.is_disabled(css("#lifeline")) and tab.is_visible("Finish a row first")
-  knit_four_turns(tab)
+  make_all(tab, fir_rope_and_gull())
   tab.hover(css("#lifeline"))
   expect tab.is_visible("Secures 22 points") and tab.is_visible("With a lifeline")
   expect advice(tab) == "Spend a turn, and its 5 tokens, to stop every ladder at row 2."

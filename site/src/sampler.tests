@@ -3,9 +3,9 @@ import test_tabs { BrowserTab, css, wait }
 import ./record { Record }
 import ./scripts {
   all_but_a_ruined_fir, finish, four_kinds, go_on, lost_sampler_with_blues, safe_sampler,
-  three_kinds,
+  three_kinds, unguarded_sampler,
 }
-import ./steps { advice, darn, draw_the_snag, knit, open_saved, risks }
+import ./steps { advice, darn, draw_the_snag, knit, open_saved, pick, risks }
 
 with test_tabs
 
@@ -62,7 +62,7 @@ test "a sampler's next motif announces only its own points" {
 
 test "a darn that would make a sampler says so, before and after" {
   tab = open_saved(all_but_a_ruined_fir())
-  knit(tab, "green", [])
+  pick(tab, "green")
   tab.hover("Darn row 1, column 1")
   expect advice(tab) == "Darn row 1, column 1 for 30 points."
   darn(tab, "green", 1, 1)
@@ -83,9 +83,7 @@ test "the tags, the lifeline and a snag's news all count the bonus" {
 }
 
 test "a lifeline under which a whole sampler fits secures the bonus" {
-  tab = open_saved(
-    go_on(four_kinds(), "gold 6; red 1; gold 2; green 3; blue 4; draw; red 5; purple 7; gold 9")
-  )
+  tab = open_saved(unguarded_sampler())
   expect tab.texts(css("#lifeline small")) == ["Secures 91 points"]
 }
 

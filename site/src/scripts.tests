@@ -5,7 +5,6 @@ import ./game { Move }
 import ./model { Model }
 import ./motifs { Pattern }
 import ./record { Record }
-import ./steps { color_of }
 
 // The last draw's snag ruins a fir, and drops the green in row 1, column 3.
 pub fn ruined_fir() -> Record {
@@ -27,16 +26,28 @@ pub fn uncounted_fir() -> Record {
   ])
 }
 
-// The last draw's snag ruins a rope, in rows 1 and 2 of columns 4 and 5.
-pub fn ruined_rope() -> Record {
-  play_script(573337, [
-    "draw; green 1 2 3; purple 4; blue 6",
-    "draw; red 7 8 9; green 2; purple 4",
-    "draw; red 7 8; gold 1; blue 3 6",
-    "draw; red 9; blue 2 4",
-    "draw",
-  ])
+// Row 1 has open loops in columns 8 and 9, and two reds, a purple and a green are in the hand.
+pub fn two_loops_left() -> Record {
+  play_script(573337, ["draw; green 1 2 3; purple 4; blue 6", "draw; red 7"])
 }
+
+// Two turns have finished a fir and a rope.
+//
+//     .g.<>....
+//     ggg<>brrr
+pub fn fir_and_rope() -> Record { go_on(two_loops_left(), "red 8 9; green 2; purple 4") }
+
+// Two more have finished a gull, and left a red and a gold in the hand.
+//
+//     .b.b.....
+//     ygb<>brrr
+//     ggg<>brrr
+pub fn fir_rope_and_gull() -> Record {
+  go_on(fir_and_rope(), "draw; red 7 8; gold 1; blue 3 6; draw; red 9; blue 2 4")
+}
+
+// The next draw's snag lands in column 5, and ruins the rope.
+pub fn ruined_rope() -> Record { go_on(fir_rope_and_gull(), "draw") }
 
 // The last draw's snag drops a cable in row 2, and the lone cable's plain stitch below it.
 pub fn dropped_cables() -> Record {
@@ -61,13 +72,13 @@ pub fn four_kinds() -> Record {
   ])
 }
 
-// A sampler that's under a lifeline, where a purple in column 7 would make a second rope.
-pub fn safe_sampler() -> Record {
-  go_on(
-    four_kinds(),
-    "gold 6; red 1; gold 2; green 3; blue 4; draw; red 5; purple 7; gold 9; lifeline",
-  )
+// A gold has made that a sampler, and all its motifs are in finished rows.
+pub fn unguarded_sampler() -> Record {
+  go_on(four_kinds(), "gold 6; red 1; gold 2; green 3; blue 4; draw; red 5; purple 7; gold 9")
 }
+
+// That sampler is under a lifeline, and a purple in column 7 would make a second rope.
+pub fn safe_sampler() -> Record { go_on(unguarded_sampler(), "lifeline") }
 
 // There are three kinds, and the next draw's snag ruins the fir.
 pub fn three_kinds() -> Record {
@@ -139,6 +150,14 @@ fn moves_of(words: [Str]) -> List<Move> {
     ]
     else => words[1..].map(column => Move.knit(yarn_of(words[0]), index(column)))
   }
+}
+
+pub table color_of(yarn: Pattern) -> Str {
+  :heart => "red"
+  :star  => "gold"
+  :rope  => "purple"
+  :fir   => "green"
+  :gull  => "blue"
 }
 
 fn yarn_of(color: Str) -> Pattern {

@@ -1,6 +1,7 @@
 import test_tabs { BrowserTab, css, wait }
 import ./knitter { played }
-import ./steps { knit_four_turns, open_bag, open_saved }
+import ./scripts { fir_rope_and_gull }
+import ./steps { open_saved, play_on_page }
 
 with test_tabs
 
@@ -8,8 +9,7 @@ const other_tabs_game = `{"seed":12,"moves":["draw"]}`
 
 test "a snag that lands in a tab that was frozen leaves another tab's game alone" {
   set_time_limit(120s)
-  tab = open_bag()
-  knit_four_turns(tab)
+  tab = play_on_page(fir_rope_and_gull())
   tab.click(css("#draw"))
   tab.hide()
   tab.store(:local, "dropped-stitch.game", other_tabs_game, is_heard: false)

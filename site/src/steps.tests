@@ -6,11 +6,11 @@ import json
 import test_tabs { BrowserTab, TestColor, css, open_blank_tab, open_tab, wait }
 import ./game { Move }
 import ./knitter { played }
-import ./motifs { Pattern }
 import ./record { Record }
+import ./scripts { color_of }
 
-pub fn open_bag() -> BrowserTab {
-  tab = open_tab("/?bag=573337")
+pub fn open_bag(seed: u32 = 573337) -> BrowserTab {
+  tab = open_tab("/?bag={seed}")
   tab.set_frame_rate(4)
   tab
 }
@@ -28,15 +28,30 @@ pub fn open_saved(record: Record) -> BrowserTab {
   tab
 }
 
-// Columns are counted from 1 here, as they are on the page.
-pub fn knit(tab: BrowserTab, color: Str, columns: [Int]) {
-  tab.click(css(".hand :nth-child(1 of [aria-label^={color}])"))
-  for column in columns { tab.click("Knit in column {column}") }
+pub type Press = click | double_click | tap
+
+fn press_on(tab: BrowserTab, target: Str, press: Press) {
+  match press {
+    :click => tab.click(target)
+    :double_click => tab.double_click(target)
+    :tap => tab.tap(target)
+  }
 }
 
-pub fn darn(tab: BrowserTab, color: Str, row: Int, column: Int) {
-  knit(tab, color, [])
-  tab.click("Darn row {row}, column {column}")
+// Picks the hand's first token of this color.
+pub fn pick(tab: BrowserTab, color: Str, press: Press = :click) {
+  press_on(tab, css(".hand :nth-child(1 of [aria-label^={color}])"), press)
+}
+
+// Rows and columns count from 1 here, as they do on the page.
+pub fn knit(tab: BrowserTab, color: Str, columns: [Int], press: Press = :click) {
+  pick(tab, color, press: press)
+  for column in columns { press_on(tab, "Knit in column {column}", press) }
+}
+
+pub fn darn(tab: BrowserTab, color: Str, row: Int, column: Int, press: Press = :click) {
+  pick(tab, color, press: press)
+  press_on(tab, "Darn row {row}, column {column}", press)
 }
 
 // The names of the stitches that the chosen token can darn.
@@ -46,53 +61,25 @@ pub fn darns(tab: BrowserTab) -> List<Text> {
 
 // Makes a move as a player would. A snag lands by itself, a little over a second later if the tab
 // has reduced motion.
-pub fn make(tab: BrowserTab, move: Move) {
+pub fn make(tab: BrowserTab, move: Move, press: Press = :click) {
   match move {
-    :draw => tab.click(css("#draw"))
+    :draw => press_on(tab, css("#draw"), press)
     :land_snag => wait(1100ms)
-    :knit(yarn, column) => knit(tab, color_of(yarn), [column + 1])
-    :lifeline => tab.click(css("#lifeline"))
-    :darn(yarn, spot) => darn(tab, color_of(yarn), spot.row + 1, spot.column + 1)
+    :knit(yarn, column) => knit(tab, color_of(yarn), [column + 1], press: press)
+    :lifeline => press_on(tab, css("#lifeline"), press)
+    :darn(yarn, spot) => darn(tab, color_of(yarn), spot.row + 1, spot.column + 1, press: press)
   }
 }
 
-pub table color_of(yarn: Pattern) -> Str {
-  :heart => "red"
-  :star  => "gold"
-  :rope  => "purple"
-  :fir   => "green"
-  :gull  => "blue"
+// Makes a record's moves, in a tab that has just opened its bag.
+pub fn make_all(tab: BrowserTab, record: Record) {
+  for move in record.moves { make(tab, move) }
 }
 
-// Takes two turns, and finishes a fir and a rope.
-//
-//     .g.<>....
-//     ggg<>brrr
-pub fn knit_two_turns(tab: BrowserTab) {
-  tab.click(css("#draw"))
-  knit(tab, "green", [1, 2, 3])
-  knit(tab, "purple", [4])
-  knit(tab, "blue", [6])
-  tab.click(css("#draw"))
-  knit(tab, "red", [7, 8, 9])
-  knit(tab, "green", [2])
-  knit(tab, "purple", [4])
-}
-
-// Takes four turns, finishes a gull too, and keeps a red and a gold. The next draw snags column 5.
-//
-//     .b.b.....
-//     ygb<>brrr
-//     ggg<>brrr
-pub fn knit_four_turns(tab: BrowserTab) {
-  knit_two_turns(tab)
-  tab.click(css("#draw"))
-  knit(tab, "red", [7, 8])
-  knit(tab, "gold", [1])
-  knit(tab, "blue", [3, 6])
-  tab.click(css("#draw"))
-  knit(tab, "red", [9])
-  knit(tab, "blue", [2, 4])
+pub fn play_on_page(record: Record) -> BrowserTab {
+  tab = open_bag(seed: record.seed)
+  make_all(tab, record)
+  tab
 }
 
 pub fn draw_the_snag(tab: BrowserTab) {

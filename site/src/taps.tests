@@ -3,8 +3,8 @@
 import json
 import test_tabs { BrowserTab, wait }
 import ./record { Record }
-import ./scripts { dropped_cables, go_on }
-import ./steps { knit, open_saved }
+import ./scripts { dropped_cables, go_on, two_loops_left }
+import ./steps { open_saved, pick }
 
 with test_tabs
 
@@ -15,9 +15,9 @@ fn has_played(tab: BrowserTab, record: Record) -> Bool {
 test "a second tap on a row's last loop knits into the next row, unless it's a double tap" {
   set_time_limit(120s)
   (pause, moves) = each((150ms, "red 8 9"), (400ms, "red 8 9; purple 9"))
-  start = go_on(Record { seed: 573337 }, "draw; green 1 2 3; purple 4; blue 6; draw; red 7")
+  start = two_loops_left()
   tab = open_saved(start)
-  knit(tab, "red", [])
+  pick(tab, "red")
   tab.tap("Knit in column 8")
   wait(150ms)
   tab.tap("Knit in column 9")
@@ -29,7 +29,7 @@ test "a second tap on a row's last loop knits into the next row, unless it's a d
 test "a slow double tap on an outlined stitch doesn't knit in its column" {
   set_time_limit(120s)
   tab = open_saved(dropped_cables())
-  knit(tab, "blue", [])
+  pick(tab, "blue")
   (stitch, column) =
     (tab.bounding_box("Darn row 1, column 4"), tab.bounding_box("Knit in column 4"))
   tab.finger_down("Darn row 1, column 4", 9.0, 9.0)
@@ -44,7 +44,7 @@ test "a tap somewhere else comes between two on one column" {
   set_time_limit(120s)
   drawn = go_on(Record { seed: 573337 }, "draw")
   tab = open_saved(drawn)
-  knit(tab, "green", [])
+  pick(tab, "green")
   for target in ["Knit in column 1", "Undo stitch", "Knit in column 1"] { tab.tap(target) }
   expect has_played(tab, go_on(drawn, "green 1"))
 }

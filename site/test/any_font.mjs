@@ -2,13 +2,13 @@
 // At any font size from 16 to 24, a window of 1024 by 600 or more has nothing covered or off the side.
 import { withTab } from "./chromium.mjs";
 import { crowded, expectSoundLayout, openPosition } from "./layout.mjs";
-import { ruinedGull } from "./scripts.mjs";
+import { lostSamplerWithBlues } from "./scripts.mjs";
 
 const positions = {
   "eight tokens": crowded["eight tokens"],
   "the longest advice": crowded["the longest advice"],
   "a lifeline that would seal": crowded["a lifeline that would seal"],
-  "a finished sweater": [415, `${ruinedGull}; finish`],
+  "a finished sweater": [415, `${lostSamplerWithBlues}; finish`],
 };
 
 // Each size has common windows, and those that are just large enough for a roomier layout.

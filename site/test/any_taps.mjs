@@ -2,22 +2,22 @@
 // Quick taps on each kind of neighbors on the board make the moves that the player meant.
 import assert from "node:assert/strict";
 import { withTab } from "./chromium.mjs";
-import { droppedCables, ruinedGull } from "./scripts.mjs";
+import { droppedCables, lostSamplerWithBlues, twoLoopsLeft } from "./scripts.mjs";
 
 const edges = [1, 2, 3, 4, 5, 6, 7, 8].flatMap(left => [[left, left + 1], [left + 1, left]]);
 
 // Each has a bag, a game, and pairs of places with the moves that quick taps on them should make.
 const everyKindOfPair = [
   [573337, "draw; green", edges.map(([from, to]) => [[5, from], [5, to], `green ${from} ${to}`])],
-  [573337, "draw; green 1 2 3; purple 4; blue 6; draw; red 7", [
+  [573337, twoLoopsLeft, [
     [[5, 8], [5, 9], "red 8 9"],
     [[5, 9], [5, 8], "red 9 8"],
   ]],
-  [573337, "draw; green 1 2 3; purple 4; blue 6; draw; red 7 8", [
+  [573337, `${twoLoopsLeft}; red 8`, [
     [[5, 9], [5, 8], "red 9; purple 8"],
     [[5, 9], [6, 9], "red 9"],
   ]],
-  [415, `${ruinedGull}; blue`, [[[2, 6], [1, 6], "darn blue 2 6; darn blue 1 6"]]],
+  [415, `${lostSamplerWithBlues}; blue`, [[[2, 6], [1, 6], "darn blue 2 6; darn blue 1 6"]]],
   [106, `${droppedCables}; blue`, [
     [[1, 4], [1, 5], "darn blue 1 4; blue 5"],
     [[1, 3], [1, 4], "blue 3; darn blue 1 4"],

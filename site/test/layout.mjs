@@ -1,14 +1,14 @@
 // Finds what's wrong with the page's layout, in whatever window it has.
 import assert from "node:assert/strict";
-import { fourKinds, ruinedGull } from "./scripts.mjs";
+import { fourKinds, lostSamplerWithBlues, twoLoopsLeft } from "./scripts.mjs";
 
 // The positions that need the most room. Each has a bag, its moves, and perhaps something to point at.
 export const crowded = {
   "a new sweater": [573337],
   "eight tokens": [573337, "draw; green 1 2; draw"],
-  "the longest advice": [573337, "draw; green 1 2 3; purple 4; blue 6; draw; red 7", ".tag"],
-  "a lifeline that would seal": [415, ruinedGull, "#lifeline"],
-  "the longest news": [415, `${ruinedGull}; red 9; purple 8 1; darn blue 2 6`],
+  "the longest advice": [573337, twoLoopsLeft, ".tag"],
+  "a lifeline that would seal": [415, lostSamplerWithBlues, "#lifeline"],
+  "the longest news": [415, `${lostSamplerWithBlues}; red 9; purple 8 1; darn blue 2 6`],
   "a sampler": [546, `${fourKinds}; gold 6`],
 };
 

@@ -2,7 +2,7 @@
 // Quick taps that are close together, which the browser counts as a double tap.
 import assert from "node:assert/strict";
 import { withTab } from "./chromium.mjs";
-import { ruinedGull } from "./scripts.mjs";
+import { lostSamplerWithBlues } from "./scripts.mjs";
 
 const hand = tab => tab.run(() => [...document.querySelectorAll(".token")].map(it => it.ariaLabel.split(" ")[0]).join(" "));
 const heard = tab => tab.run(() => document.querySelector("#sweater").ariaLabel);
@@ -25,7 +25,7 @@ await withTab([], async tab => {
 
   await tab.resize(390, 800);
   await tab.openBag(415);
-  await tab.play(`${ruinedGull}; blue`);
+  await tab.play(`${lostSamplerWithBlues}; blue`);
   assert.deepEqual(await tab.texts("#score, #lifeline small"), ["65", "Secures 40 points", "Seals 4 stitches"]);
   await tab.tapQuickly(await tab.astride([1, 6], [2, 6]), 250);
   assert.equal((await heard(tab)).match(/darned blue/g).length, 2);

@@ -1,4 +1,8 @@
-// Games for `Tab.play`, with rows and columns counted from 1.
+// Games for `Tab.play`, with rows and columns counted from 1. Each is the game of the same name in
+// src/scripts.tests.
+
+// In bag 573337, this leaves row 1 with open loops in columns 8 and 9.
+export const twoLoopsLeft = "draw; green 1 2 3; purple 4; blue 6; draw; red 7";
 
 // In bag 546, this leaves a whole motif of every kind but the star, which needs a gold in column 6.
 export const fourKinds = [
@@ -19,7 +23,7 @@ export const ruinedFir = [
 ].join("; ");
 
 // In bag 415, this leaves four blues in the hand, and two dropped in rows 1 and 2 of column 6.
-export const ruinedGull = [
+export const lostSamplerWithBlues = [
   "draw; blue 7 6; green 2; gold 8",
   "draw; green 3; purple 4",
   "draw; green 1; blue 6; gold 9 7 8; red 3",

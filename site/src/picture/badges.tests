@@ -1,11 +1,11 @@
-import test_tabs { BrowserTab, css }
+import test_tabs { BrowserTab }
 import ../fabric { Cell, Spot }
 import ../knitter { played }
 import ../model { Model }
 import ../reading { FakeLettering, Writing, written_at, written_by, written_everywhere }
-import ../scripts { go_on, model_of, ruined_rope }
+import ../scripts { go_on, model_of, ruined_rope, two_loops_left }
 import ../viewing { middle_of_button }
-import ../steps { color_in_scene, knit, letter, open_bag, open_played, open_saved }
+import ../steps { color_in_scene, letter, make_all, open_bag, open_played, open_saved }
 
 with test_tabs, Lettering = FakeLettering {}
 
@@ -25,12 +25,7 @@ test "a colored loop bears the symbol of the color that it's waiting for" {
   set_time_limit(120s)
   tab = open_bag()
   toggle_symbols(tab)
-  tab.click(css("#draw"))
-  knit(tab, "green", [1, 2, 3])
-  knit(tab, "purple", [4])
-  knit(tab, "blue", [6])
-  tab.click(css("#draw"))
-  knit(tab, "red", [7, 8, 9])
+  make_all(tab, go_on(two_loops_left(), "red 8 9"))
   written = written_by(() => tab.reload())
   expect List.filled_by(6, i => mark_at(written, 2, i + 1)) == ["", "▲", "", "∞", "∞", heart]
   expect mark_at(written, 1, 6) == "v"

@@ -1,8 +1,8 @@
 import test_tabs { wait }
 import ../knitter { played }
 import ../reading { FakeLettering, written_at, written_by, written_everywhere }
-import ../scripts { finish, four_kinds, model_of, ruined_fir, safe_sampler }
-import ../steps { darn, draw_the_snag, knit, knit_four_turns, open_bag, open_played, open_saved }
+import ../scripts { finish, fir_rope_and_gull, four_kinds, model_of, ruined_fir, safe_sampler }
+import ../steps { darn, draw_the_snag, knit, open_played, open_saved, play_on_page }
 import ../viewing { middle_of_button }
 
 with test_tabs, Lettering = FakeLettering {}
@@ -52,8 +52,7 @@ test "a sampler's saved picture has its whole score, and says what it is" {
 
 test "the points that float up are those that were just lost or won" {
   set_time_limit(120s)
-  tab = open_bag()
-  knit_four_turns(tab)
+  tab = play_on_page(fir_rope_and_gull())
 
   // Until a reload, the move before's points are still written, though they've faded to nothing.
   tab.reload()
