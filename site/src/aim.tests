@@ -1,6 +1,7 @@
-import json
 import test_tabs { css, wait }
 import ./knitter { played }
+import ./record { Record }
+import ./saves { store_game }
 import ./steps { advice, open_played, painted }
 
 with test_tabs
@@ -24,8 +25,8 @@ test "no preview outlasts its button" {
   if each(true, false) { tab.hover(target) } else { tab.focus(target) }
 
   // Another tab finishes the sweater, which takes the buttons away, and then starts the next.
-  tab.store(:local, "dropped-stitch.game", json.encode(played(8)))
+  store_game(tab, played(8))
   tab.hover(css("h1"))
-  tab.store(:local, "dropped-stitch.game", `{"seed":12,"moves":["draw"]}`)
+  store_game(tab, Record { seed: 12, moves: [:draw] })
   expect painted(tab, 1) == ["ooooooooo"] and advice(tab) == "Pick a column for the red stitch."
 }

@@ -1,10 +1,10 @@
-import json
 import test_tabs { BrowserTab, css, open_tab, wait }
 import ./bag
 import ./knitter { played }
 import ./model { Model }
 import ./motifs { Pattern }
 import ./record { Record }
+import ./saves { expect_saved }
 import ./scripts { fir_rope_and_gull }
 import ./steps { advice, hand, knit, make, open_bag, play_on_page, risks }
 import ./viewing { expect_described }
@@ -50,7 +50,7 @@ test "a player who double-clicks everything makes each move once" {
   for move in played(8).moves {
     make(tab, move, press: :double_click)
     made.moves.push(move)
-    expect tab.stored(:local, "dropped-stitch.game") == json.encode(made)
+    expect_saved(tab, made)
     if move == :lifeline { break }
   }
 }

@@ -1,4 +1,6 @@
 import test_tabs { css, open_blank_tab, open_tab, wait }
+import ./record { Record }
+import ./saves { game_key, store_game }
 import ./scripts { fir_rope_and_gull }
 import ./steps { hand, knit, open_bag, play_on_page }
 
@@ -72,7 +74,7 @@ test "two tabs knit one sweater, and a snag that both see lands once" {
 test "a tab that slept through another's moves catches up when it's shown" {
   tab = open_bag()
   tab.hide()
-  tab.store(:local, "dropped-stitch.game", `{"seed":573337,"moves":["draw"]}`, is_heard: false)
+  store_game(tab, Record { seed: 573337, moves: [:draw] }, is_heard: false)
   tab.show()
   expect hand(tab) == "purple green green green blue"
 }
@@ -89,7 +91,7 @@ test "the game goes on if the browser can't save it" {
 
 test "a damaged save gives a new game" {
   tab = open_blank_tab()
-  tab.store(:local, "dropped-stitch.game", `{"seed":5,"moves":[{"knit":["fir",40]}]}`)
+  tab.store(:local, game_key, `{"seed":5,"moves":[{"knit":["fir",40]}]}`)
   tab.visit("/")
   expect tab.is_visible("No. 20270301") and tab.is_enabled(css("#draw"))
 }

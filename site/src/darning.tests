@@ -1,5 +1,5 @@
-import json
 import test_tabs { BrowserTab, css, open_tab, wait }
+import ./saves { expect_saved }
 import ./scripts {
   dropped_cables, finished_with_a_darn, go_on, ruined_fir, ruined_rope, uncounted_fir,
 }
@@ -180,13 +180,13 @@ test "the rest of an outlined stitch's column knits, and a double click spends o
   expect darns(tab).has("Darn row 2, column 9")
   tab.click("Knit in column 9")
   knitted = go_on(dropped_cables(), "purple 9")
-  expect tab.stored(:local, "dropped-stitch.game") == json.encode(knitted)
+  expect_saved(tab, knitted)
   tab.press("u")
 
   // The second click falls on the column, whose loop is open.
   tab.double_click("Darn row 2, column 9")
   darned = go_on(dropped_cables(), "darn purple 2 9")
-  expect tab.stored(:local, "dropped-stitch.game") == json.encode(darned)
+  expect_saved(tab, darned)
 }
 
 test "nothing is offered for darning while a drawn snag has yet to land" {

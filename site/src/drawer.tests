@@ -1,5 +1,6 @@
 import test_tabs { BrowserTab, css, open_tab, wait }
 import ./knitter { played }
+import ./saves { drawer_key, store_drawer }
 import ./scripts { model_of }
 import ./steps { make, open_bag, open_played }
 import ./viewing { expect_finished_on_canvas }
@@ -37,7 +38,7 @@ test "the drawer shows the six best sweaters, best first" with test_tabs {
   tab = open_played(8, moves_left: 1)
   seeds: List<u32> = [1, 3, 6, 15, 20, 28]
   records = finished(seeds)
-  tab.store(:local, "dropped-stitch.drawer", json.encode(records))
+  store_drawer(tab, records)
   tab.click("Knit in column 9")
   tab.click("Your best sweaters")
   best = (seeds + [8]).sorted_by(seed => -model_of(played(seed)).score())
@@ -63,7 +64,7 @@ test "once a save works, a reload finds all that the drawer showed" with test_ta
   (failures, earlier) = (each(1..=3), each(0..=1))
   tab = open_played(8, moves_left: 1)
   records = List.filled(earlier, played(20))
-  tab.store(:local, "dropped-stitch.drawer", json.encode(records))
+  store_drawer(tab, records)
   tab.set_reduced_motion(true)
   for step in 0..=failures {
     tab.set_storage_full(step < failures)
@@ -84,7 +85,7 @@ test "a tab that was frozen shows the sweaters that were finished meanwhile" wit
   tab = open_bag()
   tab.hide()
   records = [played(8)]
-  tab.store(:local, "dropped-stitch.drawer", json.encode(records), is_heard: false)
+  store_drawer(tab, records, is_heard: false)
   tab.show()
   tab.click("Your best sweaters")
   expect tab.texts(css(".drawer small")) == ["Bag 8"]
@@ -107,7 +108,7 @@ test "the label says whether the sweater was kept" with test_tabs {
   (better, is_full, line) =
     each<(Int, Bool, Str)>((0, false, is_kept), (6, false, is_outdone), (0, true, is_unsaved))
   tab = open_played(7, moves_left: 1)
-  tab.store(:local, "dropped-stitch.drawer", json.encode(finished([0, 1, 2, 3, 4, 5])[..better]))
+  store_drawer(tab, finished([0, 1, 2, 3, 4, 5])[..better])
   tab.set_storage_full(is_full)
   make_last_move(tab, 7)
   wait(3s)
@@ -117,7 +118,7 @@ test "the label says whether the sweater was kept" with test_tabs {
 // What's in storage is what a reload would find.
 fn expect_honest_label(tab: BrowserTab, record: Record, line: Str) {
   expect fate_on_label(tab) == line
-  saved = tab.stored(:local, "dropped-stitch.drawer") else ""
+  saved = tab.stored(:local, drawer_key) else ""
   expect saved.contains(json.encode(record)) == (line == is_kept)
 }
 
@@ -143,7 +144,7 @@ test "whatever the drawer holds, the label says kept just if it's saved there" w
   set_time_limit(240s)
   (contents, is_full) = (Contents.all[each(0..Contents.all.size)], each(false, true))
   (tab, record) = (open_played(4, moves_left: 1), played(4))
-  tab.store(:local, "dropped-stitch.drawer", drawer_of(contents, record))
+  tab.store(:local, drawer_key, drawer_of(contents, record))
   tab.set_storage_full(is_full)
   line = match contents {
     :six_better | :a_tie_for_sixth => is_outdone
@@ -166,17 +167,17 @@ test "the label stays true when the drawer changes afterward" with test_tabs {
   expect_honest_label(tab, record, is_kept)
   line = match Later.all[each(0..Later.all.size)] {
     :pushed_out => {
-      tab.store(:local, "dropped-stitch.drawer", drawer_of(:six_better, record))
+      tab.store(:local, drawer_key, drawer_of(:six_better, record))
       is_outdone
     }
     :pushed_out_while_frozen => {
       tab.hide()
-      tab.store(:local, "dropped-stitch.drawer", drawer_of(:six_better, record), is_heard: false)
+      tab.store(:local, drawer_key, drawer_of(:six_better, record), is_heard: false)
       tab.show()
       is_outdone
     }
     :erased => {
-      tab.store(:local, "dropped-stitch.drawer", none)
+      tab.store(:local, drawer_key, none)
       is_unsaved
     }
     :reloaded_with_full_storage => {
@@ -214,7 +215,7 @@ test "two tabs that put away one sweater both say that it's kept" with test_tabs
   make_last_move(first, 4)
   wait(3s)
   for tab in [first, second] { expect_honest_label(tab, record, is_kept) }
-  expect first.stored(:local, "dropped-stitch.drawer") == json.encode([record])
+  expect first.stored(:local, drawer_key) == json.encode([record])
 }
 
 // These were saved in the order of their scores then: 123, 105, 95, 87, 85 and 77. Bags 8 and 15
@@ -223,7 +224,7 @@ test "an old drawer is ranked with the bonus, and gives up the sweater that's no
     with test_tabs {
   set_time_limit(120s)
   tab = open_played(17, moves_left: 1)
-  tab.store(:local, "dropped-stitch.drawer", json.encode(finished([25, 8, 3, 10, 9, 15])))
+  store_drawer(tab, finished([25, 8, 3, 10, 9, 15]))
   tab.click("Your best sweaters")
   expect tab.texts(css(".drawer li")) == [
     "Sunday best: 125 points Bag 8",

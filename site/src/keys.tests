@@ -2,6 +2,7 @@ import test_tabs { BrowserTab, css, open_tab, wait }
 import ./bag
 import ./game { Game }
 import ./knitter { played }
+import ./saves { game_key }
 import ./scripts { fir_rope_and_gull }
 import ./steps { advice, hand, make, open_bag, open_played, play_on_page }
 
@@ -32,10 +33,10 @@ test "keys do nothing with an empty hand, while held down or behind the help" {
 
 // A key still works when its button is disabled or gone.
 fn expect_ignored(tab: BrowserTab, keys: Str) {
-  (screen, saved) = (tab.screen(), tab.stored(:local, "dropped-stitch.game"))
+  (screen, saved) = (tab.screen(), tab.stored(:local, game_key))
   for key in keys.words() {
     tab.press(key)
-    expect tab.screen() == screen and tab.stored(:local, "dropped-stitch.game") == saved
+    expect tab.screen() == screen and tab.stored(:local, game_key) == saved
   }
 }
 

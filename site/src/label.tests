@@ -15,6 +15,7 @@
 import test_tabs { TestColor, css, wait }
 import ./png_reader { Image }
 import ./knitter { played }
+import ./saves { symbols_key }
 import ./scripts { finished_with_a_darn, model_of }
 import ./steps { open_played, open_saved, painted }
 import ./viewing { expect_finished, expect_finished_on_canvas }
@@ -98,7 +99,7 @@ fn is_cream(color: TestColor) -> Bool { color.r > 245 and color.b > 225 }
 test "a symbol is really inked on the board, in the drawer and in the saved picture" {
   set_time_limit(120s)
   (tab, has_symbols) = (open_played(8), each(true, false))
-  tab.store(:local, "dropped-stitch.symbols", "{has_symbols}")
+  tab.store(:local, symbols_key, "{has_symbols}")
   wait(3s)
   tab.click("Save picture")
   while tab.downloads().is_empty() { wait(100ms) }

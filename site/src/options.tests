@@ -1,4 +1,5 @@
 import test_tabs { BrowserTab, css, wait }
+import ./saves { sound_key, symbols_key }
 import ./steps { color_in_scene, knit, open_bag }
 
 with test_tabs
@@ -26,8 +27,8 @@ test "the options take effect, and outlast a reload" {
 test "a tab that was frozen follows the options that were chosen meanwhile" {
   tab = open_bag()
   tab.hide()
-  tab.store(:local, "dropped-stitch.sound", "false", is_heard: false)
-  tab.store(:local, "dropped-stitch.symbols", "true", is_heard: false)
+  tab.store(:local, sound_key, "false", is_heard: false)
+  tab.store(:local, symbols_key, "true", is_heard: false)
   tab.show()
   tab.click("Options")
   expect tab.is_checked("Mark colors with symbols") and not tab.is_checked("Sound")

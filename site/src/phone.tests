@@ -1,6 +1,6 @@
-import json
 import test_tabs { BrowserTab, css, open_blank_tab }
 import ./record { Record }
+import ./saves { expect_saved }
 import ./scripts { four_kinds, go_on, lost_sampler_with_blues, ruined_fir, two_loops_left }
 import ./steps { advice, make, open_played, open_saved, pick }
 
@@ -75,7 +75,7 @@ test "a ladder can be made and darned by touch, on a phone that's held either wa
   expect tab.texts(css("#score")) == ["22"]
   tab.tap("Undo stitch")
   tab.tap("Knit in column 4")
-  expect tab.stored(:local, "dropped-stitch.game") == json.encode(go_on(ruined_fir(), "green 4"))
+  expect_saved(tab, go_on(ruined_fir(), "green 4"))
 }
 
 test "sideways, the whole front and the longest advice fit, and the page has nothing to scroll" {

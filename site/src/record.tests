@@ -1,6 +1,7 @@
 import json
 import test_tabs { css, open_blank_tab, wait }
 import ./knitter { played }
+import ./saves { drawer_key, game_key }
 import ./scripts { model_of }
 import ./viewing { expect_finished_on_canvas }
 
@@ -57,8 +58,8 @@ test "a game is saved as it always was" { expect json.encode(played(8)) == old_s
 test "an old sampler gets the bonus, and has the same picture and description" with test_tabs {
   set_time_limit(120s)
   tab = open_blank_tab()
-  tab.store(:local, "dropped-stitch.game", old_save)
-  tab.store(:local, "dropped-stitch.drawer", "[{old_save}]")
+  tab.store(:local, game_key, old_save)
+  tab.store(:local, drawer_key, "[{old_save}]")
   tab.visit("/")
   tab.set_frame_rate(4)
   wait(3s)

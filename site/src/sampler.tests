@@ -1,6 +1,6 @@
-import json
 import test_tabs { BrowserTab, css, wait }
 import ./record { Record }
+import ./saves { store_game }
 import ./scripts {
   all_but_a_ruined_fir, finish, four_kinds, go_on, lost_sampler_with_blues, safe_sampler,
   three_kinds, unguarded_sampler,
@@ -27,7 +27,7 @@ test "the line counts the kinds from none" {
     Record { seed: 546 },
     "draw; green 5; red 2 8; draw; green 3; blue 6; gold 7; red 9; draw; green 4; red 1; green 4",
   )
-  tab.store(:local, "dropped-stitch.game", json.encode(fir))
+  store_game(tab, fir)
   expect score_and_line(tab) == ["10", "Sampler: 1 of 5"]
 }
 
@@ -50,7 +50,7 @@ test "the line doesn't count a ruined motif" {
   expect score_and_line(tab) == ["40", "Sampler: 3 of 5"]
   draw_the_snag(tab)
   expect score_and_line(tab) == ["30", "Sampler: 2 of 5"]
-  tab.store(:local, "dropped-stitch.game", json.encode(all_but_a_ruined_fir()))
+  store_game(tab, all_but_a_ruined_fir())
   expect score_and_line(tab) == ["61", "Sampler: 4 of 5"]
 }
 

@@ -1,18 +1,19 @@
 import test_tabs { BrowserTab, css, wait }
 import ./knitter { played }
+import ./saves { expect_saved, game_key, store_game }
 import ./scripts { fir_rope_and_gull }
 import ./steps { open_saved, play_on_page }
 
 with test_tabs
 
-const other_tabs_game = `{"seed":12,"moves":["draw"]}`
+const other_tabs_game = Record { seed: 12, moves: [:draw] }
 
 test "a snag that lands in a tab that was frozen leaves another tab's game alone" {
   set_time_limit(120s)
   tab = play_on_page(fir_rope_and_gull())
   tab.click(css("#draw"))
   tab.hide()
-  tab.store(:local, "dropped-stitch.game", other_tabs_game, is_heard: false)
+  store_game(tab, other_tabs_game, is_heard: false)
   wait(4s)
   tab.show()
   expect tab.is_visible("No. 12") and tab.texts(css("#turns")) == ["15"]
@@ -67,9 +68,9 @@ test "no change is saved over a game that the tab hasn't seen" {
   set_time_limit(240s)
   (change, is_frozen) = (Change.all[each(0..Change.all.size)], each(true, false))
   tab = open_ready_for(change, can_save: is_frozen)
-  tab.store(:local, "dropped-stitch.game", other_tabs_game, is_heard: not is_frozen)
+  store_game(tab, other_tabs_game, is_heard: not is_frozen)
   make_change(tab, change)
-  expect tab.stored(:local, "dropped-stitch.game") == other_tabs_game
+  expect_saved(tab, other_tabs_game)
 }
 
 test "every change is saved if the last save failed, or has been erased or damaged" {
@@ -77,9 +78,7 @@ test "every change is saved if the last save failed, or has been erased or damag
   change = Change.all[each(0..Change.all.size)]
   (can_save, left) = each<(Bool, Text?)>((false, none), (true, none), (true, some("wool")))
   tab = open_ready_for(change, can_save: can_save)
-  if can_save {
-    tab.store(:local, "dropped-stitch.game", left, is_heard: false)
-  }
+  if can_save { tab.store(:local, game_key, left, is_heard: false) }
 
   before = progress(tab)
   make_change(tab, change)

@@ -2,11 +2,11 @@
 //
 //     green green green cable blue | cable red red red green | gold red red blue blue |
 //     red red blue blue gold | gold green cable red SNAG
-import json
 import test_tabs { BrowserTab, TestColor, css, open_blank_tab, open_tab, wait }
 import ./game { Move }
 import ./knitter { played }
 import ./record { Record }
+import ./saves { store_game }
 import ./scripts { color_of }
 
 pub fn open_bag(seed: u32 = 573337) -> BrowserTab {
@@ -22,7 +22,7 @@ pub fn open_played(seed: u32, moves_left: Int = 0) -> BrowserTab {
 
 pub fn open_saved(record: Record) -> BrowserTab {
   tab = open_blank_tab()
-  tab.store(:local, "dropped-stitch.game", json.encode(record))
+  store_game(tab, record)
   tab.visit("/")
   tab.set_frame_rate(4)
   tab

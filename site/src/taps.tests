@@ -1,16 +1,12 @@
 // A page test's taps are never counted as a double tap, so these go by their times alone. For taps
 // that the browser counts, see test/quick_taps.mjs.
-import json
-import test_tabs { BrowserTab, wait }
+import test_tabs { wait }
 import ./record { Record }
+import ./saves { expect_saved }
 import ./scripts { dropped_cables, go_on, two_loops_left }
 import ./steps { open_saved, pick }
 
 with test_tabs
-
-fn has_played(tab: BrowserTab, record: Record) -> Bool {
-  tab.stored(:local, "dropped-stitch.game") == json.encode(record)
-}
 
 test "a second tap on a row's last loop knits into the next row, unless it's a double tap" {
   set_time_limit(120s)
@@ -23,7 +19,7 @@ test "a second tap on a row's last loop knits into the next row, unless it's a d
   tab.tap("Knit in column 9")
   wait(pause)
   tab.tap("Knit in column 9")
-  expect has_played(tab, go_on(start, moves))
+  expect_saved(tab, go_on(start, moves))
 }
 
 test "a slow double tap on an outlined stitch doesn't knit in its column" {
@@ -37,7 +33,7 @@ test "a slow double tap on an outlined stitch doesn't knit in its column" {
   wait(400ms)
   tab.finger_down("Knit in column 4", 9.0, stitch.y - column.y + 9.0)
   tab.finger_up()
-  expect has_played(tab, go_on(dropped_cables(), "darn blue 1 4"))
+  expect_saved(tab, go_on(dropped_cables(), "darn blue 1 4"))
 }
 
 test "a tap somewhere else comes between two on one column" {
@@ -46,5 +42,5 @@ test "a tap somewhere else comes between two on one column" {
   tab = open_saved(drawn)
   pick(tab, "green")
   for target in ["Knit in column 1", "Undo stitch", "Knit in column 1"] { tab.tap(target) }
-  expect has_played(tab, go_on(drawn, "green 1"))
+  expect_saved(tab, go_on(drawn, "green 1"))
 }

@@ -3,6 +3,7 @@ import ../fabric { Cell, Spot }
 import ../knitter { played }
 import ../model { Model }
 import ../reading { FakeLettering, Writing, written_at, written_by, written_everywhere }
+import ../saves { symbols_key }
 import ../scripts { go_on, model_of, ruined_rope, two_loops_left }
 import ../viewing { middle_of_button }
 import ../steps { color_in_scene, letter, make_all, open_bag, open_played, open_saved }
@@ -92,7 +93,7 @@ test "all that has a color on the board has its symbol, and nothing else has one
     record = played(seed, moves_left: moves_left)
     (tab, model) = (open_saved(record), model_of(record))
     expect model.rolls.is_empty()
-    tab.store(:local, "dropped-stitch.symbols", "false")
+    tab.store(:local, symbols_key, "false")
     expect all_marks(written_by(() => tab.reload())).all(mark => mark == "")
 
     toggle_symbols(tab)
@@ -143,6 +144,6 @@ test "an open drawer follows the option when another tab changes it" {
   tab = open_played(8)
   tab.click("Knit another")
   tab.click("Your best sweaters")
-  written = written_by(() => tab.store(:local, "dropped-stitch.symbols", "true"))
+  written = written_by(() => tab.store(:local, symbols_key, "true"))
   expect all_marks(written) == stitch_marks(model_of(played(8)))
 }
