@@ -1,8 +1,9 @@
 import test_tabs { css, wait }
 import ./knitter { played }
+import ./pixels { painted }
 import ./record { Record }
 import ./saves { store_game }
-import ./steps { advice, open_played, painted }
+import ./steps { advice, open_played,  }
 
 with test_tabs
 

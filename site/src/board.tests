@@ -1,6 +1,8 @@
 import test_tabs { TestColor, css, wait }
+import ./pixels { on_board }
+import ./points { button, face_of, point }
 import ./scripts { fir_rope_and_gull }
-import ./steps { color_in_scene, draw_the_snag, open_played, play_on_page }
+import ./steps { draw_the_snag, open_played, play_on_page }
 
 with test_tabs
 
@@ -10,25 +12,26 @@ test "the canvas shows where a heart needs red, and the rest of it when one stit
   set_time_limit(120s)
   tab = play_on_page(fir_rope_and_gull())
   wait(3s)
-
-  // These are the tops of the loops in columns 6 to 9.
-  loops = [488.0, 536.0, 584.0, 632.0].map(x => is_reddish(color_in_scene(tab, x, 412.5)))
+  board = on_board(tab)
+  loops = [6, 7, 8, 9].map(column => is_reddish(board.color_at(point(:top_of_loop, 3, column))))
   expect loops == [false, true, false, true]
-  expect not is_reddish(color_in_scene(tab, 617.0, 412.0))
+  expect not is_reddish(board.color_at(point(:upper_wool, 3, 9)))
   tab.hover("Knit in column 7")
   wait(1s)
-  expect is_reddish(color_in_scene(tab, 617.0, 412.0))
+  expect is_reddish(board.color_at(point(:upper_wool, 3, 9)))
 }
 
 test "a ruined motif's button goes dark, and a lifeline is drawn through its own row" {
   set_time_limit(120s)
   tab = play_on_page(fir_rope_and_gull())
   draw_the_snag(tab)
-  (fir, rope) = (color_in_scene(tab, 296.0, 485.0), color_in_scene(tab, 416.0, 475.0))
+  board = on_board(tab)
+  fir = board.color_at(face_of(button(:fir, 1, 1)))
+  rope = board.color_at(face_of(button(:rope, 1, 4)))
   expect fir.g > 200 and rope.g < 80
   tab.click(css("#lifeline"))
   wait(3s)
-  rows = [494.5, 454.5, 414.5].map(y => color_in_scene(tab, 496.0, y))
+  rows = [1, 2, 3].map(row => board.color_at(point(:lifeline, row, 6)))
   expect rows.map(color => color.g > color.r + 60) == [false, true, false]
 }
 

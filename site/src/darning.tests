@@ -1,9 +1,11 @@
 import test_tabs { BrowserTab, css, open_tab, wait }
+import ./pixels { on_board }
+import ./points { Feature, point }
 import ./saves { expect_saved }
 import ./scripts {
   dropped_cables, finished_with_a_darn, go_on, ruined_fir, ruined_rope, uncounted_fir,
 }
-import ./steps { advice, color_in_scene, darn, darns, hand, knit, letter, open_saved, pick, risks }
+import ./steps { advice, darn, darns, hand, knit, open_saved, pick, risks }
 import ./viewing { has_darning_thread }
 
 with test_tabs
@@ -14,10 +16,9 @@ fn heard_in_row(tab: BrowserTab, row: Int) -> Text {
   (tab.name_of(css("#sweater")).cut_text("Row {row}: ").1 else "").cut('.').0
 }
 
-// Reads the top edge of a stitch, to the left of any button.
 fn is_outlined(tab: BrowserTab, row: Int, column: Int) -> Bool {
   wait(3s)
-  color = color_in_scene(tab, 189.0 + 48.0 * F64(column), 527.0 - 40.0 * F64(row))
+  color = on_board(tab).color_at(point(:outline, row, column))
   color.r > 240 and color.b > 220
 }
 
@@ -84,11 +85,9 @@ test "a lifeline's button says what it would seal without being pointed at, and 
   expect tab.texts(css("#turns, #lifeline small")) == ["11", "Finish a row first"]
 }
 
-// Reads the lower rung, and the wool where a stitch would be, as `painted` does.
 fn rung_and_wool(tab: BrowserTab, row: Int, column: Int) -> List<Text> {
   wait(3s)
-  (x, y) = (200.0 + 48.0 * F64(column), 544.0 - 40.0 * F64(row))
-  [letter(color_in_scene(tab, x, y + 12.0)), letter(color_in_scene(tab, x - 15.0, y - 1.0))]
+  [Feature.lower_rung, :wool].map(feature => on_board(tab).letter_at(point(feature, row, column)))
 }
 
 test "rungs have their stitch's color, whatever is in the hand, until they're sealed" {
@@ -104,8 +103,10 @@ test "a darn that's in no motif keeps its color, and a plain one has a dark thre
   set_time_limit(120s)
   tab = open_saved(go_on(dropped_cables(), "darn purple 1 9; darn blue 1 4"))
   expect rung_and_wool(tab, 1, 4)[1] == "b"
-  expect has_darning_thread((x, y) => color_in_scene(tab, x, y), 0, 3)
-  expect color_in_scene(tab, 632.0, 513.0).r < 150 and color_in_scene(tab, 617.0, 503.0).r > 180
+  board = on_board(tab)
+  expect has_darning_thread(at => board.color_at(at), 1, 4)
+  expect board.color_at(point(:middle_of_darn, 1, 9)).r < 150
+  expect board.color_at(point(:wool, 1, 9)).r > 180
 }
 
 test "either half picks a cable, and a darn that earns nothing says so" {
@@ -128,8 +129,7 @@ test "either half picks a cable, and a darn that earns nothing says so" {
 // Reads the top of a loop in row 2, and the stitch below it.
 fn loop_and_stitch(tab: BrowserTab, column: Int) -> List<Text> {
   wait(3s)
-  x = 200.0 + 48.0 * F64(column)
-  [letter(color_in_scene(tab, x, 452.5)), letter(color_in_scene(tab, x - 15.0, 503.0))]
+  [point(:top_of_loop, 2, column), point(:wool, 1, column)].map(at => on_board(tab).letter_at(at))
 }
 
 test "a motif that a darn could finish colors its loop and doesn't fade, until it's sealed" {

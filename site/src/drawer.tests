@@ -1,9 +1,11 @@
 import test_tabs { BrowserTab, css, open_tab, wait }
 import ./knitter { played }
+import ./pixels { in_drawer }
+import ./points { point }
 import ./saves { drawer_key, store_drawer }
 import ./scripts { model_of }
 import ./steps { make, open_bag, open_played }
-import ./viewing { expect_finished_on_canvas }
+import ./viewing { expect_finished_on }
 
 test "a full drawer gives up its worst sweater" {
   // These score 97, 125, 103 and 109.
@@ -25,12 +27,11 @@ test "a sweater goes in the drawer when it's finished, and only once" with test_
   tab.click("Knit another")
   tab.click("Your best sweaters")
   expect tab.texts(css(".drawer li")) == ["Sunday best: 125 points Bag 8"]
-  box = tab.bounding_box(css(".drawer canvas"))
-  heart = tab.color_at(css(".drawer canvas"), box.width * 0.485, box.height * 0.38)
+  heart = in_drawer(tab).color_at(point(:wool, 8, 5))
   expect heart.r > heart.g + 90
   var model = model_of(played(8, moves_left: 1))
   model.play(:knit(:star, 8))
-  expect_finished_on_canvas(tab, ".drawer canvas", model)
+  expect_finished_on(in_drawer(tab), model)
 }
 
 test "the drawer shows the six best sweaters, best first" with test_tabs {

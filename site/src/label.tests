@@ -13,12 +13,14 @@
 //     <>r*y<>rr
 //     <>b=gy***
 import test_tabs { TestColor, css, wait }
+import ./pixels { download_picture, in_drawer, on_board, painted }
 import ./png_reader { Image }
 import ./knitter { played }
+import ./points { point }
 import ./saves { symbols_key }
 import ./scripts { finished_with_a_darn, model_of }
-import ./steps { open_played, open_saved, painted }
-import ./viewing { expect_finished, expect_finished_on_canvas }
+import ./steps { open_played, open_saved }
+import ./viewing { expect_finished, expect_finished_on }
 
 with test_tabs
 
@@ -47,10 +49,8 @@ test "a finished sweater has a button for every motif, whole or ruined" {
   seed = each(u32(1), 8, 20)
   tab = open_played(seed)
   wait(3s)
-  expect_finished_on_canvas(tab, "#sweater", model_of(played(seed)))
+  expect_finished_on(on_board(tab), model_of(played(seed)))
 }
-
-fn to_pixel(in_scene: F64) -> Int { (2.0 * (in_scene + 40.0)).to_int_clamped(0, 1920) }
 
 fn has_writing(image: Image, y: Int) -> Bool {
   List.filled_by(image.width, x => image.at(x, y)).any(color => color.r > 150)
@@ -60,18 +60,15 @@ test "a finished sweater can be saved as a picture, or sent as a dare" {
   set_time_limit(120s)
   tab = open_played(8)
   wait(3s)
-  tab.click("Save picture")
-
-  // The browser encodes the picture in real time, which the test's clock can't hurry.
-  while tab.downloads().is_empty() { wait(100ms) }
+  saved = download_picture(tab)
   expect tab.downloads()[0].body[1..].starts_with("PNG")
   expect tab.downloads().map(file => file.name) == ["dropped-stitch-8.png"]
 
-  // The sweater is painted at twice the scene's size, inside a margin and above two lines of text.
-  image = png_reader.decode(tab.downloads()[0].body)
-  expect (image.width, image.height) == (1920, 1500)
-  expect_finished(model_of(played(8)), (x, y) => image.at(to_pixel(x), to_pixel(y)))
-  expect [1270, 1335, 1385, 1408].map(y => has_writing(image, y)) == [false, true, false, true]
+  // Two lines of text are under the sweater.
+  expect (saved.image.width, saved.image.height) == (1920, 1500)
+  expect_finished(model_of(played(8)), at => saved.color_at(at))
+  expect [1270, 1335, 1385, 1408].map(y => has_writing(saved.image, y))
+    == [false, true, false, true]
 
   tab.click("Dare a friend")
   dare = tab.copied() else panic("nothing was copied")
@@ -84,13 +81,11 @@ test "every darn shows on the board, in the drawer and in the saved picture" {
   (tab, model) = (open_saved(record), model_of(record))
   expect model.darned_back > 0
   wait(3s)
-  expect_finished_on_canvas(tab, "#sweater", model)
-  tab.click("Save picture")
-  while tab.downloads().is_empty() { wait(100ms) }
-  image = png_reader.decode(tab.downloads()[0].body)
-  expect_finished(model, (x, y) => image.at(to_pixel(x), to_pixel(y)))
+  expect_finished_on(on_board(tab), model)
+  saved = download_picture(tab)
+  expect_finished(model, at => saved.color_at(at))
   tab.click("Your best sweaters")
-  expect_finished_on_canvas(tab, ".drawer canvas", model)
+  expect_finished_on(in_drawer(tab), model)
 }
 
 fn is_cream(color: TestColor) -> Bool { color.r > 245 and color.b > 225 }
@@ -101,13 +96,10 @@ test "a symbol is really inked on the board, in the drawer and in the saved pict
   (tab, has_symbols) = (open_played(8), each(true, false))
   tab.store(:local, symbols_key, "{has_symbols}")
   wait(3s)
-  tab.click("Save picture")
-  while tab.downloads().is_empty() { wait(100ms) }
-  image = png_reader.decode(tab.downloads()[0].body)
-  expect is_cream(image.at(to_pixel(248.0), to_pixel(144.0))) == has_symbols
+  star = point(:middle, 10, 1)
+  expect is_cream(download_picture(tab).color_at(star)) == has_symbols
   tab.click("Your best sweaters")
-  for canvas in [css("#sweater"), css(".drawer canvas")] {
-    scale = tab.bounding_box(canvas).width / 880.0
-    expect is_cream(tab.color_at(canvas, 248.0 * scale, 144.0 * scale)) == has_symbols
+  for canvas in [on_board(tab), in_drawer(tab)] {
+    expect is_cream(canvas.color_at(star)) == has_symbols
   }
 }

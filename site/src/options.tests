@@ -1,12 +1,14 @@
 import test_tabs { BrowserTab, css, wait }
+import ./pixels { on_board }
+import ./points { point }
 import ./saves { sound_key, symbols_key }
-import ./steps { color_in_scene, knit, open_bag }
+import ./steps { knit, open_bag }
 
 with test_tabs
 
 fn first_stitch_is_marked(tab: BrowserTab) -> Bool {
   wait(3s)
-  color_in_scene(tab, 248.0, 505.0).r > 200
+  on_board(tab).color_at(point(:ink_of_symbol, 1, 1)).r > 200
 }
 
 test "the options take effect, and outlast a reload" {

@@ -1,4 +1,6 @@
 import test_tabs { BrowserTab, css, open_blank_tab }
+import ./pixels { on_board }
+import ./points { point }
 import ./record { Record }
 import ./saves { expect_saved }
 import ./scripts { four_kinds, go_on, lost_sampler_with_blues, ruined_fir, two_loops_left }
@@ -65,11 +67,12 @@ test "a ladder can be made and darned by touch, on a phone that's held either wa
   expect_turn_fits(tab, width, height)
 
   // The button lies over the stitch that it names.
-  (canvas, button) = (tab.bounding_box(css("#sweater")), tab.bounding_box("Darn row 1, column 3"))
-  scale = canvas.width / 880.0
-  expect (button.x - canvas.x - 320.0 * scale).abs() < 1.0
-  expect (button.y - canvas.y - 484.0 * scale).abs() < 1.0
-  expect (button.width - 48.0 * scale).abs() < 1.0 and (button.height - 40.0 * scale).abs() < 1.0
+  (canvas, darn) = (tab.bounding_box(css("#sweater")), tab.bounding_box("Darn row 1, column 3"))
+  (scale, from, to) = (on_board(tab).scale, point(:top_left, 1, 3), point(:bottom_right, 1, 3))
+  expect (darn.x - canvas.x - from.x * scale).abs() < 1.0
+  expect (darn.y - canvas.y - from.y * scale).abs() < 1.0
+  expect (darn.width - (to.x - from.x) * scale).abs() < 1.0
+  expect (darn.height - (to.y - from.y) * scale).abs() < 1.0
 
   tab.tap("Darn row 1, column 3")
   expect tab.texts(css("#score")) == ["22"]

@@ -2,6 +2,7 @@
 import test_tabs { BrowserTab, wait }
 import ./picture/lettering { Lettering }
 import ./picture/wool { Pen }
+import ./points { Point }
 
 pub shared data FakeLettering {}
 
@@ -9,7 +10,7 @@ pub FakeLettering is Lettering {
   fn write(self, _pen: Pen, _text: Str, _x: F64, _y: F64) {}
 }
 
-// On the sweater, the point is in the units of picture/scene.stet.
+// On the sweater, x and y are those of a `Point`.
 pub data Writing { text: Text, x: F64, y: F64 }
 
 // All that's written during these steps, and as the picture settles. What's written again in each
@@ -27,9 +28,9 @@ pub fn written_by(steps: fn()) -> List<Writing> {
   written
 }
 
-pub fn written_at(written: [Writing], x: F64, y: F64) -> Text {
+pub fn written_at(written: [Writing], at: Point) -> Text {
   written
-    .filter(it => (it.x - x).abs() < 3.0 and (it.y - y).abs() < 3.0)
+    .filter(it => (it.x - at.x).abs() < 3.0 and (it.y - at.y).abs() < 3.0)
     .map(it => it.text)
     .join(" ")
 }

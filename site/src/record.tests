@@ -1,9 +1,10 @@
 import json
 import test_tabs { css, open_blank_tab, wait }
 import ./knitter { played }
+import ./pixels { in_drawer, on_board }
 import ./saves { drawer_key, game_key }
 import ./scripts { model_of }
-import ./viewing { expect_finished_on_canvas }
+import ./viewing { expect_finished_on }
 
 // Bag 8's finished game, as the page saved it before there was darning.
 const old_save = [
@@ -70,8 +71,8 @@ test "an old sampler gets the bonus, and has the same picture and description" w
     "Kept in your drawer.",
   ]
   expect tab.name_of(css("#sweater")) == "{old_description.join(". ")}."
-  expect_finished_on_canvas(tab, "#sweater", model_of(played(8)))
+  expect_finished_on(on_board(tab), model_of(played(8)))
   tab.click("Your best sweaters")
   expect tab.texts(css(".drawer li")) == ["Sunday best: 125 points Bag 8"]
-  expect_finished_on_canvas(tab, ".drawer canvas", model_of(played(8)))
+  expect_finished_on(in_drawer(tab), model_of(played(8)))
 }

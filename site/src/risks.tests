@@ -2,10 +2,11 @@ import test_tabs { css, wait }
 import ./fabric { Fabric }
 import ./knitter { played }
 import ./model { count_dropped }
+import ./pixels { on_board, painted }
 import ./scripts { fir_rope_and_gull, model_of }
 import ./viewing { expect_buttons }
 import ./steps {
-  advice, color_in_scene, draw_the_snag, hand, make_all, open_bag, open_played, open_saved, painted,
+  advice,  draw_the_snag, hand, make_all, open_bag, open_played, open_saved, 
   play_on_page, risks,
 }
 
@@ -93,7 +94,8 @@ test "a ladder's preview leaves every motif's button readable" {
   for column, risk in model.risks() {
     tab.hover("Column {column + 1} risks {risk} points")
     wait(1s)
-    expect_buttons(model, (x, y) => color_in_scene(tab, x, y))
+    board = on_board(tab)
+    expect_buttons(model, at => board.color_at(at))
   }
 }
 

@@ -2,7 +2,7 @@
 //
 //     green green green cable blue | cable red red red green | gold red red blue blue |
 //     red red blue blue gold | gold green cable red SNAG
-import test_tabs { BrowserTab, TestColor, css, open_blank_tab, open_tab, wait }
+import test_tabs { BrowserTab, css, open_blank_tab, open_tab, wait }
 import ./game { Move }
 import ./knitter { played }
 import ./record { Record }
@@ -98,43 +98,3 @@ pub fn hand(tab: BrowserTab) -> Text {
 pub fn advice(tab: BrowserTab) -> Text { tab.texts(css(".advice")).join("") }
 
 pub fn risks(tab: BrowserTab) -> Text { tab.texts(css(".risks button")).join(" ") }
-
-// The point is in the units of picture/scene.stet.
-pub fn color_in_scene(tab: BrowserTab, x: F64, y: F64) -> TestColor {
-  scale = tab.bounding_box(css("#sweater")).width / 880.0
-  tab.color_at(css("#sweater"), x * scale, y * scale)
-}
-
-// Reads the lowest rows back from the canvas, top row first. A letter is a strong color, "o" is a
-// pale one or the needle, "*" is a knot's orange, and a space is dark, as a ladder is.
-pub fn painted(tab: BrowserTab, rows: Int) -> List<Text> {
-  wait(4s)
-  scale = tab.bounding_box(css("#sweater")).width / 880.0
-  List
-    .filled_by(rows, row => {
-      List
-        .filled_by(9, column => {
-          (x, y) = (233.0 + 48.0 * F64(column), 503.0 - 40.0 * F64(row))
-          letter(tab.color_at(css("#sweater"), x * scale, y * scale))
-        })
-        .join("")
-    })
-    .reversed()
-}
-
-pub fn letter(color: TestColor) -> Text {
-  (r, g, b) = (color.r, color.g, color.b)
-  if color.a < 250 or max(r, max(g, b)) < 90 { return " " }
-  if r > g + 90 {
-    return if g > b + 25 { "*" } else { "r" }
-  }
-
-  // In a small picture, the pixel may be on the shine of a knot's thread, or on its shaded edge.
-  if r > g + 80 and (r == 255 or (r < 200 and g > b + 35)) { return "*" }
-  if g > r + 35 and g > b { return "g" }
-  if b > g + 30 {
-    return if r > g { "p" } else { "b" }
-  }
-
-  if r > b + 140 { "y" } else { "o" }
-}

@@ -1,61 +1,53 @@
 // Reads a picture of a sweater and its description, wherever they're shown, and compares them with
-// the plain model's. Points are in the units of picture/scene.stet.
-import test_tabs { BrowserTab, TestColor, css }
-import ./fabric { Spot }
-import ./model { Figure, Model, Place }
+// the plain model's.
+import test_tabs { TestColor }
+import ./fabric { Spot, all_spots }
+import ./model { Model, Place }
 import ./motifs { Pattern }
-import ./steps { letter }
+import ./pixels { Canvas, letter }
+import ./points { Feature, Point, button_of, face_of, point }
 
-pub fn expect_finished_on_canvas(tab: BrowserTab, selector: Str, model: Model) {
-  scale = tab.bounding_box(css(selector)).width / 880.0
-  expect_finished(model, (x, y) => tab.color_at(css(selector), x * scale, y * scale))
-  expect_described(tab.name_of(css(selector)), model, is_finished: true)
+pub fn expect_finished_on(canvas: Canvas, model: Model) {
+  expect_finished(model, at => canvas.color_at(at))
+  expect_described(canvas.description(), model, is_finished: true)
 }
 
 // A finished sweater displays every motif, every scar, every darn and every lifeline.
-pub fn expect_finished(model: Model, color_at: fn(F64, F64) -> TestColor) {
-  for row in 0..10 {
-    for column in 0..9 {
-      seen = letter(color_at(233.0 + 48.0 * F64(column), 503.0 - 40.0 * F64(row)))
-      expect is_shown_as(seen, model, row, column)
-      if model.fabric.cells[row][column] is :knit(_) {
-        expect has_darning_thread(color_at, row, column) == model.fabric.darns[row][column]
-      }
+pub fn expect_finished(model: Model, color_at: fn(Point) -> TestColor) {
+  for spot in all_spots {
+    (row, column) = (spot.row + 1, spot.column + 1)
+    expect is_shown_as(letter(color_at(point(:wool, row, column))), model, spot)
+    if model.fabric.cells[spot.row][spot.column] is :knit(_) {
+      expect has_darning_thread(color_at, row, column) == model.fabric.darns[spot.row][spot.column]
     }
   }
 
-  threads = List.filled_by(10, row => is_mint(color_at(496.0, 494.5 - 40.0 * F64(row))))
+  threads = List.filled_by(10, up => is_mint(color_at(point(:lifeline, up + 1, 6))))
   expect threads == model.fabric.lifelines
   expect_buttons(model, color_at)
 }
 
-pub fn expect_buttons(model: Model, color_at: fn(F64, F64) -> TestColor) {
-  buttons = model.figures.map(figure => {
-    // This is above the number, and inside the rim.
-    (x, y) = middle_of_button(figure)
-    button_of(color_at(x, y - 9.0))
-  })
-
-  expect buttons
+pub fn expect_buttons(model: Model, color_at: fn(Point) -> TestColor) {
+  expect model.figures.map(figure => button_from(color_at(face_of(button_of(figure)))))
     == model.figures.map(figure => if model.is_whole(figure) { Button.cream } else { :dark })
 }
 
 // The thread is paler than any wool. A rope's button may cover one of its ends.
-pub fn has_darning_thread(color_at: fn(F64, F64) -> TestColor, row: Int, column: Int) -> Bool {
-  [232.0, 264.0].any(x => {
-    color = color_at(x + 48.0 * F64(column), 513.0 - 40.0 * F64(row))
+pub fn has_darning_thread(color_at: fn(Point) -> TestColor, row: Int, column: Int) -> Bool {
+  [Feature.left_of_darn, :right_of_darn].any(end => {
+    color = color_at(point(end, row, column))
     color.r > 245 and color.b > 228
   })
 }
 
 // Only motifs are in strong color. What's left of a ruined one is halfway between strong and pale.
-fn is_shown_as(seen: Str, model: Model, row: Int, column: Int) -> Bool {
-  match model.fabric.cells[row][column] {
+fn is_shown_as(seen: Str, model: Model, spot: Spot) -> Bool {
+  match model.fabric.cells[spot.row][spot.column] {
     :open => seen == "o"
     :dropped(_) => seen == " "
     :knot => seen == "*"
     :knit(stitch) => {
-      place = Place { row, column, stitch }
+      place = Place { row: spot.row, column: spot.column, stitch }
       figure = model.figures.first_where(it => it.places.has(place)) else return seen == "o"
       seen == strong_letter(figure.pattern) or (seen == "o" and not model.is_whole(figure))
     }
@@ -74,24 +66,9 @@ fn is_mint(color: TestColor) -> Bool {
   color.g > color.r + 60 and color.b > color.r + 60 and color.g > color.b
 }
 
-pub fn middle_of_button(figure: Figure) -> (F64, F64) {
-  (across, up) = button_offset(figure.pattern)
-  first = figure.places[0]
-  (248.0 + 48.0 * F64(first.column) + across, 504.0 - 40.0 * F64(first.row) - up)
-}
-
-// How far a motif's button is from its first stitch.
-table button_offset(pattern: Pattern) -> (F64, F64) {
-  :heart => (0.0, 46.7)
-  :star  => (0.0, 40.0)
-  :rope  => (24.0, 20.0)
-  :fir   => (48.0, 10.0)
-  :gull  => (0.0, 0.0)
-}
-
 type Button = cream | dark | missing
 
-fn button_of(color: TestColor) -> Button {
+fn button_from(color: TestColor) -> Button {
   match (color.r, color.g, color.b, color.a) {
     (255, 250, 238, 255) => :cream
     (22, 24, 34, 255) => :dark

@@ -1,12 +1,13 @@
 import test_tabs { BrowserTab }
-import ../fabric { Cell, Spot }
+import ../fabric { Cell, Spot, all_spots }
 import ../knitter { played }
 import ../model { Model }
+import ../pixels { on_board }
+import ../points { button_of, point }
 import ../reading { FakeLettering, Writing, written_at, written_by, written_everywhere }
 import ../saves { symbols_key }
 import ../scripts { go_on, model_of, ruined_rope, two_loops_left }
-import ../viewing { middle_of_button }
-import ../steps { color_in_scene, letter, make_all, open_bag, open_played, open_saved }
+import ../steps { make_all, open_bag, open_played, open_saved }
 
 with test_tabs, Lettering = FakeLettering {}
 
@@ -17,9 +18,8 @@ fn toggle_symbols(tab: BrowserTab) {
   tab.press("escape")
 }
 
-// Rows and columns count from 1.
 fn mark_at(written: [Writing], row: Int, column: Int) -> Text {
-  written_at(written, 200.0 + 48.0 * F64(column), 544.0 - 40.0 * F64(row))
+  written_at(written, point(:middle, row, column))
 }
 
 test "a colored loop bears the symbol of the color that it's waiting for" {
@@ -48,7 +48,7 @@ table mark_for_stitch(cell: Cell) -> Str {
   else          => ""
 }
 
-// A loop's color is read from the top of its yarn, as one of the letters that `painted` uses.
+// A loop's color is read from the top of its yarn, as a `letter`.
 table mark_for_loop(seen: Str) -> Str {
   "r"  => heart
   "y"  => "★"
@@ -58,20 +58,16 @@ table mark_for_loop(seen: Str) -> Str {
   else => ""
 }
 
-fn all_places(mark: fn(Int, Int) -> Text) -> List<Text> {
-  List.filled_by(90, i => mark(i / 9, i % 9))
-}
-
 // A gull's or a star's button is in the same place as a symbol, so the digits are left out.
 fn all_marks(written: [Writing]) -> List<Text> {
   symbols = written.filter(it => it.text.to_int() is none)
-  all_places((row, column) => mark_at(symbols, row + 1, column + 1))
+  all_spots.map(spot => mark_at(symbols, spot.row + 1, spot.column + 1))
 }
 
 // Where a button is in the way, the symbol is off to the side, and isn't read here.
 fn mark_for_rungs(model: Model, spot: Spot) -> Text {
-  (x, y) = (248.0 + 48.0 * F64(spot.column), 504.0 - 40.0 * F64(spot.row))
-  if model.figures.map(middle_of_button).any(it => it.0 == x and (it.1 - y).abs() <= 10.0) {
+  middle = point(:middle, spot.row + 1, spot.column + 1)
+  if model.figures.map(button_of).any(it => it.x == middle.x and (it.y - middle.y).abs() <= 10.0) {
     return ""
   }
 
@@ -83,7 +79,7 @@ fn mark_for_rungs(model: Model, spot: Spot) -> Text {
 }
 
 fn stitch_marks(model: Model) -> List<Text> {
-  all_places((row, column) => mark_for_stitch(model.fabric.cells[row][column]))
+  all_spots.map(spot => Text(mark_for_stitch(model.fabric.cells[spot.row][spot.column])))
 }
 
 test "all that has a color on the board has its symbol, and nothing else has one" {
@@ -100,8 +96,8 @@ test "all that has a color on the board has its symbol, and nothing else has one
     marks = all_marks(written_by(() => tab.reload()))
     var expected = stitch_marks(model)
     for column in model.loops() {
-      (x, y) = (248.0 + 48.0 * F64(column), 492.5 - 40.0 * F64(model.needle()))
-      mark = mark_for_loop(letter(color_in_scene(tab, x, y)))
+      top = point(:top_of_loop, model.needle() + 1, column + 1)
+      mark = mark_for_loop(on_board(tab).letter_at(top))
       expected[9 * model.needle() + column] = mark
       loop_marks.add(mark)
     }
@@ -123,8 +119,8 @@ test "rungs bear their symbol until they're sealed, beside any button that would
   toggle_symbols(tab)
   for marks in [["▲", "∞", "v"], ["", "", ""]] {
     written = written_by(() => tab.reload())
-    expect [mark_at(written, 1, 3), mark_at(written, 1, 4), written_at(written, 363.0, 464.0)]
-      == marks
+    beside = written_at(written, point(:beside_button, 2, 3))
+    expect [mark_at(written, 1, 3), mark_at(written, 1, 4), beside] == marks
     tab.press("l")
   }
 }
