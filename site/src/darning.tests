@@ -1,10 +1,8 @@
-import test_tabs { BrowserTab, css, open_tab, wait }
+import test_tabs { BrowserTab, css, wait }
 import ./pixels { on_board }
 import ./points { Feature, point }
 import ./saves { expect_saved }
-import ./scripts {
-  dropped_cables, finished_with_a_darn, go_on, ruined_fir, ruined_rope, uncounted_fir,
-}
+import ./scripts { dropped_cables, finished_with_a_darn, go_on, ruined_fir, ruined_rope, uncounted_fir }
 import ./steps { advice, darn, darns, hand, knit, open_saved, pick, risks }
 import ./viewing { has_darning_thread }
 
@@ -214,13 +212,4 @@ test "the label has the points that were darned back, and every scar" {
   ]
   expect heard_in_row(tab, 1)
     == "green, green, darned green, dropped, red, dropped, dropped, dropped, dropped"
-}
-
-test "two tabs share a darn" {
-  set_time_limit(120s)
-  (first, second) = (open_saved(ruined_fir()), open_tab("/"))
-  second.set_frame_rate(4)
-  pick(second, "green")
-  darn(first, "green", 1, 3)
-  expect score_and_turns(second) == ["22", "12"] and darns(second).is_empty()
 }

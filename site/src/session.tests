@@ -1,10 +1,68 @@
-import test_tabs { BrowserTab, css, wait }
+import test_tabs { BrowserTab, css, open_blank_tab, open_tab, wait }
 import ./knitter { played }
 import ./saves { expect_saved, game_key, store_game }
-import ./scripts { fir_rope_and_gull }
-import ./steps { open_saved, play_on_page }
+import ./scripts { fir_rope_and_gull, ruined_fir }
+import ./steps { darns, hand, make, open_bag, open_saved, pick, play_on_page }
 
 with test_tabs
+
+test "a reload keeps the game, and doesn't dodge a snag" {
+  set_time_limit(120s)
+  tab = play_on_page(fir_rope_and_gull())
+  tab.click(css("#draw"))
+  wait(1s)
+  tab.reload()
+  expect tab.texts(css("#score")) == ["28"]
+  wait(3s)
+  expect tab.texts(css("#score")) == ["16"]
+}
+
+test "two tabs knit one sweater, and a snag that both see lands once" {
+  set_time_limit(120s)
+  first = play_on_page(fir_rope_and_gull())
+  second = open_bag()
+  first.click(css("#draw"))
+  wait(3s)
+  steps.knit(first, "red", [7])
+  steps.knit(second, "red", [9])
+  for tab in [first, second] {
+    expect tab.texts(css("#score")) == ["41"] and hand(tab) == "gold gold purple green"
+  }
+}
+
+test "two tabs share a darn" {
+  set_time_limit(120s)
+  (first, second) = (open_saved(ruined_fir()), open_tab("/"))
+  second.set_frame_rate(4)
+  pick(second, "green")
+  steps.darn(first, "green", 1, 3)
+  expect second.texts(css("#score, #turns")) == ["22", "12"] and darns(second).is_empty()
+}
+
+test "a tab that slept through another's moves catches up when it's shown" {
+  tab = open_bag()
+  tab.hide()
+  store_game(tab, Record { seed: 573337, moves: [:draw] }, is_heard: false)
+  tab.show()
+  expect hand(tab) == "purple green green green blue"
+}
+
+test "the game goes on if the browser can't save it" {
+  tab = open_bag()
+  tab.set_storage_full(true)
+  tab.click(css("#draw"))
+  steps.knit(tab, "green", [1, 2])
+  tab.hide()
+  tab.show()
+  expect hand(tab) == "purple green blue"
+}
+
+test "a damaged save gives a new game" {
+  tab = open_blank_tab()
+  tab.store(:local, game_key, `{"seed":5,"moves":[{"knit":["fir",40]}]}`)
+  tab.visit("/")
+  expect tab.is_visible("No. 20270301") and tab.is_enabled(css("#draw"))
+}
 
 const other_tabs_game = Record { seed: 12, moves: [:draw] }
 
@@ -58,7 +116,7 @@ fn open_ready_for(change: Change, can_save: Bool = true) -> BrowserTab {
   tab = open_saved(Record { seed: 8, moves: moves[..made] })
   tab.set_reduced_motion(true)
   tab.set_storage_full(not can_save)
-  steps.make(tab, moves[made])
+  make(tab, moves[made])
   tab.set_storage_full(false)
   tab
 }
