@@ -71,18 +71,6 @@ test "a lifeline says what it would seal, and seals it" {
   expect score_and_turns(tab) == ["12", "11"]
 }
 
-test "a lifeline's button says what it would seal without being pointed at, and one tap threads it" {
-  set_time_limit(120s)
-  tab = open_saved(ruined_fir())
-  expect tab.texts(css("#score, #lifeline small")) == ["12", "Secures 0 points", "Seals 1 stitch"]
-  darn(tab, "green", 1, 3)
-  expect tab.texts(css("#score")) == ["22"] and not tab.has_text(css("#lifeline"), "Seals")
-  tab.tap("Undo stitch")
-  expect tab.texts(css("#lifeline small")) == ["Secures 0 points", "Seals 1 stitch"]
-  tab.tap(css("#lifeline"))
-  expect tab.texts(css("#turns, #lifeline small")) == ["11", "Finish a row first"]
-}
-
 fn rung_and_wool(tab: BrowserTab, row: Int, column: Int) -> List<Text> {
   wait(3s)
   [Feature.lower_rung, :wool].map(feature => on_board(tab).letter_at(point(feature, row, column)))

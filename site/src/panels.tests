@@ -1,6 +1,6 @@
 import test_tabs { BrowserTab, css }
 import ./scripts { fir_and_rope, fir_rope_and_gull }
-import ./steps { draw_the_snag, knit, make_all, open_bag, open_played, play_on_page }
+import ./steps { draw_the_snag, knit, make_all, open_bag, play_on_page }
 
 with test_tabs
 
@@ -49,25 +49,4 @@ test "a draw takes a turn and five tokens, and a lifeline takes just the turn" {
   tab.double_click(css("#lifeline"))
   expect tab.texts(css("#turns")) == ["13"] and tab.count(css(".skein .spent")) == 3
   expect tab.texts(css(".bag li")) == ["16", "16", "8", "11", "12", "7"]
-}
-
-test "a phone shows all that a turn needs without scrolling" {
-  set_time_limit(120s)
-  tab = open_bag()
-  tab.resize(390, 780)
-  make_all(tab, fir_rope_and_gull())
-  tab.click(css("#draw"))
-  expect not tab.overflows_horizontally(css("html"))
-  for box in tab.bounding_boxes(css(".score, .patterns li, .loop, .risks, .hand, .turn, .advice")) {
-    expect box.x >= 0.0 and box.x + box.width <= 390.0 and box.y + box.height <= 780.0
-  }
-}
-
-test "a phone shows all of a dimmed tag's warning" {
-  set_time_limit(120s)
-  tab = open_played(11, moves_left: 12)
-  tab.resize(390, 780)
-  tab.tap("Column 4 risks 18 points")
-  box = tab.bounding_box(css(".advice", showing: "reach it."))
-  expect box.y + box.height <= 780.0
 }

@@ -3,8 +3,10 @@ import ./pixels { on_board }
 import ./points { point }
 import ./record { Record }
 import ./saves { expect_saved }
-import ./scripts { four_kinds, go_on, lost_sampler_with_blues, ruined_fir, two_loops_left }
-import ./steps { advice, make, open_played, open_saved, pick }
+import ./scripts {
+  fir_rope_and_gull, four_kinds, go_on, lost_sampler_with_blues, ruined_fir, two_loops_left,
+}
+import ./steps { advice, darn, make, make_all, open_bag, open_played, open_saved, pick }
 
 with test_tabs
 
@@ -15,10 +17,10 @@ fn expect_turn_fits(tab: BrowserTab, width: Int, height: Int) {
     css(".score, #sampler, .patterns, .loops, .risks, .hand, .turn, .undo, .advice")
   )
   expect boxes.size == 10
-  for i, box in boxes {
+  for i, box in boxes { expect not boxes[..i].any(other => other.overlaps(box)) }
+  for box in boxes + tab.bounding_boxes(css(".patterns li, .loop")) {
     expect box.x >= 0.0 and box.x + box.width <= F64(width)
     expect box.y >= 0.0 and box.y + box.height <= F64(height)
-    expect not boxes[..i].any(other => other.overlaps(box))
   }
 
   hand = tab.bounding_box(css(".hand"))
@@ -67,12 +69,12 @@ test "a ladder can be made and darned by touch, on a phone that's held either wa
   expect_turn_fits(tab, width, height)
 
   // The button lies over the stitch that it names.
-  (canvas, darn) = (tab.bounding_box(css("#sweater")), tab.bounding_box("Darn row 1, column 3"))
+  (canvas, button) = (tab.bounding_box(css("#sweater")), tab.bounding_box("Darn row 1, column 3"))
   (scale, from, to) = (on_board(tab).scale, point(:top_left, 1, 3), point(:bottom_right, 1, 3))
-  expect (darn.x - canvas.x - from.x * scale).abs() < 1.0
-  expect (darn.y - canvas.y - from.y * scale).abs() < 1.0
-  expect (darn.width - (to.x - from.x) * scale).abs() < 1.0
-  expect (darn.height - (to.y - from.y) * scale).abs() < 1.0
+  expect (button.x - canvas.x - from.x * scale).abs() < 1.0
+  expect (button.y - canvas.y - from.y * scale).abs() < 1.0
+  expect (button.width - (to.x - from.x) * scale).abs() < 1.0
+  expect (button.height - (to.y - from.y) * scale).abs() < 1.0
 
   tab.tap("Darn row 1, column 3")
   expect tab.texts(css("#score")) == ["22"]
@@ -81,16 +83,25 @@ test "a ladder can be made and darned by touch, on a phone that's held either wa
   expect_saved(tab, go_on(ruined_fir(), "green 4"))
 }
 
-test "sideways, the whole front and the longest advice fit, and the page has nothing to scroll" {
+test "a turn fits while a drawn snag is in the hand" {
   set_time_limit(120s)
-  (width, height) = each((844, 390), (667, 375), (932, 430))
+  tab = open_bag()
+  tab.resize(390, 780)
+  make_all(tab, fir_rope_and_gull())
+  tab.click(css("#draw"))
+  expect_turn_fits(tab, 390, 780)
+}
+
+test "a tall sweater and a dimmed tag's warning fit, and sideways the page has nothing to scroll" {
+  set_time_limit(120s)
+  (width, height) = each((390, 780), (844, 390), (667, 375), (932, 430))
   tab = open_played(11, moves_left: 12)
   tab.resize(width, height)
   tab.tap("Column 4 risks 18 points")
   expect tab.has_text(css(".advice"), "reach it.")
   expect_turn_fits(tab, width, height)
-  expect tab.bounding_box(css(".page")).height <= F64(height)
   expect tab.bounding_box(css(".darns")).y >= tab.bounding_box(css(".loops")).y
+  if width > height { expect tab.bounding_box(css(".page")).height <= F64(height) }
 }
 
 test "a sampler can be knitted by touch, and its line and news fit on a phone that's held either way" {
@@ -123,17 +134,18 @@ test "the longest advice fits on each phone" {
   expect_turn_fits(tab, width, height)
 }
 
-test "what a lifeline would seal fits on the smallest phones" {
+test "a lifeline's button says what it would seal without being pointed at, and one tap threads it" {
   set_time_limit(240s)
-  (width, height) = each((360, 640), (640, 280))
+  (width, height) = each((360, 640), (640, 280), (1280, 800))
   tab = play_by_touch(ruined_fir(), width, height)
   expect tab.texts(css("#score, #lifeline small")) == ["12", "Secures 0 points", "Seals 1 stitch"]
   expect_turn_fits(tab, width, height)
-  pick(tab, "green", press: :tap)
-  tab.tap("Darn row 1, column 3")
+  darn(tab, "green", 1, 3, press: :tap)
   expect tab.texts(css("#score")) == ["22"] and not tab.has_text(css("#lifeline"), "Seals")
   tab.tap("Undo stitch")
-  expect tab.is_visible("Seals 1 stitch")
+  expect tab.texts(css("#lifeline small")) == ["Secures 0 points", "Seals 1 stitch"]
+  make(tab, :lifeline, press: :tap)
+  expect tab.texts(css("#turns, #lifeline small")) == ["11", "Finish a row first"]
 }
 
 test "a larger phone's columns stay wide enough for a finger" {
