@@ -1,5 +1,5 @@
 // A page test's taps are never counted as a double tap, so these go by their times alone. For taps
-// that the browser counts, see test/quick_taps.mjs.
+// that the browser counts, see test/any_taps.mjs.
 import test_tabs { wait }
 import ./record { Record }
 import ./saves { expect_saved }
