@@ -3,7 +3,7 @@ import ./knitter { played }
 import ./pixels { painted }
 import ./record { Record }
 import ./saves { store_game }
-import ./steps { advice, open_played,  }
+import ./steps { advice, open_played }
 
 with test_tabs
 

@@ -5,7 +5,7 @@ import ./model { Model }
 import ./motifs { Pattern }
 import ./record { Record }
 import ./saves { expect_saved }
-import ./scripts { fir_rope_and_gull }
+import ./scripts { fir_rope_and_gull, go_on, two_loops_left }
 import ./steps { advice, hand, knit, make, open_bag, play_on_page, risks }
 import ./viewing { expect_described }
 
@@ -64,6 +64,17 @@ test "stitches can be taken back, as far as the last draw" {
   tab.click("Undo stitch")
   expect hand(tab) == "purple green green green blue"
   expect advice(tab) == "Pick a column for the blue stitch." and tab.is_disabled("Undo stitch")
+}
+
+test "a cable that's picked by a rope's right-hand loop goes to the right, and spoils the rope" {
+  set_time_limit(120s)
+  tab = play_on_page(go_on(two_loops_left(), "red 8 9; purple 5"))
+  expect tab.name_of(css("#sweater"))
+    .contains("Row 2: open, open, open, open, cable left, cable right, open, open, open.")
+  expect tab.texts(css("#score")) == ["0"]
+  tab.click("Undo stitch")
+  knit(tab, "purple", [4])
+  expect tab.texts(css("#score, .advice b")) == ["12", "Rope! That's 12 points."]
 }
 
 test "nobody can dodge a snag once it's drawn" {

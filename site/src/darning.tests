@@ -2,7 +2,9 @@ import test_tabs { BrowserTab, css, wait }
 import ./pixels { on_board }
 import ./points { Feature, point }
 import ./saves { expect_saved }
-import ./scripts { dropped_cables, finished_with_a_darn, go_on, ruined_fir, ruined_rope, uncounted_fir }
+import ./scripts {
+  dropped_cables, finished_with_a_darn, go_on, ruined_fir, ruined_rope, uncounted_fir,
+}
 import ./steps { advice, darn, darns, hand, knit, open_saved, pick, risks }
 import ./viewing { has_darning_thread }
 

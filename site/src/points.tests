@@ -10,26 +10,26 @@ pub data Point { x: F64, y: F64 }
 
 // The points of a stitch's place that are read, and how far each is from its middle.
 pub table Feature | right: F64 | down: F64 {
-  middle            | 0.0        | 0.0
-  top_left          | -24.0      | -20.0
-  bottom_right      | 24.0       | 20.0
+  middle          | 0.0        | 0.0
+  top_left        | -24.0      | -20.0
+  bottom_right    | 24.0       | 20.0
   // This is on the stitch's left leg, clear of any button, symbol or darn. A ladder is empty here.
-  wool              | -15.0      | -1.0
+  wool            | -15.0      | -1.0
   // This is higher on that leg, and clear of an open loop too.
-  upper_wool        | -15.0      | -12.0
-  top_of_loop       | 0.0        | -11.5
-  lower_rung        | 0.0        | 12.0
-  lifeline          | 8.0        | -9.5
+  upper_wool      | -15.0      | -12.0
+  top_of_loop     | 0.0        | -11.5
+  lower_rung      | 0.0        | 12.0
+  lifeline        | 8.0        | -9.5
   // This is on the top edge of a stitch that can be darned, to the left of any button.
-  outline           | -11.0      | -17.0
+  outline         | -11.0      | -17.0
   // These are along the lower thread of a darn.
-  left_of_darn      | -16.0      | 9.0
-  middle_of_darn    | 0.0        | 9.0
-  right_of_darn     | 16.0       | 9.0
+  left_of_darn    | -16.0      | 9.0
+  middle_of_darn  | 0.0        | 9.0
+  right_of_darn   | 16.0       | 9.0
   // This is inside the ▲ of a green stitch.
-  ink_of_symbol     | 0.0        | 1.0
+  ink_of_symbol   | 0.0        | 1.0
   // A symbol is here if a motif's button has the middle.
-  beside_button     | 19.0       | 0.0
+  beside_button   | 19.0       | 0.0
 }
 
 // A stitch is 48 wide and 40 high, and the one in row 1, column 1 has its middle at (248, 504).

@@ -6,8 +6,7 @@ import ./pixels { on_board, painted }
 import ./scripts { fir_rope_and_gull, model_of }
 import ./viewing { expect_buttons }
 import ./steps {
-  advice,  draw_the_snag, hand, make_all, open_bag, open_played, open_saved, 
-  play_on_page, risks,
+  advice, draw_the_snag, hand, make_all, open_bag, open_played, open_saved, play_on_page, risks,
 }
 
 with test_tabs

@@ -1,11 +1,13 @@
 import test_tabs { BrowserTab, css, wait }
+import ./fabric { Spot }
+import ./motifs { Pattern }
 import ./record { Record }
 import ./saves { store_game }
 import ./scripts {
-  all_but_a_ruined_fir, finish, four_kinds, go_on, lost_sampler_with_blues, safe_sampler,
-  three_kinds, unguarded_sampler,
+  all_but_a_ruined_fir, finish, five_shapes, four_kinds, go_on, lost_sampler_with_blues,
+  safe_sampler, sampler_with_a_spare_fir, three_kinds, unguarded_sampler,
 }
-import ./steps { advice, darn, draw_the_snag, knit, open_saved, pick, risks }
+import ./steps { advice, darn, draw_the_snag, hand, knit, make, open_saved, pick, risks }
 
 with test_tabs
 
@@ -80,6 +82,36 @@ test "the tags, the lifeline and a snag's news all count the bonus" {
   expect advice(tab) == "A snag in column 6 would drop 3 stitches and cost 26 points."
   draw_the_snag(tab)
   expect score_and_news(tab) == ["65", "Column 6 ran: 3 stitches and 26 points lost."]
+}
+
+test "a draw's three snags land in turn, and the second takes a bonus that the first left exposed" {
+  set_time_limit(120s)
+  tab = open_saved(sampler_with_a_spare_fir())
+  tab.set_reduced_motion(true)
+  expect tab.texts(css("#score, .tag:not(.covered)")) == ["101", "−10", "−10"]
+  expect tab.is_visible("Column 5 risks 10 points") and tab.is_visible("Column 9 risks 10 points")
+  make(tab, :draw)
+  expect hand(tab).ends_with("snag snag snag")
+    and tab.texts(css("#lifeline small")) == ["Too late!"]
+  expect advice(tab) == "A snag! It could catch any open loop…"
+  make(tab, :land_snag)
+  expect tab.texts(css("#score, .tag:not(.covered)")) == ["91", "−30"]
+  expect tab.is_visible("Column 9 risks 30 points") and advice(tab).starts_with("Column 5 ran: ")
+  make(tab, :land_snag)
+  expect tab.texts(css("#score")) == ["61"] and advice(tab).starts_with("Column 9 ran: ")
+  expect tab.count(css(".tag:not(.covered)")) == 9
+  make(tab, :land_snag)
+  expect tab.texts(css("#score, #sampler, .advice b"))
+    == ["31", "Sampler: 2 of 5", "Column 1 ran: 12 stitches and 30 points lost."]
+}
+
+test "a star's shape that shares stitches with a ruined star doesn't make a sampler" {
+  set_time_limit(120s)
+  star = Pattern.star.placed_at(Spot { row: 2, column: 3 }) else panic("a star fits there")
+  sweater = five_shapes().replay().sweater
+  expect star.is_whole(sweater.fabric)
+  expect sweater.motifs.filter(motif => motif.overlaps(star)).map(motif => motif.pattern) == [:star]
+  expect score_and_line(open_saved(five_shapes())) == ["78", "Sampler: 4 of 5"]
 }
 
 test "a lifeline under which a whole sampler fits secures the bonus" {

@@ -101,6 +101,40 @@ pub fn lost_sampler() -> Record { go_on(all_but_a_ruined_fir(), "darn green 1 1;
 // Four blues are in the hand, for darning the ruined gull or knitting another.
 pub fn lost_sampler_with_blues() -> Record { go_on(lost_sampler(), "red 1 3; green 5 7; draw") }
 
+// A sampler with two firs. The next draw has three snags, and the row has two open loops.
+pub fn sampler_with_a_spare_fir() -> Record {
+  play_script(183, [
+    "draw; blue 7; gold 3 5; red 8 9",
+    "draw; blue 6 2; gold 1",
+    "draw; blue 6; gold 3 4; red 1; green 9",
+    "draw; blue 8; red 5 7",
+    "draw; green 2; purple 1; red 7 6; green 4 3 5",
+    "draw; red 8; green 4; gold 5; blue 7",
+    "draw; purple 1; red 6; green 9",
+    "draw; red 8; gold 3 3 4; red 5; green 7 8 9",
+    "draw; gold 2; red 6; blue 1; purple 1; blue 4",
+    "draw; gold 3; green 8; purple 7",
+  ])
+}
+
+// The gold in rows 3 to 5, columns 4 to 6 has a star's shape, but shares stitches with a ruined
+// star. There's a whole motif of each other kind.
+pub fn five_shapes() -> Record {
+  play_script(925, [
+    "draw; blue 6 7; red 3",
+    "draw; green 9; red 1",
+    "draw; green 4; blue 5; red 4 2; green 1",
+    "draw; purple 9; gold 6; darn red 1 3",
+    "draw; blue 7; purple 8; gold 5 7 6; red 2 1",
+    "draw; red 3; green 4; gold 6; green 7 9 8",
+    "draw; red 1 3; gold 4 5",
+    "draw; red 2; gold 6; blue 7 9",
+    "draw; green 8; gold 4 5; red 2",
+    "draw; red 1 3 3; blue 8 6 4",
+    "draw; darn green 4 7; red 1; darn blue 2 7",
+  ])
+}
+
 pub fn finished_with_a_darn() -> Record { finish(go_on(ruined_fir(), "darn green 1 3")) }
 
 // Knits the hand's first token in the leftmost open loop, and draws when the hand is empty, until

@@ -142,3 +142,16 @@ test "the label counts the bonus as knitted each time that it's earned, and as l
   expect tally(again) == "111 points knitted, 36 lost to snags, and 16 darned back"
   expect contents(again) == "5 whole motifs · 3 scars · 0 lifelines · sampler"
 }
+
+test verdict {
+  39  => "The dog's blanket: 39 points"
+  40  => "Good for gardening: 40 points"
+  69  => "Good for gardening: 69 points"
+  70  => "A weekend favorite: 70 points"
+  99  => "A weekend favorite: 99 points"
+  100 => "Sunday best: 100 points"
+  129 => "Sunday best: 129 points"
+  130 => "Best in show: 130 points"
+  159 => "Best in show: 159 points"
+  160 => "A family heirloom: 160 points"
+}
