@@ -25,8 +25,3 @@ button:hover { background: #0001 }
 button.again { grid-column: 1 / -1; border: 0; background: var(--table); color: var(--cream); font-size: 1rem }
 
 @keyframes sew-on { from { translate: 0 20px; opacity: 0; visibility: hidden } }
-
-@media (min-width: 640px) and (height < 600px), (40em <= width <= 63.75em) and (height < 40em) {
-  .care-label { grid-area: main; align-self: center; gap: 6px 20px; margin-top: 4px; padding: 12px 16px; font-size: 0.9rem }
-  h2 { font-size: 1.25rem }
-}

@@ -47,7 +47,7 @@ dd { margin: 0; font: 700 3.2rem/1 var(--font-heading); font-variant-numeric: li
   position: relative;
   align-self: start;
   justify-self: center;
-  width: min(100%, 13.5rem);
+  width: min(100%, var(--panel));
   margin-top: 44px;
   padding: 44px 24px 20px;
   border-radius: 46% 46% 40px 40px / 42% 42% 40px 40px;
@@ -77,39 +77,3 @@ dd { margin: 0; font: 700 3.2rem/1 var(--font-heading); font-variant-numeric: li
 .bag p { color: var(--oatmeal); font-size: 0.8rem }
 
 @keyframes pop { from { scale: 1.5 } }
-
-@media (max-width: 77.5em), (height < 600px) {
-  .patterns ul { grid-template-columns: repeat(auto-fit, minmax(3.375rem, 1fr)); gap: 7px }
-  .patterns li { flex-direction: column; gap: 0; padding: 4px 0; line-height: 1.2; text-align: center }
-  .patterns h2 { font-size: 0.9rem }
-  .patterns p { font-size: 0.72rem }
-  .count { position: absolute; top: -8px; right: -4px; font-size: 0.75rem }
-  svg { width: 42px }
-  dd { font-size: 2.2rem }
-}
-
-@media (max-width: 63.75em), (height < 600px) {
-  .standing { display: flex; flex-wrap: wrap; align-items: baseline; justify-self: center; gap: 0 8px; width: min(100%, 30rem) }
-  .score { display: flex; flex: 2 1 auto; justify-content: space-around; gap: 8px }
-  #sampler { flex: 1 1 auto }
-  .score > div { display: flex; align-items: baseline; gap: 8px }
-  .score .skein { display: none }
-  dd { font-size: 1.6rem }
-  .patterns { justify-self: center; width: min(100%, 30rem) }
-  .patterns li { flex-direction: row; justify-content: center; gap: 4px; padding: 3px 0 }
-  .patterns h2 { display: none }
-  .patterns p { color: var(--ink); font-size: 0.95rem; font-weight: 700 }
-  .patterns p span { display: none }
-  .count { top: -0.5625rem; padding: 0 5px; font-size: 0.7rem }
-  svg { width: 1.875rem }
-}
-
-/* On a phone that's held sideways, the bag is a strip. */
-@media (min-width: 640px) and (height < 600px), (40em <= width <= 63.75em) and (height < 40em) {
-  .patterns { margin-top: 0.375rem }
-  .bag { --ball: 20px; display: flex; align-items: center; gap: 8px; width: 100%; margin: 0; padding: 3px 10px; border-radius: 14px; outline: none }
-  .bag::before, .bag::after { display: none }
-  .bag h2 { font-size: 0.85rem; white-space: nowrap }
-  .bag ul { display: flex; flex: 1; flex-wrap: wrap; justify-content: space-evenly; gap: 2px; margin: 0 }
-  .bag li { display: flex; align-items: center; font-size: 0.8rem }
-}

@@ -1,4 +1,4 @@
-.risks { position: relative; display: flex; width: calc(100% * 432 / 880); margin: 2px auto 0 }
+.risks { position: relative; display: flex; width: calc(100% * var(--front-width) / var(--scene-width)); margin: 2px auto 0 }
 
 #risk-caption {
   position: absolute;
@@ -32,8 +32,3 @@
 .tag.threatened { z-index: 1; scale: 1.3; box-shadow: 0 0 14px var(--ember) }
 .weighing .tag:not(.costly) { --tag: var(--mint) }
 .tag.covered { border: 1px dashed #fff3; background: none; color: color-mix(in srgb, var(--tag) 70%, gray); font-weight: 400 }
-
-@media (max-width: 51.25em), (height < 600px), (max-width: 63.75em) and (height < 40em) {
-  .risks { margin-bottom: 1.125rem }
-  #risk-caption { inset: calc(100% + 3px) 0 auto; font-size: 0.85rem; text-align: center }
-}

@@ -40,28 +40,3 @@
 
 @keyframes tumble { from { transform: translateX(-140px) rotate(-240deg) scale(0.4); opacity: 0 } }
 @keyframes shiver { from { rotate: -14deg } to { rotate: 14deg; scale: 1.12 } }
-
-@media (max-width: 51.25em) {
-  .tray {
-    --ball: min(44px, 9.6vw);
-    grid-template: "hand hand hand" 52px "draw undo lifeline" 3.375rem "advice advice advice" / 1fr auto 1fr;
-    gap: 6px;
-    margin-top: 4px;
-  }
-
-  .advice { min-height: 2.6rem; font-size: 0.9rem; line-height: 1.1 }
-  .turn { gap: 0; line-height: 1.1 }
-}
-
-@media (min-width: 640px) and (height < 600px), (40em <= width <= 63.75em) and (height < 40em) {
-  .tray {
-    --ball: min(42px, 10cqw, 12svh);
-    grid-area: main;
-    grid-template: "hand hand hand" min(54px, 15svh) "draw undo lifeline" 3.125rem "advice advice advice" 1fr / 1fr auto 1fr;
-    gap: min(6px, 1.5svh) 6px;
-    margin-top: 0;
-  }
-
-  .advice { font-size: 0.9rem; line-height: 1.1 }
-  .turn { gap: 0; line-height: 1.1 }
-}
