@@ -171,6 +171,21 @@ pub fn Fabric.ladder(self, snag: Spot) -> Ladder {
   ladder
 }
 
+// The ladder that a snag would run on top of each column that isn't finished.
+pub fn Fabric.ladders(self) -> List<Ladder> {
+  claim every column in 0..columns {
+    if @top_of(column) is some(top) { result.has(@ladder(top)) }
+  }
+
+  claim every ladder in result {
+    any column in 0..columns { @top_of(column) is some(top) and ladder == @ladder(top) }
+  }
+
+  tops = List.filled_by(columns, column => @top_of(column))
+  prove every column in 0..columns { tops[column] == @top_of(column) }
+  tops.filter_map(top => @ladder(try top))
+}
+
 pub fn Fabric.dropped_by(self, snag: Spot) -> List<Spot> {
   claim every spot: Spot {
     result.has(spot) == is_linked(self, snag, spot.row, spot.column)

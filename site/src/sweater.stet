@@ -34,10 +34,11 @@ pub fn Sweater.score(self) -> Int {
     == @motifs.sum(motif => if survives(motif, @fabric) { Int(motif.pattern.points) } else { 0 })
       + (if has_every_kind(@motifs, @fabric) { 20 } else { 0 })
 
-  @motif_points() + @bonus()
+  motif_points(@motifs, @fabric) + @bonus()
 }
 
-pub fn Sweater.motif_points(self) -> Int { @motifs.sum(motif => motif.score(@fabric)) }
+// This isn't a method, since a darn needs it before the sweater's claims are true again.
+fn motif_points(motifs: [Motif], fabric: Fabric) -> Int { motifs.sum(motif => motif.score(fabric)) }
 
 pub fn Sweater.bonus(self) -> Int {
   if @is_sampler() { sampler_bonus } else { 0 }
@@ -46,7 +47,7 @@ pub fn Sweater.bonus(self) -> Int {
 pub fn Sweater.is_sampler(self) -> Bool {
   claim result == has_every_kind(@motifs, @fabric)
 
-  Pattern.all.all(pattern => @has_whole(pattern))
+  Pattern.all.all(pattern => @count_whole(pattern) > 0)
 }
 
 spec fn has_every_kind(motifs: [Motif], fabric: Fabric) -> Bool {
@@ -58,18 +59,14 @@ spec fn has_every_kind(motifs: [Motif], fabric: Fabric) -> Bool {
 }
 
 // How many of the patterns have a whole motif.
-pub fn Sweater.whole_kinds(self) -> Int { Pattern.all.count(pattern => @has_whole(pattern)) }
-
-fn Sweater.has_whole(self, pattern: Pattern) -> Bool {
-  @motifs.any(motif => motif.pattern == pattern and motif.is_whole(@fabric))
-}
-
-// What these motifs would score if none were ruined.
-pub spec fn worth(motifs: [Motif]) -> Int { motifs.sum(motif => Int(motif.pattern.points)) }
+pub fn Sweater.whole_kinds(self) -> Int { Pattern.all.count(pattern => @count_whole(pattern) > 0) }
 
 pub fn Sweater.count_whole(self, pattern: Pattern) -> Int {
   @motifs.count(motif => motif.pattern == pattern and motif.is_whole(@fabric))
 }
+
+// What these motifs would score if none were ruined.
+pub spec fn worth(motifs: [Motif]) -> Int { motifs.sum(motif => Int(motif.pattern.points)) }
 
 // The points that a snag would cost if it were the next thing in this column.
 pub fn Sweater.risk(self, column: Column) -> Int {
@@ -124,48 +121,43 @@ pub fn Sweater.exposed(self) -> Int {
     == @motifs.sum(motif => if is_in_reach(motif, @fabric) { motif.score(@fabric) } else { 0 })
       + (if is_kind_in_reach(@motifs, @fabric) { @bonus() } else { 0 })
 
-  tops = List.filled_by(columns, column => @fabric.top_of(column))
-  ladders = tops.filter_map(top => @fabric.ladder(try top))
+  ladders = @fabric.ladders()
+  points = @motifs.sum(motif => ladders.map(ladder => loss(motif, @fabric, ladder)).max() else 0)
+  bonus = ladders.map(ladder => @bonus_loss(ladder)).max() else 0
+  proof worst_ladders_take_what_is_in_reach(self)
+  points + bonus
+}
 
-  // `ladders` has each column's ladder and no other, so a motif is in reach just if one crosses it.
-  prove every column in 0..columns {
-    tops[column] == @fabric.top_of(column)
-      and if @fabric.top_of(column) is some(top) { ladders.has(@fabric.ladder(top)) }
-  }
+// The most that any one ladder takes of a motif, or of the bonus, is all of it if it's in reach,
+// and otherwise nothing.
+proof fn worst_ladders_take_what_is_in_reach(sweater: Sweater) {
+  spec motifs = sweater.motifs
+  spec fabric = sweater.fabric
+  spec ladders = fabric.ladders()
+  claim motifs.sum(motif => ladders.map(ladder => loss(motif, fabric, ladder)).max() else 0)
+    == motifs.sum(motif => if is_in_reach(motif, fabric) { motif.score(fabric) } else { 0 })
+  claim (ladders.map(ladder => sweater.bonus_loss(ladder)).max() else 0)
+    == if is_kind_in_reach(motifs, fabric) { sweater.bonus() } else { 0 }
 
-  prove every ladder in ladders {
-    any column in 0..columns {
-      @fabric.top_of(column) is some(top) and ladder == @fabric.ladder(top)
-    }
-  }
-
-  prove every motif in @motifs {
-    if is_in_reach(motif, @fabric) {
+  prove every motif in motifs {
+    if is_in_reach(motif, fabric) {
       any ladder in ladders { motif.is_crossed_by(ladder) }
     }
   }
 
-  prove every motif in @motifs {
+  prove every motif in motifs {
     every ladder in ladders {
-      if motif.is_crossed_by(ladder) { is_in_reach(motif, @fabric) }
+      if motif.is_crossed_by(ladder) { is_in_reach(motif, fabric) }
     }
   }
 
-  prove every motif in @motifs {
-    (ladders.map(ladder => loss(motif, @fabric, ladder)).max() else 0)
-      == if is_in_reach(motif, @fabric) { motif.score(@fabric) } else { 0 }
+  prove every motif in motifs {
+    (ladders.map(ladder => loss(motif, fabric, ladder)).max() else 0)
+      == if is_in_reach(motif, fabric) { motif.score(fabric) } else { 0 }
   }
 
-  points = @motifs.sum(motif => ladders.map(ladder => loss(motif, @fabric, ladder)).max() else 0)
-  prove points
-    == @motifs.sum(motif => if is_in_reach(motif, @fabric) { motif.score(@fabric) } else { 0 })
-
-  bonus = ladders.map(ladder => @bonus_loss(ladder)).max() else 0
-  prove is_kind_in_reach(@motifs, @fabric)
-    == any ladder in ladders { takes_a_kind(@motifs, @fabric, ladder) }
-  prove bonus == if is_kind_in_reach(@motifs, @fabric) { @bonus() } else { 0 }
-
-  points + bonus
+  prove is_kind_in_reach(motifs, fabric)
+    == any ladder in ladders { takes_a_kind(motifs, fabric, ladder) }
 }
 
 pub fn Sweater.snag(edit self, column: Column) {
@@ -269,7 +261,7 @@ pub fn Sweater.darn(edit self, parts: [Part]) -> Int {
   claim @bonus() >= old @bonus()
   claim @score() >= old @score()
 
-  points_before = @motif_points()
+  points_before = motif_points(@motifs, @fabric)
   for done, part in parts {
     invariant is_darned_with(old @fabric, parts[..done], @fabric)
 
@@ -286,7 +278,7 @@ pub fn Sweater.darn(edit self, parts: [Part]) -> Int {
     if survives(motif, old @fabric) { survives(motif, @fabric) }
   }
 
-  won_back = @motifs.sum(motif => motif.score(@fabric)) - points_before
+  won_back = motif_points(@motifs, @fabric) - points_before
   count_finished(edit @motifs, @fabric)
   won_back
 }
