@@ -33,8 +33,8 @@ pub type Game {
   pub readonly scars: List<Scar> = [],
   // For each darn, the points of the ruined motifs that it made whole again.
   pub readonly won_back: List<Int> = [],
-  // The points earned by making a sampler, including any that a snag has taken since.
-  pub readonly bonus_earned: Int = 0,
+  // The points of a sampler's bonus that snags have taken. The scars count these too.
+  pub readonly bonus_lost: Int = 0,
 }
   // Nobody gets more yarn than the ball holds.
   claim 0 <= @turns_left <= turns
@@ -44,9 +44,13 @@ pub type Game {
     <= room(@sweater.fabric)
   // The score is what was knitted, less what the scars lost, plus what was darned back.
   claim @sweater.score()
-    == worth(@sweater.motifs) + @bonus_earned - @scars.sum(scar => scar.points) + @won_back.sum()
+    == worth(@sweater.motifs)
+      + @sweater.bonus()
+      + @bonus_lost
+      - @scars.sum(scar => scar.points)
+      + @won_back.sum()
   // The bonus is earned at most once, and once more for each snag.
-  claim @sweater.bonus() <= @bonus_earned <= @sweater.bonus() + 20 * @scars.size
+  claim 0 <= @bonus_lost <= 20 * @scars.size
   // A lifeline is only ever in a finished row.
   claim every row: Row {
     if @sweater.fabric.lifelines[row] { is_finished(@sweater.fabric, row) }
@@ -67,6 +71,9 @@ pub fn Game.new(take tokens: List<Token>) -> Game {
 }
 
 pub fn Game.is_over(self) -> Bool { @turns_left == 0 and @hand.is_empty() and @snags.is_empty() }
+
+// The points earned by making a sampler, including any that a snag has taken since.
+pub fn Game.bonus_earned(self) -> Int { @sweater.bonus() + @bonus_lost }
 
 pub fn Game.allows(self, move: Move) -> Bool {
   spec fabric = @sweater.fabric
@@ -240,7 +247,7 @@ pub fn Game.play(edit self, move: Move) {
     or (@won_back == old @won_back and @sweater.fabric.darns == before.fabric.darns)
 
   // The bonus is earned by just the moves that make a sampler, and only a snag can undo one.
-  claim @bonus_earned - old @bonus_earned
+  claim @bonus_earned() - (old self).bonus_earned()
     == if @sweater.is_sampler() and not before.is_sampler() { 20 } else { 0 }
   claim if before.is_sampler() and move != :land_snag { @sweater.is_sampler() }
 
@@ -402,21 +409,19 @@ fn Game.land_snag(edit self) {
   spot = @snag_target() else panic("no snag has been drawn")
   stitches = @sweater.fabric.dropped_by(spot).size
   @scars.push(Scar { spot, stitches, points: @sweater.risk(spot.column) })
+  bonus_before = @sweater.bonus()
   @sweater.snag(spot.column)
+  @bonus_lost += bonus_before - @sweater.bonus()
   _ = @snags.remove(0)
 }
 
 fn Game.knit(edit self, yarn: Pattern, column: Column) {
-  bonus_before = @sweater.bonus()
   @sweater.knit(placement(@sweater.fabric, yarn, column))
-  @bonus_earned += @sweater.bonus() - bonus_before
   spend(edit @hand, yarn)
 }
 
 fn Game.darn(edit self, yarn: Pattern, spot: Spot) {
-  bonus_before = @sweater.bonus()
   @won_back.push(@sweater.darn(@mending(yarn, spot)))
-  @bonus_earned += @sweater.bonus() - bonus_before
   spend(edit @hand, yarn)
 }
 

@@ -116,7 +116,7 @@ test "a ruined motif doesn't count toward a sampler until it's darned back" {
   records = [three_kinds(), go_on(three_kinds(), "draw"), all_but_a_ruined_fir(), darned]
   expect records.map(score_of) == [40, 30, 61, 91]
   expect records.map(record => record.replay().sweater.whole_kinds()) == [3, 2, 4, 5]
-  expect (darned.replay().won_back, darned.replay().bonus_earned) == ([10], 20)
+  expect (darned.replay().won_back, darned.replay().bonus_earned()) == ([10], 20)
 }
 
 test "a snag takes the bonus with the last motif of a kind, and a darn or a new motif earns it again" {
@@ -138,7 +138,7 @@ fn play_both(edit game: Game, edit model: Model, move: Move) {
   expect List.filled_by(9, column => sweater.risk(column)) == model.risks()
   expect game.scars.sum(scar => scar.points) == model.lost
   expect game.won_back.sum() == model.darned_back
-  expect game.bonus_earned == 20 * model.samplers_made
+  expect game.bonus_earned() == 20 * model.samplers_made
   for yarn in Pattern.all {
     is_usable = game.hand.has(yarn) and model.rolls.is_empty()
     expect all_spots.filter(spot => game.allows(:darn(yarn, spot)))
@@ -195,7 +195,7 @@ test "any game ends, with each snag as previewed and five tokens unused for each
   }
 
   expect game.bag.size == 5 * game.sweater.fabric.lifelines.count(is_threaded => is_threaded)
-  knitted = game.sweater.motifs.sum(motif => Int(motif.pattern.points)) + game.bonus_earned
+  knitted = game.sweater.motifs.sum(motif => Int(motif.pattern.points)) + game.bonus_earned()
   expect game.sweater.score() == knitted - game.scars.sum(scar => scar.points) + game.won_back.sum()
 }
 

@@ -12,7 +12,7 @@ pub type Outcome =
   | threaded
 
 pub fn of(move: Move, before: Game, after: Game) -> Outcome {
-  bonus = after.bonus_earned - before.bonus_earned
+  bonus = after.bonus_earned() - before.bonus_earned()
   match move {
     :draw => :drew
     :lifeline => :threaded

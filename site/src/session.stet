@@ -4,6 +4,7 @@ import storage
 import ./aim
 import ./fabric { Column, Spot }
 import ./game { Move }
+import ./motifs { Pattern }
 import ./outcome { Outcome }
 import ./record { Record }
 import ./sound
@@ -67,39 +68,37 @@ pub fn choose(slot: Int) {
   aim.move_on()
 }
 
-// Returns false if the move wasn't made.
-fn play(move: Move) -> ignorable Bool {
-  if not @game.allows(move) { return false }
+// A token of this color is picked if there is one, and otherwise the first.
+fn choose_color(color: Pattern) { choose(@game.hand.find(color) else 0) }
+
+fn play(move: Move) {
+  if not @game.allows(move) { return }
   happened = outcome.of(move, @game, @game.after(move))
-  if not change_record(Record { ..@record, moves: @record.moves + [move] }) { return false }
+  if not change_record(Record { ..@record, moves: @record.moves + [move] }) { return }
   @last_outcome = happened
   aim.move_on()
   sound.announce(happened)
-  true
+  match move {
+    :draw => choose(0)
+    :knit(spent, _) | :darn(spent, _) => choose_color(spent)
+    :lifeline | :land_snag => {}
+  }
 }
 
-pub fn draw() {
-  if play(:draw) { choose(0) }
-}
+pub fn draw() { play(:draw) }
 
 pub fn thread_lifeline() { play(:lifeline) }
 
-pub fn knit(column: Column) {
-  knitted = @yarn else return
-  if play(:knit(knitted, column)) { choose(@game.hand.find(knitted) else 0) }
-}
+pub fn knit(column: Column) { play(:knit(@yarn else return, column)) }
 
-pub fn darn(spot: Spot) {
-  darned = @yarn else return
-  if play(:darn(darned, spot)) { choose(@game.hand.find(darned) else 0) }
-}
+pub fn darn(spot: Spot) { play(:darn(@yarn else return, spot)) }
 
 pub fn undo() {
   var undone = copy @record
   if @can_undo
       and undone.moves.pop() is some(:knit(returned, _) | :darn(returned, _))
       and change_record(undone) {
-    choose(@game.hand.find(returned) else 0)
+    choose_color(returned)
     @last_outcome = none
   }
 }

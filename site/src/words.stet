@@ -201,7 +201,7 @@ table rank(score: Int) -> Str {
 pub fn verdict(score: Int) -> Text { "{rank(score)}: {score} points" }
 
 pub fn tally(game: Game) -> Text {
-  knitted = game.sweater.motifs.sum(motif => Int(motif.pattern.points)) + game.bonus_earned
+  knitted = game.sweater.motifs.sum(motif => Int(motif.pattern.points)) + game.bonus_earned()
   (lost, darned_back) = (game.scars.sum(scar => scar.points), game.won_back.sum())
   if darned_back == 0 { return "{knitted} points knitted, and {lost} lost to snags" }
   "{knitted} points knitted, {lost} lost to snags, and {darned_back} darned back"
