@@ -3,10 +3,11 @@
 import ./bag { Token, count_snags, handful, width }
 import ./fabric {
   Column, Fabric, Row, Spot, Stitch, all_spots, columns, every_spot_is_listed, has_whole_cables,
-  is_finished, is_last_finished, is_linked, is_open_loop, is_sealed, is_snagged, room, rows,
+  is_finished, is_last_finished, is_open_loop, is_sealed, room, rows,
 }
 import ./motifs { Part, Pattern }
-import ./sweater { Sweater, is_darned_with, restored, worth }
+import ./promises
+import ./sweater { Sweater, worth }
 
 pub const turns = 16
 
@@ -105,7 +106,7 @@ pub fn Game.allows(self, move: Move) -> Bool {
   }
 }
 
-spec fn yarn_of(stitch: Stitch) -> Pattern {
+pub spec fn yarn_of(stitch: Stitch) -> Pattern {
   match stitch {
     :red => :heart
     :gold => :star
@@ -155,12 +156,9 @@ pub fn Game.snags_could_spill(self) -> Bool {
     @after(:draw).snags.size <= @sweater.fabric.open_loops().size
   }
 
+  prove if @allows(:draw) { promises.of_draw(self, @after(:draw)) }
   loops = @sweater.fabric.open_loops().size
   @turns_left > 0 and loops < handful and loops < count_snags(@bag)
-}
-
-spec fn unknitted(game: Game, yarn: Pattern) -> Int {
-  game.bag.count(token => token == :yarn(yarn)) + game.hand.count(held => held == yarn)
 }
 
 // Makes the move, if it's allowed.
@@ -168,99 +166,27 @@ pub fn Game.play(edit self, move: Move) {
   claim never panics
   claim old @allows(move) or identical(self, old self)
 
-  // A lifeline costs the same turn as a draw, and brings no tokens.
-  claim @turns_left
-    == old @turns_left - (if old @allows(move) and move is :draw | :lifeline { 1 } else { 0 })
-  claim if move == :lifeline { @hand == old @hand and @bag == old @bag }
-
-  // Only a draw touches the bag, and a snag that's been drawn can't go away without leaving a scar.
-  claim move == :draw or @bag == old @bag
-  claim count_snags(@bag) + @snags.size + @scars.size
-    == count_snags(old @bag) + old @snags.size + old @scars.size
-
-  // A draw takes the next handful, and no yarn is lost or changed on its way to the hand.
-  claim if move == :draw and old @allows(move) {
-    @bag == old @bag[..old @bag.size - handful]
-      and every yarn: Pattern { unknitted(self, yarn) == unknitted(old self, yarn) }
+  // All that's particular to one move is in promises.stet.
+  spec is_made = old @allows(move)
+  claim if is_made and move == :draw { promises.of_draw(old self, self) }
+  claim if is_made and move == :land_snag { promises.of_snag(old self, self) }
+  claim if is_made and move == :lifeline { promises.of_lifeline(old self, self) }
+  claim if is_made and move is :knit(yarn, column) {
+    promises.of_knit(old self, yarn, column, self)
   }
+
+  claim if is_made and move is :darn(yarn, spot) { promises.of_darn(old self, yarn, spot, self) }
 
   spec before = old @sweater
 
-  // A snag lands on an open loop, drops what's linked below it, and costs that column's risk.
-  claim if move == :land_snag and old @allows(move) {
-    (old self).snag_target() is some(spot)
-      and is_open_loop(before.fabric, spot)
-      and is_snagged(before.fabric, spot, @sweater.fabric)
-      and @sweater.score() == before.score() - before.risk(spot.column)
-  }
-
-  // It leaves the hand alone, and its scar, which the page announces, says just what it did.
-  claim if move == :land_snag and (old self).snag_target() is some(spot) {
-    @hand == old @hand
-      and @scars.size == old @scars.size + 1
-      and @scars.last() is some(scar)
-      and scar.spot == spot
-      and scar.stitches
-        == all_spots.count(each => is_linked(before.fabric, spot, each.row, each.column))
-      and scar.points == before.score() - @sweater.score()
-  }
-
-  // No other move lowers the score, and only a darn touches a stitch or a scar.
+  // Only a snag can lower the score or undo a sampler, and not even a snag forgets a motif.
   claim move == :land_snag or @sweater.score() >= before.score()
-  claim move == :land_snag or move is :darn(_, _) or every spot: Spot {
-    before.fabric.at(spot) == :open or @sweater.fabric.at(spot) == before.fabric.at(spot)
-  }
-
-  // No move forgets a motif, even one that it ruins.
+  claim if before.is_sampler() and move != :land_snag { @sweater.is_sampler() }
   claim every i, motif in before.motifs { @sweater.motifs.get(i) == motif }
 
-  // Knitting spends one token, and makes that token's stitches and no others.
-  claim if move is :knit(yarn, column) and old @allows(move) {
-    parts = placement(before.fabric, yarn, column)
-    is_permutation(@hand + [yarn], old @hand)
-      and (every part in parts { @sweater.fabric.at(part.spot) == :knit(part.stitch) })
-      and every spot: Spot {
-        @sweater.fabric.at(spot) == before.fabric.at(spot)
-          or any part in parts { part.spot == spot }
-      }
-  }
-
-  // A darn spends one token, brings back the stitches that it mends, and notes what that won back.
-  claim if move is :darn(yarn, spot) and old @allows(move) {
-    is_permutation(@hand + [yarn], old @hand)
-      and is_darned_with(before.fabric, (old self).mending(yarn, spot), @sweater.fabric)
-      and @won_back == old @won_back + [restored(before, @sweater.fabric)]
-  }
-
-  // Whichever those are, it changes only a dropped stitch of its color, and back to what it was.
-  claim if move is :darn(yarn, _) {
-    @scars == old @scars and every spot: Spot {
-      @sweater.fabric.at(spot) == before.fabric.at(spot)
-        or (before.fabric.at(spot) is :dropped(stitch)
-          and @sweater.fabric.at(spot) == :knit(stitch)
-          and yarn_of(stitch) == yarn)
-    }
-  }
-
-  // No other move wins points back, or marks a stitch as darned.
-  claim move is :darn(_, _)
-    or (@won_back == old @won_back and @sweater.fabric.darns == before.fabric.darns)
-
-  // The bonus is earned by just the moves that make a sampler, and only a snag can undo one.
+  // The bonus is earned by just the moves that make a sampler.
   claim @bonus_earned() - (old self).bonus_earned()
     == if @sweater.is_sampler() and not before.is_sampler() { 20 } else { 0 }
-  claim if before.is_sampler() and move != :land_snag { @sweater.is_sampler() }
-
-  // A lifeline goes through the last finished row, and no move takes one out.
-  claim every row: Row {
-    @sweater.fabric.lifelines[row]
-      == (before.fabric.lifelines[row]
-        or (move == :lifeline and old @allows(move) and is_last_finished(before.fabric, row)))
-  }
-
-  claim if move is :draw | :lifeline {
-    @sweater.fabric.cells == before.fabric.cells and @sweater.motifs == before.motifs
-  }
 
   // Whatever the move, work that's on or under a lifeline is safe for good.
   claim every line: Row {
@@ -393,6 +319,7 @@ fn cable(left: Spot, right: Spot) -> List<Part> {
 
 fn Game.draw(edit self) {
   require @turns_left > 0
+  claim promises.of_draw(old self, self)
 
   @turns_left -= 1
   for _ in 0..handful {
@@ -403,6 +330,8 @@ fn Game.draw(edit self) {
   }
 
   @hand.sort_by(yarn => Int(yarn))
+  prove @bag == old @bag[..old @bag.size - handful]
+  prove count_snags(@bag) + @snags.size == count_snags(old @bag) + old @snags.size
 }
 
 fn Game.land_snag(edit self) {
