@@ -1,6 +1,6 @@
 // The canvas, and the controls that lie over it.
 import browser
-import ./aim { Aim, AimButton }
+import ./aim { Aim }
 import ./fabric { Column, Spot, columns }
 import ./help { Primer }
 import ./options
@@ -9,7 +9,7 @@ import ./picture/guides
 import ./picture/picture { Picture, fresh_pen }
 import ./risks { Risks }
 import ./session
-import ./taps { Place }
+import ./taps { Place, PlaceButton }
 import ./words
 
 live picture = Picture(session.game, session.record.seed, options.has_symbols)
@@ -82,43 +82,30 @@ pub view Board() {
 
 view Loop(column: Column) {
   live can_knit = session.yarn is some(yarn) and session.game.allows(:knit(yarn, column))
-  live place = Place { columns: [column] }
 
-  <AimButton
+  <PlaceButton
     aim={:stitch(column)}
+    place={Place { columns: [column] }}
     class="plain loop"
     class.ready={@can_knit}
     aria-label="Knit in column {column + 1}"
-    data-allow-double-press={allow_double_press(@place)}
-    on.click={
-      // After a row's last stitch, the second click of a double click would find an open loop.
-      if taps.accept(event, @place) { session.knit(column) }
-      if event.touch { aim.leave(:stitch(column)) }
-    }
-  ></AimButton>
+    on.move={session.knit(column)}
+    on.click={if event.touch { aim.leave(:stitch(column)) }}
+  />
 }
 
 view Darn(spot: Spot) {
   live mended = session.yarn.map(yarn => session.game.mending(yarn, spot)) else []
-  live place = Place { columns: @mended.map(part => part.spot.column), stitch: spot }
 
-  <AimButton
+  <PlaceButton
     aim={:darn(spot)}
+    place={Place { columns: @mended.map(part => part.spot.column), stitch: spot }}
     class="plain darn"
     style.grid-row={fabric.rows - spot.row}
     style.grid-column={spot.column + 1}
     aria-label={words.darn_name(spot)}
-    data-allow-double-press={allow_double_press(@place)}
-    on.click={
-      // A double click's first half can knit a color's last token, and the next may darn here.
-      if taps.accept(event, @place) { session.darn(spot) }
-    }
-  ></AimButton>
-}
-
-// Stet would otherwise drop a quick tap near a button that has just gone, as a darn's does.
-fn allow_double_press(place: Place) -> Str? {
-  if taps.is_new_place(place) { "" } else { none }
+    on.move={session.darn(spot)}
+  />
 }
 
 fn follow_size(canvas: HTMLCanvasElement) {
