@@ -15,6 +15,7 @@ import ./words
 const capacity = 6
 
 live kept = storage.slot("dropped-stitch.drawer", List<Record>())
+live _catch_up = waking.watch(on.wake: @kept.read_again())
 
 // What has become of the sweater that's just been finished.
 pub table Fate | line: Str {
@@ -33,13 +34,6 @@ pub fn fate() -> Fate {
   var best = copy @kept.value
   keep_best(edit best, session.record, capacity)
   if best.has(session.record) { :unsaved } else { :outdone }
-}
-
-task catch_up {
-  loop {
-    await waking.wait()
-    @kept.read_again()
-  }
 }
 
 task put_away {

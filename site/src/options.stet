@@ -9,13 +9,10 @@ live symbols = storage.slot("dropped-stitch.symbols", false)
 pub live has_sound = @sound.value
 pub live has_symbols = @symbols.value
 
-task catch_up {
-  loop {
-    await waking.wait()
-    @sound.read_again()
-    @symbols.read_again()
-  }
-}
+live _catch_up = waking.watch(on.wake: {
+  @sound.read_again()
+  @symbols.read_again()
+})
 
 pub view OptionsMenu() {
   <menus.Menu class="icon ghost" aria-label="Options">

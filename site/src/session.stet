@@ -56,12 +56,7 @@ fn follow_other_tab() {
   @last_outcome = none
 }
 
-task catch_up {
-  loop {
-    await waking.wait()
-    @saved.read_again()
-  }
-}
+live _catch_up = waking.watch(on.wake: @saved.read_again())
 
 pub fn choose(slot: Int) {
   @chosen_slot = slot
