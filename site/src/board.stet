@@ -10,7 +10,8 @@ import ./picture/picture { Picture, fresh_pen }
 import ./risks { Risks }
 import ./session
 import ./taps { Place, PlaceButton }
-import ./words
+import ./words/description
+import ./words/names
 
 live picture = Picture(session.game, session.record.seed, options.has_symbols)
 
@@ -61,7 +62,7 @@ pub view Board() {
     <canvas
       id="sweater"
       role="img"
-      aria-label={words.describe(session.game)}
+      aria-label={description.of(session.game)}
       on.mount={follow_size(element)}
     ></canvas>
     if session.game.sweater.fabric.finished_rows() == 0 { <Primer/> }
@@ -103,7 +104,7 @@ view Darn(spot: Spot) {
     class="plain darn"
     style.grid-row={fabric.rows - spot.row}
     style.grid-column={spot.column + 1}
-    aria-label={words.darn_name(spot)}
+    aria-label={names.darn_name(spot)}
     on.move={session.darn(spot)}
   />
 }

@@ -10,7 +10,8 @@ import ./picture/picture { Picture, fresh_pen }
 import ./record { Record, best_first, keep_best }
 import ./session
 import ./waking
-import ./words
+import ./words/description
+import ./words/summary
 
 const capacity = 6
 
@@ -85,10 +86,10 @@ view Folded(record: Record) {
     <canvas
       key={(options.has_symbols, graphics.resets)}
       role="img"
-      aria-label="{words.contents(@game)}. {words.describe(@game)}"
+      aria-label="{summary.contents(@game)}. {description.of(@game)}"
       on.mount={paint(element, Picture(@game, record.seed, options.has_symbols))}
     ></canvas>
-    <b>{words.verdict(@game.sweater.score())}</b>
+    <b>{summary.verdict(@game.sweater.score())}</b>
     <small>"Bag {record.seed}"</small>
   </li>
 }

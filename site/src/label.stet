@@ -8,16 +8,16 @@ import ./options
 import ./picture/picture { Picture }
 import ./picture/postcard
 import ./session
-import ./words
+import ./words/summary
 
 pub view Label() {
   live score = session.game.sweater.score()
 
   <section class="care-label" aria-label="Your finished sweater">
     <div role="status">
-      <h2>{words.verdict(@score)}</h2>
-      <p>{words.tally(session.game)}</p>
-      <p>{words.contents(session.game)}</p>
+      <h2>{summary.verdict(@score)}</h2>
+      <p>{summary.tally(session.game)}</p>
+      <p>{summary.contents(session.game)}</p>
       <p class="fate">{drawer.fate().line}</p>
     </div>
     <div class="choices">
@@ -32,8 +32,8 @@ fn save_picture() {
   seed = session.record.seed
   canvas = postcard.paint(
     Picture(session.game, seed, options.has_symbols),
-    words.verdict(session.game.sweater.score()),
-    words.contents(session.game),
+    summary.verdict(session.game.sweater.score()),
+    summary.contents(session.game),
   )
   if await canvas.blob("image/png") is some(image) and postcard.is_painted(canvas) {
     Files.download(File([image], "dropped-stitch-{seed}.png", type: "image/png"))

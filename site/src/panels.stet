@@ -5,7 +5,8 @@ import ./game { turns }
 import ./motifs { Pattern }
 import ./session
 import ./tokens { Ball, SnagBall }
-import ./words
+import ./words/captions
+import ./words/names
 
 pub view PatternBook() {
   <section class="patterns" aria-label="Motifs">
@@ -30,7 +31,7 @@ view Chart(pattern: Pattern) {
   last_column = motif.parts.map(part => Int(part.spot.column)).max() else 0
   last_row = motif.parts.map(part => Int(part.spot.row)).max() else 0
 
-  <svg viewBox="-16 -16 32 32" role="img" aria-label={words.shape(pattern)}>
+  <svg viewBox="-16 -16 32 32" role="img" aria-label={names.shape(pattern)}>
     for row in 0..=last_row {
       for column in 0..=last_column {
         is_used = motif.parts.any(part => part.spot.row == row and part.spot.column == column)
@@ -63,7 +64,7 @@ pub view Score() {
       </div>
     </dl>
     <p id="sampler" class.earned={session.game.sweater.is_sampler()}>
-      {words.sampler_progress(session.game)}
+      {captions.sampler_progress(session.game)}
     </p>
   </div>
 }
@@ -74,7 +75,7 @@ pub view BagContents() {
     <ul>
       for yarn in Pattern.all {
         <li>
-          <span role="img" aria-label={words.yarn_name(yarn)}><Ball yarn={yarn}/></span>
+          <span role="img" aria-label={names.yarn_name(yarn)}><Ball yarn={yarn}/></span>
           "{session.game.bag.count(token => token == :yarn(yarn))}"
         </li>
       }

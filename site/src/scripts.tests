@@ -1,7 +1,8 @@
 // Games that are written out as a player would tell them, with rows and columns counted from 1.
 import ./bag
 import ./fabric { Spot }
-import ./game { Move }
+import ./game { Game, Move }
+import ./knitter { played }
 import ./model { Model }
 import ./motifs { Pattern }
 import ./record { Record }
@@ -204,4 +205,17 @@ pub fn model_of(record: Record) -> Model {
   var model = Model { bag: bag.shuffled(record.seed) }
   for move in record.moves { model.play(move) }
   model
+}
+
+// Each position of a well-played game, with the plain model's.
+pub fn positions(seed: u32, nerve: Int, darns: Bool) -> List<(Game, Model)> {
+  var game = Game(bag.shuffled(seed)), model = Model { bag: bag.shuffled(seed) }
+  var seen: List<(Game, Model)> = [(game, model)]
+  for move in played(seed, nerve: nerve, darns: darns).moves {
+    game.play(move)
+    model.play(move)
+    seen.push((game, model))
+  }
+
+  seen
 }

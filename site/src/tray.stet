@@ -4,16 +4,19 @@ import ./aim { AimButton }
 import ./bag
 import ./session
 import ./tokens { Ball, SnagBall }
-import ./words
+import ./words/advice
+import ./words/captions
+import ./words/names
+import ./words/news
 
 pub view Tray() {
   <section class="tray" aria-label="Your turn">
     <p class="advice" role="status">
       <span>
         if session.last_outcome is some(outcome) and aim.current is :nothing | :stitch(_) {
-          <b class.bad={outcome is :snagged(_)}>"{words.news(outcome)} "</b>
+          <b class.bad={outcome is :snagged(_)}>"{news.of(outcome)} "</b>
         }
-        {words.advice(session.game, session.yarn, aim.current)}
+        {advice.of(session.game, session.yarn, aim.current)}
       </span>
     </p>
     <button
@@ -23,7 +26,7 @@ pub view Tray() {
       on.click={session.draw()}
     >
       <strong>"Draw {bag.handful}"</strong>
-      <small>{words.draw_odds(session.game)}</small>
+      <small>{captions.for_draw(session.game)}</small>
     </button>
     <Hand/>
     <AimButton
@@ -34,8 +37,8 @@ pub view Tray() {
       on.click={session.thread_lifeline()}
     >
       <strong>"Lifeline"</strong>
-      <small>{words.lifeline_worth(session.game)}</small>
-      if words.lifeline_warning(session.game) is some(warning) {
+      <small>{captions.for_lifeline(session.game)}</small>
+      if captions.lifeline_warning(session.game) is some(warning) {
         <small class="warning">{warning}</small>
       }
     </AimButton>
@@ -56,7 +59,7 @@ view Hand() {
     for slot, yarn in session.game.hand key slot {
       <button
         class="plain token"
-        aria-label={words.yarn_name(yarn)}
+        aria-label={names.yarn_name(yarn)}
         aria-pressed={slot == session.slot}
         on.click={session.choose(slot)}
       >
