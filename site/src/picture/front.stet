@@ -30,18 +30,26 @@ pub fn shades(sweater: Sweater, is_finished: Bool) -> List<Color> {
 fn shade(sweater: Sweater, possible: [Motif], spot: Spot) -> Color {
   is_possible = possible.any(motif => motif.covers(spot))
   if sweater.motifs.first_where(motif => motif.covers(spot)) is some(motif) {
-    strength = if motif.is_whole(sweater.fabric) { 1.0 } else if is_possible { 0.8 } else { 0.6 }
-    return heather(motif.parts[0].stitch, strength)
+    if motif.is_whole(sweater.fabric) { return heather(motif.parts[0].stitch, :whole) }
+    return heather(motif.parts[0].stitch, if is_possible { :possible } else { :ruined })
   }
 
   :knit(stitch) = sweater.fabric.at(spot) else return oatmeal
-  heather(
-    stitch,
-    if is_possible { 0.8 } else if sweater.fabric.is_darned(spot) { 0.6 } else { 0.17 },
-  )
+  if is_possible { return heather(stitch, :possible) }
+  heather(stitch, if sweater.fabric.is_darned(spot) { :darned_stray } else { :stray })
 }
 
-fn heather(stitch: Stitch, strength: F64) -> Color { oatmeal.mixed(dye(stitch), strength) }
+// How much of its dye a stitch keeps. A possible motif is under way, or could be darned back, and a
+// stray stitch is in no motif that could score.
+table Strength | dye: F64 {
+  whole        | 1.0
+  possible     | 0.8
+  ruined       | 0.6
+  darned_stray | 0.6
+  stray        | 0.17
+}
+
+fn heather(stitch: Stitch, strength: Strength) -> Color { oatmeal.mixed(dye(stitch), strength.dye) }
 
 pub fn draw_cells(pen: Pen, fabric: Fabric, colors: [Color], is_finished: Bool, motion: Motion) {
   for i, spot in all_spots {
