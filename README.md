@@ -1,39 +1,66 @@
 # Dropped Stitch
 
-A bag-drawing knitting game, on a web page. Draw yarn from a bag and knit it into hearts, stars,
-ropes, firs and gulls. A bad draw runs a ladder down your work, and a lifeline that would stop it
-costs the yarn that you need for points. The finished sweater wears every motif and every scar.
+Dropped Stitch is a knitting game on a web page. You draw yarn from a bag, and knit it into hearts, stars, ropes, firs
+and gulls on a small sweater. A bad draw runs a ladder down your work, and a lifeline that would stop it costs the yarn
+that you need for points. The finished sweater wears every motif and every scar.
 
-    stet run --watch    # serves it at http://127.0.0.1:8080
-    stet test           # needs Node 22.15 or later, and Chromium
-    stet test --scripts # also drives the built page, by the scripts in site/test
-    stet prove
-    stet release        # writes the site to site/dist
+To start it, run this in the project's folder, and open http://127.0.0.1:8080. It needs Stet, and Node 22.15 or later.
 
-It's written in Stet. Stet's pages are experimental, and this one has been tried only in Chromium.
+    stet run --watch
+
+The game is written in Stet, whose pages are experimental, and it has been tried only in Chromium.
 
 ## How to play
 
-You have 16 turns. Spend each on a **draw** of five tokens, or on a **lifeline** through the last
-finished row. Pick a token and then a column to knit it. You can keep three tokens through a draw.
+The front of the sweater is nine columns wide and ten rows high, and you knit it a row at a time from the hem up. Rows
+count from the hem and columns from the left, starting at 1.
 
-A **snag** lands on a random open loop of the row that you're on. The tags under the hem say what one
-would cost in each column, and pointing at a tag shows its ladder. So you can cover a costly loop
-with whatever you have, or leave it open for the color that it needs, and draw.
+You have 16 turns. Spend each on a **draw** of five tokens, or on a **lifeline**. Pick a token and then a column, to
+knit it on that column's open loop. Knitting takes no turn, and you can keep up to three tokens through a draw.
 
-You can **darn** a ladder with spare yarn. Pick a token, and then an outlined stitch, which was that color
-before it dropped. The token is spent and the stitch comes back, with no turn taken and no loop filled. A
-ruined motif scores again once all its stitches are back. A lifeline seals the ladders below it for good.
+The bag has 80 tokens: 19 red, 16 gold, 10 purple, 15 green, 13 blue and 7 snags. A purple token makes a **cable**,
+which is two stitches wide, and each other color makes one stitch. You score by knitting these **motifs**, this way up.
+A dot is a gap, which can hold anything, and `<>` is a cable.
 
-A sweater with a whole heart, star, rope, fir and gull is a **sampler**, and scores 20 more for as long as it
-is one. A ruined motif doesn't count toward it, and a second set earns no second bonus. A line by the score
-counts the kinds that you have.
+    Heart        Star         Rope         Fir          Gull
+    25 points    18 points    12 points    10 points    6 points
+    red          gold         purple       green        blue
 
-The keys are D to draw, L for a lifeline, ← and → to pick a token, 1 to 9 to knit and U to undo a
-stitch or a darn. Tab reaches the stitches that can be darned.
+    x.x          .x.
+    xxx          xxx          <>           .x.          x.x
+    .x.          .x.          <>           xxx          .x.
 
-The browser keeps your game and your six best sweaters. A bag's number settles all its luck,
-so you can send a friend the same bag, and there's one for each day.
+A **snag** lands on a random open loop of the row that you're on, and drops the stitches below it in a ladder. A motif
+that loses a stitch is ruined, and stops scoring. The tags under the hem say what a snag would cost in each column, and
+pointing at a tag shows its ladder. So you can cover a costly loop with whatever you have, or leave it open for the
+color that it needs, and draw. A lifeline makes your finished rows safe, but that turn brings no tokens.
+
+You can **darn** a ladder with spare yarn. Pick a token, and then an outlined stitch, which was that color before it
+dropped. The token is spent and the stitch comes back, with no turn taken and no loop filled. A ruined motif scores
+again once all its stitches are back.
+
+A sweater with a whole heart, star, rope, fir and gull is a **sampler**, and scores 20 more for as long as it is one.
+A line by the score counts the kinds that you have.
+
+The keys are D to draw, L for a lifeline, ← and → to pick a token, 1 to 9 to knit and U to undo a stitch or a darn.
+Tab reaches the stitches that can be darned.
+
+The browser keeps your game and your six best sweaters. Each bag has a number, so you can send a friend the same bag,
+and there's one for each day.
+
+### An example
+
+Open http://127.0.0.1:8080/?bag=573337, and play these turns. "Red 7, 8" means pick a red token, and knit in column 7
+and then in column 8.
+
+| Turn | Moves | What follows | Score |
+|-|-|-|-|
+| 1 | Draw. Green 1, 2, 3. Purple 4. Blue 6. | The cable fills columns 4 and 5. | 0 |
+| 2 | Draw. Red 7, 8, 9. Green 2. Purple 4. | The green finishes a fir, and the purple finishes a rope. | 22 |
+| 3 | Draw. Red 7, 8. Gold 1. Blue 3, 6. | Row 2 has one open loop left. | 22 |
+| 4 | Draw. Red 9. Blue 2, 4. | The blues finish a gull. Column 5's tag says −12. | 28 |
+| 5 | Draw. | A snag lands in column 5, and ruins the rope. | 16 |
+| | Red 7, 9. | The reds finish a heart. | 41 |
 
 ## Rules and limits
 
@@ -169,9 +196,9 @@ No change to the game may break these. The first three are those of SPEC.md.
 
 ## What's proved
 
-These rules hold for every bag and every move. The proofs stop at `Game.play`, which is how the page moves.
-Undoing, saving and all that the page shows are only tested. That includes the tags, the label, the count in
-"Sampler: 4 of 5", and when the page gives a warning or says "No snags left".
+Stet's prover shows that these rules hold for every bag and every move. The proofs stop at `Game.play`, which is how
+the page moves. Undoing, saving and all that the page shows are only tested. That includes the tags, the label, the
+count in "Sampler: 4 of 5", and when the page gives a warning or says "No snags left".
 
 - **A snag removes exactly the stitches linked below it, stopping at a lifeline.** It lands on an open loop,
   leaves a knot that stays, and leaves the hand alone. Its scar records the right place, stitches and points.
@@ -213,11 +240,13 @@ Undoing, saving and all that the page shows are only tested. That includes the t
 
 ## What's only tested
 
+These are checked on particular games and windows, so they could fail on one that no test plays.
+
 - Whole games, both random and well played, are compared at every move with a separate, plain model
   (model.tests), which finds its own motifs, ladders, risks, darns and samplers. They always end.
 - Apart from the bonus, a snag raises no column's risk. So a draw's later snags never cost more than the tags
   said before it, unless they take a bonus that a spare motif had kept safe.
-- The bag's colors and odds, that snags favor no loop, and the hints.
+- Tests check the bag's colors and odds, that snags favor no loop, the hints, the ranks and the example above.
 - Four whole games are played on the page, one of them with darns. Before each move, the score, all nine
   tags, the lifeline's worth, the sampler's line and the cards' counts are compared with the model. So is each
   column's ladder, on a tall sweater.
@@ -230,20 +259,21 @@ Undoing, saving and all that the page shows are only tested. That includes the t
   sampler. A drawer from before the bonus is ranked with it.
 - A sampler's news and its word on the label are compared with the model in generated games, and read from the
   page in a few.
-- The lettering on a canvas: each button's points on the board, in the drawer and in the saved picture, the
-  caption, the colors' symbols and the points that float up. It all goes through the port `Lettering`,
+- Tests read the lettering on a canvas: each button's points on the board, in the drawer and in the saved picture,
+  the caption, the colors' symbols and the points that float up. It all goes through the port `Lettering`,
   which these tests fake. With the real one, tests only see that a symbol and the caption leave ink.
 - A sweater's description has just the model's stitches, scars, darns, lifelines and motifs, at every move of
   generated games, and on each canvas whose finished sweater is read.
 - The label says "Kept" just when the sweater is in storage, whether the drawer is full, damaged, erased,
   changed by another tab or unable to save.
 - Only a stitch or a darn can be undone, and not past a turn, a snag or the end of the game.
-- The rest of the page: the cards' charts, the bag, the label, the drawer's order, reloads, two tabs,
-  frozen tabs, full or damaged storage, the keyboard, double clicks, touch and a phone's screen, held either way.
+- Tests cover the rest of the page: the cards' charts, the bag, the picked token, the label, the dare, the drawer's
+  order, reloads, two tabs, frozen tabs, full or damaged storage, the keyboard, double clicks, touch, a phone's screen
+  held either way, and the sizes at which the layout changes.
 - After a real restart of Chromium's graphics, the board, the drawer and the saved picture are the same to the
   pixel as before it, or as after a reload.
 - That a turn fits is checked in six crowded positions and about 140 windows, and that a large font hides nothing
-  in four positions and at six sizes. Both use the test machine's fonts and emulated touch, and no real phone.
+  in five positions and at six sizes. Both use the test machine's fonts and emulated touch, and no real phone.
 - Quick taps on each kind of neighbors on the board make the right moves.
 - Nothing sounds if sound is off, or before the browser allows it. These tests use a fake speaker.
 
@@ -251,20 +281,38 @@ No test checks the tunes, the frames within an animation, or the shapes of the l
 
 ## The code
 
-It's all in site/src. The scripts in site/test do what a page test can't: reset the graphics, set the browser's
-font size, and tap as a finger does. One that tries resets at awkward moments is too slow for the gate:
+    stet test           # runs the tests, which need Chromium
+    stet test --scripts # also drives the built page, by the scripts in site/test
+    stet prove          # proves the claims
+    stet release        # writes the site to site/dist
 
-    stet build --dev && SITE=site/tmp/site site/slow/any_reset.mjs
+These files are in site/src, unless a path is given. A .css or .tests file belongs to the .stet file of the same name.
 
 | Part | Files |
 |-|-|
 | The rules, with no vars or views | fabric, motifs, sweater, bag, game, record, outcome, hints |
-| The state | session, aim, taps, options, waking |
-| The canvas | board, and picture/ |
-| The rest of the page | app, tray, tokens, risks, panels, label, drawer, casting_on, help, keys, words, sound, speaker |
+| What each move is proved to do | promises |
+| The state | session, aim, options, waking |
+| The canvas and the buttons over it | board, taps, risks, and picture/ |
+| What the page says of a game | words/, which has advice, captions, description, names, news and summary |
+| The rest of the page | app, tray, tokens, panels, label, drawer, casting_on, help, keys, sound, speaker |
+| The shared styles, and every layout | site/style.css, site/layouts.css |
+| Tests that cut across files | darning.tests, sampler.tests, phone.tests, layouts.tests |
+| Games for the tests | scripts.tests has those that are written out, knitter.tests plays any bag, and sketches.tests draws a fabric |
+| The plain model | model.tests |
+| Helpers that work the page | steps.tests, saves.tests |
+| Helpers that read its pictures | points.tests, pixels.tests, png_reader.tests, reading.tests, viewing.tests |
+| Scripts that drive Chromium | any_window, any_font, any_taps, graphics_reset and no_clipboard, with their helpers, in site/test |
 
-A game is saved as its bag's number and its moves, so a change to the bag or the rules changes saved
-sweaters too.
+The scripts do what a page test can't: they reset the graphics, set the browser's font size, tap as a finger does and
+refuse to copy. One more tries resets at awkward moments, and is too slow for `stet test`, so run it like this:
+
+    stet build --dev && SITE=site/tmp/site site/slow/any_reset.mjs
+
+The spec functions, the claims' own figures, model.tests and points.tests repeat the code on purpose. Keep them apart
+from what they check, or one slip would change both.
+
+A game is saved as its bag's number and its moves, so a change to the bag or the rules changes saved sweaters too.
 
 The page uses Stet's look, icons, dialog, menus, toasts, tooltips and shortcuts. It leaves out
 extra/data_table, since the drawer is a gallery of six pictures, with no columns to sort or filter.

@@ -25,6 +25,26 @@ test "a draw fills the hand, which has to be knitted down to three before the ne
   expect hand(tab) == "red red red purple purple green green blue"
 }
 
+test "the example in README.md runs as shown" {
+  set_time_limit(120s)
+  tab = open_bag(seed: 573337)
+  tab.set_reduced_motion(true)
+  var record = Record { seed: 573337 }
+  for (script, score) in [
+    ("draw; green 1 2 3; purple 4; blue 6", 0),
+    ("draw; red 7 8 9; green 2; purple 4", 22),
+    ("draw; red 7 8; gold 1; blue 3 6", 22),
+    ("draw; red 9; blue 2 4", 28),
+    ("draw", 16),
+    ("red 7 9", 41),
+  ] {
+    made = record.moves.size
+    record = go_on(record, script)
+    for move in record.moves[made..] { make(tab, move) }
+    expect tab.texts(css("#score")) == ["{score}"]
+  }
+}
+
 test "a second click on a column doesn't use another stitch" {
   tab = open_bag()
   tab.click(css("#draw"))
