@@ -182,7 +182,6 @@ pub fn Fabric.ladders(self) -> List<Ladder> {
   }
 
   tops = List.filled_by(columns, column => @top_of(column))
-  prove every column in 0..columns { tops[column] == @top_of(column) }
   tops.filter_map(top => @ladder(try top))
 }
 

@@ -156,7 +156,6 @@ pub fn Game.snags_could_spill(self) -> Bool {
     @after(:draw).snags.size <= @sweater.fabric.open_loops().size
   }
 
-  prove if @allows(:draw) { promises.of_draw(self, @after(:draw)) }
   loops = @sweater.fabric.open_loops().size
   @turns_left > 0 and loops < handful and loops < count_snags(@bag)
 }

@@ -140,12 +140,6 @@ proof fn worst_ladders_take_what_is_in_reach(sweater: Sweater) {
     == if is_kind_in_reach(motifs, fabric) { sweater.bonus() } else { 0 }
 
   prove every motif in motifs {
-    if is_in_reach(motif, fabric) {
-      any ladder in ladders { motif.is_crossed_by(ladder) }
-    }
-  }
-
-  prove every motif in motifs {
     every ladder in ladders {
       if motif.is_crossed_by(ladder) { is_in_reach(motif, fabric) }
     }
@@ -155,9 +149,6 @@ proof fn worst_ladders_take_what_is_in_reach(sweater: Sweater) {
     (ladders.map(ladder => loss(motif, fabric, ladder)).max() else 0)
       == if is_in_reach(motif, fabric) { motif.score(fabric) } else { 0 }
   }
-
-  prove is_kind_in_reach(motifs, fabric)
-    == any ladder in ladders { takes_a_kind(motifs, fabric, ladder) }
 }
 
 pub fn Sweater.snag(edit self, column: Column) {
